@@ -1,0 +1,30 @@
+// A family that the tests share, small enough to work out by hand.
+//
+//              Ada
+//         ┌─────┴──────┬───────┐
+//        Bert         Fay     Hal
+//      ┌──┴───┐        │
+//     Cora   Edda     Gil
+//      │
+//     Dan
+import ./tree { Person, Tree }
+
+pub const ada = 0
+pub const bert = 1
+pub const cora = 2
+pub const dan = 3
+pub const edda = 4
+pub const fay = 5
+pub const gil = 6
+pub const hal = 7
+
+// Each row is the next person in line after the founder, and their generation.
+pub fn tree_from(rows: [(Person, Int)]) -> Tree {
+  var family = tree.founder_alone()
+  for (person, generation) in rows { tree.append(edit family, person, generation) }
+  family
+}
+
+pub fn family() -> Tree {
+  tree_from([(bert, 1), (cora, 2), (dan, 3), (edda, 2), (fay, 1), (gil, 2), (hal, 1)])
+}

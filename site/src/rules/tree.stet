@@ -1,0 +1,87 @@
+// A family tree, written out as its line of succession.
+import ./place { Place, comes_straight_after, has_better_claim, is_parent, next_place }
+
+// The members of a family are numbered from 0.
+pub type Person = Int
+pub const founder = 0
+
+pub data Seat { person: Person, place: Place }
+
+// Everyone in the family, from the best claim to the worst.
+pub type Tree = List<Seat>
+
+// A tree seats each of `size` people once. It starts at the founder, and leaves no gaps.
+pub spec fn is_tree(tree: [Seat], size: Int) -> Bool {
+  tree.size == size >= 1
+    and tree[0].person == founder
+    and tree[0].place.is_empty()
+    and (every at in 0..size { 0 <= tree[at].person < size })
+    and (every at in 0..size {
+      every before in 0..at { tree[before].person != tree[at].person }
+    })
+    and (every at in 1..size { comes_straight_after(tree[at - 1].place, tree[at].place) })
+}
+
+pub fn founder_alone() -> Tree { [Seat { person: founder, place: [] }] }
+
+// Adds a person at the end of the line of succession. The founder's children are generation 1.
+pub fn append(edit tree: Tree, person: Person, generation: Int) {
+  require tree.size >= 1
+
+  tree.push(Seat { person, place: next_place(tree[tree.size - 1].place, generation) })
+}
+
+pub fn position_of(tree: [Seat], person: Person) -> Int? {
+  tree.find_where(seat => seat.person == person)
+}
+
+pub fn seat_of(tree: [Seat], person: Person) -> read Seat? {
+  tree.first_where(seat => seat.person == person)
+}
+
+pub fn parent_of(tree: [Seat], person: Person) -> Person? {
+  child = try seat_of(tree, person)
+  tree.first_where(seat => is_parent(seat.place, child.place))?.person
+}
+
+// Whoever is earlier in a tree's list has the better claim by law.
+pub proof fn is_in_order_of_claim(tree: [Seat], size: Int, earlier: Int, later: Int) {
+  require is_tree(tree, size) and 0 <= earlier < later < size
+  claim has_better_claim(tree[earlier].place, tree[later].place)
+
+  (previous, last) = (tree[later - 1].place, tree[later].place)
+  prove place.parts_ahead_at(last.size - 1, previous, last)
+  if earlier < later - 1 {
+    is_in_order_of_claim(tree, size, earlier, later - 1)
+    place.better_claims_chain(tree[earlier].place, previous, last)
+  }
+}
+
+// Everyone but the founder has exactly one parent. That parent is earlier in the list, so no chain
+// of parents can come back round to where it began.
+pub proof fn has_exactly_one_parent(tree: [Seat], size: Int, child: Int) {
+  require is_tree(tree, size) and 0 < child < size
+  claim any parent in 0..child { is_parent(tree[parent].place, tree[child].place) }
+  claim every one in 0..size {
+    every other in 0..one {
+      not (is_parent(tree[one].place, tree[child].place)
+        and is_parent(tree[other].place, tree[child].place))
+    }
+  }
+
+  seats_every_ancestor(tree, size, child, tree[child].place.size - 1)
+  prove every one in 0..size {
+    every other in 0..one { has_better_claim(tree[other].place, tree[one].place) }
+  } by {
+    is_in_order_of_claim(tree, size, other, one)
+  }
+}
+
+proof fn seats_every_ancestor(tree: [Seat], size: Int, at: Int, generation: Int) {
+  require is_tree(tree, size) and 0 <= at < size and 0 <= generation < tree[at].place.size
+  claim any ancestor in 0..at { tree[ancestor].place == tree[at].place[..generation] }
+
+  prove tree[at - 1].place[..generation] == tree[at].place[..generation]
+
+  if generation < tree[at - 1].place.size { seats_every_ancestor(tree, size, at - 1, generation) }
+}
