@@ -7,6 +7,7 @@
 //     Cora   Edda     Gil
 //      │
 //     Dan
+import ./chronicle { Chronicle }
 import ./tree { Person, Tree }
 
 pub const ada = 0
@@ -28,3 +29,6 @@ pub fn tree_from(rows: [(Person, Int)]) -> Tree {
 pub fn family() -> Tree {
   tree_from([(bert, 1), (cora, 2), (dan, 3), (edda, 2), (fay, 1), (gil, 2), (hal, 1)])
 }
+
+// Bert and Fay die before their turns come. Gil is on the throne at the end, and Hal is living.
+pub fn history() -> Chronicle { Chronicle.of(family(), [bert, ada, cora, fay, dan, edda]) }

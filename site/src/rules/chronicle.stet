@@ -1,0 +1,107 @@
+// The record of who reigned and who died, and whether a tree agrees with it.
+import ./place { has_better_claim }
+import ./tree { Person, Seat, is_tree }
+
+// Time is counted in deaths. At moment 0 everyone is alive, and at moment 2 two people have died.
+// `rulers` says who wore the crown at each moment, so a long reign repeats a name.
+pub data Chronicle { size: Size, deaths: List<Person>, rulers: List<Person> }
+  where rulers.size == deaths.size + 1
+
+// A reign lasts from the moment `first` to the moment `last`, inclusive.
+pub data Reign { monarch: Person, first: Int, last: Int }
+
+// At this moment the chronicle has one person on the throne, and a tree would put `claimant` there.
+pub data Dispute { moment: Int, crowned: Person, claimant: Person }
+
+// The crown goes to the first person in line who isn't dead.
+pub fn heir(family: [Seat], dead: [Person]) -> Person? {
+  claim (result is none) == (every seat in family { dead.has(seat.person) })
+  claim if result is some(person) { not dead.has(person) }
+
+  at = try family.find_where(seat => not dead.has(seat.person))
+  family[at].person
+}
+
+// No living person is ever passed over for someone whose claim is worse.
+pub proof fn heir_has_the_best_claim(
+  family: [Seat],
+  size: Int,
+  dead: [Person],
+  crowned: Int,
+  other: Int,
+) {
+  require is_tree(family, size) and 0 <= crowned < size and 0 <= other < size and other != crowned
+  require heir(family, dead) == family[crowned].person and not dead.has(family[other].person)
+  claim has_better_claim(family[crowned].place, family[other].place)
+
+  tree.is_in_order_of_claim(family, size, crowned, other)
+}
+
+// Writes down what happens to the crown as these people die. Somebody has to be left alive.
+pub fn Chronicle.of(family: [Seat], deaths: [Person]) -> Chronicle {
+  claim result.size == family.size and result.deaths == deaths and result.fits(family)
+
+  rulers = List.filled_by(deaths.size + 1, moment => {
+    heir(family, deaths[..moment]) else panic("the whole family has died")
+  })
+
+  Chronicle { size: family.size, deaths, rulers }
+}
+
+pub fn Chronicle.fits(self, family: [Seat]) -> Bool {
+  claim result
+    == every moment in 0..@rulers.size { heir(family, @deaths[..moment]) == @rulers[moment] }
+
+  for moment, ruler in @rulers {
+    if heir(family, @deaths[..moment]) != ruler { return false }
+  }
+
+  true
+}
+
+// Returns the first moment at which this tree gives the crown to the wrong person.
+pub fn Chronicle.first_dispute(self, family: [Seat]) -> Dispute? {
+  claim if result is some(dispute) {
+    dispute.crowned == @rulers[dispute.moment]
+      and dispute.claimant != dispute.crowned
+      and heir(family, @deaths[..dispute.moment]) == dispute.claimant
+      and every moment in 0..dispute.moment { heir(family, @deaths[..moment]) == @rulers[moment] }
+  }
+
+  claim (result is none) == @fits(family)
+
+  for moment, crowned in @rulers {
+    claimant = heir(family, @deaths[..moment]) else panic("a tree has the chronicle's last ruler")
+    if claimant != crowned { return Dispute { moment, crowned, claimant } }
+  }
+
+  none
+}
+
+pub fn Chronicle.is_dead(self, person: Person, moment: Int) -> Bool {
+  @deaths[..moment].has(person)
+}
+
+pub fn Chronicle.reigns(self) -> List<Reign> {
+  var reigns = List<Reign>()
+  for moment, monarch in @rulers {
+    if moment > 0 and @rulers[moment - 1] == monarch {
+      reigns[reigns.size - 1].last = moment
+    } else {
+      reigns.push(Reign { monarch, first: moment, last: moment })
+    }
+  }
+
+  reigns
+}
+
+pub fn Chronicle.survivors(self) -> List<Person> {
+  List.filled_by(@size, person => person).filter(person => not @deaths.has(person))
+}
+
+// Lists everyone in an order that gives nothing away: the monarchs, and then the others as they
+// died.
+pub fn Chronicle.roll(self) -> List<Person> {
+  uncrowned = (@deaths + @survivors()).filter(person => not @rulers.has(person))
+  @reigns().map(reign => reign.monarch) + uncrowned
+}
