@@ -1,0 +1,85 @@
+// What the court says about the family, and what each remark rules out.
+import ./place { Kinship, is_ancestor, is_elder_sibling, is_parent, kinship }
+import ./tree { Person, Seat }
+
+pub type Fact =
+  | kin_to(other: Person, kinship: Kinship)
+  | elder_sibling_of(other: Person)
+  | same_generation_as(other: Person)
+  | descended_from(other: Person)
+  | not_descended_from(other: Person)
+  | not_child_of(other: Person)
+  | born(elder_siblings: Int)
+  | youngest(elder_siblings: Int)
+  | childless
+  | no_grandchildren
+
+pub data Remark { subject: Person, fact: Fact }
+
+// Returns the second person that a fact names, if there is one.
+pub fn Fact.other(self) -> Person? {
+  match self {
+    :kin_to(other, _) | :elder_sibling_of(other) | :same_generation_as(other) => other
+    :descended_from(other) | :not_descended_from(other) | :not_child_of(other) => other
+    :born(_) | :youngest(_) | :childless | :no_grandchildren => none
+  }
+}
+
+pub fn Remark.mentions(self, person: Person) -> Bool {
+  @subject == person or @fact.other() == person
+}
+
+// Every fact is a test of its subject's place against one other seat at a time. So once part of a
+// tree has broken a remark, adding more people can't mend it.
+fn Fact.allows(self, own: [Int], seat: Seat) -> Bool {
+  match self {
+    :kin_to(other, stated) => seat.person != other or kinship(own, seat.place) == stated
+    :elder_sibling_of(other) => seat.person != other or is_elder_sibling(own, seat.place)
+    :same_generation_as(other) => seat.person != other or own.size == seat.place.size
+    :descended_from(other) => seat.person != other or is_ancestor(seat.place, own)
+    :not_descended_from(other) => seat.person != other or not is_ancestor(seat.place, own)
+    :not_child_of(other) => seat.person != other or not is_parent(seat.place, own)
+    :born(elders) => own.last() == elders
+    :youngest(elders) => own.last() == elders and not is_elder_sibling(own, seat.place)
+    :childless => not is_parent(own, seat.place)
+    :no_grandchildren => not (is_ancestor(own, seat.place) and seat.place.size == own.size + 2)
+  }
+}
+
+// Given a whole tree, this says whether the remark is true. Given part of one, it says whether the
+// remark has survived so far.
+pub fn Remark.fits(self, family: [Seat]) -> Bool {
+  at = tree.position_of(family, @subject) else return true
+  family.all(seat => @fact.allows(family[at].place, seat))
+}
+
+pub proof fn fits_the_start_too(remark: Remark, family: [Seat], size: Int) {
+  require remark.fits(family) and 0 <= size <= family.size
+  claim remark.fits(family[..size])
+}
+
+// Lists everything that could truthfully be said about this family.
+pub fn true_remarks(family: [Seat]) -> List<Remark> {
+  claim every remark in result { remark.fits(family) }
+
+  family.flat_map(seat => remarks_to_try(family, seat)).filter(remark => remark.fits(family))
+}
+
+fn remarks_to_try(family: [Seat], subject: Seat) -> List<Remark> {
+  var facts: List<Fact> = [:childless, :no_grandchildren]
+  if subject.place.last() is some(elders) { facts.extend([:born(elders), :youngest(elders)]) }
+  for seat in family {
+    if seat.person == subject.person { continue }
+    other = seat.person
+    facts.extend([
+      :kin_to(other, kinship(subject.place, seat.place)),
+      :elder_sibling_of(other),
+      :same_generation_as(other),
+      :descended_from(other),
+      :not_descended_from(other),
+      :not_child_of(other),
+    ])
+  }
+
+  facts.map(fact => Remark { subject: subject.person, fact })
+}
