@@ -1,0 +1,67 @@
+// Invents a family, and the order in which its members die.
+import random { Rng }
+import ./level { Level }
+import ./place
+import ./tree { Person, Seat, Tree, is_tree }
+
+// These keep a family readable when it's drawn, and its relations within everyday words.
+const max_generation = 4
+const max_children = 4
+
+pub fn invent_family(edit rng: Rng, level: Level) -> Tree {
+  claim is_tree(result, level.size)
+
+  // The numbers are shuffled so that they say nothing about the line of succession.
+  var people = List.filled_by(level.size - 1, at => at + 1)
+  rng.shuffle(edit people)
+  loop {
+    family = grow(edit rng, people)
+    if is_well_shaped(family) { return family }
+  }
+}
+
+fn grow(edit rng: Rng, people: [Person]) -> Tree {
+  proved require every person in people { 1 <= person <= people.size }
+  proved require every at in 0..people.size {
+    every before in 0..at { people[before] != people[at] }
+  }
+
+  claim is_tree(result, people.size + 1)
+
+  var family = tree.founder_alone()
+  for person in people {
+    deepest = min(family[family.size - 1].place.size + 1, max_generation)
+    tree.append(edit family, person, 1 + rng.below(deepest))
+  }
+
+  family
+}
+
+// A good family has rival branches, and is neither a chain nor a single brood.
+fn is_well_shaped(family: [Seat]) -> Bool {
+  childless =
+    family.count(seat => not family.any(other => place.is_parent(seat.place, other.place)))
+  family.any(seat => seat.place == [1])
+    and family.any(seat => seat.place.size >= (if family.size < 7 { 2 } else { 3 }))
+    and family.all(seat => (seat.place.last() else 0) < max_children)
+    and family.size / 3 < childless <= (family.size + 1) / 2
+}
+
+// Each monarch but the last dies in turn. Everyone else dies in some reign before their own would
+// have come, unless they're behind the last monarch, when they may live on.
+pub fn invent_deaths(edit rng: Rng, family: [Seat], level: Level) -> List<Person> {
+  line = family.map(seat => seat.person)
+  uncrowned = rng.sample(line[1..], level.uncrowned)
+  monarchs = line.filter(person => not uncrowned.has(person))
+
+  var deaths_by_reign = List.filled(monarchs.size, List<Person>())
+  for person in uncrowned {
+    position = tree.position_of(family, person) else panic("the uncrowned come from this family")
+    last_chance = line[..position].count(ahead => monarchs.has(ahead)) - 1
+    reign = max(0, last_chance - rng.below(3))
+    if reign < monarchs.size - 1 { deaths_by_reign[reign].push(person) }
+  }
+
+  for reign in 0..monarchs.size - 1 { deaths_by_reign[reign].push(monarchs[reign]) }
+  deaths_by_reign.flatten()
+}
