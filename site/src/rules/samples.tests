@@ -8,6 +8,7 @@
 //      │
 //     Dan
 import ./chronicle { Chronicle }
+import ./sheet { Sheet }
 import ./tree { Person, Tree }
 
 pub const ada = 0
@@ -32,3 +33,22 @@ pub fn family() -> Tree {
 
 // Bert and Fay die before their turns come. Gil is on the throne at the end, and Hal is living.
 pub fn history() -> Chronicle { Chronicle.of(family(), [bert, ada, cora, fay, dan, edda]) }
+
+// Each pair is a child and their parent, and elder siblings come first.
+pub fn sheet_of(links: [(Person, Person)]) -> Sheet {
+  var sheet = Sheet(8)
+  for (child, parent) in links { expect sheet.link(child, parent) }
+  sheet
+}
+
+pub fn true_sheet() -> Sheet {
+  sheet_of([
+    (bert, ada),
+    (fay, ada),
+    (hal, ada),
+    (cora, bert),
+    (edda, bert),
+    (dan, cora),
+    (gil, fay),
+  ])
+}

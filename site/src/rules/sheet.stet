@@ -1,0 +1,165 @@
+// The player's working sheet: who was whose parent, and the order of siblings.
+import json { Json }
+import ./tree { Person, Tree, founder }
+
+pub data Link { child: Person, parent: Person }
+pub Link is Json
+
+// Each list but `ruled_out` has an item for each person. `generations` counts their known
+// ancestors, and of two siblings, the one with the lower number in `births` is the elder.
+pub type Sheet {
+  pub readonly parents: List<Person?>,
+  generations: List<Size>,
+  births: List<Int>,
+  pub readonly ruled_out: List<Link>,
+}
+  claim @parents.size >= 1 and @generations.size == @parents.size and @births.size == @parents.size
+  claim @parents[founder] is none
+  // A child is a generation below their parent, which is why there can be no loops.
+  claim every child, choice in @parents {
+    match choice {
+      some(parent) =>
+        0 <= parent < @parents.size and @generations[child] == @generations[parent] + 1
+      none => @generations[child] == 0
+    }
+  }
+
+pub Sheet is Json
+
+pub fn Sheet.new(size: Int) -> Sheet {
+  require size >= 1
+
+  Sheet {
+    parents: List<Person?>.filled(size, none),
+    generations: List<Size>.filled(size, 0),
+    births: List.filled(size, 0),
+    ruled_out: [],
+  }
+}
+
+pub fn Sheet.people(self) -> List<Person> { List.filled_by(@parents.size, person => person) }
+
+pub spec fn descends(sheet: Sheet, person: Person, ancestor: Person) -> Bool {
+  require 0 <= person < sheet.parents.size and 0 <= ancestor < sheet.parents.size
+  decreases sheet.generations[person]
+  claim if result { sheet.generations[ancestor] < sheet.generations[person] }
+
+  parent = sheet.parents[person] else return false
+  parent == ancestor or descends(sheet, parent, ancestor)
+}
+
+pub proof fn nobody_is_their_own_ancestor(sheet: Sheet, person: Person) {
+  require 0 <= person < sheet.parents.size
+  claim not descends(sheet, person, person)
+}
+
+// Whether `person` is `head`, or one of their descendants.
+pub fn Sheet.is_in_line_of(self, person: Person, head: Person) -> Bool {
+  require 0 <= person < @parents.size and 0 <= head < @parents.size
+  claim terminates
+  decreases @generations[person]
+  claim result == (person == head or descends(self, person, head))
+
+  if person == head { return true }
+  parent = @parents[person] else return false
+  @is_in_line_of(parent, head)
+}
+
+pub fn Sheet.can_link(self, child: Person, parent: Person) -> Bool {
+  child != founder and not @is_in_line_of(parent, child)
+}
+
+// Makes `child` the youngest child of `parent`, and brings their descendants along. It returns
+// false, and changes nothing, if the child is the founder or would be their own ancestor.
+pub fn Sheet.link(edit self, child: Person, parent: Person) -> Bool {
+  require 0 <= child < @parents.size and 0 <= parent < @parents.size
+  claim result == (child != founder and child != parent and not descends(old self, parent, child))
+  claim if result {
+    changes_one_parent(old self, self, child, parent)
+  } else {
+    identical(self, old self)
+  }
+
+  if not @can_link(child, parent) { return false }
+  siblings = @children(parent).filter(sibling => sibling != child)
+  @set_parent(child, parent)
+  @rank(siblings + [child])
+  @ruled_out.retain(link => link != Link { child, parent })
+  true
+}
+
+pub fn Sheet.unlink(edit self, child: Person) {
+  require 0 <= child < @parents.size
+  claim changes_one_parent(old self, self, child, none)
+
+  @set_parent(child, none)
+}
+
+spec fn changes_one_parent(before: Sheet, after: Sheet, child: Person, parent: Person?) -> Bool {
+  after.parents.size == before.parents.size and every person, choice in after.parents {
+    choice == (if person == child { parent } else { before.parents[person] })
+  }
+}
+
+fn Sheet.set_parent(edit self, child: Person, parent: Person?) {
+  require 0 <= child < @parents.size
+  proved require if parent is some(chosen) {
+    0 <= chosen < @parents.size and @can_link(child, chosen)
+  }
+
+  claim changes_one_parent(old self, self, child, parent)
+
+  generation = if parent is some(chosen) { @generations[chosen] + 1 } else { 0 }
+  shift = generation - @generations[child]
+  @generations = List<Size>.filled_by(@parents.size, person => {
+    @generations[person] + (if @is_in_line_of(person, child) { shift } else { 0 })
+  })
+
+  @parents[child] = parent
+}
+
+// Puts these siblings in this order, eldest first.
+pub fn Sheet.rank(edit self, siblings: [Person]) {
+  claim @parents == old @parents
+
+  for rank, sibling in siblings { @births[sibling] = rank }
+}
+
+// Makes or rubs out a note that this isn't the child's parent.
+pub fn Sheet.toggle_ruled_out(edit self, link: Link) {
+  if @ruled_out.has(link) {
+    @ruled_out.retain(other => other != link)
+  } else {
+    if @parents[link.child] == link.parent { @unlink(link.child) }
+    @ruled_out.push(link)
+  }
+}
+
+// Lists them eldest first.
+pub fn Sheet.children(self, parent: Person) -> List<Person> {
+  @people().filter(child => @parents[child] == parent).sorted_by(child => @births[child])
+}
+
+// Lists those who still need a parent.
+pub fn Sheet.unplaced(self) -> List<Person> {
+  @people().filter(person => person != founder and @parents[person] is none)
+}
+
+// Returns this person's earliest known ancestor, or the person if they have none.
+pub fn Sheet.head_of(self, person: Person) -> Person {
+  @head_of(@parents[person] else return person)
+}
+
+// Returns `head` and their descendants, as a tree of their own.
+pub fn Sheet.branch(self, head: Person) -> Tree {
+  var branch: Tree = [tree.Seat { person: head, place: [] }]
+  @add_descendants(edit branch, head, 1)
+  branch
+}
+
+fn Sheet.add_descendants(self, edit branch: Tree, parent: Person, generation: Int) {
+  for child in @children(parent) {
+    tree.append(edit branch, child, generation)
+    @add_descendants(edit branch, child, generation + 1)
+  }
+}
