@@ -52,3 +52,14 @@ pub fn true_sheet() -> Sheet {
     (gil, fay),
   ])
 }
+
+pub fn sheet_for(family: [tree.Seat]) -> Sheet {
+  var sheet = Sheet(family.size)
+  for seat in family {
+    if tree.parent_of(family, seat.person) is some(parent) {
+      expect sheet.link(seat.person, parent)
+    }
+  }
+
+  sheet
+}

@@ -1,0 +1,49 @@
+// Judges the player's tree, and each remark as the tree grows.
+import ./chronicle { Dispute }
+import ./gossip { Remark }
+import ./puzzle { Puzzle }
+import ./sheet { Sheet }
+import ./tree { Person, Seat, is_tree }
+
+pub type Verdict = solved | wrong_succession(Dispute) | against_gossip(Remark)
+
+// The verdict goes by the evidence alone, so that a refusal can always be explained. That comes to
+// the same as comparing the tree with the answer.
+pub fn judge(puzzle: Puzzle, family: [Seat]) -> Verdict {
+  claim if is_tree(family, puzzle.answer.size) { (result is :solved) == (family == puzzle.answer) }
+  claim match result {
+    :solved => puzzle.evidence.fits(family)
+    :wrong_succession(dispute) => dispute == puzzle.evidence.chronicle.first_dispute(family)
+    :against_gossip(remark) => {
+      puzzle.evidence.chronicle.fits(family)
+        and puzzle.evidence.gossip.has(remark)
+        and not remark.fits(family)
+    }
+  }
+
+  evidence = puzzle.evidence
+  if evidence.chronicle.first_dispute(family) is some(dispute) { return :wrong_succession(dispute) }
+  broken = evidence.gossip.first_where(remark => not remark.fits(family)) else return :solved
+  :against_gossip(broken)
+}
+
+pub type Standing = untested | agrees | disagrees
+
+// A remark is untested until the people that it's about have been joined up.
+pub fn standing(remark: Remark, sheet: Sheet) -> Standing {
+  head = sheet.head_of(remark.subject)
+  fits = remark.fits(sheet.branch(head))
+  is_tested = match remark.fact {
+    :born(elders) | :youngest(elders) => has_enough_siblings(sheet, remark.subject, elders)
+    :childless | :no_grandchildren => remark.subject != head or not fits
+    else => remark.fact.other().map(other => sheet.head_of(other)) == head
+  }
+
+  if not is_tested { :untested } else if fits { :agrees } else { :disagrees }
+}
+
+// A third child can't be ranked until there are three, unless there's nobody left to add.
+fn has_enough_siblings(sheet: Sheet, child: Person, elders: Int) -> Bool {
+  parent = sheet.parents[child] else return false
+  sheet.children(parent).size > elders or sheet.unplaced().is_empty()
+}
