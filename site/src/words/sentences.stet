@@ -1,0 +1,82 @@
+// Puts gossip and verdicts into words.
+import ../rules/chronicle { Chronicle, Dispute }
+import ../rules/gossip { Remark }
+import ../rules/place { kinship }
+import ../rules/tree { Person, Seat }
+import ./cast { Cast }
+import ./kin { kin_word, ordinal }
+
+// Returns a clause with no full stop, such as "Maud was Ivo’s great-aunt".
+pub fn remark_clause(cast: Cast, remark: Remark) -> Text {
+  subject = remark.subject
+  predicate: Text = match remark.fact {
+    :kin_to(other, kin) => "was {cast.name(other)}’s {kin_word(cast, subject, kin)}"
+    :elder_sibling_of(other) => "was {cast.name(other)}’s elder {sibling_word(cast, subject)}"
+    :same_generation_as(other) => "was of the same generation as {cast.name(other)}"
+    :descended_from(other) => "was descended from {cast.name(other)}"
+    :not_descended_from(other) => "was not descended from {cast.name(other)}"
+    :not_child_of(other) => "was not {cast.name(other)}’s {cast.word(subject, "daughter", "son")}"
+    :born(0) => "was a firstborn child"
+    :born(elders) => "was a {ordinal(elders + 1)} child"
+    :youngest(0) => "was an only child"
+    :youngest(1) => "was the younger of two children"
+    :youngest(elders) => "was the youngest of {brood_size(elders + 1)} children"
+    :childless => "never had children"
+    :no_grandchildren => "never had a grandchild"
+  }
+
+  "{cast.name(subject)} {predicate}"
+}
+
+table brood_size(count: Int) -> Text {
+  3    => "three"
+  4    => "four"
+  else => "{count}"
+}
+
+fn sibling_word(cast: Cast, person: Person) -> Text { cast.word(person, "sister", "brother") }
+
+// `family` is the player's tree, in which the dispute arose.
+pub fn explain_dispute(cast: Cast, chronicle: Chronicle, family: [Seat], dispute: Dispute) -> Text {
+  // Every tree begins with the founder, so a dispute always follows a death.
+  late_monarch = chronicle.deaths[dispute.moment - 1]
+  "When {cast.name(late_monarch)} died, the crown went to {cast.name(dispute.crowned)}. "
+    + "But {cast.name(dispute.claimant)} was still alive, and in your tree "
+    + "{cast.word(dispute.claimant, "she", "he")} {why_ahead(cast, family, dispute)}."
+}
+
+fn why_ahead(cast: Cast, family: [Seat], dispute: Dispute) -> Text {
+  (claimant, crowned) = (dispute.claimant, cast.name(dispute.crowned))
+  (ahead, behind) = (place_of(family, claimant), place_of(family, dispute.crowned))
+  kin = kinship(ahead, behind)
+  if kin.up == 0 { return "is {crowned}’s {kin_word(cast, claimant, kin)}" }
+
+  // These are the two siblings at whom the lines part.
+  fork = ahead.size - kin.up + 1
+  (elder, younger) = (person_at(family, ahead[..fork]), person_at(family, behind[..fork]))
+  elder_words = "elder {sibling_word(cast, elder)}"
+  younger_words = "younger {sibling_word(cast, younger)} {cast.name(younger)}"
+  match (kin.up, kin.down) {
+    (1, 1) => "is {crowned}’s {elder_words}"
+    (_, 1) => "descends from {crowned}’s {elder_words} {cast.name(elder)}"
+    (1, _) => "comes before {cast.word(claimant, "her", "his")} {younger_words}, from whom {crowned} descends"
+    else =>
+      "descends from {cast.name(elder)}, and {crowned} from {cast.name(elder)}’s {younger_words}"
+  }
+}
+
+fn place_of(family: [Seat], person: Person) -> List<Int> {
+  tree.seat_of(family, person)?.place else panic("a dispute is between two people in the tree")
+}
+
+fn person_at(family: [Seat], wanted: [Int]) -> Person {
+  family.first_where(seat => seat.place == wanted)?.person else panic("a tree has every ancestor")
+}
+
+// Joins ["a", "b", "c"] as "a, b and c".
+pub fn list_in_words(items: [Text]) -> Text {
+  if items.size <= 1 { return items.join("") }
+  "{items[..items.size - 1].join(", ")} and {items[items.size - 1]}"
+}
+
+pub fn capitalized(text: Str) -> Text { text[..1].upper_ascii() + text[1..] }
