@@ -1,4 +1,5 @@
 // How large and how hard each level's puzzles are.
+import json { Json }
 import ./gossip { Fact }
 
 // `uncrowned` is how many of the family never reign.
@@ -8,6 +9,8 @@ pub table Level | title: Str   | size: Int | uncrowned: Int {
   herald        | "Herald"     | 9         | 3
   chancellor    | "Chancellor" | 11        | 4
 }
+
+pub Level is Json
 
 // How likely the court is to mention a fact, compared with others. Early levels get plain facts
 // about close family, and later ones get distant relations and denials. A parent or a birth rank is

@@ -1,0 +1,51 @@
+/* Time runs down the page on a narrow screen, and across it on a wide one. */
+.timeline {
+  display: grid;
+  grid-template: auto repeat(var(--moments), auto) / 1fr 1fr;
+  grid-auto-flow: column;
+  gap: 3px 0.75rem;
+  --portrait-size: 1.75rem;
+}
+
+h3 { margin: 0; color: var(--faded-ink); font-size: 0.95rem; font-variant: small-caps }
+
+ol {
+  display: grid;
+  grid-row: 2 / -1;
+  grid-template-rows: subgrid;
+  margin: 0;
+  padding: 0;
+  list-style: none;
+}
+
+li {
+  display: flex;
+  grid-row: span var(--span, 1);
+  align-items: center;
+  gap: 0.35rem;
+  margin: 0;
+  padding: 0.15rem 0.35rem;
+  border: 1px solid transparent;
+  border-radius: 6px;
+  font-size: 0.95rem;
+  line-height: 1.1;
+}
+
+small { color: var(--faded-ink); font-size: 0.78rem }
+.monarchs li { border-color: color-mix(in srgb, var(--gold) 70%, var(--rule)); background: var(--gold-wash) }
+.deaths b { font-weight: normal }
+.deaths small { display: block; font-style: italic }
+
+@media (min-width: 1100px) {
+  .timeline {
+    grid-template: auto auto / auto repeat(var(--moments), minmax(min-content, 1fr));
+    grid-auto-flow: row;
+    gap: 4px;
+  }
+
+  h3 { align-self: center; padding-right: 0.5rem }
+  ol { grid-area: auto / 2 / auto / -1; grid-template: auto / subgrid }
+  li { grid-area: auto / span var(--span, 1) }
+  small { display: block }
+  .monarchs li { padding-block: 0.25rem; --portrait-size: 2.25rem }
+}
