@@ -22,7 +22,7 @@
   --night: #182444;
 }
 
-body {
+html, body {
   background: var(--parchment);
   color: var(--ink);
 }

@@ -1,0 +1,17 @@
+// One puzzle, with its evidence and the player's work.
+import ../address { PuzzleId }
+import ../game { game }
+import ./desk { Desk }
+import ./timeline { Timeline }
+import ./whispers { Whispers }
+
+pub view Board(id: PuzzleId) {
+  live play = game(id)
+
+  <main class="board">
+    <h1>"The House of {@play.cast.house}"</h1>
+    <div class="across"><Timeline chronicle={@play.chronicle} cast={@play.cast}/></div>
+    <Whispers remarks={@play.puzzle.evidence.gossip} cast={@play.cast}/>
+    <Desk game={@play}/>
+  </main>
+}

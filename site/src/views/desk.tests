@@ -1,0 +1,75 @@
+import test_tabs { css, open_tab }
+import ../court { marked, square, swanfell, tick }
+
+with test_tabs
+
+test "the grid is in the chronicle's order, and has no row for the founder" {
+  tab = open_tab(swanfell)
+  people: List<Text> = ["Wystan", "Joan", "Leofric", "Ivo", "Fulk", "Cecily", "Hilda"]
+  expect tab.texts(css(".grid thead th")) == people
+  expect tab.texts(css(".grid tbody th")) == people[1..]
+  expect tab.count(css(".square")) == 6 * 6
+}
+
+test "a second tick in a row replaces the first, and a tick is rubbed out by another click" {
+  tab = open_tab(swanfell)
+  tick(tab, [("Ivo", "Joan"), ("Ivo", "Leofric")])
+  expect marked(tab, "chosen") == ["Ivo, child of Leofric"]
+  expect tab.attribute(square("Ivo", "Leofric"), "aria-pressed") == "true"
+  tick(tab, [("Ivo", "Leofric")])
+  expect marked(tab, "chosen") == []
+}
+
+test "a loop is shaded in advance, and refused with a reason" {
+  tab = open_tab(swanfell)
+  tick(tab, [("Ivo", "Leofric"), ("Cecily", "Ivo")])
+  expect marked(tab, "looping")
+    == ["Leofric, child of Ivo", "Leofric, child of Cecily", "Ivo, child of Cecily"]
+  tick(tab, [("Leofric", "Cecily")])
+  expect tab.is_visible(
+    "Nobody can be their own ancestor, and you have Cecily descending from Leofric."
+  )
+  expect marked(tab, "chosen") == ["Ivo, child of Leofric", "Cecily, child of Ivo"]
+}
+
+test "a square is ruled out by the pen, a right-click or the X key" {
+  tab = open_tab(swanfell)
+  tab.right_click(square("Joan", "Ivo"))
+  tab.press_in(square("Joan", "Fulk"), "x")
+  tab.click("Rule out")
+  tick(tab, [("Joan", "Hilda")])
+  expect marked(tab, "crossed")
+    == ["Joan, child of Ivo", "Joan, child of Fulk", "Joan, child of Hilda"]
+  tick(tab, [("Joan", "Hilda")])
+  tab.click("Parent")
+  tick(tab, [("Joan", "Ivo")])
+  expect marked(tab, "crossed") == ["Joan, child of Fulk"]
+  expect marked(tab, "chosen") == ["Joan, child of Ivo"]
+}
+
+test "the arrow keys step over the diagonal, and stop at the edges" {
+  tab = open_tab(swanfell)
+  tab.press_in(square("Joan", "Wystan"), "right")
+  expect tab.is_focused(square("Joan", "Leofric"))
+  tab.press("up")
+  expect tab.is_focused(square("Joan", "Leofric"))
+  tab.press("down")
+  tab.press("enter")
+  expect marked(tab, "chosen") == ["Ivo, child of Leofric"]
+}
+
+test "each change can be undone and redone, even starting over" {
+  tab = open_tab(swanfell)
+  expect tab.is_disabled("Undo") and tab.is_disabled("Redo") and tab.is_disabled("Start over")
+  tick(tab, [("Joan", "Wystan"), ("Ivo", "Joan"), ("Joan", "Ivo")])
+  tab.click("Start over")
+  expect marked(tab, "chosen") == []
+  tab.click("Undo")
+  expect marked(tab, "chosen").size == 2
+
+  // The loop that was refused isn't a step.
+  tab.click("Undo")
+  expect marked(tab, "chosen") == ["Joan, child of Wystan"]
+  tab.click("Redo")
+  expect marked(tab, "chosen").size == 2
+}

@@ -1,0 +1,56 @@
+.grid {
+  /* The squares share the width that the names leave, up to a comfortable size. */
+  --names: 5.9rem;
+  --square: min(3.25rem, (100cqw - var(--names)) / var(--people) - 1px);
+  --portrait-size: min(2.25rem, var(--square) - 2px);
+  display: table;
+  width: auto;
+  margin: 0 auto;
+  overflow: visible;
+  border-collapse: collapse;
+  background: none;
+}
+
+tr, tr:hover { border: 0; background: none }
+th, td { height: auto; padding: 0; border: 0; background: none }
+th { color: var(--ink); font-size: 0.92rem; font-weight: normal; line-height: 1 }
+th div { display: flex; align-items: center; justify-content: end; gap: 0.25rem }
+tbody th div { padding-right: 0.25rem }
+
+thead th { vertical-align: bottom }
+thead th div { flex-direction: column; padding-bottom: 0.25rem }
+thead th span { writing-mode: vertical-rl; rotate: 180deg }
+
+.corner { padding: 0 0.4rem 0.25rem 0; vertical-align: bottom; text-align: right }
+.corner span { display: block; color: var(--faded-ink); font-size: 0.8rem; font-style: italic; white-space: nowrap }
+
+tbody td { border: 1px solid var(--rule) }
+tbody td.same { background: var(--rule) }
+tbody tr:is(:hover, :has(:focus-visible)) th { color: var(--rubric); text-decoration: underline }
+
+.square {
+  position: relative;
+  display: grid;
+  place-items: center;
+  width: var(--square);
+  height: var(--square);
+  min-height: 0;
+  padding: 0;
+  border-radius: 0;
+  cursor: pointer;
+  touch-action: manipulation;
+}
+
+.square :global(svg) { width: 60%; height: 60% }
+.square:focus-visible { z-index: 1; outline: 2px solid var(--ink); outline-offset: -1px }
+.settled .square { background-color: color-mix(in srgb, var(--rule) 28%, transparent) }
+.crossed { color: var(--faded-ink) }
+.looping { background-image: repeating-linear-gradient(45deg, var(--rule) 0 1px, transparent 1px 5px) }
+.settled .chosen { background-color: var(--robe); color: white }
+.chosen :global(svg) { stroke-width: 3; animation: stamp 0.25s ease-out }
+
+@media (hover: hover) {
+  .grid .square:not(.chosen):hover { background-color: var(--gold-wash) }
+}
+
+@keyframes stamp { from { scale: 1.8; opacity: 0 } }
