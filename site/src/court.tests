@@ -32,3 +32,10 @@ pub fn marked(tab: BrowserTab, mark: Str) -> List<Text> {
 
   found
 }
+
+// Moves a sibling one place toward the eldest, by the keys.
+pub fn make_older(tab: BrowserTab, name: Str) {
+  tab.press_in("Move {name}", "space")
+  tab.press("left")
+  tab.press("space")
+}

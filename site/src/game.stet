@@ -4,6 +4,7 @@ import widgets/toasts
 import ./address { PuzzleId }
 import ./rules/puzzle { Puzzle }
 import ./rules/sheet { Link, Sheet }
+import ./rules/tree { Person }
 import ./words/cast { Cast }
 
 pub helper game(id: PuzzleId) {
@@ -44,6 +45,12 @@ pub helper game(id: PuzzleId) {
   pub fn rule_out(link: Link) {
     var next = copy @sheet
     next.toggle_ruled_out(link)
+    write(next)
+  }
+
+  pub fn rank(siblings: List<Person>) {
+    var next = copy @sheet
+    next.rank(siblings)
     write(next)
   }
 

@@ -1,7 +1,8 @@
-// Where the player writes: the grid, and the tools for it.
+// Where the player writes: the grid, the order of siblings, and the tools for them.
 import icons { Icon }
 import ../game { game }
 import ./grid { Grid, Pen }
+import ./siblings { Siblings }
 
 pub view Desk(game: game) {
   var pen = Pen.parent
@@ -36,6 +37,7 @@ pub view Desk(game: game) {
       </Tool>
     </div>
     <Grid game={game} pen={@pen}/>
+    <Siblings game={game}/>
   </section>
 }
 

@@ -30,8 +30,9 @@ tbody tr:is(:hover, :has(:focus-visible)) th { color: var(--rubric); text-decora
 
 .square {
   position: relative;
-  display: grid;
-  place-items: center;
+  display: flex;
+  align-items: center;
+  justify-content: center;
   width: var(--square);
   height: var(--square);
   min-height: 0;
@@ -41,7 +42,7 @@ tbody tr:is(:hover, :has(:focus-visible)) th { color: var(--rubric); text-decora
   touch-action: manipulation;
 }
 
-.square :global(svg) { width: 60%; height: 60% }
+.square :global(svg) { width: calc(var(--square) * 0.6); height: calc(var(--square) * 0.6) }
 .square:focus-visible { z-index: 1; outline: 2px solid var(--ink); outline-offset: -1px }
 .settled .square { background-color: color-mix(in srgb, var(--rule) 28%, transparent) }
 .crossed { color: var(--faded-ink) }

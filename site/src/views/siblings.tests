@@ -1,0 +1,33 @@
+import test_tabs { css, open_tab }
+import ../court { make_older, swanfell, tick }
+
+with test_tabs
+
+test "siblings line up in the order that they were ticked, once there are two" {
+  tab = open_tab(swanfell)
+  tick(tab, [("Fulk", "Wystan"), ("Ivo", "Leofric")])
+  expect tab.is_visible("Siblings will line up here.") and tab.count(css(".brood")) == 0
+  tick(tab, [("Joan", "Wystan"), ("Hilda", "Leofric")])
+  expect tab.texts(css(".brood h3")) == ["Wystan’s children", "Leofric’s children"]
+  expect tab.texts(css(".sibling")) == ["Fulk", "Joan", "Ivo", "Hilda"]
+}
+
+test "siblings are ranked by dragging or by the keys, and that can be undone" {
+  tab = open_tab(swanfell)
+  tick(tab, [("Fulk", "Wystan"), ("Leofric", "Wystan"), ("Joan", "Wystan")])
+  tab.drag("Move Joan", "Move Fulk")
+  expect tab.texts(css(".sibling")) == ["Joan", "Fulk", "Leofric"]
+  make_older(tab, "Leofric")
+  expect tab.texts(css(".sibling")) == ["Joan", "Leofric", "Fulk"]
+  tab.click("Undo")
+  expect tab.texts(css(".sibling")) == ["Joan", "Fulk", "Leofric"]
+}
+
+test "a move that's abandoned changes nothing" {
+  tab = open_tab(swanfell)
+  tick(tab, [("Fulk", "Wystan"), ("Joan", "Wystan")])
+  tab.press_in("Move Joan", "space")
+  tab.press("left")
+  tab.press("escape")
+  expect tab.texts(css(".sibling")) == ["Fulk", "Joan"]
+}
