@@ -39,3 +39,22 @@ pub fn make_older(tab: BrowserTab, name: Str) {
   tab.press("left")
   tab.press("space")
 }
+
+// Ticks the answer's parents, with siblings in their right order.
+pub fn tick_answer(tab: BrowserTab) {
+  tick(tab, [("Joan", "Wystan"), ("Leofric", "Wystan"), ("Fulk", "Wystan")])
+  tick(tab, [("Hilda", "Leofric"), ("Ivo", "Leofric"), ("Cecily", "Ivo")])
+}
+
+// Returns the numbers in an attribute, such as a path or a style.
+pub fn numbers_in(tab: BrowserTab, target: Str, attribute: Str) -> List<F64> {
+  text = tab.attribute(target, attribute) else panic("{target} has no {attribute}")
+  runs = text.bytes.chunks_by(byte => byte is '0'..='9' | '.')
+  runs.filter_map(run => run.utf8_lossy().to_float())
+}
+
+// Returns where someone's face is drawn in the tree.
+pub fn spot_of(tab: BrowserTab, name: Str) -> (F64, F64) {
+  numbers = numbers_in(tab, css(".tapestry [data-name={name}]"), "style")
+  (numbers[0], numbers[1])
+}

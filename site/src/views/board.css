@@ -8,7 +8,7 @@
   padding: 0.75rem clamp(0.4rem, 1.5vw, 1.25rem) 1.25rem;
 }
 
-h1, .across { grid-column: 1 / -1 }
+.across { grid-column: 1 / -1 }
 
 @media (min-width: 720px) {
   .board { grid-template-columns: minmax(0, 2fr) minmax(0, 3fr) }

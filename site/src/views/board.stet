@@ -2,6 +2,7 @@
 import ../address { PuzzleId }
 import ../game { game }
 import ./desk { Desk }
+import ./hall { Hall }
 import ./timeline { Timeline }
 import ./whispers { Whispers }
 
@@ -9,9 +10,9 @@ pub view Board(id: PuzzleId) {
   live play = game(id)
 
   <main class="board">
-    <h1>"The House of {@play.cast.house}"</h1>
     <div class="across"><Timeline chronicle={@play.chronicle} cast={@play.cast}/></div>
     <Whispers remarks={@play.puzzle.evidence.gossip} cast={@play.cast}/>
     <Desk game={@play}/>
+    <div class="last"><Hall game={@play}/></div>
   </main>
 }

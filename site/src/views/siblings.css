@@ -7,9 +7,10 @@ h3 { margin: 0 0 0.1rem; color: var(--faded-ink); font-size: 0.85rem; font-weigh
 
 .brood :global(.sortable-row) {
   gap: 0;
+  min-height: 0;
   padding: 0.15rem 0.45rem 0.15rem 0;
   border-color: var(--rule);
   background: var(--parchment);
 }
 
-.brood :global(.sortable-handle) { width: 1.25rem; min-width: 0 }
+.brood :global(.sortable-handle) { width: 1.5rem; min-width: 0; height: 1.75rem; min-height: 0; padding: 0 }

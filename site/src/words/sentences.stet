@@ -2,6 +2,7 @@
 import ../rules/chronicle { Chronicle, Dispute }
 import ../rules/gossip { Remark }
 import ../rules/place { kinship }
+import ../rules/sheet { Sheet }
 import ../rules/tree { Person, Seat }
 import ./cast { Cast }
 import ./kin { kin_word, ordinal }
@@ -71,6 +72,17 @@ fn place_of(family: [Seat], person: Person) -> List<Int> {
 
 fn person_at(family: [Seat], wanted: [Int]) -> Person {
   family.first_where(seat => seat.place == wanted)?.person else panic("a tree has every ancestor")
+}
+
+// Says what the picture of the tree shows, for someone who can't see it.
+pub fn describe_family(cast: Cast, sheet: Sheet, roll: [Person]) -> Text {
+  sentences = roll.filter_map(parent => {
+    children = sheet.children(parent).map(child => cast.royals[child].name)
+    if children.is_empty() { return none }
+    "{cast.name(parent)} had {children.join(", then ")}."
+  })
+
+  if sentences.is_empty() { "Nobody has a parent yet." } else { sentences.join(" ") }
 }
 
 // Joins ["a", "b", "c"] as "a, b and c".

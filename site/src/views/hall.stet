@@ -1,0 +1,10 @@
+// Where the tree hangs.
+import ../game { game }
+import ./tapestry { Tapestry }
+
+pub view Hall(game: game) {
+  <section id="hall" class="panel hall dark" aria-labelledby="hall-title">
+    <h2 id="hall-title">"The House of {game.cast.house}"</h2>
+    <Tapestry game={game}/>
+  </section>
+}
