@@ -58,3 +58,7 @@ pub fn spot_of(tab: BrowserTab, name: Str) -> (F64, F64) {
   numbers = numbers_in(tab, css(".tapestry [data-name={name}]"), "style")
   (numbers[0], numbers[1])
 }
+
+pub fn herald_says(tab: BrowserTab) -> List<Text> { tab.texts(css(".herald .message > *")) }
+
+pub fn wearer(tab: BrowserTab) -> Text? { tab.attribute(css("[data-wearer]"), "data-wearer") }

@@ -2,9 +2,11 @@
 import extra/undo
 import widgets/toasts
 import ./address { PuzzleId }
+import ./rules/chronicle { Dispute }
 import ./rules/puzzle { Puzzle }
 import ./rules/sheet { Link, Sheet }
-import ./rules/tree { Person }
+import ./rules/tree { Person, founder }
+import ./rules/verdict { Verdict, judge }
 import ./words/cast { Cast }
 
 pub helper game(id: PuzzleId) {
@@ -19,15 +21,39 @@ pub helper game(id: PuzzleId) {
   pub live can_redo = @history.can_redo()
   pub live is_blank = @sheet.parents.all(parent => parent is none) and @sheet.ruled_out.is_empty()
 
+  var is_proclaimed = false
+  pub live family = @sheet.branch(founder)
+  pub live is_complete = @sheet.unplaced().is_empty()
+
+  pub live verdict: Verdict? = if @is_proclaimed and @is_complete {
+    judge(@puzzle, @family)
+  } else {
+    none
+  }
+
+  pub live is_solved = @verdict is some(:solved)
+  pub live dispute: Dispute? = if @verdict is some(:wrong_succession(found)) { found } else { none }
+
+  // The moment in the chronicle that's being shown, if any, and who wears the crown in the picture.
+  pub live moment: Int? = @dispute?.moment
+  pub live wearer = @dispute?.claimant else founder
+
   // Every edit of the sheet comes through here, and is one step for Undo.
   fn write(take next: Sheet) {
     if next == @sheet { return }
     @history.record(@sheet)
+    show(next)
+  }
+
+  // A verdict is about one sheet, so it goes when that changes.
+  fn show(take next: Sheet) {
     @sheet = next
+    @is_proclaimed = false
   }
 
   // Choosing the parent who's already chosen rubs the choice out.
   pub fn choose(link: Link) {
+    if @is_solved { return }
     var next = copy @sheet
     if next.parents[link.child] == link.parent {
       next.unlink(link.child)
@@ -43,6 +69,7 @@ pub helper game(id: PuzzleId) {
   }
 
   pub fn rule_out(link: Link) {
+    if @is_solved { return }
     var next = copy @sheet
     next.toggle_ruled_out(link)
     write(next)
@@ -54,9 +81,20 @@ pub helper game(id: PuzzleId) {
     write(next)
   }
 
-  pub fn undo() { @history.undo(edit @sheet) }
+  pub fn undo() {
+    var next = copy @sheet
+    if @history.undo(edit next) { show(next) }
+  }
 
-  pub fn redo() { @history.redo(edit @sheet) }
+  pub fn redo() {
+    var next = copy @sheet
+    if @history.redo(edit next) { show(next) }
+  }
+
+  pub fn proclaim() {
+    @is_proclaimed = true
+    if @is_solved { @history.clear() }
+  }
 
   pub fn start_over() { write(Sheet(id.level.size)) }
 }

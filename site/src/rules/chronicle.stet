@@ -82,6 +82,8 @@ pub fn Chronicle.is_dead(self, person: Person, moment: Int) -> Bool {
   @deaths[..moment].has(person)
 }
 
+pub fn Chronicle.last_ruler(self) -> Person { @rulers[@deaths.size] }
+
 pub fn Chronicle.reigns(self) -> List<Reign> {
   var reigns = List<Reign>()
   for moment, monarch in @rulers {

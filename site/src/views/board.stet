@@ -10,8 +10,10 @@ pub view Board(id: PuzzleId) {
   live play = game(id)
 
   <main class="board">
-    <div class="across"><Timeline chronicle={@play.chronicle} cast={@play.cast}/></div>
-    <Whispers remarks={@play.puzzle.evidence.gossip} cast={@play.cast}/>
+    <div class="across">
+      <Timeline chronicle={@play.chronicle} cast={@play.cast} now={@play.moment}/>
+    </div>
+    <Whispers game={@play}/>
     <Desk game={@play}/>
     <div class="last"><Hall game={@play}/></div>
   </main>

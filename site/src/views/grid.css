@@ -45,13 +45,14 @@ tbody tr:is(:hover, :has(:focus-visible)) th { color: var(--rubric); text-decora
 .square :global(svg) { width: calc(var(--square) * 0.6); height: calc(var(--square) * 0.6) }
 .square:focus-visible { z-index: 1; outline: 2px solid var(--ink); outline-offset: -1px }
 .settled .square { background-color: color-mix(in srgb, var(--rule) 28%, transparent) }
+.square[aria-disabled=true] { opacity: 1; cursor: default }
 .crossed { color: var(--faded-ink) }
 .looping { background-image: repeating-linear-gradient(45deg, var(--rule) 0 1px, transparent 1px 5px) }
 .settled .chosen { background-color: var(--robe); color: white }
 .chosen :global(svg) { stroke-width: 3; animation: stamp 0.25s ease-out }
 
 @media (hover: hover) {
-  .grid .square:not(.chosen):hover { background-color: var(--gold-wash) }
+  .grid .square:not(.chosen, [aria-disabled=true]):hover { background-color: var(--gold-wash) }
 }
 
 @keyframes stamp { from { scale: 1.8; opacity: 0 } }

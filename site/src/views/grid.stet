@@ -104,6 +104,7 @@ view Square(game: game, link: Link, pen: Pen, is_cursor: Bool, on.enter) {
     class="plain square {@mark.name} robe-{game.cast.royals[link.parent].look.robe}"
     tabindex={if is_cursor { 0 } else { -1 }}
     aria-label={@label}
+    aria-disabled={game.is_solved}
     aria-pressed={@mark is :chosen}
     aria-description={if @mark is :crossed { "Ruled out" }}
     on.focus={on.enter()}

@@ -1,10 +1,12 @@
 // Where the tree hangs.
 import ../game { game }
+import ./herald { Herald }
 import ./tapestry { Tapestry }
 
 pub view Hall(game: game) {
   <section id="hall" class="panel hall dark" aria-labelledby="hall-title">
     <h2 id="hall-title">"The House of {game.cast.house}"</h2>
     <Tapestry game={game}/>
+    <Herald game={game}/>
   </section>
 }

@@ -30,7 +30,7 @@ view Brood(game: game, parent: Person) {
     game.rank(order)
   }
 
-  <div class="brood">
+  <div class="brood" inert={game.is_solved}>
     <h3>{@title}</h3>
     <Sortable
       items={@children}

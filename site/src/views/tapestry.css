@@ -1,4 +1,4 @@
-.tapestry { display: block; width: 100%; overflow: visible; user-select: none }
+.tapestry { display: block; width: 100%; max-height: max(22rem, 100dvh - 24.5rem); overflow: visible; user-select: none }
 
 text { fill: #f7edd3; text-anchor: middle }
 .name { font-size: 18px; font-weight: bold }
@@ -13,7 +13,15 @@ text { fill: #f7edd3; text-anchor: middle }
 .reign circle { fill: var(--gold); stroke: var(--night); stroke-width: 2 }
 .reign text { fill: #33230a; font-size: 15px; font-weight: bold }
 
+.likeness, .name { transition: opacity 0.5s, filter 0.5s }
+.dead .likeness { opacity: 0.4; filter: grayscale(1) }
+.dead .name { opacity: 0.6 }
+.dead .halo { stroke: #66708c }
+.claimant .halo { stroke: #ff7066; stroke-width: 6; animation: throb 0.9s ease-in-out 4 alternate }
+.crowned .halo { stroke: var(--gold); stroke-width: 7; stroke-dasharray: 6 4 }
+
 .bench rect { fill: #0006 }
 .bench text { fill: #b9c3dd; font-size: 16px; font-style: italic }
 
 @keyframes appear { from, 50% { opacity: 0 } }
+@keyframes throb { to { stroke-width: 14 } }

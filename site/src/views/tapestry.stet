@@ -28,7 +28,9 @@ pub view Tapestry(game: game) {
         <Figure game={game} person={person} is_waiting={@picture.bench.has(person)}/>
       </Placed>
     }
-    <Placed spot={@picture.spots[founder]}><g transform="translate(0 -24)"><Crown/></g></Placed>
+    <Placed spot={@picture.spots[game.wearer]} data-wearer={game.cast.name(game.wearer)}>
+      <g transform="translate(0 -24)"><Crown/></g>
+    </Placed>
   </svg>
 }
 
@@ -52,19 +54,27 @@ view Bench(top: F64) {
 
 view Figure(game: game, person: Person, is_waiting: Bool) {
   live reign = game.chronicle.reigns().find_where(reign => reign.monarch == person)
+  live is_dead = game.moment is some(moment) and game.chronicle.is_dead(person, moment)
 
-  <g class="figure">
+  <g
+    class="figure"
+    class.dead={@is_dead}
+    class.claimant={game.dispute?.claimant == person}
+    class.crowned={game.dispute?.crowned == person}
+  >
     // A branch that isn't joined to the founder hangs from a loose thread.
     if person != founder and game.sheet.parents[person] is none and not is_waiting {
       <path class="loose" d="M0-32V-58"/>
     }
     <circle class="halo" r="33"/>
-    <Face royal={game.cast.royals[person]}/>
+    <g class="likeness"><Face royal={game.cast.royals[person]}/></g>
     if @reign is some(at) {
       <g class="reign" transform="translate(26 18)">
         <circle r="10"/><text y="5">"{at + 1}"</text>
       </g>
     }
-    <text class="name" y="49">{game.cast.name(person)}</text>
+    <text class="name" y="49">
+      if @is_dead { "†" } {game.cast.name(person)}
+    </text>
   </g>
 }

@@ -33,6 +33,7 @@ li {
 
 small { color: var(--faded-ink); font-size: 0.78rem }
 .monarchs li { border-color: color-mix(in srgb, var(--gold) 70%, var(--rule)); background: var(--gold-wash) }
+.timeline .now { border-color: var(--rubric); box-shadow: 0 0 0 1px var(--rubric) }
 .deaths b { font-weight: normal }
 .deaths small { display: block; font-style: italic }
 

@@ -3,7 +3,8 @@ import ../rules/chronicle { Chronicle }
 import ../words/cast { Cast }
 import ./portrait { Portrait }
 
-pub view Timeline(chronicle: Chronicle, cast: Cast) {
+// `now` picks out a moment, by the reign that it's in and the death that brought it about.
+pub view Timeline(chronicle: Chronicle, cast: Cast, now: Int?) {
   <section class="panel" aria-labelledby="chronicle-title">
     <div class="panel-head">
       <h2 id="chronicle-title">"The chronicle"</h2>
@@ -15,7 +16,10 @@ pub view Timeline(chronicle: Chronicle, cast: Cast) {
       <h3 id="monarchs-title">"Monarchs"</h3>
       <ol class="monarchs" aria-labelledby="monarchs-title">
         for at, reign in chronicle.reigns() key at {
-          <li style.--span={reign.last - reign.first + 1}>
+          <li
+            style.--span={reign.last - reign.first + 1}
+            class.now={now is some(moment) and reign.first <= moment <= reign.last}
+          >
             <Portrait royal={cast.royals[reign.monarch]}/>
             <span>
               <small>"{at + 1}. {cast.word(reign.monarch, "Queen", "King")} "</small>
@@ -27,7 +31,7 @@ pub view Timeline(chronicle: Chronicle, cast: Cast) {
       <h3 id="deaths-title">"Deaths"</h3>
       <ol class="deaths" aria-labelledby="deaths-title">
         for moment, person in chronicle.deaths key moment {
-          <li>
+          <li class.now={now == moment + 1}>
             <Portrait royal={cast.royals[person]}/>
             <span>
               <b>{cast.name(person)}</b>

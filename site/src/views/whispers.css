@@ -1,8 +1,9 @@
 .gossip { display: grid; gap: 0.4rem; margin: 0; padding: 0; list-style: none }
 
 li {
+  position: relative;
   margin: 0;
-  padding: 0.35rem 0.6rem 0.4rem;
+  padding: 0.35rem 0.9rem 0.4rem 0.6rem;
   border: 1px solid var(--rule);
   border-radius: 12px 12px 12px 2px;
   line-height: 1.25;
@@ -11,3 +12,23 @@ li {
 p { margin: 0; font-size: 1.02rem }
 small { display: block; color: var(--faded-ink); font-size: 0.8rem; font-style: italic }
 cite { margin-right: 0.2em; font-style: normal; font-variant: small-caps; font-weight: bold }
+
+.seal {
+  position: absolute;
+  top: calc(50% - 0.65rem);
+  right: -0.65rem;
+  display: grid;
+  place-items: center;
+  width: 1.3rem;
+  height: 1.3rem;
+  border: 1px dashed var(--faded-ink);
+  border-radius: 50%;
+  background: var(--vellum);
+  color: var(--vellum);
+  font-size: 0.8rem;
+}
+
+.seal :global(svg) { stroke-width: 3.5 }
+.agrees .seal { border: 0; background: var(--good) }
+.disagrees .seal { border: 0; background: var(--bad) }
+.disagrees { border-color: var(--bad); background: var(--bad-wash) }

@@ -1,21 +1,35 @@
-// The court's gossip, and who said it.
-import ../rules/gossip { Remark }
-import ../words/cast { Cast }
+// The court's gossip, who said it, and whether the player's tree agrees so far.
+import icons { Icon }
+import ../game { game }
+import ../rules/verdict { Standing, standing }
 import ../words/sentences { remark_clause }
 import ./prose { Prose }
 
-pub view Whispers(remarks: [Remark], cast: Cast) {
+table caption(standing: Standing) -> Str {
+  :untested  => "Your tree doesn’t say yet"
+  :agrees    => "Your tree agrees so far"
+  :disagrees => "Your tree disagrees"
+}
+
+pub view Whispers(game: game) {
   <section class="panel" aria-labelledby="gossip-title">
     <div class="panel-head">
       <h2 id="gossip-title">"Court gossip"</h2>
       <p>"Every word is true."</p>
     </div>
     <ul class="gossip">
-      for at, remark in remarks key at {
-        voice = cast.voice(at)
-        <li>
-          <small><cite>{voice.title}</cite>" {voice.opening}"</small>
-          <p><Prose text="{remark_clause(cast, remark)}." cast={cast}/></p>
+      for at, remark in game.puzzle.evidence.gossip key at {
+        voice = game.cast.voice(at)
+        so_far = standing(remark, game.sheet)
+        <li class={so_far.name}>
+          <div>
+            <small><cite>{voice.title}</cite>" {voice.opening}"</small>
+            <p><Prose text="{remark_clause(game.cast, remark)}." cast={game.cast}/></p>
+          </div>
+          <span class="seal" role="img" aria-label={caption(so_far)} data-tip={caption(so_far)}>
+            if so_far is :agrees { <Icon name={icons.check}/> }
+            if so_far is :disagrees { <Icon name={icons.x}/> }
+          </span>
         </li>
       }
     </ul>

@@ -20,14 +20,14 @@ pub data Cast { house: Text, royals: List<Royal>, voices: List<Voice> }
 
 pub table Voice | title: Str       | opening: Str {
   cook          | "the cook"       | "As sure as eggs,"
-  laundress     | "the laundress"  | "It all comes out in the wash:"
-  jester        | "the jester"     | "For once I’m not joking:"
-  falconer      | "the falconer"   | "A little bird tells me that"
-  bishop        | "the bishop"     | "Heaven forgive my telling you, but"
-  groom         | "the groom"      | "Straight from the horse’s mouth:"
-  astrologer    | "the astrologer" | "It’s written in the stars that"
+  laundress     | "the laundress"  | "It came out in the wash:"
+  jester        | "the jester"     | "This is no joke:"
+  falconer      | "the falconer"   | "A little bird told me:"
+  bishop        | "the bishop"     | "Heaven forgive me, but"
+  groom         | "the groom"      | "From the horse’s mouth:"
+  astrologer    | "the astrologer" | "The stars don’t lie:"
   gardener      | "the gardener"   | "I did some digging, and"
-  jailer        | "the jailer"     | "Keep it under lock and key, but"
+  jailer        | "the jailer"     | "Don’t let this get out:"
   cellarer      | "the cellarer"   | "I may be drunk, but"
   minstrel      | "the minstrel"   | "It doesn’t rhyme, but"
   weaver        | "the weaver"     | "This is no yarn:"
