@@ -2,6 +2,7 @@
 import extra/undo
 import widgets/toasts
 import ./address { PuzzleId }
+import ./procession { procession }
 import ./rules/chronicle { Dispute }
 import ./rules/puzzle { Puzzle }
 import ./rules/sheet { Link, Sheet }
@@ -34,9 +35,18 @@ pub helper game(id: PuzzleId) {
   pub live is_solved = @verdict is some(:solved)
   pub live dispute: Dispute? = if @verdict is some(:wrong_succession(found)) { found } else { none }
 
+  live parade = procession(@chronicle)
+  pub live parade_moment: Int? = if @is_solved { @parade.moment } else { none }
+  pub live is_celebrating = @is_solved and @parade.has_just_ended
+
   // The moment in the chronicle that's being shown, if any, and who wears the crown in the picture.
-  pub live moment: Int? = @dispute?.moment
-  pub live wearer = @dispute?.claimant else founder
+  pub live moment: Int? = if @is_solved { @parade_moment } else { @dispute?.moment }
+
+  pub live wearer = if @is_solved {
+    @chronicle.rulers[@moment else @chronicle.deaths.size]
+  } else {
+    @dispute?.claimant else founder
+  }
 
   // Every edit of the sheet comes through here, and is one step for Undo.
   fn write(take next: Sheet) {
@@ -93,8 +103,14 @@ pub helper game(id: PuzzleId) {
 
   pub fn proclaim() {
     @is_proclaimed = true
-    if @is_solved { @history.clear() }
+    if not @is_solved { return }
+    @history.clear()
+    @parade.play()
   }
+
+  pub fn replay() { @parade.play() }
+
+  pub fn skip_parade() { @parade.end() }
 
   pub fn start_over() { write(Sheet(id.level.size)) }
 }

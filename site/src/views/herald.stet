@@ -1,7 +1,7 @@
 // What the herald has to say about the player's tree, and the buttons that go with it.
 import icons { Icon }
 import ../game { game }
-import ../words/sentences { capitalized, explain_dispute, remark_clause }
+import ../words/sentences { capitalized, explain_dispute, narrate, remark_clause }
 import ./prose { Prose }
 
 pub view Herald(game: game) {
@@ -10,12 +10,23 @@ pub view Herald(game: game) {
     <div class="message" role="status"><Message game={game}/></div>
     <div class="buttons">
       if game.verdict is none {
-        <button class="gilt" disabled={not game.is_complete} on.click={game.proclaim()}>
+        <Button class="gilt" disabled={not game.is_complete} on.press={game.proclaim()}>
           <Icon name={icons.crown}/>"Proclaim this tree"
-        </button>
+        </Button>
+      } else if game.parade_moment is not none {
+        <Button on.press={game.skip_parade()}>"Skip"</Button>
+      } else if game.is_solved {
+        <Button on.press={game.replay()}><Icon name={icons.rotate_ccw}/>"Replay"</Button>
       }
     </div>
   </div>
+}
+
+// These buttons take each other's places, so the second half of a double-click is ignored.
+view Button(children: view(), on.press, ...button) {
+  <button on.click={if event.click_count < 2 { on.press() }} ...>
+    children()
+  </button>
 }
 
 view Message(game: game) {
@@ -23,7 +34,12 @@ view Message(game: game) {
 
   match game.verdict {
     none => <p>{progress(game.sheet.unplaced().size)}</p>
-    some(:solved) => <h3>"Long live {cast.crowned_name(game.chronicle.last_ruler())}!"</h3>
+    some(:solved) => if game.parade_moment is some(moment) {
+      <h3>"The tree is true"</h3>
+      <p><Prose text={narrate(cast, game.chronicle, game.family, moment)} cast={cast}/></p>
+    } else {
+      <h3>"Long live {cast.crowned_name(game.chronicle.last_ruler())}!"</h3>
+    }
     some(:wrong_succession(dispute)) => {
       <h3>"{cast.name(dispute.claimant)} had the better claim"</h3>
       <p><Prose text={explain_dispute(cast, game.chronicle, game.family, dispute)} cast={cast}/></p>

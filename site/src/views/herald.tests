@@ -69,7 +69,7 @@ test "a solved puzzle is locked, until it's started over" {
   tab = open_tab(swanfell)
   tick_answer(tab)
   tab.click("Proclaim this tree")
-  expect herald_says(tab)[0] == "Long live King Fulk!"
+  expect herald_says(tab)[0] == "The tree is true"
   tab.press_in(square("Ivo", "Joan"), "enter")
   tab.press("x")
   expect marked(tab, "chosen").has("Ivo, child of Leofric") and marked(tab, "crossed") == []

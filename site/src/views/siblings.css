@@ -3,7 +3,7 @@
 h3 { flex: 0 0 3.9rem; margin: 0; line-height: 1.05; color: var(--faded-ink); font-size: 0.85rem; font-weight: normal }
 .sibling { display: flex; align-items: center; gap: 0.25rem; font-size: 0.92rem; --portrait-size: 1.5rem }
 
-.brood :global(.sortable) { flex: 1; gap: 0.25rem }
+.brood :global(.sortable) { flex: 1; gap: 0.25rem; min-height: 0 }
 
 .brood :global(.sortable-row) {
   gap: 0;

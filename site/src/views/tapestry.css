@@ -5,6 +5,9 @@ text { fill: #f7edd3; text-anchor: middle }
 
 .placed, .bench { transition: translate 0.5s ease-in-out, scale 0.5s ease-in-out }
 
+[data-wearer] { transition-duration: 0.8s }
+.hop { translate: 0 -24px; filter: drop-shadow(0 0 5px #ffd86688); animation: hop 1s }
+
 .descent, .loose { fill: none; stroke: #d9b45a; stroke-width: 2.5; stroke-linecap: round; stroke-linejoin: round }
 .descent { transition: d 0.5s ease-in-out; animation: appear 0.7s ease-in }
 .loose { stroke-dasharray: 1 6 }
@@ -25,3 +28,10 @@ text { fill: #f7edd3; text-anchor: middle }
 
 @keyframes appear { from, 50% { opacity: 0 } }
 @keyframes throb { to { stroke-width: 14 } }
+
+@keyframes hop {
+  0% { animation-timing-function: ease-out }
+  40% { translate: 0 -95px; rotate: -14deg; scale: 1.35; animation-timing-function: ease-in }
+  80% { translate: 0 -24px; rotate: 5deg; scale: 1.15 0.8; animation-timing-function: ease-out }
+  90% { translate: 0 -31px; scale: 1 }
+}

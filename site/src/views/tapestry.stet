@@ -3,6 +3,7 @@ import ../game { game }
 import ../layout { Layout, Spot, descent_path }
 import ../rules/tree { Person, founder }
 import ../words/sentences { describe_family }
+import ./confetti { Confetti }
 import ./portrait { Crown, Face }
 
 pub view Tapestry(game: game) {
@@ -29,8 +30,10 @@ pub view Tapestry(game: game) {
       </Placed>
     }
     <Placed spot={@picture.spots[game.wearer]} data-wearer={game.cast.name(game.wearer)}>
-      <g transform="translate(0 -24)"><Crown/></g>
+      // A new key starts the hop afresh for each wearer.
+      <g key={game.wearer} class="hop"><Crown/></g>
     </Placed>
+    if game.is_celebrating { <Confetti/> }
   </svg>
 }
 

@@ -67,11 +67,25 @@ fn why_ahead(cast: Cast, family: [Seat], dispute: Dispute) -> Text {
 }
 
 fn place_of(family: [Seat], person: Person) -> List<Int> {
-  tree.seat_of(family, person)?.place else panic("a dispute is between two people in the tree")
+  tree.seat_of(family, person)?.place else panic("a finished tree has everyone")
 }
 
 fn person_at(family: [Seat], wanted: [Int]) -> Person {
   family.first_where(seat => seat.place == wanted)?.person else panic("a tree has every ancestor")
+}
+
+// Says what has just happened at this moment of the chronicle.
+pub fn narrate(cast: Cast, chronicle: Chronicle, family: [Seat], moment: Int) -> Text {
+  ruler = chronicle.rulers[moment]
+  if moment == 0 {
+    return "{cast.crowned_name(ruler)} founds the House of {cast.house}."
+  }
+
+  late = chronicle.deaths[moment - 1]
+  if late != chronicle.rulers[moment - 1] { return "{cast.name(late)} dies without ever reigning." }
+
+  relation = kin_word(cast, ruler, kinship(place_of(family, ruler), place_of(family, late)))
+  "{cast.name(late)} dies, and the crown passes to {cast.word(late, "her", "his")} {relation}, {cast.name(ruler)}."
 }
 
 // Says what the picture of the tree shows, for someone who can't see it.
