@@ -17,3 +17,10 @@ pub fn PuzzleId.read(level: Str?, dynasty: Str?) -> PuzzleId? {
     dynasty: try Dynasty.of(try (try dynasty).to_int()),
   }
 }
+
+pub fn PuzzleId.link(self) -> Href { "?level={@level.name}&dynasty={@dynasty}" }
+
+// Returns none beyond either end of the level.
+pub fn PuzzleId.plus(self, steps: Int) -> PuzzleId? {
+  PuzzleId { level: @level, dynasty: try Dynasty.of(@dynasty + steps) }
+}

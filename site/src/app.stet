@@ -1,13 +1,28 @@
 import router
+import widgets/tabs
 import widgets/toasts
 import widgets/tooltips
 import ./address { PuzzleId }
+import ./shelf
 import ./views/board { Board }
+import ./views/masthead { Masthead }
 
 view Page() {
-  live id = PuzzleId.read(router.query("level"), router.query("dynasty")) else address.first_puzzle
+  // This is read just once, so that another tab's travels don't change the puzzle in this one.
+  var resumed = shelf.last_opened()
+  live linked = PuzzleId.read(router.query("level"), router.query("dynasty"))
+  live id = @linked else @resumed
 
-  <Board key={@id} id={@id}/>
+  // The address always names the puzzle, so that it can be sent to a friend.
+  task keep_place {
+    restart on @linked
+
+    shelf.note_opened(@id)
+    if @linked is none { router.replace(@id.link()) }
+  }
+
+  <Masthead id={@id}/>
+  <main><tabs.Panel id="levels"><Board key={@id} id={@id}/></tabs.Panel></main>
   <toasts.ToastList/>
   <tooltips.Tooltips/>
 }

@@ -24,7 +24,7 @@ test "the gossip is listed, with its names picked out" {
     == ["Hilda", "Ivo", "Cecily", "Joan", "Joan", "Fulk", "Hilda"]
 }
 
-test "an address that names no puzzle opens the first one" {
+test "a newcomer whose address names no puzzle gets the first one" {
   for query in [
     "", "?level=emperor&dynasty=1", "?level=squire&dynasty=0", "?level=squire&dynasty=x",
   ] {

@@ -62,3 +62,9 @@ pub fn spot_of(tab: BrowserTab, name: Str) -> (F64, F64) {
 pub fn herald_says(tab: BrowserTab) -> List<Text> { tab.texts(css(".herald .message > *")) }
 
 pub fn wearer(tab: BrowserTab) -> Text? { tab.attribute(css("[data-wearer]"), "data-wearer") }
+
+pub fn solve(tab: BrowserTab) {
+  tick_answer(tab)
+  tab.click("Proclaim this tree")
+  tab.click("Skip")
+}

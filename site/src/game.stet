@@ -8,12 +8,14 @@ import ./rules/puzzle { Puzzle }
 import ./rules/sheet { Link, Sheet }
 import ./rules/tree { Person, founder }
 import ./rules/verdict { Verdict, judge }
+import ./shelf
 import ./words/cast { Cast }
 
 pub helper game(id: PuzzleId) {
   pub live puzzle = Puzzle(id.level, id.dynasty)
   pub live chronicle = @puzzle.evidence.chronicle
   pub live cast = Cast(id.level, id.dynasty)
+  pub live next_puzzle = shelf.next_unsolved(id)
   pub live roll = @chronicle.roll()
 
   pub var sheet = Sheet(id.level.size)
@@ -104,6 +106,7 @@ pub helper game(id: PuzzleId) {
   pub fn proclaim() {
     @is_proclaimed = true
     if not @is_solved { return }
+    shelf.note_solved(id)
     @history.clear()
     @parade.play()
   }

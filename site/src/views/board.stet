@@ -9,12 +9,13 @@ import ./whispers { Whispers }
 pub view Board(id: PuzzleId) {
   live play = game(id)
 
-  <main class="board">
+  <title>"The House of {@play.cast.house} · The Order of the Crown"</title>
+  <div class="board">
     <div class="across">
       <Timeline chronicle={@play.chronicle} cast={@play.cast} now={@play.moment}/>
     </div>
     <Whispers game={@play}/>
     <Desk game={@play}/>
     <div class="last"><Hall game={@play}/></div>
-  </main>
+  </div>
 }

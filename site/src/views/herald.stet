@@ -1,6 +1,7 @@
 // What the herald has to say about the player's tree, and the buttons that go with it.
 import icons { Icon }
 import ../game { game }
+import ../shelf
 import ../words/sentences { capitalized, explain_dispute, narrate, remark_clause }
 import ./prose { Prose }
 
@@ -17,6 +18,9 @@ pub view Herald(game: game) {
         <Button on.press={game.skip_parade()}>"Skip"</Button>
       } else if game.is_solved {
         <Button on.press={game.replay()}><Icon name={icons.rotate_ccw}/>"Replay"</Button>
+        if game.next_puzzle is some(next) {
+          <Button class="gilt" on.press={shelf.open(next)}>"Next dynasty"</Button>
+        }
       }
     </div>
   </div>

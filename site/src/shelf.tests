@@ -1,0 +1,59 @@
+import test_tabs { BrowserTab, css, open_tab }
+import ./court { marked, solve, swanfell, tick }
+
+with test_tabs
+
+fn choose_level(tab: BrowserTab, title: Str) { tab.click(css("[role=tab]", showing: title)) }
+
+test "each level has its own size, and remembers which dynasty was open" {
+  tab = open_tab("/")
+  expect tab.address() == "/?level=page&dynasty=1" and tab.is_disabled("Previous dynasty")
+  tab.click("Following dynasty")
+  for (title, size) in [("Squire", 7), ("Herald", 9), ("Chancellor", 11), ("Page", 5)] {
+    choose_level(tab, title)
+    expect tab.count(css(".figure")) == size
+    expect tab.texts(css("[role=tab][aria-selected=true]")) == ["{title} {size} royals"]
+  }
+
+  expect tab.address() == "/?level=page&dynasty=2"
+}
+
+test "another puzzle has a sheet and an Undo of its own, and Back returns" {
+  tab = open_tab(swanfell)
+  tick(tab, [("Joan", "Wystan")])
+  tab.click("Following dynasty")
+  expect tab.is_visible("The House of Goldcourt")
+  expect marked(tab, "chosen") == [] and tab.is_disabled("Undo")
+  tab.back()
+  expect tab.is_visible("The House of Swanfell")
+}
+
+test "the bare address resumes the last puzzle, which another tab can't then change" {
+  first = open_tab(swanfell)
+  second = open_tab("/")
+  expect second.address() == swanfell
+  first.click("Following dynasty")
+  expect second.is_visible("The House of Swanfell")
+}
+
+test "a solved dynasty is marked, and counted once however often it's solved" {
+  tab = open_tab(swanfell)
+  expect tab.count(css(".won")) == 0
+  solve(tab)
+  tab.click("Start over")
+  solve(tab)
+  expect tab.count(css(".won")) == 1
+  expect tab.texts(css(".level small")) == ["5 royals", "1 solved", "9 royals", "11 royals"]
+}
+
+test "Next dynasty passes over those that are solved" {
+  tab = open_tab(swanfell)
+  tab.store(
+    :local,
+    "shelf",
+    `{"solved":[{"level":"squire","dynasty":2},{"level":"page","dynasty":3}]}`,
+  )
+  solve(tab)
+  tab.click("Next dynasty")
+  expect tab.address() == "/?level=squire&dynasty=3"
+}
