@@ -1,7 +1,9 @@
 // The state of one puzzle as it's being played.
+import storage
 import extra/undo
 import widgets/toasts
 import ./address { PuzzleId }
+import ./attempt { Attempt }
 import ./procession { procession }
 import ./rules/chronicle { Dispute }
 import ./rules/puzzle { Puzzle }
@@ -18,17 +20,22 @@ pub helper game(id: PuzzleId) {
   pub live next_puzzle = shelf.next_unsolved(id)
   pub live roll = @chronicle.roll()
 
-  pub var sheet = Sheet(id.level.size)
+  // Undo mustn't take back what was done in another tab.
   var history = undo.History<Sheet>.new()
+
+  live saved =
+    storage.slot("{id.level.name}-{id.dynasty}", Attempt {}, on.outside_change: @history.clear())
+
+  pub live attempt = @saved.value
+  pub live sheet = @attempt.sheet_for(id.level.size)
   pub live can_undo = @history.can_undo()
   pub live can_redo = @history.can_redo()
   pub live is_blank = @sheet.parents.all(parent => parent is none) and @sheet.ruled_out.is_empty()
 
-  var is_proclaimed = false
   pub live family = @sheet.branch(founder)
   pub live is_complete = @sheet.unplaced().is_empty()
 
-  pub live verdict: Verdict? = if @is_proclaimed and @is_complete {
+  pub live verdict: Verdict? = if @attempt.is_proclaimed and @is_complete {
     judge(@puzzle, @family)
   } else {
     none
@@ -59,8 +66,7 @@ pub helper game(id: PuzzleId) {
 
   // A verdict is about one sheet, so it goes when that changes.
   fn show(take next: Sheet) {
-    @sheet = next
-    @is_proclaimed = false
+    @saved.set(Attempt { ..@attempt, sheet: next, is_proclaimed: false })
   }
 
   // Choosing the parent who's already chosen rubs the choice out.
@@ -104,8 +110,11 @@ pub helper game(id: PuzzleId) {
   }
 
   pub fn proclaim() {
-    @is_proclaimed = true
-    if not @is_solved { return }
+    is_right = judge(@puzzle, @family) is :solved
+    refusals = @attempt.refusals + (if is_right { 0 } else { 1 })
+    @saved.set(Attempt { ..@attempt, is_proclaimed: true, refusals })
+    if not is_right { return }
+
     shelf.note_solved(id)
     @history.clear()
     @parade.play()

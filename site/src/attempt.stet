@@ -1,0 +1,17 @@
+// What's saved of the player's work on one puzzle.
+import json { Json }
+import ./rules/sheet { Sheet }
+
+// `is_proclaimed` says that this very sheet has been put to the herald. The verdict isn't saved,
+// since it can be worked out again.
+pub data Attempt { sheet: Sheet? = none, is_proclaimed: Bool = false, refusals: Size = 0 }
+pub Attempt is Json
+
+// A saved sheet of some other size can't be for this puzzle.
+pub fn Attempt.sheet_for(self, size: Int) -> Sheet {
+  if @sheet is some(saved) and saved.parents.size == size { saved } else { Sheet(size) }
+}
+
+pub fn Attempt.summary(self) -> Text {
+  if @refusals == 0 { "Solved at the first try." } else { "Solved in {@refusals + 1} tries." }
+}

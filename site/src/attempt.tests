@@ -1,0 +1,51 @@
+import test_tabs { css, open_tab }
+import ./court { herald_says, marked, solve, square, swanfell, tick, tick_answer, wearer }
+
+with test_tabs
+
+test "ticks, crosses and the order of siblings last through a reload" {
+  tab = open_tab(swanfell)
+  tick(tab, [("Fulk", "Wystan"), ("Joan", "Wystan")])
+  tab.right_click(square("Ivo", "Joan"))
+  tab.reload()
+  expect marked(tab, "chosen") == ["Joan, child of Wystan", "Fulk, child of Wystan"]
+  expect marked(tab, "crossed") == ["Ivo, child of Joan"]
+  expect tab.texts(css(".sibling")) == ["Fulk", "Joan"]
+}
+
+test "a solved puzzle stays solved, and says how many tries it took" {
+  tab = open_tab(swanfell)
+  tick_answer(tab)
+  tick(tab, [("Cecily", "Fulk")])
+  tab.click("Proclaim this tree")
+  tab.click("Start over")
+  solve(tab)
+  tab.reload()
+  expect herald_says(tab) == ["Long live King Fulk!", "Solved in 2 tries."]
+  expect wearer(tab) == "Fulk" and tab.count(css(".confetti")) == 0
+}
+
+test "two tabs share a sheet, and neither can undo the other's work" {
+  (first, second) = (open_tab(swanfell), open_tab(swanfell))
+  tick(first, [("Joan", "Wystan")])
+  tick(second, [("Ivo", "Leofric")])
+  expect marked(first, "chosen") == ["Joan, child of Wystan", "Ivo, child of Leofric"]
+  expect first.is_disabled("Undo") and not second.is_disabled("Undo")
+}
+
+test "saved text that's damaged, or for another size of family, gives a blank sheet" {
+  too_small = json.encode(Attempt { sheet: Sheet(1), is_proclaimed: true })
+  for text in ["not json", too_small] {
+    tab = open_tab(swanfell)
+    tab.store(:local, "squire-1", text)
+    tab.reload()
+    expect herald_says(tab) == ["6 royals still need a parent."]
+  }
+}
+
+test "a puzzle can be solved even when nothing can be saved" {
+  tab = open_tab(swanfell)
+  tab.set_storage_full(true)
+  solve(tab)
+  expect herald_says(tab) == ["Long live King Fulk!", "Solved at the first try."]
+}
