@@ -13,6 +13,7 @@ pub fn invent_family(edit rng: Rng, level: Level) -> Tree {
 
   // The numbers are shuffled so that they say nothing about the line of succession.
   var people = List.filled_by(level.size - 1, at => at + 1)
+  prove every person in 1..level.size { people[person - 1] == person and people.has(person) }
   rng.shuffle(edit people)
   loop {
     family = grow(edit rng, people)
@@ -26,10 +27,17 @@ fn grow(edit rng: Rng, people: [Person]) -> Tree {
     every before in 0..at { people[before] != people[at] }
   }
 
+  proved require every person in 1..=people.size { people.has(person) }
   claim is_tree(result, people.size + 1)
 
   var family = tree.founder_alone()
-  for person in people {
+  for seated, person in people {
+    invariant family.size == seated + 1 and family[0] == Seat { person: tree.founder, place: [] }
+    invariant every at in 0..seated { family[at + 1].person == people[at] }
+    invariant every at in 1..family.size {
+      place.comes_straight_after(family[at - 1].place, family[at].place)
+    }
+
     deepest = min(family[family.size - 1].place.size + 1, max_generation)
     tree.append(edit family, person, 1 + rng.below(deepest))
   }

@@ -4,6 +4,7 @@
 // that they could be in, and gives a tree up as soon as it breaks a remark.
 import ./chronicle { Chronicle, heir }
 import ./gossip { Remark }
+import ./lookahead { is_too_late }
 import ./tree { Person, Seat, Tree, is_tree, position_of }
 
 // This is all that the player is told.
@@ -81,11 +82,7 @@ fn finish_with(edit start: Tree, person: Person, evidence: Evidence, known: [Sea
     }
 
     tree.append(edit start, person, generation)
-    found = if survives(start, evidence.gossip) {
-      finish(edit start, evidence, known)
-    } else {
-      none
-    }
+    found = if survives(start, evidence) { finish(edit start, evidence, known) } else { none }
 
     _ = start.pop()
     if found is not none { return found }
@@ -94,14 +91,28 @@ fn finish_with(edit start: Tree, person: Person, evidence: Evidence, known: [Sea
   none
 }
 
-fn survives(start: [Seat], remarks: [Remark]) -> Bool {
+fn survives(start: [Seat], evidence: Evidence) -> Bool {
+  require start.size >= 1
   claim if not result {
     every family: Tree {
-      not (family.starts_with(start) and remarks.all(remark => remark.fits(family)))
+      not (is_solution(evidence, family) and family.starts_with(start))
     }
   }
 
-  remarks.all(remark => remark.fits(start))
+  size = evidence.chronicle.size
+  for remark in evidence.gossip {
+    prove every family: Tree {
+      if is_solution(evidence, family) and family.starts_with(start) {
+        not is_too_late(remark, start, size)
+      }
+    } by {
+      lookahead.spares_a_tree_that_fits(remark, family, start.size)
+    }
+
+    if not remark.fits(start) or is_too_late(remark, start, size) { return false }
+  }
+
+  true
 }
 
 // Someone can only come next in line after every monarch who reigned while they were alive.
@@ -117,8 +128,8 @@ fn may_come_next(chronicle: Chronicle, start: [Seat], person: Person) -> Bool {
 
   if position_of(start, person) is not none { return false }
   for moment, ruler in chronicle.rulers {
-    if chronicle.is_dead(person, moment) { break }
     if ruler != person and position_of(start, ruler) is none { return false }
+    if chronicle.deaths.get(moment) == person { break }
   }
 
   true

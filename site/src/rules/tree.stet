@@ -19,6 +19,9 @@ pub spec fn is_tree(tree: [Seat], size: Int) -> Bool {
     and (every at in 0..size {
       every before in 0..at { tree[before].person != tree[at].person }
     })
+    and (every person in 0..size {
+      any seat in tree { seat.person == person }
+    })
     and (every at in 1..size { comes_straight_after(tree[at - 1].place, tree[at].place) })
 }
 
