@@ -1,0 +1,69 @@
+import ./level { Level }
+import ./model { Family }
+import ./samples { sheet_for }
+import ./verdict { judge }
+
+type Member = Int where 0 <= it < 7
+
+// Follows hints until there's nothing left to do.
+fn follow_hints(puzzle: Puzzle, edit sheet: Sheet) {
+  for _ in 0..4 * puzzle.answer.size {
+    hint = next_hint(puzzle, sheet)
+    if hint is :ready { break }
+    hint.apply(puzzle, edit sheet)
+  }
+
+  expect next_hint(puzzle, sheet) is :ready and sheet.unplaced() == []
+  expect judge(puzzle, sheet.branch(tree.founder)) == :solved
+}
+
+test "hints lead from any muddle to the answer" (
+  number: u16,
+  ticks: List<(Member, Member)>,
+  crosses: List<(Member, Member)>,
+) {
+  var sheet = Sheet(7)
+  for (child, parent) in crosses { sheet.toggle_ruled_out(Link { child, parent }) }
+  for (child, parent) in ticks { _ = sheet.link(child, parent) }
+  follow_hints(Puzzle(:squire, number), edit sheet)
+}
+
+test "hints solve the largest puzzles" {
+  set_time_limit(120s)
+  for number in 1..=3 {
+    var sheet = Sheet(Level.chancellor.size)
+    follow_hints(Puzzle(:chancellor, number), edit sheet)
+  }
+}
+
+test "the answer needs no hint" (number: u16) {
+  puzzle = Puzzle(:page, number)
+  expect next_hint(puzzle, sheet_for(puzzle.answer)) is :ready
+}
+
+fn is_forced(families: [Family], remarks: [Remark], link: Link) -> Bool {
+  families.all(
+    family => family.parent(link.child) == link.parent
+      or not remarks.all(remark => family.bears_out(remark))
+  )
+}
+
+test "a deduction follows from the remarks that it cites, and needs each of them" {
+  set_time_limit(120s)
+  everyone = model.all_families(Level.squire.size)
+  for number in 1..=8 {
+    puzzle = Puzzle(:squire, number)
+    var families = everyone.filter(family => family.agrees_with(puzzle.evidence.chronicle))
+    var sheet = Sheet(Level.squire.size)
+    while not sheet.unplaced().is_empty() {
+      :deduction(link, cited) = next_hint(puzzle, sheet) else panic("nothing is wrong")
+      remarks = cited.map(at => puzzle.evidence.gossip[at])
+      expect is_forced(families, remarks, link)
+      expect remarks.all(
+        left_out => not is_forced(families, remarks.filter(it => it != left_out), link)
+      )
+      expect sheet.link(link.child, link.parent)
+      families.retain(family => family.parent(link.child) == link.parent)
+    }
+  }
+}
