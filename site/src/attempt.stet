@@ -4,7 +4,13 @@ import ./rules/sheet { Sheet }
 
 // `is_proclaimed` says that this very sheet has been put to the herald. The verdict isn't saved,
 // since it can be worked out again.
-pub data Attempt { sheet: Sheet? = none, is_proclaimed: Bool = false, refusals: Size = 0 }
+pub data Attempt {
+  sheet: Sheet? = none,
+  is_proclaimed: Bool = false,
+  refusals: Size = 0,
+  hints: Size = 0,
+}
+
 pub Attempt is Json
 
 // A saved sheet of some other size can't be for this puzzle.
@@ -13,5 +19,7 @@ pub fn Attempt.sheet_for(self, size: Int) -> Sheet {
 }
 
 pub fn Attempt.summary(self) -> Text {
-  if @refusals == 0 { "Solved at the first try." } else { "Solved in {@refusals + 1} tries." }
+  tries: Text = if @refusals == 0 { "at the first try" } else { "in {@refusals + 1} tries" }
+  help: Text = if @hints == 0 { "no hints" } else { @hints.with_noun("hint", "hints") }
+  "Solved {tries}, with {help}."
 }

@@ -21,7 +21,7 @@ test "a solved puzzle stays solved, and says how many tries it took" {
   tab.click("Start over")
   solve(tab)
   tab.reload()
-  expect herald_says(tab) == ["Long live King Fulk!", "Solved in 2 tries."]
+  expect herald_says(tab) == ["Long live King Fulk!", "Solved in 2 tries, with no hints."]
   expect wearer(tab) == "Fulk" and tab.count(css(".confetti")) == 0
 }
 
@@ -47,5 +47,5 @@ test "a puzzle can be solved even when nothing can be saved" {
   tab = open_tab(swanfell)
   tab.set_storage_full(true)
   solve(tab)
-  expect herald_says(tab) == ["Long live King Fulk!", "Solved at the first try."]
+  expect herald_says(tab) == ["Long live King Fulk!", "Solved at the first try, with no hints."]
 }

@@ -1,11 +1,13 @@
 // The state of one puzzle as it's being played.
 import storage
+import worker
 import extra/undo
 import widgets/toasts
 import ./address { PuzzleId }
 import ./attempt { Attempt }
 import ./procession { procession }
 import ./rules/chronicle { Dispute }
+import ./rules/hint { Hint, next_hint }
 import ./rules/puzzle { Puzzle }
 import ./rules/sheet { Link, Sheet }
 import ./rules/tree { Person, founder }
@@ -20,11 +22,10 @@ pub helper game(id: PuzzleId) {
   pub live next_puzzle = shelf.next_unsolved(id)
   pub live roll = @chronicle.roll()
 
-  // Undo mustn't take back what was done in another tab.
   var history = undo.History<Sheet>.new()
 
   live saved =
-    storage.slot("{id.level.name}-{id.dynasty}", Attempt {}, on.outside_change: @history.clear())
+    storage.slot("{id.level.name}-{id.dynasty}", Attempt {}, on.outside_change: follow_other_tab())
 
   pub live attempt = @saved.value
   pub live sheet = @attempt.sheet_for(id.level.size)
@@ -57,6 +58,9 @@ pub helper game(id: PuzzleId) {
     @dispute?.claimant else founder
   }
 
+  pub var hint: Hint? = none
+  pub live is_thinking = ask_for_hint.running
+
   // Every edit of the sheet comes through here, and is one step for Undo.
   fn write(take next: Sheet) {
     if next == @sheet { return }
@@ -64,8 +68,9 @@ pub helper game(id: PuzzleId) {
     show(next)
   }
 
-  // A verdict is about one sheet, so it goes when that changes.
+  // A verdict or a hint is about one sheet, so it goes when that changes.
   fn show(take next: Sheet) {
+    drop_hint()
     @saved.set(Attempt { ..@attempt, sheet: next, is_proclaimed: false })
   }
 
@@ -109,7 +114,35 @@ pub helper game(id: PuzzleId) {
     if @history.redo(edit next) { show(next) }
   }
 
+  // A hint for a large family can take a second or two to find, so a worker does it.
+  pub action ask_for_hint() {
+    skip if running
+
+    (asked, work) = (@puzzle, @sheet)
+    @hint = await worker.run(() => next_hint(asked, work)) else next_hint(asked, work)
+    @saved.set(Attempt { ..@attempt, hints: @attempt.hints + 1 })
+  }
+
+  pub fn follow_hint() {
+    given = @hint else return
+    var next = copy @sheet
+    given.apply(@puzzle, edit next)
+    write(next)
+  }
+
+  fn drop_hint() {
+    ask_for_hint.stop()
+    @hint = none
+  }
+
+  // Undo mustn't take back what was done there.
+  fn follow_other_tab() {
+    @history.clear()
+    drop_hint()
+  }
+
   pub fn proclaim() {
+    drop_hint()
     is_right = judge(@puzzle, @family) is :solved
     refusals = @attempt.refusals + (if is_right { 0 } else { 1 })
     @saved.set(Attempt { ..@attempt, is_proclaimed: true, refusals })

@@ -33,6 +33,19 @@ pub fn next_hint(puzzle: Puzzle, sheet: Sheet) -> Hint {
   :wrong_order(misranked else return :ready)
 }
 
+// Returns the child whose row of the grid the hint is about, if it's about one.
+pub fn Hint.child(self) -> Person? {
+  match self {
+    :wrong_tick(child) => child
+    :wrong_cross(link) | :deduction(link, _) => link.child
+    :wrong_order(_) | :ready => none
+  }
+}
+
+pub fn Hint.cites(self, remark_number: Int) -> Bool {
+  self is :deduction(_, cited) and cited.has(remark_number)
+}
+
 // Does what the hint points to.
 pub fn Hint.apply(self, puzzle: Puzzle, edit sheet: Sheet) {
   match self {

@@ -28,6 +28,9 @@ tbody td { border: 1px solid var(--rule) }
 tbody td.same { background: var(--rule) }
 tbody tr:is(:hover, :has(:focus-visible)) th { color: var(--rubric); text-decoration: underline }
 
+.hinted { outline: 3px solid var(--gold) }
+.hinted > * { background: var(--gold-wash) }
+
 .square {
   position: relative;
   display: flex;

@@ -58,7 +58,10 @@ pub view Grid(game: game, pen: Pen) {
     </thead>
     <tbody>
       for child in @children {
-        <tr class.settled={game.sheet.parents[child] is not none}>
+        <tr
+          class.hinted={game.hint is some(hint) and hint.child() == child}
+          class.settled={game.sheet.parents[child] is not none}
+        >
           <th scope="row">
             <div>
               <span>{game.cast.name(child)}</span><Portrait royal={game.cast.royals[child]}/>

@@ -2,28 +2,55 @@
 import icons { Icon }
 import ../game { game }
 import ../shelf
+import ../words/advice { advice }
 import ../words/sentences { capitalized, explain_dispute, narrate, remark_clause }
 import ./prose { Prose }
 
 pub view Herald(game: game) {
+  live is_refused = game.verdict is not none and not game.is_solved and game.hint is none
+
   // The focus falls back to this box when the button that had it goes.
-  <div tabindex="-1" class="herald" class.refused={game.verdict is not none and not game.is_solved}>
-    <div class="message" role="status"><Message game={game}/></div>
-    <div class="buttons">
-      if game.verdict is none {
-        <Button class="gilt" disabled={not game.is_complete} on.press={game.proclaim()}>
-          <Icon name={icons.crown}/>"Proclaim this tree"
-        </Button>
-      } else if game.parade_moment is not none {
-        <Button on.press={game.skip_parade()}>"Skip"</Button>
-      } else if game.is_solved {
-        <Button on.press={game.replay()}><Icon name={icons.rotate_ccw}/>"Replay"</Button>
-        if game.next_puzzle is some(next) {
-          <Button class="gilt" on.press={shelf.open(next)}>"Next dynasty"</Button>
-        }
+  <div tabindex="-1" class="herald" class.refused={@is_refused}>
+    <div class="message" role="status">
+      if game.is_thinking {
+        <p>"The archivist is searching the rolls…"</p>
+      } else if game.hint is some(hint) {
+        <p><Prose text={advice(game.cast, game.sheet, hint)} cast={game.cast}/></p>
+      } else {
+        <Message game={game}/>
       }
     </div>
+    <div class="buttons">
+      if game.is_solved { <SolvedButtons game={game}/> } else { <WorkingButtons game={game}/> }
+    </div>
   </div>
+}
+
+view WorkingButtons(game: game) {
+  if game.hint is none {
+    <Button disabled={game.is_thinking} on.press={game.ask_for_hint()}>
+      <Icon name={icons.lightbulb}/>"Hint"
+    </Button>
+  } else if game.hint != :ready {
+    <Button on.press={game.follow_hint()}>"Do it for me"</Button>
+  }
+  if game.verdict is none {
+    <Button class="gilt" disabled={not game.is_complete} on.press={game.proclaim()}>
+      <Icon name={icons.crown}/>"Proclaim this tree"
+    </Button>
+  }
+}
+
+view SolvedButtons(game: game) {
+  if game.parade_moment is not none {
+    <Button on.press={game.skip_parade()}>"Skip"</Button>
+    return
+  }
+
+  <Button on.press={game.replay()}><Icon name={icons.rotate_ccw}/>"Replay"</Button>
+  if game.next_puzzle is some(next) {
+    <Button class="gilt" on.press={shelf.open(next)}>"Next dynasty"</Button>
+  }
 }
 
 // These buttons take each other's places, so the second half of a double-click is ignored.

@@ -32,3 +32,4 @@ cite { margin-right: 0.2em; font-style: normal; font-variant: small-caps; font-w
 .agrees .seal { border: 0; background: var(--good) }
 .disagrees .seal { border: 0; background: var(--bad) }
 .disagrees { border-color: var(--bad); background: var(--bad-wash) }
+.hinted { border-color: var(--gold); background: var(--gold-wash); box-shadow: 0 0 0 2px var(--gold) }

@@ -21,7 +21,7 @@ pub view Whispers(game: game) {
       for at, remark in game.puzzle.evidence.gossip key at {
         voice = game.cast.voice(at)
         so_far = standing(remark, game.sheet)
-        <li class={so_far.name}>
+        <li class={so_far.name} class.hinted={game.hint is some(hint) and hint.cites(at)}>
           <div>
             <small><cite>{voice.title}</cite>" {voice.opening}"</small>
             <p><Prose text="{remark_clause(game.cast, remark)}." cast={game.cast}/></p>
