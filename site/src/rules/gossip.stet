@@ -25,10 +25,6 @@ pub fn Fact.other(self) -> Person? {
   }
 }
 
-pub fn Remark.mentions(self, person: Person) -> Bool {
-  @subject == person or @fact.other() == person
-}
-
 // Every fact is a test of its subject's place against one other seat at a time. So once part of a
 // tree has broken a remark, adding more people can't mend it.
 fn Fact.allows(self, own: [Int], seat: Seat) -> Bool {

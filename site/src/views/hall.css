@@ -11,3 +11,4 @@
 }
 
 .hall h2 { color: var(--gold); font-size: 1.35rem; text-align: center }
+p { margin: 0; color: #b9c3dd; font-size: 0.85rem; font-style: italic; line-height: 1.1; text-align: center }

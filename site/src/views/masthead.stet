@@ -7,7 +7,7 @@ import ../shelf
 import ./portrait { Crown }
 
 pub view Masthead(id: PuzzleId) {
-  <header class="masthead dark">
+  <header class="masthead">
     <h1><svg viewBox="-22 -29 44 33" aria-hidden="true"><Crown/></svg>"The Order of the Crown"</h1>
     <tabs.Tabs
       id="levels"

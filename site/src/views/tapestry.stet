@@ -1,51 +1,56 @@
 // The picture of the player's family tree, which assembles as the grid is filled.
 import ../game { game }
-import ../layout { Layout, Spot, descent_path }
+import ../layout { Layout }
 import ../rules/tree { Person, founder }
+import ../words/kin { relation_on }
 import ../words/sentences { describe_family }
 import ./confetti { Confetti }
-import ./portrait { Crown, Face }
+import ./figure { Descent, Figure, Halo, Placed }
+import ./portrait { Crown }
 
 pub view Tapestry(game: game) {
   live picture = Layout(game.sheet, game.roll)
 
+  // Everyone who's joined to this person is labeled with what they are to them.
+  var chosen: Person? = none
+
   <svg
     class="tapestry"
     viewBox="0 0 {layout.width} {layout.height}"
-    role="img"
+    role="group"
     aria-label="Your family tree. {describe_family(game.cast, game.sheet, game.roll)}"
   >
     if not @picture.bench.is_empty() { <Bench top={@picture.bench_top}/> }
+    if @picture.bench.size == game.roll.size - 1 {
+      <Welcome y={@picture.spots[founder].y + 108.0}/>
+    }
     for child in game.roll {
       parent = game.sheet.parents[child] else continue
-      <path
-        class="descent"
+      <Descent
+        parent={@picture.spots[parent]}
+        child={@picture.spots[child]}
         data-child={game.cast.name(child)}
-        d={descent_path(@picture.spots[parent], @picture.spots[child])}
       />
     }
     for person in game.roll {
       <Placed spot={@picture.spots[person]} data-name={game.cast.name(person)}>
-        <Figure game={game} person={person} is_waiting={@picture.bench.has(person)}/>
+        // A branch that isn't joined to the founder hangs from a loose thread.
+        if game.sheet.unplaced().has(person) and not @picture.bench.has(person) {
+          <path class="loose" d="M0-32V-58"/>
+        }
+        <Member game={game} person={person} chosen={edit @chosen}/>
       </Placed>
     }
-    <Placed spot={@picture.spots[game.wearer]} data-wearer={game.cast.name(game.wearer)}>
+    <Placed
+      class="wearer"
+      spot={@picture.spots[game.wearer]}
+      data-wearer={game.cast.name(game.wearer)}
+    >
       // A new key starts the hop afresh for each wearer.
       <g key={game.wearer} class="hop"><Crown/></g>
     </Placed>
     if game.is_celebrating { <Confetti/> }
   </svg>
-}
-
-view Placed(spot: Spot, children: view(), ...g) {
-  <g
-    class="placed"
-    style.translate="{spot.x.round_to(1)}px {spot.y.round_to(1)}px"
-    style.scale={spot.scale}
-    ...
-  >
-    children()
-  </g>
 }
 
 view Bench(top: F64) {
@@ -55,29 +60,46 @@ view Bench(top: F64) {
   </g>
 }
 
-view Figure(game: game, person: Person, is_waiting: Bool) {
-  live reign = game.chronicle.reigns().find_where(reign => reign.monarch == person)
-  live is_dead = game.moment is some(moment) and game.chronicle.is_dead(person, moment)
+view Welcome(y: F64) {
+  <g class="welcome" transform="translate({layout.width / 2.0} {y})">
+    <text>"Only the founder’s place is known."</text>
+    <text y="28">"Tick a square in the grid, and the tree will grow here."</text>
+  </g>
+}
+
+view Member(game: game, person: Person, edit chosen: Person?) {
+  live relation =
+    @chosen.map(other => relation_on(game.sheet, game.cast, person, other) else "") else ""
+  live halo: Halo = match game.dispute {
+    some(dispute) if dispute.claimant == person => :claimant
+    some(dispute) if dispute.crowned == person => :crowned
+    else => if @chosen == person { :chosen } else { :bare }
+  }
+
+  fn toggle() {
+    @chosen = if @chosen == person { none } else { person }
+  }
 
   <g
-    class="figure"
-    class.dead={@is_dead}
-    class.claimant={game.dispute?.claimant == person}
-    class.crowned={game.dispute?.crowned == person}
+    class="member"
+    role="button"
+    tabindex="0"
+    aria-label="{game.cast.name(person)}’s relatives"
+    aria-description={@relation}
+    aria-pressed={@chosen == person}
+    on.click={toggle()}
+    on.keydown.enter={toggle()}
+    on.keydown.space.prevent={toggle()}
   >
-    // A branch that isn't joined to the founder hangs from a loose thread.
-    if person != founder and game.sheet.parents[person] is none and not is_waiting {
-      <path class="loose" d="M0-32V-58"/>
-    }
-    <circle class="halo" r="33"/>
-    <g class="likeness"><Face royal={game.cast.royals[person]}/></g>
-    if @reign is some(at) {
-      <g class="reign" transform="translate(26 18)">
-        <circle r="10"/><text y="5">"{at + 1}"</text>
-      </g>
-    }
-    <text class="name" y="49">
-      if @is_dead { "†" } {game.cast.name(person)}
-    </text>
+    <Figure
+      royal={game.cast.royals[person]}
+      name={game.cast.name(person)}
+      number={game.chronicle.reigns()
+        .find_where(reign => reign.monarch == person)
+        .map(at => at + 1)}
+      note={@relation}
+      halo={@halo}
+      is_dead={game.moment is some(moment) and game.chronicle.is_dead(person, moment)}
+    />
   </g>
 }

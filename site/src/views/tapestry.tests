@@ -44,3 +44,16 @@ test "a monarch is numbered by their reign" {
   expect tab.texts(css("[data-name=Ivo] .reign")) == ["4"]
   expect tab.count(css("[data-name=Hilda] .reign")) == 0
 }
+
+test "choosing a face labels those who are joined to it, and keeps up with the grid" {
+  tab = open_tab(swanfell)
+  tick(tab, [("Joan", "Wystan"), ("Leofric", "Wystan"), ("Cecily", "Ivo")])
+  tab.click("Cecily’s relatives")
+  expect tab.texts(css(".note")) == ["father"]
+  tick(tab, [("Ivo", "Leofric")])
+
+  // These are Wystan, whose label takes two lines, and then Joan, Leofric and Ivo.
+  expect tab.texts(css(".note")) == ["great-", "grandfather", "great-aunt", "grandfather", "father"]
+  tab.press_in("Cecily’s relatives", "enter")
+  expect tab.texts(css(".note")) == []
+}

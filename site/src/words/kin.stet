@@ -1,6 +1,7 @@
 // The English for how people are related.
 import ../rules/place { Kinship }
-import ../rules/tree { Person }
+import ../rules/sheet { Sheet }
+import ../rules/tree { Person, seat_of }
 import ./cast { Cast }
 
 const ordinals: List<Text> = ["first", "second", "third", "fourth", "fifth"]
@@ -18,6 +19,14 @@ pub fn kin_word(cast: Cast, person: Person, kinship: Kinship) -> Text {
     (up, 1) => greats(up - 2) + cast.word(person, "niece", "nephew")
     (up, down) => "{ordinal(min(up, down) - 1)} cousin{removal((up - down).abs())}"
   }
+}
+
+// Says what the sheet makes this person to the other, if they're two people whom it has joined.
+pub fn relation_on(sheet: Sheet, cast: Cast, person: Person, other: Person) -> Text? {
+  if person == other { return none }
+  branch = sheet.branch(sheet.head_of(person))
+  (own, theirs) = (try seat_of(branch, person), try seat_of(branch, other))
+  kin_word(cast, person, place.kinship(own.place, theirs.place))
 }
 
 fn lineal(generations: Int, word: Str) -> Text {
