@@ -1,5 +1,4 @@
 import router
-import widgets/tabs
 import widgets/toasts
 import widgets/tooltips
 import ./address { PuzzleId }
@@ -22,7 +21,7 @@ view Page() {
   }
 
   <Masthead id={@id}/>
-  <main><tabs.Panel id="levels"><Board key={@id} id={@id}/></tabs.Panel></main>
+  <main><Board key={@id} id={@id}/></main>
   <toasts.ToastList/>
   <tooltips.Tooltips/>
 }

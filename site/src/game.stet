@@ -118,6 +118,7 @@ pub helper game(id: PuzzleId) {
   pub action ask_for_hint() {
     skip if running
 
+    if @is_solved or @hint is not none { return }
     (asked, work) = (@puzzle, @sheet)
     @hint = await worker.run(() => next_hint(asked, work)) else next_hint(asked, work)
     @saved.set(Attempt { ..@attempt, hints: @attempt.hints + 1 })

@@ -1,6 +1,9 @@
 // One puzzle, with its evidence and the player's work.
+import widgets/shortcuts
+import widgets/tabs
 import ../address { PuzzleId }
 import ../game { game }
+import ../keys
 import ./desk { Desk }
 import ./hall { Hall }
 import ./timeline { Timeline }
@@ -8,14 +11,24 @@ import ./whispers { Whispers }
 
 pub view Board(id: PuzzleId) {
   live play = game(id)
+  var listener = shortcuts.Listener()
+
+  fn obey(event: KeyEvent) {
+    order = @listener.press(event, keys.commands) else return
+    match order {
+      :undo => @play.undo()
+      :redo => @play.redo()
+      :hint => @play.ask_for_hint()
+    }
+  }
 
   <title>"The House of {@play.cast.house} · The Order of the Crown"</title>
-  <div class="board">
+  <tabs.Panel id="levels" class="board" on.keydown={obey(event)}>
     <div class="across">
       <Timeline chronicle={@play.chronicle} cast={@play.cast} now={@play.moment}/>
     </div>
     <Whispers game={@play}/>
     <Desk game={@play}/>
     <div class="last"><Hall game={@play}/></div>
-  </div>
+  </tabs.Panel>
 }

@@ -40,11 +40,12 @@ pub view Figure(
     <text class="name" y="49">
       if is_dead { "†" } {name}
     </text>
-    for at, line in wrapped(note) key at { <text class="note" y={64 + at * 14}>{line}</text> }
+    note_top = if name.is_empty() { 50 } else { 64 }
+    for at, line in wrapped(note) key at { <text class="note" y={note_top + at * 14}>{line}</text> }
   </g>
 }
 
-const longest_line = 15
+const longest_line = 17
 
 // Breaks a long relation in two, after "cousin" or the last "great-".
 fn wrapped(note: Str) -> List<Text> {

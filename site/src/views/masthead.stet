@@ -4,9 +4,12 @@ import widgets/tabs
 import ../address { PuzzleId }
 import ../rules/level { Level }
 import ../shelf
+import ./help { Help }
 import ./portrait { Crown }
 
 pub view Masthead(id: PuzzleId) {
+  var is_helping = false
+
   <header class="masthead">
     <h1><svg viewBox="-22 -29 44 33" aria-hidden="true"><Crown/></svg>"The Order of the Crown"</h1>
     <tabs.Tabs
@@ -37,7 +40,11 @@ pub view Masthead(id: PuzzleId) {
       </span>
       <Step label="Following dynasty" to={id.plus(1)}><Icon name={icons.chevron_right}/></Step>
     </nav>
+    <button class="ghost" on.click={@is_helping = true}>
+      <Icon name={icons.scroll_text}/>"How to play"
+    </button>
   </header>
+  if @is_helping { <Help on.close={@is_helping = false}/> }
 }
 
 view Step(label: Str, to: PuzzleId?, children: view()) {

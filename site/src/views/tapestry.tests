@@ -52,8 +52,8 @@ test "choosing a face labels those who are joined to it, and keeps up with the g
   expect tab.texts(css(".note")) == ["father"]
   tick(tab, [("Ivo", "Leofric")])
 
-  // These are Wystan, whose label takes two lines, and then Joan, Leofric and Ivo.
-  expect tab.texts(css(".note")) == ["great-", "grandfather", "great-aunt", "grandfather", "father"]
+  // These are Wystan, Joan, Leofric and Ivo.
+  expect tab.texts(css(".note")) == ["great-grandfather", "great-aunt", "grandfather", "father"]
   tab.press_in("Cecily’s relatives", "enter")
   expect tab.texts(css(".note")) == []
 }

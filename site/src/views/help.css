@@ -1,0 +1,20 @@
+.help { width: min(58rem, 100vw - 1rem); max-width: none; background: var(--vellum); color: var(--ink) }
+.halves { display: grid; grid-template-columns: repeat(auto-fit, minmax(min(20rem, 100%), 1fr)); gap: 0 1.5rem; align-items: start }
+
+h2, h3 { color: var(--rubric); font-variant: small-caps }
+.help h2 { font-size: 1.5rem }
+h2:focus { outline: none }
+h3 { margin: 0.6rem 0 0.1rem; font-size: 1.1rem }
+p, ul { margin: 0 0 0.4rem; line-height: 1.35 }
+ul { padding-left: 1.1rem; list-style: disc }
+li { margin: 0.15rem 0 }
+
+figure { margin: 0 }
+svg { display: block; width: 100%; border-radius: 10px; background: var(--night) }
+svg :global(.note) { font-size: 17px }
+figcaption { margin-top: 0.3rem; color: var(--faded-ink); font-style: italic; text-align: center }
+
+.help :global(.shortcuts) { margin-top: 0.6rem }
+@media (hover: none) and (pointer: coarse) {
+  .help :global(.shortcuts) { display: none }
+}

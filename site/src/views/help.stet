@@ -1,0 +1,82 @@
+// The rules, with a sample family that shows the order of succession and the words for relatives.
+import widgets/dialog
+import widgets/shortcuts
+import ../keys
+import ../layout { Layout }
+import ../rules/sheet { Sheet }
+import ../words/cast { Cast }
+import ../words/kin { relation_on }
+import ./figure { Descent, Figure, Placed }
+
+pub view Help(on.close) {
+  <dialog.Dialog class="help" aria-labelledby="help-title" on.close={on.close()}>
+    <h2 id="help-title" tabindex="-1" autofocus>"How to play"</h2>
+    <div class="halves">
+      <div>
+        <p>
+          "The royal family tree has been lost. Rebuild it from who reigned, who died and what the servants say. Exactly one tree fits, and the faces are no clue."
+        </p>
+        <h3>"The law"</h3>
+        <ul>
+          <li>"Everyone but the founder has one royal parent."</li>
+          <li>
+            "The crown passes to the eldest child’s whole line before any younger sibling’s. Daughters and sons count alike."
+          </li>
+          <li>
+            "The dead are skipped, but their children keep their claim. Anyone who hasn’t died yet counts as living."
+          </li>
+        </ul>
+        <h3>"Your part"</h3>
+        <p>
+          "Tick each royal’s parent in the grid, drag siblings into order of birth, and proclaim your tree. To rule a square out, right-click it or press X."
+        </p>
+        <p>"Watch the uncrowned. They stood behind every monarch who reigned while they lived."</p>
+        <shortcuts.Sheet commands={keys.commands}/>
+      </div>
+      <figure>
+        <SampleFamily/>
+        <figcaption>
+          "Elder siblings are on the left, and the numbers are the order of succession."
+        </figcaption>
+      </figure>
+    </div>
+    <footer><button class="primary" on.click={on.close()}>"To the archives"</button></footer>
+  </dialog.Dialog>
+}
+
+// The sample's people are numbered in order of succession. This has the parent of each after the
+// founder.
+const sample_parents = [0, 1, 2, 2, 4, 1, 6, 0, 8, 9]
+const you = 3
+
+fn sample_sheet() -> Sheet {
+  var sheet = Sheet(sample_parents.size + 1)
+  for at, parent in sample_parents { _ = sheet.link(at + 1, parent) }
+  sheet
+}
+
+view SampleFamily() {
+  (sheet, cast) = (sample_sheet(), Cast(:chancellor, 0))
+  spots = Layout(sheet, sheet.people()).spots
+
+  <svg
+    viewBox="0 0 {layout.width} {layout.height}"
+    role="img"
+    aria-label="A sample family. A great-aunt is a grandparent’s sister. First cousins share a grandparent, and second cousins a great-grandparent."
+  >
+    for at, parent in sample_parents key at {
+      <Descent parent={spots[parent]} child={spots[at + 1]}/>
+    }
+    for person in sheet.people() {
+      <Placed spot={spots[person]}>
+        <Figure
+          royal={cast.royals[person]}
+          name={if person == you { "You" } else { "" }}
+          number={person + 1}
+          note={relation_on(sheet, cast, person, you) else ""}
+          halo={if person == you { :chosen } else { :bare }}
+        />
+      </Placed>
+    }
+  </svg>
+}

@@ -1,0 +1,20 @@
+import test_tabs { open_tab, role }
+import ../court { swanfell }
+
+with test_tabs
+
+test "the help opens and closes" {
+  tab = open_tab(swanfell)
+  tab.click("How to play")
+  expect tab.is_visible(role(:dialog))
+  tab.click("To the archives")
+  expect not tab.is_visible(role(:dialog))
+  tab.click("How to play")
+  tab.press("escape")
+  expect not tab.is_visible(role(:dialog))
+}
+
+test "the sample family's numbers are its order of succession" {
+  sheet = sample_sheet()
+  expect sheet.branch(0).map(seat => seat.person) == sheet.people()
+}
