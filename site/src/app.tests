@@ -31,3 +31,9 @@ test "a newcomer whose address names no puzzle gets the first one" {
     expect open_tab("/{query}").is_visible("The House of Goldwick")
   }
 }
+
+test "the page counts the trees that the gossip rules out" {
+  // Seven people make 132 shapes. Cecily has 3 gaps behind Leofric, and Hilda then has 4.
+  expect open_tab(swanfell).texts(css(".odds"))
+    == ["The chronicle alone allows 1,584 trees. With this gossip, just one remains."]
+}

@@ -33,3 +33,5 @@ cite { margin-right: 0.2em; font-style: normal; font-variant: small-caps; font-w
 .disagrees .seal { border: 0; background: var(--bad) }
 .disagrees { border-color: var(--bad); background: var(--bad-wash) }
 .hinted { border-color: var(--gold); background: var(--gold-wash); box-shadow: 0 0 0 2px var(--gold) }
+
+.odds { margin-top: 0.6rem; color: var(--faded-ink); font-size: 0.88rem; font-style: italic; line-height: 1.25 }

@@ -1,6 +1,7 @@
 // The court's gossip, who said it, and whether the player's tree agrees so far.
 import icons { Icon }
 import ../game { game }
+import ../rules/census { count_trees }
 import ../rules/verdict { Standing, standing }
 import ../words/sentences { remark_clause }
 import ./prose { Prose }
@@ -33,5 +34,8 @@ pub view Whispers(game: game) {
         </li>
       }
     </ul>
+    <p class="odds">
+      "The chronicle alone allows {count_trees(game.chronicle).with_commas()} trees. With this gossip, just one remains."
+    </p>
   </section>
 }
