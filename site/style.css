@@ -5,7 +5,7 @@
 :root {
   --font-sans: "Iowan Old Style", "Palatino Linotype", Palatino, "Book Antiqua", Georgia, "Liberation Serif", serif;
   --font-heading: var(--font-sans);
-  --font-size: 16px;
+  --font-size: 1rem;
   --radius: 8px;
 
   --parchment: light-dark(#efe3c8, #191513);
@@ -22,6 +22,10 @@
   --night: #182444;
 }
 
+@media (min-width: 1700px) and (min-height: 900px) {
+  html { font-size: 115% }
+}
+
 html, body {
   background: var(--parchment);
   color: var(--ink);
@@ -29,7 +33,7 @@ html, body {
 
 .panel {
   min-width: 0;
-  padding: 0.75rem 1rem 1rem;
+  padding: 0.75rem clamp(0.75rem, 2vw, 1rem) 1rem;
   border: 1px solid var(--rule);
   border-radius: 10px;
   background: var(--vellum);

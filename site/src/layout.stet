@@ -14,10 +14,10 @@ const face_height = 52.0
 const margin = 14.0
 const largest_scale = 1.4
 const widest_spread = 1.5
-const bench_scale = 0.8
+const bench_scale = 0.95
 const bench_seats = 7
-const bench_row_height = 76.0
-const bench_title_height = 26.0
+const bench_row_height = 88.0
+const bench_title_height = 28.0
 
 // This is the middle of someone's face, and how large they're drawn.
 pub data Spot { x: F64, y: F64, scale: F64 }
@@ -93,7 +93,7 @@ fn fit(cells: [Cell], columns: F64, bottom: F64, edit spots: List<Spot>) {
 
 fn seat_bench(bench: [Person], rows: Int, top: F64, edit spots: List<Spot>) {
   if bench.is_empty() { return }
-  var y = top + bench_title_height + 28.0
+  var y = top + bench_title_height + 34.0 * bench_scale
   for row in bench.chunks(bench.size.ceil_div(rows)) {
     for seat, person in row {
       from_middle = F64(seat) - F64(row.size - 1) / 2.0

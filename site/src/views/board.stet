@@ -29,6 +29,6 @@ pub view Board(id: PuzzleId) {
     </div>
     <Whispers game={@play}/>
     <Desk game={@play}/>
-    <div class="last"><Hall game={@play}/></div>
+    <Hall game={@play}/>
   </tabs.Panel>
 }

@@ -1,4 +1,4 @@
-import test_tabs { becomes_true, open_tab, wait }
+import test_tabs { becomes_true, css, open_tab, wait }
 import ../court { herald_says, marked, solve, square, swanfell, tick }
 
 with test_tabs
@@ -23,4 +23,30 @@ test "H asks for a hint, which is counted once, and never after the puzzle is so
   tab.press_in(square("Joan", "Wystan"), "h")
   wait(1s)
   expect herald_says(tab) == ["Long live King Fulk!", "Solved at the first try, with 1 hint."]
+}
+
+test "the largest puzzle fits across a phone, a tablet and a laptop" {
+  set_time_limit(120s)
+  tab = open_tab("/?level=chancellor&dynasty=1")
+  for width in [360, 760, 1100, 1440] {
+    tab.resize(width, 800)
+    expect not tab.overflows_horizontally(css("html"))
+    expect not tab.overflows_horizontally(css(".desk"))
+      and not tab.overflows_horizontally(css(".timeline"))
+  }
+}
+
+test "on a phone, the next dynasty opens at the top of the page" {
+  tab = open_tab(swanfell)
+  tab.resize(390, 700)
+  solve(tab)
+  expect tab.bounding_box(css("h1")).y < 0.0
+  tab.click("Next dynasty")
+  wait(1s)
+  expect tab.bounding_box(css("h1")).y >= 0.0
+}
+
+test "random clicks, keys and reloads never break the page" {
+  set_time_limit(120s)
+  open_tab(swanfell).run_random_steps(60)
 }

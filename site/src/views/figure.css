@@ -11,7 +11,7 @@
 }
 
 text { fill: #f7edd3; text-anchor: middle }
-.name { font-size: 18px; font-weight: bold }
+.name { font-size: 20px; font-weight: bold }
 .note { fill: #a9dcff; stroke: var(--night); stroke-width: 4; stroke-linejoin: round; paint-order: stroke; font-size: 15px; font-style: italic }
 
 .reign circle { fill: var(--gold); stroke: var(--night); stroke-width: 2 }

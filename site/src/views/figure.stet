@@ -37,10 +37,10 @@ pub view Figure(
     if number is some(shown) {
       <g class="reign" transform="translate(26 18)"><circle r="10"/><text y="5">"{shown}"</text></g>
     }
-    <text class="name" y="49">
+    <text class="name" y="50">
       if is_dead { "†" } {name}
     </text>
-    note_top = if name.is_empty() { 50 } else { 64 }
+    note_top = if name.is_empty() { 50 } else { 66 }
     for at, line in wrapped(note) key at { <text class="note" y={note_top + at * 14}>{line}</text> }
   </g>
 }

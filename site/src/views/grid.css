@@ -59,3 +59,10 @@ tbody tr:is(:hover, :has(:focus-visible)) th { color: var(--rubric); text-decora
 }
 
 @keyframes stamp { from { scale: 1.8; opacity: 0 } }
+
+/* On a phone, the squares need the room more than the second set of faces does. */
+@container (max-width: 23rem) {
+  .grid { --names: 3.75rem }
+  tbody th :global(.portrait) { display: none }
+  .corner { padding-right: 0.2rem }
+}

@@ -4,7 +4,7 @@ import ./herald { Herald }
 import ./tapestry { Tapestry }
 
 pub view Hall(game: game) {
-  <section id="hall" class="panel hall dark" aria-labelledby="hall-title">
+  <section class="panel hall dark" aria-labelledby="hall-title">
     <h2 id="hall-title">"The House of {game.cast.house}"</h2>
     <p>"Choose a face to see how the others are related."</p>
     <Tapestry game={game}/>

@@ -23,5 +23,6 @@ p { margin: 0 }
 
 .buttons { display: flex; gap: 0.4rem }
 .buttons:empty { display: none }
-.gilt { border-color: #f6d879; background: linear-gradient(#f3cd63, #d9a52e); color: #2c1d05; font-weight: bold }
-.gilt:not(:disabled):hover { filter: brightness(1.08) }
+.buttons button { border-color: #8793b866; background: #ffffff14; color: inherit }
+.buttons button:not(:disabled):hover { filter: brightness(1.15) }
+.buttons .gilt:not(:disabled) { border-color: #f6d879; background: linear-gradient(#f3cd63, #d9a52e); color: #2c1d05; font-weight: bold }

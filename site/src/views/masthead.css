@@ -4,7 +4,7 @@
   align-items: center;
   justify-content: center;
   gap: 0.1rem 1.25rem;
-  padding: 0.3rem max(clamp(0.4rem, 1.5vw, 1.25rem), 50vw - 760px);
+  padding: 0.3rem max(clamp(0.4rem, 1.5vw, 1.25rem), 50vw - 47.5rem);
   border-bottom: 3px double #d9b45a;
   background: linear-gradient(#741a29, #5a1220);
   color: #fbf0d5;
@@ -44,6 +44,6 @@ nav { display: flex; align-items: center }
 .dynasty { display: flex; align-items: center; justify-content: center; gap: 0.3rem; min-width: 6rem }
 .won { display: flex; color: var(--gold) }
 
-@media (min-width: 900px) {
+@media (min-width: 1000px) {
   h1 { margin-right: auto }
 }

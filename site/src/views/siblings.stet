@@ -13,7 +13,7 @@ pub view Siblings(game: game) {
       if @parents.is_empty() {
         "Siblings will line up here."
       } else {
-        "Drag the eldest to the left."
+        "Drag them into order, eldest first."
       }
     </p>
   </div>

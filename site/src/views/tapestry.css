@@ -5,7 +5,7 @@ text { fill: #b9c3dd; font-style: italic; text-anchor: middle }
 
 .bench { transition: translate 0.5s ease-in-out }
 .bench rect { fill: #0006 }
-.bench text { font-size: 16px }
+.bench text { font-size: 18px }
 
 .loose { stroke: #d9b45a; stroke-width: 2.5; stroke-linecap: round; stroke-dasharray: 1 6 }
 .member { cursor: pointer }

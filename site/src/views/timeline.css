@@ -46,7 +46,16 @@ small { color: var(--faded-ink); font-size: 0.78rem }
 
   h3 { align-self: center; padding-right: 0.5rem }
   ol { grid-area: auto / 2 / auto / -1; grid-template: auto / subgrid }
-  li { grid-area: auto / span var(--span, 1) }
+  li { grid-area: auto / span var(--span, 1); flex-wrap: wrap; align-content: center; row-gap: 0 }
   small { display: block }
   .monarchs li { padding-block: 0.25rem; --portrait-size: 2.25rem }
+}
+
+@media (1100px <= width < 1400px) {
+  .long li { font-size: 0.88rem; --portrait-size: 1.5rem }
+  .long .monarchs li { padding-inline: 0.25rem; --portrait-size: 1.6rem }
+}
+
+@media (1100px <= width < 1250px) {
+  .long :global(.portrait) { display: none }
 }

@@ -12,7 +12,11 @@ pub view Timeline(chronicle: Chronicle, cast: Cast, now: Int?) {
         "The crown passes to the eldest child’s whole line before any younger sibling’s, skipping the dead."
       </p>
     </div>
-    <div class="timeline" style.--moments={chronicle.rulers.size}>
+    <div
+      class="timeline"
+      class.long={chronicle.rulers.size > 8}
+      style.--moments={chronicle.rulers.size}
+    >
       <h3 id="monarchs-title">"Monarchs"</h3>
       <ol class="monarchs" aria-labelledby="monarchs-title">
         for at, reign in chronicle.reigns() key at {

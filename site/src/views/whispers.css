@@ -1,4 +1,4 @@
-.gossip { display: grid; gap: 0.4rem; margin: 0; padding: 0; list-style: none }
+.gossip { display: grid; gap: 0.4rem; margin: 0 0.3rem 0 0; padding: 0; list-style: none }
 
 li {
   position: relative;
@@ -9,7 +9,7 @@ li {
   line-height: 1.25;
 }
 
-p { margin: 0; font-size: 1.02rem }
+p { margin: 0; text-wrap: wrap }
 small { display: block; color: var(--faded-ink); font-size: 0.8rem; font-style: italic }
 cite { margin-right: 0.2em; font-style: normal; font-variant: small-caps; font-weight: bold }
 
