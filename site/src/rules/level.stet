@@ -3,11 +3,11 @@ import json { Json }
 import ./gossip { Fact }
 
 // `uncrowned` is how many of the family never reign.
-pub table Level | title: Str   | size: Int | uncrowned: Int {
-  page          | "Page"       | 5         | 1
-  squire        | "Squire"     | 7         | 2
-  herald        | "Herald"     | 9         | 3
-  chancellor    | "Chancellor" | 11        | 4
+pub table Level | title: Str   | size: Int | uncrowned: Int | max_remarks: Int {
+  page          | "Page"       | 5         | 1              | 4
+  squire        | "Squire"     | 7         | 2              | 6
+  herald        | "Herald"     | 9         | 3              | 8
+  chancellor    | "Chancellor" | 11        | 4              | 9
 }
 
 pub Level is Json

@@ -20,7 +20,18 @@ pub spec fn is_settled(evidence: Evidence, answer: [Seat]) -> Bool {
 
 // The same level and number always give the same puzzle.
 pub fn Puzzle.new(level: Level, number: Int) -> Puzzle {
+  claim result.answer.size == level.size and result.evidence.gossip.size <= level.max_remarks
+
   var rng = random.stream(number, Int(level))
+  loop {
+    puzzle = invent(edit rng, level)
+    if puzzle.evidence.gossip.size <= level.max_remarks { return puzzle }
+  }
+}
+
+fn invent(edit rng: Rng, level: Level) -> Puzzle {
+  claim result.answer.size == level.size
+
   answer = dynasty.invent_family(edit rng, level)
   chronicle = Chronicle.of(answer, dynasty.invent_deaths(edit rng, answer, level))
   var evidence = Evidence { chronicle, gossip: [] }

@@ -44,6 +44,11 @@ test "the larger levels do too" {
   for number in 1..=5 { check_puzzle(:chancellor, number) }
 }
 
+test "a draw that needs too much gossip is thrown away" {
+  // This number's first family needs six remarks for its five people.
+  check_puzzle(:page, 640)
+}
+
 fn check_puzzle(level: Level, number: Int) {
   puzzle = Puzzle(level, number)
   (chronicle, family) = (puzzle.evidence.chronicle, model.from_tree(puzzle.answer))
@@ -51,7 +56,7 @@ fn check_puzzle(level: Level, number: Int) {
   expect chronicle.reigns().size == level.size - level.uncrowned
   expect family.agrees_with(chronicle)
   expect puzzle.evidence.gossip.all(remark => family.bears_out(remark))
-  expect 1 <= puzzle.evidence.gossip.size <= level.size
+  expect 1 <= puzzle.evidence.gossip.size <= level.max_remarks
 }
 
 test "a remark means the same to the plain model, whether it's true or false" (
