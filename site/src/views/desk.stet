@@ -10,7 +10,9 @@ pub view Desk(game: game) {
   <section class="panel desk" aria-labelledby="desk-title">
     <div class="panel-head">
       <h2 id="desk-title">"Who was whose parent?"</h2>
-      <p>"Tick one in each row."</p>
+      <p>
+        if game.is_solved { "Signed and sealed." } else { "Tick one in each row." }
+      </p>
     </div>
     <div class="tools">
       <div class="segmented" role="group" aria-label="Pen">

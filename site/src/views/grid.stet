@@ -113,7 +113,9 @@ view Square(game: game, link: Link, pen: Pen, is_cursor: Bool, on.enter) {
     on.focus={on.enter()}
     on.click={if pen is :parent { game.choose(link) } else { game.rule_out(link) }}
     on.contextmenu.prevent={game.rule_out(link)}
-    on.keydown={if event.key == "x" and not (event.ctrl or event.meta) { game.rule_out(link) }}
+    on.keydown={
+      if event.key is "x" | "X" and not (event.ctrl or event.meta) { game.rule_out(link) }
+    }
   >
     if @mark is :chosen { <Icon name={icons.check}/> }
     if @mark is :crossed { <Icon name={icons.x}/> }

@@ -73,7 +73,8 @@ test "a solved puzzle is locked, until it's started over" {
   tab.press_in(square("Ivo", "Joan"), "enter")
   tab.press("x")
   expect marked(tab, "chosen").has("Ivo, child of Leofric") and marked(tab, "crossed") == []
-  expect tab.is_disabled("Undo")
+  expect tab.is_disabled("Undo") and tab.is_visible("Signed and sealed.")
+  expect tab.count(css(".brood[inert]")) == 2
   tab.click("Start over")
   expect herald_says(tab) == ["6 royals still need a parent."]
 }

@@ -12,7 +12,7 @@ pub view Siblings(game: game) {
     <p>
       if @parents.is_empty() {
         "Siblings will line up here."
-      } else {
+      } else if not game.is_solved {
         "Drag them into order, eldest first."
       }
     </p>
