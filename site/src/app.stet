@@ -1,10 +1,14 @@
 import router
+import site
 import widgets/toasts
 import widgets/tooltips
 import ./address { PuzzleId }
 import ./shelf
 import ./views/board { Board }
 import ./views/masthead { Masthead }
+
+// The page works from any folder of a site.
+const config = site.Config { base: "./" }
 
 view Page() {
   // This is read just once, so that another tab's travels don't change the puzzle in this one.

@@ -81,8 +81,8 @@ fn easiest_deduction(puzzle: Puzzle, sheet: Sheet) -> Hint {
     for link in missing {
       premises = [denial(link)] + cited.map(at => gossip[at]) + ticked
       if rivals.any(rival => premises.all(remark => remark.fits(rival))) { continue }
-      rival =
-        find_rival(Evidence { chronicle, gossip: premises }, []) else return :deduction(link, cited)
+      rival = find_rival(Evidence { chronicle: copy chronicle, gossip: premises }, [])
+        else return :deduction(link, cited)
       rivals.push(rival)
     }
   }
