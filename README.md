@@ -41,7 +41,7 @@ These hold for every puzzle that the page makes.
 
 - That each kind of remark means what its words say, and that the proofs' idea of a tree leaves no family out. A plain model (`rules/model.tests`) tries every family of 5 and of 7, and has to find the same single answer.
 - That the puzzle maker always finishes, and that no remark is needless. The proofs are about calls that return.
-- Reading the player's sheet as a tree, which is what's then judged.
+- Reading the player's sheet as a tree, which is what's then judged, and reading the list of monarchs from the chronicle.
 - Hints, the mark beside each remark, and the count of trees that the chronicle allows. These are compared with the model too.
 - All of the wording, the drawing, the controls and the saving. Page tests play a puzzle that was solved by hand, and read back what's shown. The animations were only looked at.
 

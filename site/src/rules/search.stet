@@ -74,7 +74,6 @@ fn finish_with(edit start: Tree, person: Person, evidence: Evidence, known: [Sea
 
   deepest = start[start.size - 1].place.size + 1
   for generation in 1..deepest + 1 {
-    invariant start == old start
     invariant every family: Tree {
       if is_rival(family, start, evidence, known) and family[start.size].person == person {
         family[start.size].place.size >= generation

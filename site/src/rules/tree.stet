@@ -56,6 +56,8 @@ pub proof fn is_in_order_of_claim(tree: [Seat], size: Int, earlier: Int, later: 
   prove place.parts_ahead_at(last.size - 1, previous, last)
   if earlier < later - 1 {
     is_in_order_of_claim(tree, size, earlier, later - 1)
+
+    // Each is ahead of the next, and being ahead carries along the line.
     place.better_claims_chain(tree[earlier].place, previous, last)
   }
 }
@@ -83,8 +85,6 @@ pub proof fn has_exactly_one_parent(tree: [Seat], size: Int, child: Int) {
 proof fn seats_every_ancestor(tree: [Seat], size: Int, at: Int, generation: Int) {
   require is_tree(tree, size) and 0 <= at < size and 0 <= generation < tree[at].place.size
   claim any ancestor in 0..at { tree[ancestor].place == tree[at].place[..generation] }
-
-  prove tree[at - 1].place[..generation] == tree[at].place[..generation]
 
   if generation < tree[at - 1].place.size { seats_every_ancestor(tree, size, at - 1, generation) }
 }
