@@ -1,5 +1,6 @@
 import test_tabs { css, open_tab }
 import ./court { swanfell }
+import ./words/cast { Cast }
 
 with test_tabs
 
@@ -20,6 +21,8 @@ test "the gossip is listed, with its names picked out" {
     "Joan was Fulk’s elder sister.",
     "Hilda never had children.",
   ]
+  expect tab.texts(css(".gossip cite"))
+    == ["the astrologer", "the minstrel", "the groom", "the cellarer"]
   expect tab.texts(css(".gossip p b"))
     == ["Hilda", "Ivo", "Cecily", "Joan", "Joan", "Fulk", "Hilda"]
 }
@@ -36,4 +39,25 @@ test "the page counts the trees that the gossip rules out" {
   // Seven people make 132 shapes. Cecily has 3 gaps behind Leofric, and Hilda then has 4.
   expect open_tab(swanfell).texts(css(".odds"))
     == ["The chronicle alone allows 1,584 trees. With this gossip, just one remains."]
+}
+
+test "each death is under the reign that it happened in" {
+  tab = open_tab(swanfell)
+  tab.resize(1280, 800)
+  for death, reign in [1, 2, 3, 3, 3, 4, 5] {
+    above = tab.bounding_box(css(".monarchs li:nth-child({reign})"))
+    below = tab.bounding_box(css(".deaths li:nth-child({death + 1})"))
+    expect above.x < below.x + below.width / 2.0 < above.x + above.width
+  }
+}
+
+test "a royal has the same color in the chronicle, the gossip, the grid and the tree" {
+  tab = open_tab(swanfell)
+  robe = Cast(:squire, 1).royals.first_where(royal => royal.name == "Hilda")?.look.robe
+    else panic("Hilda is a Swanfell")
+  expect tab.texts(css(".gossip b.robe-{robe}")) == ["Hilda", "Hilda"]
+  expect tab.texts(css(".deaths li:has(.robe-{robe}) b")) == ["Hilda"]
+  expect tab.texts(css(".figure:has(.robe-{robe}) .name")) == ["Hilda"]
+  expect tab.texts(css(".grid th:has(.robe-{robe})")) == ["Hilda", "Hilda"]
+  expect tab.count(css(".square.robe-{robe}[aria-label$='child of Hilda']")) == 5
 }

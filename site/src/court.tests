@@ -46,18 +46,19 @@ pub fn tick_answer(tab: BrowserTab) {
   tick(tab, [("Hilda", "Leofric"), ("Ivo", "Leofric"), ("Cecily", "Ivo")])
 }
 
-// Returns the numbers in an attribute, such as a path or a style.
-pub fn numbers_in(tab: BrowserTab, target: Str, attribute: Str) -> List<F64> {
-  text = tab.attribute(target, attribute) else panic("{target} has no {attribute}")
+pub fn numbers_in(text: Str) -> List<F64> {
   runs = text.bytes.chunks_by(byte => byte is '0'..='9' | '.')
   runs.filter_map(run => run.utf8_lossy().to_float())
 }
 
-// Returns where someone's face is drawn in the tree.
-pub fn spot_of(tab: BrowserTab, name: Str) -> (F64, F64) {
-  numbers = numbers_in(tab, css(".tapestry [data-name={name}]"), "style")
+// Returns where a piece of the tree's picture has been moved to.
+pub fn place_of(tab: BrowserTab, selector: Str) -> (F64, F64) {
+  style = tab.attribute(css(".tapestry {selector}"), "style") else panic("{selector} has no style")
+  numbers = numbers_in(style.cut_text("translate:").1 else panic("{selector} hasn't been moved"))
   (numbers[0], numbers[1])
 }
+
+pub fn spot_of(tab: BrowserTab, name: Str) -> (F64, F64) { place_of(tab, "[data-name={name}]") }
 
 pub fn herald_says(tab: BrowserTab) -> List<Text> { tab.texts(css(".herald .message > *")) }
 

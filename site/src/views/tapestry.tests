@@ -1,5 +1,5 @@
 import test_tabs { BrowserTab, css, open_tab }
-import ../court { numbers_in, spot_of, swanfell, tick, tick_answer }
+import ../court { numbers_in, place_of, solve, spot_of, swanfell, tick, tick_answer }
 
 with test_tabs
 
@@ -22,8 +22,8 @@ test "each line runs from a parent down to their child, and the eldest is on the
   for (child, parent) in [
     ("Joan", "Wystan"), ("Hilda", "Leofric"), ("Ivo", "Leofric"), ("Cecily", "Ivo"),
   ] {
-    [from_x, from_y, _, to_x, to_y] =
-      numbers_in(tab, css(".descent[data-child={child}]"), "d") else panic("a line has one bend")
+    path = tab.attribute(css(".descent[data-child={child}]"), "d") else panic("a line has a path")
+    [from_x, from_y, _, to_x, to_y] = numbers_in(path) else panic("a line has one bend")
     (above, below) = (spot_of(tab, parent), spot_of(tab, child))
     expect from_x == above.0 and to_x == below.0 and above.1 < from_y < to_y < below.1
   }
@@ -56,4 +56,10 @@ test "choosing a face labels those who are joined to it, and keeps up with the g
   expect tab.texts(css(".note")) == ["great-grandfather", "great-aunt", "grandfather", "father"]
   tab.press_in("Cecily’s relatives", "enter")
   expect tab.texts(css(".note")) == []
+}
+
+test "the crown is drawn on its wearer" {
+  tab = open_tab(swanfell)
+  solve(tab)
+  expect place_of(tab, "[data-wearer]") == spot_of(tab, "Fulk")
 }

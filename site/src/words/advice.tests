@@ -48,3 +48,10 @@ test "a hint mends the order of siblings, and hints are counted" {
   tab.click("Skip")
   expect herald_says(tab) == ["Long live King Fulk!", "Solved in 2 tries, with 2 hints."]
 }
+
+test "a hint goes when another tab changes the grid" {
+  (tab, other) = (open_tab(swanfell), open_tab(swanfell))
+  expect ask(tab) == ["You can work out Joan’s parent from just the chronicle."]
+  tick(other, [("Joan", "Wystan")])
+  expect herald_says(tab) == ["5 royals still need a parent."]
+}
