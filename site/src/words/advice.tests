@@ -1,4 +1,4 @@
-import test_tabs { BrowserTab, becomes_true, css, open_tab }
+import test_tabs { BrowserTab, becomes_true, css, open_tab, wait }
 import ../court { herald_says, marked, square, swanfell, tick, tick_answer }
 
 with test_tabs
@@ -53,5 +53,14 @@ test "a hint goes when another tab changes the grid" {
   (tab, other) = (open_tab(swanfell), open_tab(swanfell))
   expect ask(tab) == ["You can work out Joan’s parent from just the chronicle."]
   tick(other, [("Joan", "Wystan")])
+  expect herald_says(tab) == ["5 royals still need a parent."]
+}
+
+test "a hint that's still being looked for is dropped when the grid changes" {
+  tab = open_tab(swanfell)
+  tab.click("Hint")
+  expect herald_says(tab) == ["The archivist is searching the rolls…"]
+  tick(tab, [("Joan", "Wystan")])
+  wait(5s)
   expect herald_says(tab) == ["5 royals still need a parent."]
 }
