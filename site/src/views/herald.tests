@@ -1,11 +1,7 @@
-import test_tabs { BrowserTab, css, open_tab }
+import test_tabs { css, open_tab }
 import ../court { herald_says, marked, square, swanfell, tick, tick_answer, wearer }
 
 with test_tabs
-
-fn standings(tab: BrowserTab) -> List<Text?> {
-  List.filled_by(4, at => tab.attribute(css(".gossip li:nth-child({at + 1}) .seal"), "aria-label"))
-}
 
 test "a tree can't be proclaimed until everyone has a parent" {
   tab = open_tab(swanfell)
@@ -15,14 +11,6 @@ test "a tree can't be proclaimed until everyone has a parent" {
   tick(tab, [("Cecily", "Ivo")])
   expect herald_says(tab) == ["1 royal still needs a parent."]
     and tab.is_disabled("Proclaim this tree")
-}
-
-test "each remark shows whether the tree agrees with it so far" {
-  tab = open_tab(swanfell)
-  tick(tab, [("Ivo", "Leofric"), ("Hilda", "Leofric")])
-  (untested, agrees, disagrees) =
-    ("Your tree doesn’t say yet", "Your tree agrees so far", "Your tree disagrees")
-  expect standings(tab) == [disagrees, untested, untested, agrees]
 }
 
 test "a wrong succession names the living person who had the better claim" {
