@@ -1,6 +1,7 @@
 import random
 import ./dynasty
-import ./model
+import ./level { Level }
+import ./model { Family }
 import ./place { Kinship }
 import ./samples { ada, bert, cora, dan, edda, fay, hal, sheet_for, sheet_of }
 
@@ -33,6 +34,45 @@ test "any other tree is refused for a reason that the plain model bears out" (
   for remark in puzzle.evidence.gossip {
     expected: Standing = if plain.bears_out(remark) { :agrees } else { :disagrees }
     expect standing(remark, sheet_for(guess)) == expected
+  }
+}
+
+test "no true remark is marked against a sheet that has no mistake" (level: Level, seed: u32) {
+  var rng = random.new(seed)
+  answer = dynasty.invent_family(edit rng, level)
+  (plain, truths) = (model.from_tree(answer), gossip.true_remarks(answer))
+
+  // The player finds the parents in any order, and keeps the siblings in their true order.
+  var sheet = Sheet(level.size)
+  for child in rng.sample(sheet.unplaced(), level.size - 1) {
+    parent = plain.parent(child) else panic("only the founder has no parent")
+    expect sheet.link(child, parent)
+    sheet.rank(plain.children[parent].filter(sibling => sheet.parents[sibling] is not none))
+    expect truths.filter(remark => standing(remark, sheet) is :disagrees) == []
+  }
+}
+
+test "once everyone has a parent, a remark agrees if it's true and disagrees if it isn't" (
+  level: Level,
+  seed: u32,
+) {
+  var rng = random.new(seed)
+  remarks = gossip.true_remarks(dynasty.invent_family(edit rng, level))
+
+  // The player's tree can have any shape, even one that no dynasty has.
+  var sheet = Sheet(level.size)
+  var plain = Family { children: List.filled(level.size, List<Person>()) }
+  var placed: List<Person> = [tree.founder]
+  for child in rng.sample(sheet.unplaced(), level.size - 1) {
+    parent = placed[rng.below(placed.size)]
+    expect sheet.link(child, parent)
+    plain.children[parent].push(child)
+    placed.push(child)
+  }
+
+  for remark in remarks {
+    expected: Standing = if plain.bears_out(remark) { :agrees } else { :disagrees }
+    expect standing(remark, sheet) == expected
   }
 }
 
