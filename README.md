@@ -26,6 +26,21 @@ The brief leaves these open, so they were decided here:
 - A tree includes the order of its siblings. An only child is also a firstborn.
 - Names and faces are drawn by lot, and are no clue.
 
+## The marks beside the gossip
+
+Each remark is marked "doesn't say yet", "agrees so far" (green) or "disagrees" (red).
+
+**A red mark means that your sheet has a mistake:** a wrong tick, or siblings in the wrong order. A sheet that's only unfinished never gets one. A green mark can still turn red as you go on. Once everyone has a parent, each remark is green if it's true of your tree, and red if it isn't.
+
+A remark that someone was a firstborn, second, third or fourth child goes by their elder siblings on your sheet:
+
+| They have | The mark |
+|-|-|
+| no parent | doesn't say yet |
+| just as many elder siblings as it says | agrees so far |
+| more | disagrees |
+| fewer | doesn't say yet while any royal still needs a parent, and disagrees once none does |
+
 ## What's proved
 
 These hold for every puzzle that the page makes.
@@ -43,6 +58,8 @@ These hold for every puzzle that the page makes.
 - That the puzzle maker always finishes, and that no remark is needless. The proofs are about calls that return.
 - Reading the player's sheet as a tree, which is what's then judged, and reading the list of monarchs from the chronicle.
 - Hints, the mark beside each remark, and the count of trees that the chronicle allows. These are compared with the model too.
+- That a sheet with no mistake gets no red mark. Random families of every level are ticked in a random order, and every true remark is tried after each tick.
+- That an address keeps opening the same puzzle. A test has fingerprints of some dynasties at each level.
 - All of the wording, the drawing, the controls and the saving. Page tests play a puzzle that was solved by hand, and read back what's shown. The animations were only looked at.
 
 ## The code

@@ -29,12 +29,14 @@ pub fn judge(puzzle: Puzzle, family: [Seat]) -> Verdict {
 
 pub type Standing = untested | agrees | disagrees
 
-// A remark is untested until the people that it's about have been joined up.
+// A remark is untested until the people that it's about have been joined up. It disagrees only if
+// the sheet has a mistake, and never because the sheet is unfinished.
 pub fn standing(remark: Remark, sheet: Sheet) -> Standing {
   head = sheet.head_of(remark.subject)
   fits = remark.fits(sheet.branch(head))
   is_tested = match remark.fact {
-    :born(elders) | :youngest(elders) => has_enough_siblings(sheet, remark.subject, elders)
+    :born(elders) => has_enough_elders(sheet, remark.subject, elders)
+    :youngest(elders) => has_enough_siblings(sheet, remark.subject, elders)
     :childless | :no_grandchildren => remark.subject != head or not fits
     else => remark.fact.other().map(other => sheet.head_of(other)) == head
   }
@@ -42,7 +44,15 @@ pub fn standing(remark: Remark, sheet: Sheet) -> Standing {
   if not is_tested { :untested } else if fits { :agrees } else { :disagrees }
 }
 
-// A third child can't be ranked until there are three, unless there's nobody left to add.
+// Anyone who still needs a parent might be an elder sibling. So a third child can't be ranked until
+// two are ahead of them, unless there's nobody left to add.
+fn has_enough_elders(sheet: Sheet, child: Person, elders: Int) -> Bool {
+  parent = sheet.parents[child] else return false
+  ahead = sheet.children(parent).find(child) else panic("a child is among their parent's children")
+  ahead >= elders or sheet.unplaced().is_empty()
+}
+
+// The youngest of three can't be ranked until there are three, unless there's nobody left to add.
 fn has_enough_siblings(sheet: Sheet, child: Person, elders: Int) -> Bool {
   parent = sheet.parents[child] else return false
   sheet.children(parent).size > elders or sheet.unplaced().is_empty()

@@ -83,12 +83,48 @@ test "a relation is tested once its two people are joined, even away from the fo
   expect standing(aunt, sheet_of([(dan, edda)])) == :disagrees
 }
 
-test "a birth rank is tested once there are enough siblings" {
+test "a birth rank is tested once there are enough elder siblings" {
   third = Remark { subject: hal, fact: :born(2) }
   expect standing(third, sheet_of([])) == :untested
   expect standing(third, sheet_of([(bert, ada), (hal, ada)])) == :untested
-  expect standing(third, sheet_of([(bert, ada), (hal, ada), (fay, ada)])) == :disagrees
+  expect standing(third, sheet_of([(bert, ada), (hal, ada), (fay, ada)])) == :untested
   expect standing(third, sheet_of([(bert, ada), (fay, ada), (hal, ada)])) == :agrees
+  expect standing(third, sheet_of([(bert, ada), (fay, ada), (dan, ada), (hal, ada)])) == :disagrees
+}
+
+test "on any sheet, a birth rank is marked by the count of elder siblings" {
+  // Each of four people takes any parent or none. The highest number is ticked first.
+  var sheet = Sheet(5)
+  for child in reverse 1..5 {
+    parent = each(0..5)
+    if parent != child { _ = sheet.link(child, parent) }
+  }
+
+  is_finished = sheet.parents[1..].all(parent => parent is not none)
+  for subject, parent in sheet.parents {
+    elders = sheet.parents[subject + 1..].count(other => other == parent)
+    for stated in 0..4 {
+      expected: Standing = if parent is none {
+        :untested
+      } else if elders == stated {
+        :agrees
+      } else if elders > stated or is_finished {
+        :disagrees
+      } else {
+        :untested
+      }
+
+      expect standing(Remark { subject, fact: :born(stated) }, sheet) == expected
+    }
+  }
+}
+
+test "being the youngest is tested once there are enough siblings" {
+  last = Remark { subject: hal, fact: :youngest(2) }
+  expect standing(last, sheet_of([])) == :untested
+  expect standing(last, sheet_of([(hal, ada), (bert, ada)])) == :untested
+  expect standing(last, sheet_of([(bert, ada), (hal, ada), (fay, ada)])) == :disagrees
+  expect standing(last, sheet_of([(bert, ada), (fay, ada), (hal, ada)])) == :agrees
 }
 
 test "having no children is tested once someone has a parent or a child" {
