@@ -1,6 +1,6 @@
 // The player's working sheet: who was whose parent, and the order of siblings.
 import json { Json }
-import ./tree { Person, Tree, founder }
+import ./tree { Person, Tree, founder, has_no_repeats }
 
 pub data Link { child: Person, parent: Person }
 pub Link is Json
@@ -28,6 +28,8 @@ pub Sheet is Json
 
 pub fn Sheet.new(size: Int) -> Sheet {
   require size >= 1
+  claim result.parents.size == size and result.ruled_out.is_empty()
+  claim every choice in result.parents { choice is none }
 
   Sheet {
     parents: List<Person?>.filled(size, none),
@@ -51,6 +53,39 @@ pub spec fn descends(sheet: Sheet, person: Person, ancestor: Person) -> Bool {
 pub proof fn nobody_is_their_own_ancestor(sheet: Sheet, person: Person) {
   require 0 <= person < sheet.parents.size
   claim not descends(sheet, person, person)
+}
+
+// Whether these two have the same parent, and the first is ranked ahead of the second.
+pub spec fn is_elder(sheet: Sheet, person: Person, other: Person) -> Bool {
+  0 <= person < sheet.parents.size
+    and 0 <= other < sheet.parents.size
+    and sheet.parents[person] is not none
+    and sheet.parents[person] == sheet.parents[other]
+    and (sheet.births[person] < sheet.births[other]
+      or (sheet.births[person] == sheet.births[other] and person < other))
+}
+
+// Whether this list has all of a parent's children, and nobody else.
+pub spec fn are_the_children(sheet: Sheet, parent: Person, people: [Person]) -> Bool {
+  (every child in people {
+    0 <= child < sheet.parents.size and sheet.parents[child] == parent
+  }) and (every child, choice in sheet.parents { choice != parent or people.has(child) })
+}
+
+// Whether it also has them eldest first.
+pub spec fn is_brood(sheet: Sheet, parent: Person, brood: [Person]) -> Bool {
+  are_the_children(sheet, parent, brood)
+    and (every at in 0..brood.size {
+      every before in 0..at { is_elder(sheet, brood[before], brood[at]) }
+    })
+}
+
+// So the claims about who is elder settle the whole of each list that the player sees.
+pub proof fn has_one_brood(sheet: Sheet, parent: Person, one: [Person], other: [Person]) {
+  require is_brood(sheet, parent, one) and is_brood(sheet, parent, other)
+  claim one == other
+
+  same_members_sorted(one, other, (elder, younger) => is_elder(sheet, elder, younger))
 }
 
 // Whether `person` is `head`, or one of their descendants.
@@ -80,10 +115,27 @@ pub fn Sheet.link(edit self, child: Person, parent: Person) -> Bool {
     identical(self, old self)
   }
 
+  claim keeps_order_apart_from(old self, self, child)
+  claim if result {
+    every sibling, choice in @parents {
+      if sibling != child and choice == parent { is_elder(self, sibling, child) }
+    }
+  }
+
+  claim if result {
+    @ruled_out == (old @ruled_out).filter(link => link != Link { child, parent })
+  }
+
   if not @can_link(child, parent) { return false }
-  siblings = @children(parent).filter(sibling => sibling != child)
+  order = @children(parent).filter(sibling => sibling != child) + [child]
   @set_parent(child, parent)
-  @rank(siblings + [child])
+  prove has_no_repeats(order) and are_the_children(self, parent, order)
+  @rank(order)
+  prove is_brood(self, parent, order)
+  prove every at in 0..order.size - 1 {
+    every before in 0..at { is_elder(old self, order[before], order[at]) }
+  }
+
   @ruled_out.retain(link => link != Link { child, parent })
   true
 }
@@ -91,6 +143,7 @@ pub fn Sheet.link(edit self, child: Person, parent: Person) -> Bool {
 pub fn Sheet.unlink(edit self, child: Person) {
   require 0 <= child < @parents.size
   claim changes_one_parent(old self, self, child, none)
+  claim keeps_order_apart_from(old self, self, child) and @ruled_out == old @ruled_out
 
   @set_parent(child, none)
 }
@@ -101,6 +154,15 @@ spec fn changes_one_parent(before: Sheet, after: Sheet, child: Person, parent: P
   }
 }
 
+// Of any two others who were siblings, the elder is still the elder.
+spec fn keeps_order_apart_from(before: Sheet, after: Sheet, child: Person) -> Bool {
+  every one in 0..before.parents.size {
+    every other in 0..before.parents.size {
+      one == child or other == child or is_elder(after, one, other) == is_elder(before, one, other)
+    }
+  }
+}
+
 fn Sheet.set_parent(edit self, child: Person, parent: Person?) {
   require 0 <= child < @parents.size
   proved require if parent is some(chosen) {
@@ -108,6 +170,7 @@ fn Sheet.set_parent(edit self, child: Person, parent: Person?) {
   }
 
   claim changes_one_parent(old self, self, child, parent)
+  claim @births == old @births and @ruled_out == old @ruled_out
 
   generation = if parent is some(chosen) { @generations[chosen] + 1 } else { 0 }
   shift = generation - @generations[child]
@@ -118,15 +181,39 @@ fn Sheet.set_parent(edit self, child: Person, parent: Person?) {
   @parents[child] = parent
 }
 
-// Puts these siblings in this order, eldest first.
+// Puts these siblings in this order, eldest first. The order among everyone else stays as it was.
 pub fn Sheet.rank(edit self, siblings: [Person]) {
-  claim @parents == old @parents
+  claim @parents == old @parents and @ruled_out == old @ruled_out
+  claim every parent: Person {
+    if has_no_repeats(siblings) and are_the_children(old self, parent, siblings) {
+      is_brood(self, parent, siblings)
+    }
+  }
+
+  claim every one in 0..@parents.size {
+    every other in 0..@parents.size {
+      siblings.has(one)
+        or siblings.has(other)
+        or is_elder(self, one, other) == is_elder(old self, one, other)
+    }
+  }
 
   for rank, sibling in siblings { @births[sibling] = rank }
 }
 
 // Makes or rubs out a note that this isn't the child's parent.
 pub fn Sheet.toggle_ruled_out(edit self, link: Link) {
+  claim every other: Link {
+    @ruled_out.has(other) == ((old @ruled_out).has(other) != (other == link))
+  }
+
+  claim if @ruled_out.has(link) and old @parents[link.child] == link.parent {
+    changes_one_parent(old self, self, link.child, none)
+      and keeps_order_apart_from(old self, self, link.child)
+  } else {
+    identical(self, Sheet { ..old self, ruled_out: @ruled_out })
+  }
+
   if @ruled_out.has(link) {
     @ruled_out.retain(other => other != link)
   } else {
@@ -137,11 +224,17 @@ pub fn Sheet.toggle_ruled_out(edit self, link: Link) {
 
 // Lists them eldest first.
 pub fn Sheet.children(self, parent: Person) -> List<Person> {
+  claim is_brood(self, parent, result)
+
   @people().filter(child => @parents[child] == parent).sorted_by(child => @births[child])
 }
 
 // Lists those who still need a parent.
 pub fn Sheet.unplaced(self) -> List<Person> {
+  claim every person: Person {
+    result.has(person) == (founder < person < @parents.size and @parents[person] is none)
+  }
+
   @people().filter(person => person != founder and @parents[person] is none)
 }
 

@@ -40,6 +40,14 @@ test "a saved sheet that has a loop isn't read" {
   expect json.try_decode<Sheet>(json.encode(true_sheet())) == true_sheet()
 }
 
+test "siblings who were saved with the same birth rank still have one order" {
+  saved = `{"parents":[null,0,0,0],"generations":[0,1,1,1],"births":[0,7,7,-1],"ruled_out":[]}`
+  var sheet = json.decode<Sheet>(saved)
+  expect sheet.children(ada) == [3, 1, 2]
+  expect sheet.link(3, ada)
+  expect sheet.children(ada) == [1, 2, 3]
+}
+
 type Member = Int where 0 <= it < 8
 type Step = link(Member, Member) | unlink(Member) | reverse_children(Member)
 

@@ -5,6 +5,12 @@ import ./place { Place, comes_straight_after, has_better_claim, is_parent, next_
 pub type Person = Int
 pub const founder = 0
 
+pub spec fn has_no_repeats(people: [Person]) -> Bool {
+  every at in 0..people.size {
+    every before in 0..at { people[before] != people[at] }
+  }
+}
+
 pub data Seat { person: Person, place: Place }
 
 // Everyone in the family, from the best claim to the worst.
