@@ -34,7 +34,7 @@ pub proof fn heir_has_the_best_claim(
   require heir(family, dead) == family[crowned].person and not dead.has(family[other].person)
   claim has_better_claim(family[crowned].place, family[other].place)
 
-  tree.is_in_order_of_claim(family, size, crowned, other)
+  tree.is_in_order_of_claim(family, crowned, other)
 }
 
 // Writes down what happens to the crown as these people die. Somebody has to be left alive.

@@ -38,8 +38,6 @@ proof fn leaves_room(family: [Seat], seated: Int, earlier: Int, later: Int) {
   spec kin = kinship(family[earlier].place, family[later].place)
   claim has_room(family[..seated], earlier, kin.up, kin.down)
 
-  is_in_order_of_claim(family, family.size, seated - 1, later)
-  if earlier < seated - 1 {
-    is_in_order_of_claim(family, family.size, earlier, seated - 1)
-  }
+  is_in_order_of_claim(family, seated - 1, later)
+  if earlier < seated - 1 { is_in_order_of_claim(family, earlier, seated - 1) }
 }

@@ -28,7 +28,11 @@ pub spec fn is_tree(tree: [Seat], size: Int) -> Bool {
     and (every person in 0..size {
       any seat in tree { seat.person == person }
     })
-    and (every at in 1..size { comes_straight_after(tree[at - 1].place, tree[at].place) })
+    and has_no_gaps(tree)
+}
+
+pub spec fn has_no_gaps(line: [Seat]) -> Bool {
+  every at in 1..line.size { comes_straight_after(line[at - 1].place, line[at].place) }
 }
 
 pub fn founder_alone() -> Tree { [Seat { person: founder, place: [] }] }
@@ -54,14 +58,14 @@ pub fn parent_of(tree: [Seat], person: Person) -> Person? {
 }
 
 // Whoever is earlier in a tree's list has the better claim by law.
-pub proof fn is_in_order_of_claim(tree: [Seat], size: Int, earlier: Int, later: Int) {
-  require is_tree(tree, size) and 0 <= earlier < later < size
+pub proof fn is_in_order_of_claim(tree: [Seat], earlier: Int, later: Int) {
+  require has_no_gaps(tree) and 0 <= earlier < later < tree.size
   claim has_better_claim(tree[earlier].place, tree[later].place)
 
   (previous, last) = (tree[later - 1].place, tree[later].place)
   prove place.parts_ahead_at(last.size - 1, previous, last)
   if earlier < later - 1 {
-    is_in_order_of_claim(tree, size, earlier, later - 1)
+    is_in_order_of_claim(tree, earlier, later - 1)
 
     // Each is ahead of the next, and being ahead carries along the line.
     place.better_claims_chain(tree[earlier].place, previous, last)
@@ -84,7 +88,7 @@ pub proof fn has_exactly_one_parent(tree: [Seat], size: Int, child: Int) {
   prove every one in 0..size {
     every other in 0..one { has_better_claim(tree[other].place, tree[one].place) }
   } by {
-    is_in_order_of_claim(tree, size, other, one)
+    is_in_order_of_claim(tree, other, one)
   }
 }
 
