@@ -15,6 +15,9 @@ pub Attempt is Json
 
 // A saved sheet of some other size can't be for this puzzle.
 pub fn Attempt.sheet_for(self, size: Int) -> Sheet {
+  claim result.parents.size == size
+  claim if @sheet is some(saved) and saved.parents.size == size { result == saved }
+
   if @sheet is some(saved) and saved.parents.size == size { saved } else { Sheet(size) }
 }
 

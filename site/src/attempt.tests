@@ -43,6 +43,13 @@ test "saved text that's damaged, or for another size of family, gives a blank sh
   }
 }
 
+test "an unfinished sheet isn't judged, even if it was saved as proclaimed" {
+  tab = open_tab(swanfell)
+  tab.store(:local, "squire-1", json.encode(Attempt { sheet: Sheet(7), is_proclaimed: true }))
+  tab.reload()
+  expect herald_says(tab) == ["6 royals still need a parent."]
+}
+
 test "a puzzle can be solved even when nothing can be saved" {
   tab = open_tab(swanfell)
   tab.set_storage_full(true)

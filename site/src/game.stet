@@ -11,7 +11,7 @@ import ./rules/hint { Hint, next_hint }
 import ./rules/puzzle { Puzzle }
 import ./rules/sheet { Link, Sheet }
 import ./rules/tree { Person, founder }
-import ./rules/verdict { Verdict, judge }
+import ./rules/verdict { Verdict, judge_sheet }
 import ./shelf
 import ./words/cast { Cast }
 
@@ -36,8 +36,8 @@ pub helper game(id: PuzzleId) {
   pub live family = @sheet.branch(founder)
   pub live is_complete = @sheet.unplaced().is_empty()
 
-  pub live verdict: Verdict? = if @attempt.is_proclaimed and @is_complete {
-    judge(@puzzle, @family)
+  pub live verdict: Verdict? = if @attempt.is_proclaimed {
+    judge_sheet(@puzzle, @sheet)
   } else {
     none
   }
@@ -143,8 +143,8 @@ pub helper game(id: PuzzleId) {
   }
 
   pub fn proclaim() {
+    is_right = (judge_sheet(@puzzle, @sheet) else return) is :solved
     drop_hint()
-    is_right = judge(@puzzle, @family) is :solved
     refusals = @attempt.refusals + (if is_right { 0 } else { 1 })
     @saved.set(Attempt { ..@attempt, is_proclaimed: true, refusals })
     if not is_right { return }

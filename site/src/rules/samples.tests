@@ -8,6 +8,7 @@
 //      │
 //     Dan
 import ./chronicle { Chronicle }
+import ./model { Family }
 import ./sheet { Sheet }
 import ./tree { Person, Tree }
 
@@ -59,6 +60,15 @@ pub fn sheet_for(family: [tree.Seat]) -> Sheet {
     if tree.parent_of(family, seat.person) is some(parent) {
       expect sheet.link(seat.person, parent)
     }
+  }
+
+  sheet
+}
+
+pub fn sheet_like(plain: Family) -> Sheet {
+  var sheet = Sheet(plain.children.size)
+  for parent, brood in plain.children {
+    for child in brood { expect sheet.link(child, parent) }
   }
 
   sheet

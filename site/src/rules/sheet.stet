@@ -3,7 +3,7 @@ import json { Json }
 import ./place { is_elder_sibling, is_parent }
 import ./tree { Person, Seat, Tree, founder, has_no_gaps, has_no_repeats, is_tree }
 
-part proofs/branch
+part proofs/branch, proofs/one_tree
 
 pub data Link { child: Person, parent: Person }
 pub Link is Json
@@ -237,6 +237,8 @@ pub fn Sheet.unplaced(self) -> List<Person> {
   claim every person: Person {
     result.has(person) == (founder < person < @parents.size and @parents[person] is none)
   }
+
+  claim result.is_empty() == is_complete(self)
 
   @people().filter(person => person != founder and @parents[person] is none)
 }

@@ -2,8 +2,8 @@
 import ./chronicle { Dispute }
 import ./gossip { Remark }
 import ./puzzle { Puzzle }
-import ./sheet { Sheet }
-import ./tree { Person, Seat, is_tree }
+import ./sheet { Sheet, is_complete, shows, shows_a_tree_once_complete, shows_only_one_tree }
+import ./tree { Person, Seat, founder, is_tree }
 
 pub type Verdict = solved | wrong_succession(Dispute) | against_gossip(Remark)
 
@@ -25,6 +25,21 @@ pub fn judge(puzzle: Puzzle, family: [Seat]) -> Verdict {
   if evidence.chronicle.first_dispute(family) is some(dispute) { return :wrong_succession(dispute) }
   broken = evidence.gossip.first_where(remark => not remark.fits(family)) else return :solved
   :against_gossip(broken)
+}
+
+// Judges the tree that's on the sheet, or returns none if someone still needs a parent. It's solved
+// just when the sheet has the answer's parents and the answer's order of siblings.
+pub fn judge_sheet(puzzle: Puzzle, sheet: Sheet) -> Verdict? {
+  require sheet.parents.size == puzzle.answer.size
+  claim (result is none) == not is_complete(sheet)
+  claim (result is some(:solved)) == shows(sheet, puzzle.answer)
+  claim if result is some(verdict) { verdict == judge(puzzle, sheet.branch(founder)) }
+
+  proof if shows(sheet, puzzle.answer) { shows_a_tree_once_complete(sheet, puzzle.answer) }
+  if not sheet.unplaced().is_empty() { return none }
+  family = sheet.branch(founder)
+  proof if shows(sheet, puzzle.answer) { shows_only_one_tree(sheet, family, puzzle.answer) }
+  judge(puzzle, family)
 }
 
 pub type Standing = untested | agrees | disagrees

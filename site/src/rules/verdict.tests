@@ -3,7 +3,7 @@ import ./dynasty
 import ./level { Level }
 import ./model { Family }
 import ./place { Kinship }
-import ./samples { ada, bert, cora, dan, edda, fay, hal, sheet_for, sheet_of }
+import ./samples { ada, bert, cora, dan, edda, fay, hal, sheet_for, sheet_like, sheet_of }
 
 test "the answer solves its puzzle, and agrees with every remark" (number: u16) {
   puzzle = Puzzle(:squire, number)
@@ -35,6 +35,22 @@ test "any other tree is refused for a reason that the plain model bears out" (
     expected: Standing = if plain.bears_out(remark) { :agrees } else { :disagrees }
     expect standing(remark, sheet_for(guess)) == expected
   }
+}
+
+test "every family of five can be put on a sheet, and only the answer is accepted" {
+  families = model.all_families(Level.page.size)
+  for number in 1..=10 {
+    puzzle = Puzzle(:page, number)
+    accepted = families.filter(plain => judge_sheet(puzzle, sheet_like(plain)) == :solved)
+    expect accepted == [model.from_tree(puzzle.answer)]
+  }
+}
+
+test "an unfinished sheet gets no verdict" {
+  puzzle = Puzzle(:page, 1)
+  var sheet = sheet_for(puzzle.answer)
+  sheet.unlink(each(1..5))
+  expect judge_sheet(puzzle, sheet) is none
 }
 
 test "no true remark is marked against a sheet that has no mistake" (level: Level, seed: u32) {
