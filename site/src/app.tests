@@ -1,6 +1,10 @@
 import test_tabs { css, open_tab }
 import ./court { swanfell }
+import ./rules/level { Level }
+import ./rules/model
+import ./rules/puzzle { Puzzle }
 import ./words/cast { Cast }
+import ./words/sentences { remark_clause }
 
 with test_tabs
 
@@ -12,6 +16,29 @@ test "the chronicle lists the monarchs and the deaths in order" {
     "Wystan", "Joan", "Cecily uncrowned", "Hilda uncrowned", "Leofric", "Ivo", "Still living: Fulk",
   ]
 }
+
+test "at every level, the page shows all of the evidence and leaves nobody out" {
+  set_time_limit(120s)
+  for level in Level.all {
+    (puzzle, cast) = (Puzzle(level, 2), Cast(level, 2))
+    deaths = puzzle.evidence.chronicle.deaths
+    monarchs = model.from_tree(puzzle.answer).monarchs(deaths)
+    everyone = List.filled_by(level.size, person => person)
+    living = everyone.filter(person => not deaths.has(person))
+
+    tab = open_tab("/?level={level.name}&dynasty=2")
+    expect tab.texts(css(".monarchs b")) == names(cast, monarchs)
+    expect tab.texts(css(".deaths b")) == names(cast, deaths) + [names(cast, living).join(", ")]
+    expect tab.texts(css(".deaths li:not(.living):has(small) b"))
+      == names(cast, deaths.filter(person => not monarchs.has(person)))
+    expect tab.texts(css(".gossip p"))
+      == puzzle.evidence.gossip.map(remark => "{remark_clause(cast, remark)}.")
+    expect tab.texts(css(".grid thead th")).sorted() == names(cast, everyone).sorted()
+    expect tab.texts(css(".grid tbody th")).sorted() == names(cast, everyone[1..]).sorted()
+  }
+}
+
+fn names(cast: Cast, people: [Int]) -> List<Text> { people.map(person => "{cast.name(person)}") }
 
 test "the gossip is listed, with its names picked out" {
   tab = open_tab(swanfell)

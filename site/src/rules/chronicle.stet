@@ -1,11 +1,30 @@
 // The record of who reigned and who died, and whether a tree agrees with it.
 import ./place { has_better_claim }
-import ./tree { Person, Seat, is_tree }
+import ./tree { Person, Seat, founder, has_no_repeats, is_tree }
+
+part proofs/reigns
 
 // Time is counted in deaths. At moment 0 everyone is alive, and at moment 2 two people have died.
 // `rulers` says who wore the crown at each moment, so a long reign repeats a name.
-pub data Chronicle { size: Size, deaths: List<Person>, rulers: List<Person> }
-  where rulers.size == deaths.size + 1
+pub type Chronicle {
+  pub readonly size: Size,
+  pub readonly deaths: List<Person>,
+  pub readonly rulers: List<Person>,
+} where rulers.size == deaths.size + 1
+  claim @rulers[0] == founder and every ruler in @rulers { 0 <= ruler < @size }
+  claim can_die_in_turn(@deaths, @size)
+  // Whoever wears the crown is alive, and wears it until they die.
+  claim every moment, ruler in @rulers {
+    every earlier in 0..moment { @deaths[earlier] != ruler }
+  }
+  claim every moment, dying in @deaths {
+    dying == @rulers[moment] or @rulers[moment + 1] == @rulers[moment]
+  }
+
+// Only the family's own members die, and nobody dies twice.
+pub spec fn can_die_in_turn(deaths: [Person], size: Int) -> Bool {
+  has_no_repeats(deaths) and every person in deaths { 0 <= person < size }
+}
 
 // A reign lasts from the moment `first` to the moment `last`, inclusive.
 pub data Reign { monarch: Person, first: Int, last: Int }
@@ -39,6 +58,7 @@ pub proof fn heir_has_the_best_claim(
 
 // Writes down what happens to the crown as these people die. Somebody has to be left alive.
 pub fn Chronicle.of(family: [Seat], deaths: [Person]) -> Chronicle {
+  proved require is_tree(family, family.size) and can_die_in_turn(deaths, family.size)
   claim result.size == family.size and result.deaths == deaths and result.fits(family)
 
   rulers = List.filled_by(deaths.size + 1, moment => {
@@ -84,9 +104,32 @@ pub fn Chronicle.is_dead(self, person: Person, moment: Int) -> Bool {
 
 pub fn Chronicle.last_ruler(self) -> Person { @rulers[@deaths.size] }
 
+// Whether these reigns follow on from the first moment to the last, each with the monarch who was
+// ruling all through it, and each under a different monarch from the one before.
+pub spec fn are_the_reigns(reigns: [Reign], rulers: [Person]) -> Bool {
+  reigns.size >= 1
+    and reigns[0].first == 0
+    and reigns[reigns.size - 1].last == rulers.size - 1
+    and (every reign in reigns { 0 <= reign.first <= reign.last < rulers.size })
+    and (every reign in reigns {
+      every moment in reign.first..=reign.last { rulers[moment] == reign.monarch }
+    })
+    and (every at in 1..reigns.size {
+      reigns[at].first == reigns[at - 1].last + 1 and reigns[at].monarch != reigns[at - 1].monarch
+    })
+}
+
 pub fn Chronicle.reigns(self) -> List<Reign> {
+  claim are_the_reigns(result, @rulers)
+
   var reigns = List<Reign>()
   for moment, monarch in @rulers {
+    invariant if moment == 0 {
+      reigns.is_empty()
+    } else {
+      are_the_reigns(reigns, @rulers[..moment])
+    }
+
     if moment > 0 and @rulers[moment - 1] == monarch {
       reigns[reigns.size - 1].last = moment
     } else {
@@ -97,13 +140,44 @@ pub fn Chronicle.reigns(self) -> List<Reign> {
   reigns
 }
 
+// Lists everyone who wore the crown, once each, in the order of their reigns.
+pub fn Chronicle.monarchs(self) -> List<Person> {
+  claim result == @reigns().map(reign => reign.monarch) and has_no_repeats(result)
+  claim every person: Person { result.has(person) == @rulers.has(person) }
+
+  reigns = @reigns()
+  prove every at in 0..reigns.size {
+    every before in 0..at { reigns[before].monarch != reigns[at].monarch }
+  } by {
+    has_died_by(self, reigns, before, at)
+  }
+
+  prove every moment in 0..@rulers.size {
+    any reign in reigns { reign.monarch == @rulers[moment] }
+  } by {
+    is_in_a_reign(reigns, @rulers, moment, reigns.size - 1)
+  }
+
+  reigns.map(reign => reign.monarch)
+}
+
+// Lists everyone who isn't among the deaths. The last monarch is one of them.
 pub fn Chronicle.survivors(self) -> List<Person> {
+  claim every person: Person {
+    result.has(person) == (0 <= person < @size and not @deaths.has(person))
+  }
+
+  claim has_no_repeats(result) and result.has(@last_ruler())
+
   List.filled_by(@size, person => person).filter(person => not @deaths.has(person))
 }
 
 // Lists everyone in an order that gives nothing away: the monarchs, and then the others as they
 // died.
 pub fn Chronicle.roll(self) -> List<Person> {
+  claim every person: Person { result.has(person) == (0 <= person < @size) }
+  claim has_no_repeats(result) and result.starts_with(@monarchs()) and result[0] == founder
+
   uncrowned = (@deaths + @survivors()).filter(person => not @rulers.has(person))
-  @reigns().map(reign => reign.monarch) + uncrowned
+  @monarchs() + uncrowned
 }

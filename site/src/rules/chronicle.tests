@@ -20,7 +20,14 @@ test "a reign spans the deaths that happened in it" {
 
 test "the roll has the monarchs, then those who died uncrowned, and then the living" {
   expect history().roll() == [ada, cora, dan, edda, gil, bert, fay, hal]
+  expect history().monarchs() == [ada, cora, dan, edda, gil]
   expect history().survivors() == [gil, hal]
+}
+
+test "if nobody has died, the founder is the only monarch and everyone is living" {
+  quiet = Chronicle.of(tree_from([(cora, 1), (bert, 2)]), [])
+  expect quiet.reigns() == [Reign { monarch: ada, first: 0, last: 0 }]
+  expect quiet.survivors() == [ada, bert, cora] and quiet.roll() == [ada, bert, cora]
 }
 
 test "the true tree has no dispute" { expect history().first_dispute(family()) is none }

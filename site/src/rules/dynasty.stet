@@ -1,8 +1,9 @@
 // Invents a family, and the order in which its members die.
 import random { Rng }
+import ./chronicle { can_die_in_turn }
 import ./level { Level }
 import ./place
-import ./tree { Person, Seat, Tree, is_tree }
+import ./tree { Person, Seat, Tree, has_no_repeats, is_tree }
 
 // These keep a family readable when it's drawn, and its relations within everyday words.
 const max_generation = 4
@@ -58,18 +59,55 @@ fn is_well_shaped(family: [Seat]) -> Bool {
 // Each monarch but the last dies in turn. Everyone else dies in some reign before their own would
 // have come, unless they're behind the last monarch, when they may live on.
 pub fn invent_deaths(edit rng: Rng, family: [Seat], level: Level) -> List<Person> {
+  proved require is_tree(family, family.size)
+  claim can_die_in_turn(result, family.size)
+
   line = family.map(seat => seat.person)
   uncrowned = rng.sample(line[1..], level.uncrowned)
   monarchs = line.filter(person => not uncrowned.has(person))
+  prove has_no_repeats(line) and has_no_repeats(uncrowned) and has_no_repeats(monarchs)
+  prove can_die_in_turn(uncrowned + monarchs, family.size)
 
   var deaths_by_reign = List.filled(monarchs.size, List<Person>())
-  for person in uncrowned {
+  for at, person in uncrowned {
+    invariant deaths_by_reign.size == monarchs.size and shares_out(deaths_by_reign, uncrowned[..at])
+
+    prove not uncrowned[..at].has(person)
+    prove shares_out(deaths_by_reign, uncrowned[..at + 1])
+    prove every group in deaths_by_reign { not group.has(person) }
     position = tree.position_of(family, person) else panic("the uncrowned come from this family")
     last_chance = line[..position].count(ahead => monarchs.has(ahead)) - 1
     reign = max(0, last_chance - rng.below(3))
     if reign < monarchs.size - 1 { deaths_by_reign[reign].push(person) }
   }
 
-  for reign in 0..monarchs.size - 1 { deaths_by_reign[reign].push(monarchs[reign]) }
+  for reign in 0..monarchs.size - 1 {
+    invariant deaths_by_reign.size == monarchs.size
+      and shares_out(deaths_by_reign, uncrowned + monarchs[..reign])
+
+    deaths_by_reign[reign].push(monarchs[reign])
+  }
+
+  proof joins_without_repeats(deaths_by_reign, uncrowned + monarchs)
   deaths_by_reign.flatten()
+}
+
+// Whether the groups have only these people, and none of them twice.
+spec fn shares_out(groups: [List<Person>], people: [Person]) -> Bool {
+  every at, group in groups {
+    has_no_repeats(group) and every person in group {
+      people.has(person) and every before in 0..at { not groups[before].has(person) }
+    }
+  }
+}
+
+proof fn joins_without_repeats(groups: [List<Person>], people: [Person]) {
+  require shares_out(groups, people)
+  claim has_no_repeats(groups.flat_map(group => group))
+  claim every person in groups.flat_map(group => group) { people.has(person) }
+  claim every person in groups.flat_map(group => group) {
+    any group in groups { group.has(person) }
+  }
+
+  if groups.size > 0 { joins_without_repeats(groups[..groups.size - 1], people) }
 }

@@ -5,7 +5,7 @@ import ./dynasty
 import ./gossip { Remark }
 import ./level { Level }
 import ./search { Evidence, find_rival, is_solution }
-import ./tree { Seat, Tree }
+import ./tree { Seat, Tree, is_tree }
 
 pub type Puzzle { pub readonly evidence: Evidence, pub readonly answer: Tree }
   claim is_solution(@evidence, @answer)
@@ -16,6 +16,20 @@ pub spec fn is_settled(evidence: Evidence, answer: [Seat]) -> Bool {
   every family: Tree {
     if is_solution(evidence, family) { family == answer }
   }
+}
+
+// The player is shown the deaths, the list of monarchs and the gossip, and needs nothing more. Any
+// tree in which those deaths crown those monarchs, and which bears out the gossip, is the answer.
+pub proof fn what_is_shown_settles_it(puzzle: Puzzle, family: [Seat]) {
+  spec shown = puzzle.evidence.chronicle
+
+  require is_tree(family, shown.size)
+  require Chronicle.of(family, shown.deaths).monarchs() == shown.monarchs()
+  require every remark in puzzle.evidence.gossip { remark.fits(family) }
+
+  claim family == puzzle.answer
+
+  chronicle.monarchs_tell_the_whole_story(Chronicle.of(family, shown.deaths), shown)
 }
 
 // The same level and number always give the same puzzle.

@@ -94,9 +94,7 @@ view Member(game: game, person: Person, edit chosen: Person?) {
     <Figure
       royal={game.cast.royals[person]}
       name={game.cast.name(person)}
-      number={game.chronicle.reigns()
-        .find_where(reign => reign.monarch == person)
-        .map(at => at + 1)}
+      number={game.chronicle.monarchs().find(person).map(at => at + 1)}
       note={@relation}
       halo={@halo}
       is_dead={game.moment is some(moment) and game.chronicle.is_dead(person, moment)}
