@@ -54,6 +54,52 @@ pub proof fn fits_the_start_too(remark: Remark, family: [Seat], size: Int) {
   claim remark.fits(family[..size])
 }
 
+// Whether two places are related just as another two are.
+pub spec fn are_alike(own: [Int], other: [Int], true_own: [Int], true_other: [Int]) -> Bool {
+  kinship(own, other) == kinship(true_own, true_other)
+    and is_elder_sibling(own, other) == is_elder_sibling(true_own, true_other)
+}
+
+// A remark goes by how its subject is related to each other person, and by their birth rank if it
+// names one. So it's true of any piece of a tree that keeps those. `own` and `true_own` are the
+// subject's positions.
+pub proof fn fits_a_piece_too(
+  remark: Remark,
+  piece: [Seat],
+  family: [Seat],
+  own: Int,
+  true_own: Int,
+) {
+  require remark.fits(family)
+  require tree.position_of(piece, remark.subject) == own
+    and tree.position_of(family, remark.subject) == true_own
+  require every seat in piece {
+    any true_seat in family {
+      true_seat.person == seat.person
+        and are_alike(piece[own].place, seat.place, family[true_own].place, true_seat.place)
+    }
+  }
+
+  require if remark.fact is :born(_) | :youngest(_) {
+    piece[own].place.last() == family[true_own].place.last()
+  }
+
+  claim remark.fits(piece)
+
+  prove every seat in piece {
+    every true_seat in family {
+      if true_seat.person == seat.person
+          and are_alike(piece[own].place, seat.place, family[true_own].place, true_seat.place) {
+        remark.fact.allows(piece[own].place, seat)
+      }
+    }
+  } by {
+    place.kinship_tells_descent(piece[own].place, seat.place)
+    place.kinship_tells_descent(family[true_own].place, true_seat.place)
+    prove remark.fact.allows(family[true_own].place, true_seat)
+  }
+}
+
 // Lists everything that could truthfully be said about this family.
 pub fn true_remarks(family: [Seat]) -> List<Remark> {
   claim every remark in result { remark.fits(family) }

@@ -62,3 +62,17 @@ pub proof fn better_claims_chain(first: [Int], second: [Int], third: [Int]) {
   require has_better_claim(first, second) and has_better_claim(second, third)
   claim has_better_claim(first, third)
 }
+
+// A child is one step further than their parent from anyone outside the child's own line.
+pub proof fn is_a_step_further(parent: [Int], child: [Int], other: [Int]) {
+  require is_parent(parent, child) and not other.starts_with(child)
+  claim kinship(child, other).up == kinship(parent, other).up + 1
+  claim kinship(child, other).down == kinship(parent, other).down
+}
+
+pub proof fn kinship_tells_descent(place: [Int], other: [Int]) {
+  spec kin = kinship(place, other)
+  claim is_ancestor(place, other) == (kin.up == 0 and kin.down > 0)
+  claim is_ancestor(other, place) == (kin.down == 0 and kin.up > 0)
+  claim other.size - place.size == kin.down - kin.up
+}

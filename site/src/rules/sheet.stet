@@ -268,6 +268,19 @@ pub spec fn shows(sheet: Sheet, seats: [Seat]) -> Bool {
   }
 }
 
+// Whether each tick, and the order of the siblings so far, is true of this tree. The sheet may be
+// unfinished.
+pub spec fn has_no_mistake(sheet: Sheet, answer: [Seat]) -> Bool {
+  is_tree(answer, sheet.parents.size)
+    and (every one in answer {
+      every other in answer {
+        (sheet.parents[other.person] != one.person or is_parent(one.place, other.place))
+          and (not is_elder(sheet, one.person, other.person)
+            or is_elder_sibling(one.place, other.place))
+      }
+    })
+}
+
 // Returns `head` and their descendants, as a tree of their own.
 pub fn Sheet.branch(self, head: Person) -> Tree {
   require 0 <= head < @parents.size and @parents[head] is none

@@ -72,6 +72,20 @@ pub proof fn is_in_order_of_claim(tree: [Seat], earlier: Int, later: Int) {
   }
 }
 
+pub proof fn has_its_own_place(tree: [Seat], one: Int, other: Int) {
+  require has_no_gaps(tree) and 0 <= one < tree.size and 0 <= other < tree.size and one != other
+  claim tree[one].place != tree[other].place
+
+  is_in_order_of_claim(tree, min(one, other), max(one, other))
+}
+
+pub proof fn has_no_negative_rank(tree: [Seat], at: Int) {
+  require is_tree(tree, tree.size) and 0 <= at < tree.size
+  claim every rank in tree[at].place { rank >= 0 }
+
+  if at > 0 { has_no_negative_rank(tree, at - 1) }
+}
+
 // Everyone but the founder has exactly one parent. That parent is earlier in the list, so no chain
 // of parents can come back round to where it began.
 pub proof fn has_exactly_one_parent(tree: [Seat], size: Int, child: Int) {

@@ -149,3 +149,12 @@ test "having no children is tested once someone has a parent or a child" {
   expect standing(childless, sheet_of([(dan, cora)])) == :agrees
   expect standing(childless, sheet_of([(cora, dan)])) == :disagrees
 }
+
+test "having no grandchildren is tested of the founder too, once everyone has a parent" {
+  remark = Remark { subject: ada, fact: :no_grandchildren }
+  var sheet = Sheet(3)
+  expect sheet.link(bert, ada)
+  expect standing(remark, sheet) == :untested
+  expect sheet.link(cora, ada)
+  expect standing(remark, sheet) == :agrees
+}

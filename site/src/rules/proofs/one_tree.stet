@@ -18,6 +18,45 @@ pub proof fn shows_a_tree_once_complete(sheet: Sheet, family: [Seat]) {
   }
 }
 
+pub proof fn shows_it_once_complete(sheet: Sheet, answer: [Seat]) {
+  require has_no_mistake(sheet, answer) and is_complete(sheet)
+  claim shows(sheet, answer)
+
+  prove every one in 0..answer.size {
+    every other in 0..answer.size {
+      if is_parent(answer[one].place, answer[other].place) {
+        sheet.parents[answer[other].person] == answer[one].person
+      }
+    }
+  } by {
+    has_the_true_parent(sheet, answer, one, other)
+  }
+
+  prove every one in 0..answer.size {
+    every other in 0..answer.size {
+      if is_elder_sibling(answer[one].place, answer[other].place) {
+        is_elder(sheet, answer[one].person, answer[other].person)
+      }
+    }
+  } by {
+    tree.has_exactly_one_parent(answer, answer.size, one)
+  }
+}
+
+// A right tick is the only parent that the child has in the answer.
+proof fn has_the_true_parent(sheet: Sheet, answer: [Seat], parent: Int, child: Int) {
+  require has_no_mistake(sheet, answer) and is_complete(sheet)
+  require 0 <= parent < answer.size
+    and 0 <= child < answer.size
+    and is_parent(answer[parent].place, answer[child].place)
+  claim sheet.parents[answer[child].person] == answer[parent].person
+
+  chosen = sheet.parents[answer[child].person] else return
+  ticked = tree.position_of(answer, chosen) else return
+  prove is_parent(answer[ticked].place, answer[child].place)
+  tree.has_exactly_one_parent(answer, answer.size, child)
+}
+
 proof fn start_alike(sheet: Sheet, one: [Seat], other: [Seat], seated: Int) {
   require is_tree(one, sheet.parents.size) and shows(sheet, one)
   require is_tree(other, sheet.parents.size) and shows(sheet, other)
