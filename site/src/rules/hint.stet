@@ -3,8 +3,15 @@ import ./gossip { Remark }
 import ./place { Kinship }
 import ./puzzle { Puzzle }
 import ./search { Evidence, find_rival }
-import ./sheet { Link, Sheet }
-import ./tree { Person, Seat, Tree, parent_of }
+import ./sheet {
+  Link, Sheet, is_brood, is_complete, is_elder, shows, are_the_children, has_no_mistake,
+  has_one_brood, shows_it_once_complete,
+}
+import ./tree {
+  Person, Seat, Tree, founder, has_no_repeats, is_child_in, is_elder_in, is_tree, parent_of,
+}
+
+part proofs/hints
 
 // A deduction follows from the chronicle, the parents that are ticked, and the remarks that it
 // cites by their positions in the gossip.
@@ -15,22 +22,93 @@ pub type Hint =
   | wrong_order(parent: Person)
   | ready
 
+// Whether what the hint tells the player is true.
+pub spec fn is_true(hint: Hint, puzzle: Puzzle, sheet: Sheet) -> Bool {
+  answer = puzzle.answer
+  match hint {
+    :wrong_tick(child) => 0 <= child < sheet.parents.size
+      and sheet.parents[child] is some(parent)
+      and not is_child_in(answer, child, parent)
+    :wrong_cross(link) => sheet.ruled_out.has(link) and is_child_in(answer, link.child, link.parent)
+    :deduction(link, cited) => has_right_ticks(sheet, answer)
+      and is_child_in(answer, link.child, link.parent)
+      and 0 <= link.child < sheet.parents.size
+      and sheet.parents[link.child] is none
+      and can_be_worked_out(link, puzzle.evidence, cited, sheet)
+    :wrong_order(parent) =>
+      has_right_ticks(sheet, answer) and is_complete(sheet) and is_misranked(sheet, answer, parent)
+    :ready => shows(sheet, answer)
+  }
+}
+
+spec fn has_right_ticks(sheet: Sheet, family: [Seat]) -> Bool {
+  every child, choice in sheet.parents {
+    if choice is some(parent) { is_child_in(family, child, parent) }
+  }
+}
+
+// Whether every tree has this link, if it fits the chronicle, the cited remarks and the ticks.
+spec fn can_be_worked_out(link: Link, evidence: Evidence, cited: [Int], sheet: Sheet) -> Bool {
+  (every at in cited { 0 <= at < evidence.gossip.size }) and every family: Tree {
+    if is_tree(family, evidence.chronicle.size)
+        and evidence.chronicle.fits(family)
+        and (every at in cited { evidence.gossip[at].fits(family) })
+        and has_right_ticks(sheet, family) {
+      is_child_in(family, link.child, link.parent)
+    }
+  }
+}
+
+// Whether the sheet has two of this parent's children the wrong way round.
+spec fn is_misranked(sheet: Sheet, answer: [Seat], parent: Person) -> Bool {
+  any one in 0..sheet.parents.size {
+    any other in 0..sheet.parents.size {
+      sheet.parents[one] == parent
+        and is_elder(sheet, one, other)
+        and is_elder_in(answer, other, one)
+    }
+  }
+}
+
 pub fn next_hint(puzzle: Puzzle, sheet: Sheet) -> Hint {
+  require sheet.parents.size == puzzle.answer.size
+  claim is_true(result, puzzle, sheet)
+
   links = true_links(puzzle)
   if links.first_where(link => (sheet.parents[link.child] else link.parent) != link.parent)
       is some(link) {
     return :wrong_tick(link.child)
   }
 
+  proof ticks_are_right(sheet, puzzle.answer, links)
   if links.first_where(link => sheet.ruled_out.has(link)) is some(link) {
     return :wrong_cross(link)
   }
 
   if not sheet.unplaced().is_empty() { return easiest_deduction(puzzle, sheet) }
+  check_order(puzzle.answer, sheet)
+}
 
-  misranked = sheet.people()
-    .first_where(parent => sheet.children(parent) != children_of(puzzle.answer, parent))
-  :wrong_order(misranked else return :ready)
+fn check_order(answer: [Seat], sheet: Sheet) -> Hint {
+  proved require is_tree(answer, sheet.parents.size)
+    and has_right_ticks(sheet, answer)
+    and is_complete(sheet)
+  claim if result is :wrong_order(parent) {
+    is_misranked(sheet, answer, parent)
+  } else {
+    result is :ready and shows(sheet, answer)
+  }
+
+  for parent in 0..answer.size {
+    invariant every earlier in 0..parent { not is_misranked(sheet, answer, earlier) }
+
+    (brood, true_brood) = (sheet.children(parent), children_of(answer, parent))
+    proof differ_only_in_order(sheet, answer, parent, brood, true_brood)
+    if brood != true_brood { return :wrong_order(parent) }
+  }
+
+  proof has_the_answer(sheet, answer)
+  :ready
 }
 
 // Returns the child whose row of the grid the hint is about, if it's about one.
@@ -59,17 +137,46 @@ pub fn Hint.apply(self, puzzle: Puzzle, edit sheet: Sheet) {
 
 // These are in the order of the grid's rows, since the answer's own order would give it away.
 fn true_links(puzzle: Puzzle) -> List<Link> {
-  puzzle.evidence.chronicle.roll()
-    .filter_map(child => Link { child, parent: try parent_of(puzzle.answer, child) })
+  claim are_the_links(result, puzzle.answer)
+
+  roll = puzzle.evidence.chronicle.roll()
+  prove every at in 1..puzzle.answer.size {
+    parent_of(puzzle.answer, puzzle.answer[at].person) is not none
+  } by {
+    tree.has_exactly_one_parent(puzzle.answer, puzzle.answer.size, at)
+  }
+
+  prove every child in 1..puzzle.answer.size {
+    roll.has(child) and parent_of(puzzle.answer, child) is not none
+  }
+
+  roll.filter_map(child => Link { child, parent: try parent_of(puzzle.answer, child) })
 }
 
 fn children_of(family: [Seat], parent: Person) -> List<Person> {
+  proved require is_tree(family, family.size)
+  claim is_true_brood(family, parent, result)
+
+  prove every at in 0..family.size {
+    every before in 0..at {
+      if is_child_in(family, family[before].person, parent)
+          and is_child_in(family, family[at].person, parent) {
+        is_elder_in(family, family[before].person, family[at].person)
+      }
+    }
+  } by {
+    siblings_are_in_order(family, parent, before, at)
+  }
+
   family.map(seat => seat.person).filter(child => parent_of(family, child) == parent)
 }
 
 // Finds the missing link that needs the fewest remarks. A link follows from some evidence if no
 // tree fits both that evidence and the link's denial.
 fn easiest_deduction(puzzle: Puzzle, sheet: Sheet) -> Hint {
+  proved require sheet.parents.size == puzzle.answer.size and has_right_ticks(sheet, puzzle.answer)
+  claim result is :deduction(_, _) and is_true(result, puzzle, sheet)
+
   Evidence { chronicle, gossip } = puzzle.evidence
   links = true_links(puzzle)
   ticked = links.filter(link => sheet.parents[link.child] is not none).map(assertion)
@@ -81,8 +188,12 @@ fn easiest_deduction(puzzle: Puzzle, sheet: Sheet) -> Hint {
     for link in missing {
       premises = [denial(link)] + cited.map(at => gossip[at]) + ticked
       if rivals.any(rival => premises.all(remark => remark.fits(rival))) { continue }
-      rival = find_rival(Evidence { chronicle: copy chronicle, gossip: premises }, [])
-        else return :deduction(link, cited)
+      doubted = Evidence { chronicle: copy chronicle, gossip: premises }
+      rival = find_rival(doubted, []) else {
+        proof follows_if_no_tree_denies_it(link, puzzle.evidence, cited, sheet, doubted)
+        return :deduction(link, cited)
+      }
+
       rivals.push(rival)
     }
   }
@@ -106,7 +217,7 @@ fn near_misses(puzzle: Puzzle, missing: [Link]) -> List<Tree> {
         var order = answer.children(parent)
         order.insert(rank, link.child)
         moved.rank(order)
-        found.push(moved.branch(tree.founder))
+        found.push(moved.branch(founder))
       }
     }
   }
@@ -124,6 +235,10 @@ fn denial(link: Link) -> Remark {
 
 // Lists every subset of the numbers below `size`, smallest first.
 fn subsets(size: Int) -> List<List<Int>> {
+  claim every subset in result {
+    every item in subset { 0 <= item < size }
+  }
+
   var found: List<List<Int>> = [[]]
   for item in 0..size { found.append(found.map(subset => subset + [item])) }
   found.sorted_by(subset => subset.size)

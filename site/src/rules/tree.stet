@@ -1,5 +1,7 @@
 // A family tree, written out as its line of succession.
-import ./place { Place, comes_straight_after, has_better_claim, is_parent, next_place }
+import ./place {
+  Place, comes_straight_after, has_better_claim, is_elder_sibling, is_parent, next_place,
+}
 
 // The members of a family are numbered from 0.
 pub type Person = Int
@@ -52,7 +54,39 @@ pub fn seat_of(tree: [Seat], person: Person) -> read Seat? {
   tree.first_where(seat => seat.person == person)
 }
 
+pub spec fn is_child_in(tree: [Seat], child: Person, parent: Person) -> Bool {
+  any one in tree {
+    any other in tree {
+      one.person == parent and other.person == child and is_parent(one.place, other.place)
+    }
+  }
+}
+
+pub spec fn is_elder_in(tree: [Seat], elder: Person, younger: Person) -> Bool {
+  any one in tree {
+    any other in tree {
+      one.person == elder and other.person == younger and is_elder_sibling(one.place, other.place)
+    }
+  }
+}
+
 pub fn parent_of(tree: [Seat], person: Person) -> Person? {
+  claim if is_tree(tree, tree.size) {
+    every parent: Person { (result == parent) == is_child_in(tree, person, parent) }
+  }
+
+  prove if is_tree(tree, tree.size) {
+    every at in 0..tree.size {
+      every before in 0..at { tree[before].place != tree[at].place }
+    }
+  } by {
+    prove every at in 0..tree.size {
+      every before in 0..at { tree[before].place != tree[at].place }
+    } by {
+      has_its_own_place(tree, before, at)
+    }
+  }
+
   child = try seat_of(tree, person)
   tree.first_where(seat => is_parent(seat.place, child.place))?.person
 }

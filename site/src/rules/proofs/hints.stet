@@ -1,0 +1,155 @@
+// Why each hint is true.
+part of hint
+
+spec fn are_the_links(links: [Link], family: [Seat]) -> Bool {
+  (every link in links { is_child_in(family, link.child, link.parent) })
+    and (every child in 1..family.size {
+      any link in links { link.child == child }
+    })
+}
+
+spec fn is_true_brood(family: [Seat], parent: Person, brood: [Person]) -> Bool {
+  (every child in brood { is_child_in(family, child, parent) })
+    and (every child in 0..family.size {
+      not is_child_in(family, child, parent) or brood.has(child)
+    })
+    and (every at in 0..brood.size {
+      every before in 0..at { is_elder_in(family, brood[before], brood[at]) }
+    })
+}
+
+proof fn ticks_are_right(sheet: Sheet, answer: [Seat], links: [Link]) {
+  require is_tree(answer, sheet.parents.size) and are_the_links(links, answer)
+  require every link in links { (sheet.parents[link.child] else link.parent) == link.parent }
+  claim has_right_ticks(sheet, answer)
+}
+
+proof fn siblings_are_in_order(family: [Seat], parent: Person, earlier: Int, later: Int) {
+  require is_tree(family, family.size) and 0 <= earlier < later < family.size
+  require is_child_in(family, family[earlier].person, parent)
+    and is_child_in(family, family[later].person, parent)
+  claim is_elder_in(family, family[earlier].person, family[later].person)
+
+  tree.is_in_order_of_claim(family, earlier, later)
+  prove place.is_elder_sibling(family[earlier].place, family[later].place)
+}
+
+proof fn has_one_parent(family: [Seat], child: Person, one: Person, other: Person) {
+  require is_tree(family, family.size)
+    and is_child_in(family, child, one)
+    and is_child_in(family, child, other)
+  claim one == other
+
+  at = tree.position_of(family, child) else return
+  tree.has_exactly_one_parent(family, family.size, at)
+}
+
+// With every tick right, two lists of a parent's children can only differ in their order.
+proof fn differ_only_in_order(
+  sheet: Sheet,
+  answer: [Seat],
+  parent: Person,
+  brood: [Person],
+  true_brood: [Person],
+) {
+  require is_tree(answer, sheet.parents.size)
+    and has_right_ticks(sheet, answer)
+    and is_complete(sheet)
+  require is_brood(sheet, parent, brood) and is_true_brood(answer, parent, true_brood)
+  claim is_misranked(sheet, answer, parent) == (brood != true_brood)
+
+  are_ticked(sheet, answer, parent, true_brood)
+  if not is_misranked(sheet, answer, parent) {
+    prove every at in 0..true_brood.size {
+      every before in 0..at {
+        true_brood[before] != true_brood[at] and is_elder(sheet, true_brood[before], true_brood[at])
+      }
+    }
+
+    has_one_brood(sheet, parent, brood, true_brood)
+  }
+}
+
+proof fn are_ticked(sheet: Sheet, answer: [Seat], parent: Person, true_brood: [Person]) {
+  require is_tree(answer, sheet.parents.size)
+    and has_right_ticks(sheet, answer)
+    and is_complete(sheet)
+  require is_true_brood(answer, parent, true_brood)
+  claim are_the_children(sheet, parent, true_brood) and has_no_repeats(true_brood)
+
+  prove every child in true_brood { 0 < child < sheet.parents.size }
+  prove every child in true_brood { sheet.parents[child] == parent } by {
+    has_one_parent(answer, child, parent, sheet.parents[child] else parent)
+  }
+}
+
+proof fn has_the_answer(sheet: Sheet, answer: [Seat]) {
+  require is_tree(answer, sheet.parents.size)
+    and has_right_ticks(sheet, answer)
+    and is_complete(sheet)
+  require every parent in 0..answer.size { not is_misranked(sheet, answer, parent) }
+  claim shows(sheet, answer)
+
+  prove every one in 0..answer.size {
+    every other in 0..answer.size {
+      if is_elder(sheet, answer[one].person, answer[other].person) {
+        place.is_elder_sibling(answer[one].place, answer[other].place)
+      }
+    }
+  } by {
+    parent = sheet.parents[answer[one].person] else 0
+    siblings_are_in_order(answer, parent, min(one, other), max(one, other))
+    prove not is_misranked(sheet, answer, parent)
+  }
+
+  shows_it_once_complete(sheet, answer)
+}
+
+// `doubted` is the evidence that the search was given, and found no tree for.
+proof fn follows_if_no_tree_denies_it(
+  link: Link,
+  evidence: Evidence,
+  cited: [Int],
+  sheet: Sheet,
+  doubted: Evidence,
+) {
+  require doubted.chronicle == evidence.chronicle
+    and every at in cited { 0 <= at < evidence.gossip.size }
+  require every remark in doubted.gossip {
+    remark == denial(link)
+      or (any at in cited { remark == evidence.gossip[at] })
+      or (any child, choice in sheet.parents {
+        choice is some(parent) and remark == assertion(Link { child, parent })
+      })
+  }
+
+  require every family: Tree { not search.is_solution(doubted, family) }
+  claim can_be_worked_out(link, evidence, cited, sheet)
+
+  prove every family: Tree {
+    if is_tree(family, evidence.chronicle.size)
+        and evidence.chronicle.fits(family)
+        and (every at in cited { evidence.gossip[at].fits(family) })
+        and has_right_ticks(sheet, family) {
+      is_child_in(family, link.child, link.parent)
+    }
+  } by {
+    remarks_tell_a_link(family, link)
+    prove every child, choice in sheet.parents {
+      if choice is some(parent) { assertion(Link { child, parent }).fits(family) }
+    } by {
+      remarks_tell_a_link(family, Link { child, parent: choice else 0 })
+    }
+
+    prove not search.is_solution(doubted, family)
+  }
+}
+
+proof fn remarks_tell_a_link(family: [Seat], link: Link) {
+  require is_tree(family, family.size)
+  claim if is_child_in(family, link.child, link.parent) {
+    assertion(link).fits(family)
+  } else {
+    denial(link).fits(family)
+  }
+}
