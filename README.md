@@ -41,6 +41,10 @@ A remark that someone was a firstborn, second, third or fourth child goes by the
 | more | disagrees |
 | fewer | doesn't say yet while any royal still needs a parent, and disagrees once none does |
 
+## Hints
+
+"Do it for me" never adds a mistake. When it ticks a parent, it also puts that parent's children so far in their true order. A tick of your own always makes the child the youngest.
+
 ## What's proved
 
 These hold for every puzzle that the page makes.

@@ -4,14 +4,14 @@ import ./place { Kinship }
 import ./puzzle { Puzzle }
 import ./search { Evidence, find_rival }
 import ./sheet {
-  Link, Sheet, is_brood, is_complete, is_elder, shows, are_the_children, has_no_mistake,
-  has_one_brood, shows_it_once_complete,
+  Link, Sheet, is_brood, is_complete, is_elder, shows, are_the_children, descends, place_on,
+  has_no_mistake, has_one_brood, shows_it_once_complete,
 }
 import ./tree {
   Person, Seat, Tree, founder, has_no_repeats, is_child_in, is_elder_in, is_tree, parent_of,
 }
 
-part proofs/hints
+part mend, proofs/hints
 
 // A deduction follows from the chronicle, the parents that are ticked, and the remarks that it
 // cites by their positions in the gossip.
@@ -122,17 +122,6 @@ pub fn Hint.child(self) -> Person? {
 
 pub fn Hint.cites(self, remark_number: Int) -> Bool {
   self is :deduction(_, cited) and cited.has(remark_number)
-}
-
-// Does what the hint points to.
-pub fn Hint.apply(self, puzzle: Puzzle, edit sheet: Sheet) {
-  match self {
-    :wrong_tick(child) => sheet.unlink(child)
-    :wrong_cross(link) => sheet.toggle_ruled_out(link)
-    :deduction(link, _) => _ = sheet.link(link.child, link.parent)
-    :wrong_order(parent) => sheet.rank(children_of(puzzle.answer, parent))
-    :ready => {}
-  }
 }
 
 // These are in the order of the grid's rows, since the answer's own order would give it away.

@@ -1,7 +1,7 @@
 import ./level { Level }
 import ./model { Family }
 import ./samples { sheet_for }
-import ./verdict { judge }
+import ./verdict { judge, standing }
 
 type Member = Int where 0 <= it < 7
 
@@ -33,6 +33,26 @@ test "hints solve the largest puzzles" {
   for number in 1..=3 {
     var sheet = Sheet(Level.chancellor.size)
     follow_hints(Puzzle(:chancellor, number), edit sheet)
+  }
+}
+
+test "hints alone never put siblings out of order, or turn a remark red" {
+  set_time_limit(120s)
+  for (level, puzzles) in [(Level.page, 50), (Level.squire, 12), (Level.herald, 3)] {
+    for number in 1..=puzzles {
+      puzzle = Puzzle(level, number)
+      plain = model.from_tree(puzzle.answer)
+      var sheet = Sheet(level.size)
+      for _ in 1..level.size {
+        next_hint(puzzle, sheet).apply(puzzle, edit sheet)
+        expect puzzle.evidence.gossip.all(remark => standing(remark, sheet) != :disagrees)
+        for parent, brood in plain.children {
+          expect sheet.children(parent) == brood.filter(child => sheet.parents[child] is not none)
+        }
+      }
+
+      expect next_hint(puzzle, sheet) is :ready
+    }
   }
 }
 

@@ -36,6 +36,15 @@ test "mistakes are pointed out first, and a hint goes when the grid changes" {
   expect ask(tab) == ["You’ve ruled out Fulk’s true parent."]
 }
 
+test "a child whom a hint places goes among their siblings in the right order" {
+  tab = open_tab(swanfell)
+  tick(tab, [("Fulk", "Wystan")])
+  expect ask(tab) == ["You can work out Joan’s parent from just the chronicle and your ticks."]
+  tab.click("Do it for me")
+  expect tab.texts(css(".sibling")) == ["Joan", "Fulk"]
+  expect tab.count(css(".gossip .disagrees")) == 0
+}
+
 test "a hint mends the order of siblings, and hints are counted" {
   tab = open_tab(swanfell)
   tick_answer(tab)

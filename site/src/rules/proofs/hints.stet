@@ -153,3 +153,42 @@ proof fn remarks_tell_a_link(family: [Seat], link: Link) {
     denial(link).fits(family)
   }
 }
+
+// Right ticks only lead down the answer's generations, so one more can't close a loop.
+proof fn is_deeper(sheet: Sheet, answer: [Seat], person: Person, ancestor: Person) {
+  require is_tree(answer, sheet.parents.size) and has_right_ticks(sheet, answer)
+  require 0 <= person < sheet.parents.size
+    and 0 <= ancestor < sheet.parents.size
+    and descends(sheet, person, ancestor)
+  decreases place_on(sheet, person).size
+  claim every one in answer {
+    every other in answer {
+      if one.person == person and other.person == ancestor { one.place.size > other.place.size }
+    }
+  }
+
+  parent = sheet.parents[person] else return
+  if parent != ancestor { is_deeper(sheet, answer, parent, ancestor) }
+}
+
+proof fn adds_no_mistake(before: Sheet, after: Sheet, answer: [Seat]) {
+  require has_no_mistake(before, answer) and loses_no_ground(before, after, answer)
+  claim has_no_mistake(after, answer)
+}
+
+proof fn is_ranked(sheet: Sheet, answer: [Seat], parent: Person, brood: [Person]) {
+  require is_tree(answer, sheet.parents.size) and is_brood(sheet, parent, brood)
+  require every at in 0..brood.size {
+    every before in 0..at { is_elder_in(answer, brood[before], brood[at]) }
+  }
+
+  claim not is_misranked(sheet, answer, parent)
+
+  prove every one in 0..sheet.parents.size {
+    every other in 0..sheet.parents.size {
+      if sheet.parents[one] == parent and is_elder(sheet, one, other) {
+        is_elder_in(answer, one, other)
+      }
+    }
+  }
+}
