@@ -1,6 +1,8 @@
+import ./large_model
 import ./level { Level }
 import ./model
 import ./puzzle { Puzzle }
+import ./search { Evidence }
 
 test "the count matches trying every family" {
   set_time_limit(120s)
@@ -10,5 +12,15 @@ test "the count matches trying every family" {
       chronicle = Puzzle(level, number).evidence.chronicle
       expect count_trees(chronicle) == families.count(family => family.agrees_with(chronicle))
     }
+  }
+}
+
+test "it matches the plain model at Herald too" {
+  set_time_limit(120s)
+  shapes = large_model.all_shapes(Level.herald.size)
+  for number in 1..=3 {
+    chronicle = Puzzle(:herald, number).evidence.chronicle
+    expect count_trees(chronicle)
+      == large_model.solutions(shapes, Evidence { chronicle, gossip: [] }).size
   }
 }

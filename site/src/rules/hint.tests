@@ -1,3 +1,4 @@
+import ./large_model
 import ./level { Level }
 import ./model { Family }
 import ./samples { sheet_for }
@@ -85,5 +86,35 @@ test "a deduction follows from the remarks that it cites, and needs each of them
       expect sheet.link(link.child, link.parent)
       families.retain(family => family.parent(link.child) == link.parent)
     }
+  }
+}
+
+test "at Herald, a deduction follows, and no row could be worked out from fewer remarks" {
+  set_time_limit(120s)
+  puzzle = Puzzle(:herald, 1)
+  Evidence { chronicle, gossip } = puzzle.evidence
+  answer = model.from_tree(puzzle.answer)
+  var families = large_model.solutions(large_model.all_shapes(Level.herald.size), Evidence {
+    chronicle,
+    gossip: [],
+  })
+
+  var sheet = Sheet(Level.herald.size)
+  while not sheet.unplaced().is_empty() {
+    :deduction(link, cited) = next_hint(puzzle, sheet) else panic("nothing is wrong")
+    expect is_forced(families, cited.map(at => gossip[at]), link)
+    for child in sheet.unplaced() {
+      other = Link { child, parent: answer.parent(child) else panic("the founder isn't unplaced") }
+      for choice in 0..1 << gossip.size {
+        remarks = List
+          .filled_by(gossip.size, at => at)
+          .filter(at => (choice >> at) % 2 == 1)
+          .map(at => gossip[at])
+        if remarks.size < cited.size { expect not is_forced(families, remarks, other) }
+      }
+    }
+
+    expect sheet.link(link.child, link.parent)
+    families.retain(family => family.parent(link.child) == link.parent)
   }
 }

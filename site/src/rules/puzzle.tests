@@ -1,3 +1,4 @@
+import ./large_model
 import ./model { Family }
 
 fn model_solutions(families: [Family], evidence: Evidence) -> List<Family> {
@@ -22,6 +23,17 @@ test "a plain count of every possible family finds the answer and nothing else" 
   }
 }
 
+test "at Herald and Chancellor too, the plain model finds the answer and nothing else" {
+  set_time_limit(120s)
+  for (level, puzzles) in [(Level.herald, 100), (Level.chancellor, 15)] {
+    shapes = large_model.all_shapes(level.size)
+    for number in 1..=puzzles {
+      puzzle = Puzzle(level, number)
+      expect large_model.solutions(shapes, puzzle.evidence) == [model.from_tree(puzzle.answer)]
+    }
+  }
+}
+
 test "every remark is needed" {
   families = model.all_families(Level.page.size)
   for number in 1..=50 {
@@ -29,6 +41,20 @@ test "every remark is needed" {
     for left_out in evidence.gossip {
       rest = evidence.gossip.filter(remark => remark != left_out)
       expect model_solutions(families, Evidence { ..evidence, gossip: rest }).size > 1
+    }
+  }
+}
+
+test "every remark is needed at the larger levels too" {
+  set_time_limit(120s)
+  for (level, puzzles) in [(Level.squire, 30), (Level.herald, 10), (Level.chancellor, 2)] {
+    shapes = large_model.all_shapes(level.size)
+    for number in 1..=puzzles {
+      evidence = Puzzle(level, number).evidence
+      for left_out in evidence.gossip {
+        rest = evidence.gossip.filter(remark => remark != left_out)
+        expect large_model.solutions(shapes, Evidence { ..evidence, gossip: rest }).size > 1
+      }
     }
   }
 }
