@@ -57,6 +57,18 @@ test "hints alone never put siblings out of order, or turn a remark red" {
   }
 }
 
+test "wrong ticks are pointed out in the grid's order, which gives nothing away" (number: u16) {
+  puzzle = Puzzle(:squire, number)
+  plain = model.from_tree(puzzle.answer)
+  wronged = puzzle.evidence.chronicle.roll()[1..].filter(child => plain.parent(child) != founder)
+  var sheet = Sheet(Level.squire.size)
+  for child in wronged { expect sheet.link(child, founder) }
+  for child in wronged {
+    expect next_hint(puzzle, sheet) == :wrong_tick(child)
+    sheet.unlink(child)
+  }
+}
+
 test "the answer needs no hint" (number: u16) {
   puzzle = Puzzle(:page, number)
   expect next_hint(puzzle, sheet_for(puzzle.answer)) is :ready

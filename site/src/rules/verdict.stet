@@ -68,6 +68,14 @@ pub fn standing(remark: Remark, sheet: Sheet) -> Standing {
 
   claim if remark.fact is :born(elders) { result == mark_for_rank(sheet, remark.subject, elders) }
 
+  // A remark about two people is judged as soon as they're joined up, and no sooner.
+  claim if remark.fact.other() is some(other) {
+    (result is :untested) == (sheet.head_of(other) != sheet.head_of(remark.subject))
+  }
+
+  // Green is never given to a remark that the subject's branch has already broken.
+  claim if result is :agrees { remark.fits(sheet.branch(sheet.head_of(remark.subject))) }
+
   head = sheet.head_of(remark.subject)
   branch = sheet.branch(head)
   fits = remark.fits(branch)

@@ -99,6 +99,30 @@ test "a relation is tested once its two people are joined, even away from the fo
   expect standing(aunt, sheet_of([(dan, edda)])) == :disagrees
 }
 
+test "on any sheet, a remark about two people is marked as the plain model says once they're joined" (
+  seed: u32,
+) {
+  var rng = random.new(seed)
+  remarks = gossip.true_remarks(dynasty.invent_family(edit rng, :squire))
+  var sheet = Sheet(Level.squire.size)
+  for _ in 0..rng.below(12) { _ = sheet.link(rng.below(7), rng.below(7)) }
+
+  plain = Family { children: sheet.people().map(parent => sheet.children(parent)) }
+  heads = sheet.people().map(person => plain.ancestors(person).last() else person)
+  for remark in remarks {
+    other = remark.fact.other() else continue
+    expected: Standing = if heads[other] != heads[remark.subject] {
+      :untested
+    } else if plain.bears_out(remark) {
+      :agrees
+    } else {
+      :disagrees
+    }
+
+    expect standing(remark, sheet) == expected
+  }
+}
+
 test "a birth rank is tested once there are enough elder siblings" {
   third = Remark { subject: hal, fact: :born(2) }
   expect standing(third, sheet_of([])) == :untested
