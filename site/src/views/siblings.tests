@@ -12,6 +12,17 @@ test "siblings line up in the order that they were ticked, once there are two" {
   expect tab.texts(css(".sibling")) == ["Fulk", "Joan", "Ivo", "Hilda"]
 }
 
+test "anyone's children can be ranked, even if that parent never reigned" {
+  tab = open_tab(swanfell)
+  royals: List<Str> = ["Wystan", "Joan", "Leofric", "Ivo", "Fulk", "Cecily", "Hilda"]
+  for parent in royals {
+    children = royals[1..].filter(child => child != parent)
+    tick(tab, [(children[0], parent), (children[1], parent)])
+    expect tab.texts(css(".brood h3")) == ["{parent}’s children"]
+    tab.click("Start over")
+  }
+}
+
 test "siblings are ranked by dragging or by the keys, and that can be undone" {
   tab = open_tab(swanfell)
   tick(tab, [("Fulk", "Wystan"), ("Leofric", "Wystan"), ("Joan", "Wystan")])

@@ -1,0 +1,65 @@
+// Whole puzzles, played through the page at the levels that are too large to work out by hand.
+import test_tabs { becomes_true, css, open_tab }
+import ./court { herald_says, make_older, tick }
+import ./rules/level { Level }
+import ./rules/model
+
+with test_tabs
+
+test "at every level, a tree is refused until its siblings are in order, and is drawn whole" {
+  set_time_limit(120s)
+  level = each(Level.page, Level.squire, Level.herald, Level.chancellor)
+  (puzzle, cast) = (Puzzle(level, 2), Cast(level, 2))
+  answer = model.from_tree(puzzle.answer)
+  tab = open_tab("/?level={level.name}&dynasty=2")
+
+  // Each family's eldest is ticked last, and so starts out as its youngest.
+  for parent, brood in answer.children {
+    if brood.is_empty() { continue }
+    for child in brood[1..] + [brood[0]] { tick(tab, [(cast.name(child), cast.name(parent))]) }
+  }
+
+  expect tab.count(css(".descent")) == level.size - 1
+  tab.click("Proclaim this tree")
+  expect tab.count(css(".herald.refused")) == 1
+
+  for brood in answer.children {
+    for _ in 1..brood.size { make_older(tab, cast.name(brood[0])) }
+  }
+
+  expect tab.count(css(".gossip .agrees")) == puzzle.evidence.gossip.size
+  tab.click("Proclaim this tree")
+  tab.click("Skip")
+  monarch = answer.monarchs(puzzle.evidence.chronicle.deaths).last() else panic("somebody reigns")
+  expect herald_says(tab)
+    == ["Long live {cast.crowned_name(monarch)}!", "Solved in 2 tries, with no hints."]
+}
+
+test "hints solve a Herald puzzle with no red mark, and each names all of the gossip that it needs" {
+  set_time_limit(120s)
+
+  // This dynasty's hints cite as many as five of its eight remarks, and reach the last of them.
+  (puzzle, cast) = (Puzzle(:herald, 8), Cast(:herald, 8))
+  tab = open_tab("/?level=herald&dynasty=8")
+  var sheet = Sheet(Level.herald.size)
+  for _ in 1..Level.herald.size {
+    hint = next_hint(puzzle, sheet)
+    :deduction(link, cited) = hint else panic("nothing is wrong")
+    tab.click("Hint")
+    expect becomes_true(60s, () => tab.is_visible("Do it for me"))
+
+    speakers = cited.map(at => "{cast.voice(at).title}")
+    said = herald_says(tab).join(" ")
+    expect tab.texts(css(".gossip cite")).filter(speaker => said.contains(speaker)) == speakers
+    expect tab.texts(css("li.hinted cite")) == speakers
+    expect tab.texts(css("tr.hinted th")) == ["{cast.name(link.child)}"]
+
+    tab.click("Do it for me")
+    hint.apply(puzzle, edit sheet)
+    expect tab.count(css(".gossip .disagrees")) == 0
+  }
+
+  tab.click("Proclaim this tree")
+  tab.click("Skip")
+  expect herald_says(tab).last() == "Solved at the first try, with 8 hints."
+}
