@@ -170,6 +170,18 @@ fn easiest_deduction(puzzle: Puzzle, sheet: Sheet) -> Hint {
   links = true_links(puzzle)
   ticked = links.filter(link => sheet.parents[link.child] is not none).map(assertion)
   missing = links.filter(link => sheet.parents[link.child] is none)
+  prove every link in links {
+    sheet.parents[link.child] is none or sheet.parents[link.child] == link.parent
+  } by {
+    has_one_parent(
+      puzzle.answer,
+      link.child,
+      link.parent,
+      sheet.parents[link.child] else link.parent,
+    )
+  }
+
+  prove every remark in ticked { states_a_tick(remark, sheet) }
 
   // A search is slow, and isn't needed if a tree that's already known will do.
   var rivals = near_misses(puzzle, missing)

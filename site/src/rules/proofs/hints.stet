@@ -105,6 +105,12 @@ proof fn has_the_answer(sheet: Sheet, answer: [Seat]) {
   shows_it_once_complete(sheet, answer)
 }
 
+spec fn states_a_tick(remark: Remark, sheet: Sheet) -> Bool {
+  0 <= remark.subject < sheet.parents.size
+    and sheet.parents[remark.subject] is some(parent)
+    and remark == assertion(Link { child: remark.subject, parent })
+}
+
 // `doubted` is the evidence that the search was given, and found no tree for.
 proof fn follows_if_no_tree_denies_it(
   link: Link,
@@ -118,9 +124,7 @@ proof fn follows_if_no_tree_denies_it(
   require every remark in doubted.gossip {
     remark == denial(link)
       or (any at in cited { remark == evidence.gossip[at] })
-      or (any child, choice in sheet.parents {
-        choice is some(parent) and remark == assertion(Link { child, parent })
-      })
+      or states_a_tick(remark, sheet)
   }
 
   require every family: Tree { not search.is_solution(doubted, family) }
