@@ -152,12 +152,6 @@ pub fn Chronicle.monarchs(self) -> List<Person> {
     has_died_by(self, reigns, before, at)
   }
 
-  prove every moment in 0..@rulers.size {
-    any reign in reigns { reign.monarch == @rulers[moment] }
-  } by {
-    is_in_a_reign(reigns, @rulers, moment, reigns.size - 1)
-  }
-
   reigns.map(reign => reign.monarch)
 }
 

@@ -35,9 +35,6 @@ fn grow(edit rng: Rng, people: [Person]) -> Tree {
   for seated, person in people {
     invariant family.size == seated + 1 and family[0] == Seat { person: tree.founder, place: [] }
     invariant every at in 0..seated { family[at + 1].person == people[at] }
-    invariant every at in 1..family.size {
-      place.comes_straight_after(family[at - 1].place, family[at].place)
-    }
 
     deepest = min(family[family.size - 1].place.size + 1, max_generation)
     tree.append(edit family, person, 1 + rng.below(deepest))
@@ -65,7 +62,6 @@ pub fn invent_deaths(edit rng: Rng, family: [Seat], level: Level) -> List<Person
   line = family.map(seat => seat.person)
   uncrowned = rng.sample(line[1..], level.uncrowned)
   monarchs = line.filter(person => not uncrowned.has(person))
-  prove has_no_repeats(line) and has_no_repeats(uncrowned) and has_no_repeats(monarchs)
   prove can_die_in_turn(uncrowned + monarchs, family.size)
 
   var deaths_by_reign = List.filled(monarchs.size, List<Person>())

@@ -86,6 +86,7 @@ pub proof fn fits_a_piece_too(
 
   claim remark.fits(piece)
 
+  // Kinship settles descent and generation too, which is all else that a fact can ask about.
   prove every seat in piece {
     every true_seat in family {
       if true_seat.person == seat.person

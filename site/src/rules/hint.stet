@@ -4,8 +4,8 @@ import ./place { Kinship }
 import ./puzzle { Puzzle }
 import ./search { Evidence, find_rival }
 import ./sheet {
-  Link, Sheet, is_brood, is_complete, is_elder, shows, are_the_children, descends, place_on,
-  has_no_mistake, has_one_brood, shows_it_once_complete,
+  Link, Sheet, are_the_children, descends, has_no_mistake, has_one_brood, is_brood, is_complete,
+  is_elder, place_on, shows, shows_it_once_complete,
 }
 import ./tree {
   Person, Seat, Tree, founder, has_no_repeats, is_child_in, is_elder_in, is_tree, parent_of,
@@ -80,7 +80,6 @@ pub fn next_hint(puzzle: Puzzle, sheet: Sheet) -> Hint {
     return :wrong_tick(link.child)
   }
 
-  proof ticks_are_right(sheet, puzzle.answer, links)
   if links.first_where(link => sheet.ruled_out.has(link)) is some(link) {
     return :wrong_cross(link)
   }
@@ -100,6 +99,7 @@ fn check_order(answer: [Seat], sheet: Sheet) -> Hint {
   }
 
   for parent in 0..answer.size {
+    // The families that have been passed are all in order.
     invariant every earlier in 0..parent { not is_misranked(sheet, answer, earlier) }
 
     (brood, true_brood) = (sheet.children(parent), children_of(answer, parent))

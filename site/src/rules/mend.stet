@@ -78,7 +78,6 @@ fn tick(edit sheet: Sheet, answer: [Seat], link: Link) {
     has_one_parent(answer, link.child, parent, link.parent)
   }
 
-  prove if is_sound { has_right_ticks(sheet, answer) }
   put_in_order(edit sheet, answer, link.parent)
 }
 
@@ -110,6 +109,5 @@ fn put_in_order(edit sheet: Sheet, answer: [Seat], parent: Person) {
   }
 
   sheet.rank(order)
-  prove if has_right_ticks(old sheet, answer) { is_brood(sheet, parent, order) }
   proof if has_right_ticks(old sheet, answer) { is_ranked(sheet, answer, parent, order) }
 }

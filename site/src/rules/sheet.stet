@@ -87,8 +87,6 @@ pub spec fn is_brood(sheet: Sheet, parent: Person, brood: [Person]) -> Bool {
 pub proof fn has_one_brood(sheet: Sheet, parent: Person, one: [Person], other: [Person]) {
   require is_brood(sheet, parent, one) and is_brood(sheet, parent, other)
   claim one == other
-
-  same_members_sorted(one, other, (elder, younger) => is_elder(sheet, elder, younger))
 }
 
 // Whether `person` is `head`, or one of their descendants.
@@ -319,7 +317,6 @@ fn Sheet.add_descendants(self, edit branch: Tree, parent: Person, generation: In
     }
 
     proof brood_is_ranked(self, parent, children, rank)
-    prove place_on(self, child) == place_on(self, parent) + [rank]
     tree.append(edit branch, child, generation)
     prove branch[branch.size - 1].place == place_on(self, child)
     @add_descendants(edit branch, child, generation + 1)

@@ -75,16 +75,12 @@ pub fn parent_of(tree: [Seat], person: Person) -> Person? {
     every parent: Person { (result == parent) == is_child_in(tree, person, parent) }
   }
 
-  prove if is_tree(tree, tree.size) {
-    every at in 0..tree.size {
-      every before in 0..at { tree[before].place != tree[at].place }
+  prove every at in 0..tree.size {
+    every before in 0..at {
+      if has_no_gaps(tree) { tree[before].place != tree[at].place }
     }
   } by {
-    prove every at in 0..tree.size {
-      every before in 0..at { tree[before].place != tree[at].place }
-    } by {
-      has_its_own_place(tree, before, at)
-    }
+    has_its_own_place(tree, before, at)
   }
 
   child = try seat_of(tree, person)
@@ -97,7 +93,6 @@ pub proof fn is_in_order_of_claim(tree: [Seat], earlier: Int, later: Int) {
   claim has_better_claim(tree[earlier].place, tree[later].place)
 
   (previous, last) = (tree[later - 1].place, tree[later].place)
-  prove place.parts_ahead_at(last.size - 1, previous, last)
   if earlier < later - 1 {
     is_in_order_of_claim(tree, earlier, later - 1)
 

@@ -1,12 +1,11 @@
 // Judges the player's tree, and each remark as the tree grows.
 import ./chronicle { Dispute }
 import ./gossip { Remark }
+import ./place { kinship }
 import ./puzzle { Puzzle }
-import ./place { is_elder_sibling, is_parent, kinship }
 import ./sheet {
-  Sheet, has_no_mistake, is_branch, is_brood, is_complete, is_elder, rank_on, shows,
-  shows_a_tree_once_complete, shows_only_one_tree, shows_it_once_complete,
-  all_descend_from_the_founder, brood_is_ranked,
+  Sheet, brood_is_ranked, has_no_mistake, is_branch, is_brood, is_complete, rank_on, shows,
+  shows_a_tree_once_complete, shows_it_once_complete, shows_only_one_tree,
 }
 import ./tree { Person, Seat, Tree, founder, is_tree }
 

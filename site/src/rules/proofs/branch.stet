@@ -17,7 +17,6 @@ pub proof fn brood_is_ranked(sheet: Sheet, parent: Person, brood: [Person], at: 
 
   elders = range_list(0, sheet.parents.size).filter(other => is_elder(sheet, other, brood[at]))
   prove every elder in elders { is_elder(sheet, elder, brood[at]) and brood.has(elder) }
-  prove every later in at..brood.size { not is_elder(sheet, brood[later], brood[at]) }
   prove every elder in brood[..at] {
     range_list(0, sheet.parents.size)[elder] == elder and elders.has(elder)
   }
@@ -95,6 +94,8 @@ proof fn no_two_share_a_place(sheet: Sheet, head: Person, one: Person, other: Pe
   parent = sheet.parents[one] else return
   other_parent = sheet.parents[other] else return
   no_two_share_a_place(sheet, head, parent, other_parent)
+
+  // Of two siblings, whichever is the elder has the lower rank.
   if is_elder(sheet, one, other) { elders_rank_first(sheet, one, other) }
   if is_elder(sheet, other, one) { elders_rank_first(sheet, other, one) }
 }
@@ -103,6 +104,7 @@ proof fn branch_shows_the_sheet(sheet: Sheet, head: Person, seats: [Seat]) {
   require is_branch(sheet, head, seats)
   claim shows(sheet, seats)
 
+  // A place is the parent's place and then a birth rank, so it shows both.
   prove every one in seats {
     every other in seats {
       is_parent(one.place, other.place) == (sheet.parents[other.person] == one.person)
@@ -137,6 +139,8 @@ proof fn places_show_elders(sheet: Sheet, head: Person, one: Seat, other: Seat) 
   parent = sheet.parents[one.person] else return
   other_parent = sheet.parents[other.person] else return
   no_two_share_a_place(sheet, head, parent, other_parent)
+
+  // Either of two siblings may be the elder.
   if is_elder(sheet, one.person, other.person) {
     elders_rank_first(sheet, one.person, other.person)
   }
@@ -146,7 +150,7 @@ proof fn places_show_elders(sheet: Sheet, head: Person, one: Seat, other: Seat) 
   }
 }
 
-pub proof fn all_descend_from_the_founder(sheet: Sheet, person: Person) {
+proof fn all_descend_from_the_founder(sheet: Sheet, person: Person) {
   require is_complete(sheet) and 0 <= person < sheet.parents.size
   decreases sheet.generations[person]
   claim sheet.is_in_line_of(person, founder)

@@ -18,12 +18,6 @@ spec fn is_true_brood(family: [Seat], parent: Person, brood: [Person]) -> Bool {
     })
 }
 
-proof fn ticks_are_right(sheet: Sheet, answer: [Seat], links: [Link]) {
-  require is_tree(answer, sheet.parents.size) and are_the_links(links, answer)
-  require every link in links { (sheet.parents[link.child] else link.parent) == link.parent }
-  claim has_right_ticks(sheet, answer)
-}
-
 proof fn siblings_are_in_order(family: [Seat], parent: Person, earlier: Int, later: Int) {
   require is_tree(family, family.size) and 0 <= earlier < later < family.size
   require is_child_in(family, family[earlier].person, parent)
@@ -31,7 +25,6 @@ proof fn siblings_are_in_order(family: [Seat], parent: Person, earlier: Int, lat
   claim is_elder_in(family, family[earlier].person, family[later].person)
 
   tree.is_in_order_of_claim(family, earlier, later)
-  prove place.is_elder_sibling(family[earlier].place, family[later].place)
 }
 
 proof fn has_one_parent(family: [Seat], child: Person, one: Person, other: Person) {
@@ -59,15 +52,7 @@ proof fn differ_only_in_order(
   claim is_misranked(sheet, answer, parent) == (brood != true_brood)
 
   are_ticked(sheet, answer, parent, true_brood)
-  if not is_misranked(sheet, answer, parent) {
-    prove every at in 0..true_brood.size {
-      every before in 0..at {
-        true_brood[before] != true_brood[at] and is_elder(sheet, true_brood[before], true_brood[at])
-      }
-    }
-
-    has_one_brood(sheet, parent, brood, true_brood)
-  }
+  if not is_misranked(sheet, answer, parent) { has_one_brood(sheet, parent, brood, true_brood) }
 }
 
 proof fn are_ticked(sheet: Sheet, answer: [Seat], parent: Person, true_brood: [Person]) {
@@ -77,7 +62,6 @@ proof fn are_ticked(sheet: Sheet, answer: [Seat], parent: Person, true_brood: [P
   require is_true_brood(answer, parent, true_brood)
   claim are_the_children(sheet, parent, true_brood) and has_no_repeats(true_brood)
 
-  prove every child in true_brood { 0 < child < sheet.parents.size }
   prove every child in true_brood { sheet.parents[child] == parent } by {
     has_one_parent(answer, child, parent, sheet.parents[child] else parent)
   }
@@ -130,6 +114,7 @@ proof fn follows_if_no_tree_denies_it(
   require every family: Tree { not search.is_solution(doubted, family) }
   claim can_be_worked_out(link, evidence, cited, sheet)
 
+  // A tree without the link would bear out its denial, and so the search would have found it.
   prove every family: Tree {
     if is_tree(family, evidence.chronicle.size)
         and evidence.chronicle.fits(family)
@@ -138,23 +123,9 @@ proof fn follows_if_no_tree_denies_it(
       is_child_in(family, link.child, link.parent)
     }
   } by {
-    remarks_tell_a_link(family, link)
     prove every child, choice in sheet.parents {
       if choice is some(parent) { assertion(Link { child, parent }).fits(family) }
-    } by {
-      remarks_tell_a_link(family, Link { child, parent: choice else 0 })
     }
-
-    prove not search.is_solution(doubted, family)
-  }
-}
-
-proof fn remarks_tell_a_link(family: [Seat], link: Link) {
-  require is_tree(family, family.size)
-  claim if is_child_in(family, link.child, link.parent) {
-    assertion(link).fits(family)
-  } else {
-    denial(link).fits(family)
   }
 }
 

@@ -91,8 +91,6 @@ proof fn are_related_alike(
     return
   }
 
-  tree.has_its_own_place(branch, one, other)
-  tree.has_its_own_place(answer, true_one, true_other)
   parent = sheet.parents[branch[one].person] else return
   above = tree.position_of(branch, parent) else return
   true_above = tree.position_of(answer, parent) else return

@@ -67,7 +67,6 @@ proof fn start_alike(sheet: Sheet, one: [Seat], other: [Seat], seated: Int) {
   start_alike(sheet, one, other, seated - 1)
   comes_no_sooner(sheet, one, other, seated - 1)
   comes_no_sooner(sheet, other, one, seated - 1)
-  prove one[seated - 1].place == other[seated - 1].place
 }
 
 // Two trees begin alike. Whoever is next in the first has the same parent in the second, so the

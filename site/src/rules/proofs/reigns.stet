@@ -7,6 +7,8 @@ pub proof fn monarchs_tell_the_whole_story(one: Chronicle, other: Chronicle) {
   claim one.rulers == other.rulers
 
   (reigns, others) = (one.reigns(), other.reigns())
+
+  // Each reign ends at the same moment in both, and begins just after the one before it ended.
   prove every at in 0..reigns.size { reigns[at] == others[at] } by {
     ends_alike(one, other, reigns, others, at)
     if at > 0 { ends_alike(one, other, reigns, others, at - 1) }
