@@ -47,28 +47,58 @@ A remark that someone was a firstborn, second, third or fourth child goes by the
 
 ## What's proved
 
-These hold for every puzzle that the page makes.
+These hold for every puzzle that the page makes, and for every sheet, even one that's read from storage.
 
-- **Exactly one tree fits.** The answer fits the chronicle and every remark, and no other tree of those people does. The puzzle maker keeps searching until that's so, and the search is proved to miss no tree (`Puzzle`, `find_rival`).
-- **A tree is accepted if it's the answer, and only then** (`judge`).
+**The puzzle**
+
+- **Exactly one tree fits what you're shown.** The answer fits the chronicle and every remark. Any tree in which the listed deaths crown the listed monarchs, and which bears out the gossip, is the answer (`Puzzle`, `what_is_shown_settles_it`). The puzzle maker keeps searching until that's so, and the search is proved to miss no tree (`find_rival`).
+- **The chronicle's lists agree, and leave nobody out.** Nobody dies twice, and a monarch reigns until they die. The reigns cover every moment in order, each under whoever was ruling. The survivors are just those who haven't died, and the roll that the grid is drawn from has everyone once (`Chronicle`, `reigns`, `monarchs`, `survivors`, `roll`).
 - **In any tree, everyone but the founder has exactly one parent,** who is ahead of them in line (`has_exactly_one_parent`).
 - **The heir is alive, and has a better claim than anyone else who is** (`heir`, `heir_has_the_best_claim`).
-- **A wrong succession is reported at the first place that it goes wrong,** and names the heir that the player's own tree gives then (`Chronicle.first_dispute`).
-- **On the player's sheet, the founder has no parent and nobody is their own ancestor.** A tick is refused just when it would break that, and otherwise changes that child's parent alone (`Sheet`). A saved sheet is checked against this as it's read.
+
+**Your sheet**
+
+- **The founder has no parent, and nobody is their own ancestor.** A tick is refused just when it would break that (`Sheet`). A saved sheet is checked against this as it's read.
+- **A tick changes that child's parent alone, and makes them the youngest.** Everyone else keeps their order, as they do when a tick is rubbed out (`Sheet.link`, `Sheet.unlink`).
+- **Ranking a parent's children puts them in just that order,** and changes no parent and no other family (`Sheet.rank`, `Sheet.children`).
+- **A finished sheet is read as a tree, with just your parents and your order of siblings** (`Sheet.branch`). No other tree has those (`shows_only_one_tree`).
+
+**The verdict**
+
+- **A sheet is accepted if it has the answer's parents and order of siblings, and only then.** It gets a verdict just when everyone has a parent (`judge_sheet`).
+- **A wrong succession is reported at the first place that it goes wrong,** and names the heir that your own tree gives then (`Chronicle.first_dispute`). Any other refusal quotes a remark that your tree breaks (`judge`).
+
+**The marks** (`standing`)
+
+- **A red mark means a mistake.** While your ticks are right and your siblings are in their true order, no true remark is red.
+- **Once everyone has a parent, a remark is green if it's true of your tree, and red if it isn't.** That leaves out a birth rank for the founder, which is true of no tree and so is never gossip.
+- "Was a firstborn, second, third or fourth child" is marked as the table above says.
+
+**The hints**
+
+- **What a hint says is true** (`next_hint`). A tick, a cross or an order that it calls wrong is wrong. A parent that it says you can work out is the true one, in every tree that fits the chronicle, your ticks and the remarks that it cites. "Nothing left to mend" means that you have the answer.
+- **"Do it for me" never leads away from the answer** (`Hint.apply`). It mends what the hint pointed to, keeps every right tick and right cross, and adds no wrong tick, no cross and no pair of siblings in the wrong order. That's for a hint about the sheet as it stands. Dropping a hint when the sheet changes is only tested.
+
+## Where the proofs stop
+
+- They're about calls that return. That making a puzzle, judging and finding a hint always finish, and never panic, is only tested.
+- They end at the values in rules/. Nothing is proved about the words, the views, or which rule a click calls.
+- They take `Remark.fits` as the meaning of a remark, and `has_better_claim` as the law.
+- That a sheet is the size of its puzzle, and that a person's number is on the sheet, are checked at run time.
 
 ## What's only tested
 
-- That each kind of remark means what its words say, and that the proofs' idea of a tree leaves no family out. A plain model (`rules/model.tests`) tries every family of 5 and of 7, and has to find the same single answer.
-- That the puzzle maker always finishes, and that no remark is needless. The proofs are about calls that return.
-- Reading the player's sheet as a tree, which is what's then judged, and reading the list of monarchs from the chronicle.
-- Hints, the mark beside each remark, and the count of trees that the chronicle allows. These are compared with the model too.
-- That a sheet with no mistake gets no red mark. Random families of every level are ticked in a random order, and every true remark is tried after each tick.
+- That each kind of remark means what its words say, and that the law is the one in the brief. A plain model (`rules/model.tests`) tries every family of 5 and of 7, and has to find the same single answer. So does a search on top of it (`rules/large_model.tests`) for the first 100 Herald and 15 Chancellor dynasties. That search skips families that can't fit, and is compared with the full lists at 5 and 7.
+- That no remark is needless, at every level.
+- That a hint cites as few remarks as it can, that it names wrong ticks in the grid's order, and that following hints reaches the answer.
+- When the other kinds of remark get their mark on an unfinished sheet.
+- The count of trees that the chronicle allows, which is compared with the model up to Herald.
 - That an address keeps opening the same puzzle. A test has fingerprints of some dynasties at each level.
-- All of the wording, the drawing, the controls and the saving. Page tests play a puzzle that was solved by hand, and read back what's shown. The animations were only looked at.
+- All of the wording, the drawing, the controls and the saving. Page tests play a puzzle that was solved by hand and one at each level, and read back what's shown. The animations were only looked at.
 
 ## The code
 
-In site/src, rules/ has the puzzle, with no page in it, words/ has the names and sentences, and views/ draws. game.stet has the state of the open puzzle.
+In site/src, rules/ has the puzzle, with no page in it, words/ has the names and sentences, and views/ draws. game.stet has the state of the open puzzle. The longer proofs are in rules/proofs/, and `stet prove` keeps the results of its slow searches in proofs/found/.
 
 A puzzle is made afresh from its level and number. So a change to how they're made changes what old links and saved sheets refer to.
 
