@@ -25,6 +25,14 @@ test "H asks for a hint, which is counted once, and never after the puzzle is so
   expect herald_says(tab) == ["Long live King Fulk!", "Solved at the first try, with 1 hint."]
 }
 
+test "H asks for a hint straight after the help that says so has been closed" {
+  tab = open_tab(swanfell)
+  tab.click("How to play")
+  tab.click("To the archives")
+  tab.press("h")
+  expect becomes_true(30s, () => tab.is_visible("Do it for me"))
+}
+
 test "the largest puzzle fits across a phone, a tablet and a laptop" {
   set_time_limit(120s)
   tab = open_tab("/?level=chancellor&dynasty=1")
