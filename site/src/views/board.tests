@@ -33,6 +33,37 @@ test "H asks for a hint straight after the help that says so has been closed" {
   expect becomes_true(30s, () => tab.is_visible("Do it for me"))
 }
 
+test "each key works wherever the focus is, unless the help is open" {
+  set_time_limit(120s)
+  tab = open_tab(swanfell)
+  tick(tab, [("Ivo", "Leofric")])
+
+  // The click takes the focus away altogether, and Tab then goes to each control in turn.
+  tab.click(css("h1"))
+  for _ in 0..25 {
+    tab.press("ctrl+z")
+    expect tab.count(css(".square.chosen")) == 0
+    tab.press("ctrl+shift+z")
+    expect tab.count(css(".square.chosen")) == 1 and not tab.is_visible("Do it for me")
+    tab.press("h")
+    expect becomes_true(30s, () => tab.is_visible("Do it for me"))
+    tab.press("tab")
+  }
+
+  tab.click("How to play")
+  tab.press("ctrl+z")
+  tab.click("To the archives")
+  expect tab.count(css(".square.chosen")) == 1
+}
+
+test "the keys act on the puzzle that's open, however it was reached" {
+  tab = open_tab(swanfell)
+  solve(tab)
+  tab.click(each("Next dynasty", "Following dynasty", css("[role=tab]", showing: "Page")))
+  tab.press("h")
+  expect becomes_true(30s, () => tab.is_visible("Do it for me"))
+}
+
 test "the largest puzzle fits across a phone, a tablet and a laptop" {
   set_time_limit(120s)
   tab = open_tab("/?level=chancellor&dynasty=1")
