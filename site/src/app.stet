@@ -3,6 +3,7 @@ import site
 import widgets/toasts
 import widgets/tooltips
 import ./address { PuzzleId }
+import ./keys
 import ./shelf
 import ./views/board { Board }
 import ./views/masthead { Masthead }
@@ -24,8 +25,10 @@ view Page() {
     if @linked is none { router.replace(@id.link()) }
   }
 
-  <Masthead id={@id}/>
-  <main><Board key={@id} id={@id}/></main>
-  <toasts.ToastList/>
-  <tooltips.Tooltips/>
+  <div on.keydown={keys.hear(event)}>
+    <Masthead id={@id}/>
+    <main><Board key={@id} id={@id}/></main>
+    <toasts.ToastList/>
+    <tooltips.Tooltips/>
+  </div>
 }

@@ -1,4 +1,4 @@
-// The keyboard's shortcuts. The board listens for them, and the help lists them.
+// The keyboard's shortcuts. The page hears them, the board obeys them, and the help lists them.
 import widgets/shortcuts { Command }
 
 pub type Order = undo | redo | hint
@@ -8,3 +8,16 @@ pub const commands: List<Command<Order>> = [
   Command { id: Order.redo, label: "Redo", keys: "mod+shift+z" },
   Command { id: Order.hint, label: "Hint", keys: "h" },
 ]
+
+var listener = shortcuts.Listener()
+
+// Only the page's outermost element hears every key, and the game is inside the board. So an order
+// waits here until the board takes it.
+var waiting = Deque<Order>()
+pub live has_order = not @waiting.is_empty()
+
+pub fn hear(event: KeyEvent) {
+  @waiting.push_back(@listener.press(event, commands) else return)
+}
+
+pub fn take_order() -> Order? { @waiting.pop_front() }

@@ -1,5 +1,4 @@
 // One puzzle, with its evidence and the player's work.
-import widgets/shortcuts
 import widgets/tabs
 import ../address { PuzzleId }
 import ../game { game }
@@ -11,19 +10,21 @@ import ./whispers { Whispers }
 
 pub view Board(id: PuzzleId) {
   live play = game(id)
-  var listener = shortcuts.Listener()
 
-  fn obey(event: KeyEvent) {
-    order = @listener.press(event, keys.commands) else return
-    match order {
-      :undo => @play.undo()
-      :redo => @play.redo()
-      :hint => @play.ask_for_hint()
+  task obey_keys {
+    run while keys.has_order
+
+    while keys.take_order() is some(order) {
+      match order {
+        :undo => @play.undo()
+        :redo => @play.redo()
+        :hint => @play.ask_for_hint()
+      }
     }
   }
 
   <title>"The House of {@play.cast.house} · The Order of the Crown"</title>
-  <tabs.Panel id="levels" class="board" on.keydown={obey(event)}>
+  <tabs.Panel id="levels" class="board">
     <div class="across">
       <Timeline chronicle={@play.chronicle} cast={@play.cast} now={@play.moment}/>
     </div>
