@@ -18,3 +18,9 @@ test "the sample family's numbers are its order of succession" {
   sheet = sample_sheet()
   expect sheet.branch(0).map(seat => seat.person) == sheet.people()
 }
+
+test "the help says that a green mark only agrees so far" {
+  tab = open_tab(swanfell)
+  tab.click("How to play")
+  expect tab.has_text(role(:dialog), "Your tree agrees so far")
+}
