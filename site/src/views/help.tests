@@ -1,5 +1,5 @@
-import test_tabs { open_tab, role }
-import ../court { swanfell }
+import test_tabs { css, open_tab, role }
+import ../court { swanfell, tick }
 
 with test_tabs
 
@@ -23,4 +23,15 @@ test "the help says that a green mark only agrees so far" {
   tab = open_tab(swanfell)
   tab.click("How to play")
   expect tab.has_text(role(:dialog), "Your tree agrees so far")
+}
+
+test "every tooltip is on something that takes the focus, or else its words are in the help" {
+  tab = open_tab(swanfell)
+
+  // This gives the gossip one of each mark.
+  tick(tab, [("Ivo", "Leofric"), ("Hilda", "Leofric")])
+  tab.click("How to play")
+  explained = tab.texts(css("dialog li")).map(line => ":not([data-tip='{line}'])").join("")
+  expect tab.count(css("[data-tip]")) > 0
+  expect tab.count(css("[data-tip]:not(button, [tabindex='0']){explained}")) == 0
 }
