@@ -8,6 +8,8 @@ h3 { margin: 0.6rem 0 0.1rem; font-size: 1.1rem }
 p, ul { margin: 0 0 0.4rem; line-height: 1.35 }
 ul { padding-left: 1.1rem; list-style: disc }
 li { margin: 0.15rem 0 }
+.legend { padding: 0; list-style: none }
+.legend li { display: flex; align-items: center; gap: 0.4rem }
 
 figure { margin: 0 }
 svg { display: block; width: 100%; border-radius: 10px; background: var(--night) }

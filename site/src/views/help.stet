@@ -4,9 +4,11 @@ import widgets/shortcuts
 import ../keys
 import ../layout { Layout }
 import ../rules/sheet { Sheet }
+import ../rules/verdict { Standing }
 import ../words/cast { Cast }
 import ../words/kin { relation_on }
 import ./figure { Descent, Figure, Placed }
+import ./seal { Seal, caption }
 
 pub view Help(on.close) {
   <dialog.Dialog class="help" aria-labelledby="help-title" on.close={on.close()}>
@@ -33,12 +35,20 @@ pub view Help(on.close) {
         <p>"Watch the uncrowned. They stood behind every monarch who reigned while they lived."</p>
         <shortcuts.Sheet commands={keys.commands}/>
       </div>
-      <figure>
-        <SampleFamily/>
-        <figcaption>
-          "Elder siblings are on the left, and the numbers are the order of succession."
-        </figcaption>
-      </figure>
+      <div>
+        <figure>
+          <SampleFamily/>
+          <figcaption>
+            "Elder siblings are on the left, and the numbers are the order of succession."
+          </figcaption>
+        </figure>
+        <h3>"The marks beside the gossip"</h3>
+        <ul class="legend">
+          for standing in Standing.all {
+            <li><Seal standing={standing}/>{caption(standing)}</li>
+          }
+        </ul>
+      </div>
     </div>
     <footer><button class="primary" on.click={on.close()}>"To the archives"</button></footer>
   </dialog.Dialog>

@@ -13,24 +13,7 @@ p { margin: 0; text-wrap: wrap }
 small { display: block; color: var(--faded-ink); font-size: 0.8rem; font-style: italic }
 cite { margin-right: 0.2em; font-style: normal; font-variant: small-caps; font-weight: bold }
 
-.seal {
-  position: absolute;
-  top: calc(50% - 0.65rem);
-  right: -0.65rem;
-  display: grid;
-  place-items: center;
-  width: 1.3rem;
-  height: 1.3rem;
-  border: 1px dashed var(--faded-ink);
-  border-radius: 50%;
-  background: var(--vellum);
-  color: var(--vellum);
-  font-size: 0.8rem;
-}
-
-.seal :global(svg) { stroke-width: 3.5 }
-.agrees .seal { border: 0; background: var(--good) }
-.disagrees .seal { border: 0; background: var(--bad) }
+li :global(.seal) { position: absolute; top: calc(50% - 0.65rem); right: -0.65rem }
 .disagrees { border-color: var(--bad); background: var(--bad-wash) }
 .hinted { border-color: var(--gold); background: var(--gold-wash); box-shadow: 0 0 0 2px var(--gold) }
 

@@ -1,16 +1,10 @@
 // The court's gossip, who said it, and whether the player's tree agrees so far.
-import icons { Icon }
 import ../game { game }
 import ../rules/census { count_trees }
-import ../rules/verdict { Standing, standing }
+import ../rules/verdict { standing }
 import ../words/sentences { remark_clause }
 import ./prose { Prose }
-
-table caption(standing: Standing) -> Str {
-  :untested  => "Your tree doesn’t say yet"
-  :agrees    => "Your tree agrees so far"
-  :disagrees => "Your tree disagrees"
-}
+import ./seal { Seal, caption }
 
 pub view Whispers(game: game) {
   <section class="panel" aria-labelledby="gossip-title">
@@ -27,10 +21,12 @@ pub view Whispers(game: game) {
             <small><cite>{voice.title}</cite>" {voice.opening}"</small>
             <p><Prose text="{remark_clause(game.cast, remark)}." cast={game.cast}/></p>
           </div>
-          <span class="seal" role="img" aria-label={caption(so_far)} data-tip={caption(so_far)}>
-            if so_far is :agrees { <Icon name={icons.check}/> }
-            if so_far is :disagrees { <Icon name={icons.x}/> }
-          </span>
+          <Seal
+            standing={so_far}
+            role="img"
+            aria-label={caption(so_far)}
+            data-tip={caption(so_far)}
+          />
         </li>
       }
     </ul>

@@ -1,0 +1,16 @@
+// The mark beside a remark, which says whether the player's tree agrees with it so far.
+import icons { Icon }
+import ../rules/verdict { Standing }
+
+pub table caption(standing: Standing) -> Str {
+  :untested  => "Your tree doesn’t say yet"
+  :agrees    => "Your tree agrees so far"
+  :disagrees => "Your tree disagrees"
+}
+
+pub view Seal(standing: Standing, ...span) {
+  <span class="seal" data-standing={standing.name} ...>
+    if standing is :agrees { <Icon name={icons.check}/> }
+    if standing is :disagrees { <Icon name={icons.x}/> }
+  </span>
+}
