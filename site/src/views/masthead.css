@@ -22,7 +22,10 @@ h1 {
 
 h1 svg { width: 2.1rem }
 
-.masthead :global([role=tablist]) { gap: 0.15rem; margin: 0; padding: 0; border: 0; background: none; box-shadow: none }
+/* The usual ring is the same red as this bar. */
+.masthead :global(:focus-visible) { outline: 2px solid var(--gold); outline-offset: 2px }
+
+.masthead :global([role=tablist]) { gap: 0.15rem; margin: -4px; padding: 4px; border: 0; background: none; box-shadow: none }
 
 .masthead :global([role=tab]) {
   height: auto;
