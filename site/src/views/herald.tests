@@ -66,3 +66,16 @@ test "a solved puzzle is locked, until it's started over" {
   tab.click("Start over")
   expect herald_says(tab) == ["6 royals still need a parent."]
 }
+
+test "a sibling who's dropped after the tree has been proclaimed doesn't unsolve it" {
+  tab = open_tab(swanfell)
+  tick_answer(tab)
+  tab.hover("Move Fulk")
+  tab.pointer_down()
+  tab.point_at("Move Leofric", 3.0, 10.0)
+  tab.point_at("Move Joan", 3.0, 10.0)
+  tab.press_in("Proclaim this tree", "enter")
+  tab.pointer_up()
+  expect herald_says(tab)[0] == "The tree is true"
+  expect tab.texts(css(".sibling")) == ["Joan", "Leofric", "Fulk", "Hilda", "Ivo"]
+}
