@@ -70,6 +70,7 @@ pub helper game(id: PuzzleId) {
 
   // A verdict or a hint is about one sheet, so it goes when that changes.
   fn show(take next: Sheet) {
+    if @is_solved and next != Sheet(id.level.size) { panic("a solved sheet can only be wiped") }
     drop_hint()
     @saved.set(Attempt { ..@attempt, sheet: next, is_proclaimed: false })
   }
