@@ -61,8 +61,13 @@ pub helper game(id: PuzzleId) {
   pub var hint: Hint? = none
   pub live is_thinking = ask_for_hint.running
 
-  // Every edit of the sheet comes through here, and is one step for Undo.
+  // Every edit of the sheet comes through here. A solved sheet is sealed, and takes none.
   fn write(take next: Sheet) {
+    if not @is_solved { take_step(next) }
+  }
+
+  // This is one step for Undo.
+  fn take_step(take next: Sheet) {
     if next == @sheet { return }
     @history.record(@sheet)
     show(next)
@@ -93,7 +98,6 @@ pub helper game(id: PuzzleId) {
   }
 
   pub fn rule_out(link: Link) {
-    if @is_solved { return }
     var next = copy @sheet
     next.toggle_ruled_out(link)
     write(next)
@@ -159,5 +163,5 @@ pub helper game(id: PuzzleId) {
 
   pub fn skip_parade() { @parade.end() }
 
-  pub fn start_over() { write(Sheet(id.level.size)) }
+  pub fn start_over() { take_step(Sheet(id.level.size)) }
 }
