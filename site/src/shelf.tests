@@ -57,3 +57,15 @@ test "Next dynasty passes over those that are solved" {
   tab.click("Next dynasty")
   expect tab.address() == "/?level=squire&dynasty=3"
 }
+
+test "a dynasty whose crown couldn't be saved gets it back when it's opened" {
+  tab = open_tab(swanfell)
+  before = tab.stored(:local, "shelf")
+  solve(tab)
+
+  // This is what a full storage is left with. Proclaiming makes the sheet no longer, so that's
+  // saved.
+  tab.store(:local, "shelf", before)
+  tab.reload()
+  expect tab.is_visible("Long live King Fulk!") and tab.count(css(".won")) == 1
+}
