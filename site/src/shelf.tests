@@ -1,5 +1,5 @@
 import test_tabs { BrowserTab, css, open_tab }
-import ./court { marked, solve, swanfell, tick }
+import ./court { marked, solve, swanfell, tick, tick_answer }
 
 with test_tabs
 
@@ -68,4 +68,24 @@ test "a dynasty whose crown couldn't be saved gets it back when it's opened" {
   tab.store(:local, "shelf", before)
   tab.reload()
   expect tab.is_visible("Long live King Fulk!") and tab.count(css(".won")) == 1
+}
+
+test "whatever became of the shelf, opening a dynasty crowns it just if its tree was accepted" {
+  tab = open_tab(swanfell)
+  tick_answer(tab)
+  (is_right, is_proclaimed) = (each(true, false), each(true, false))
+  if not is_right { tick(tab, [("Cecily", "Fulk")]) }
+  if is_proclaimed { tab.click("Proclaim this tree") }
+  tab.click("Following dynasty")
+
+  other_win = `{"solved":[{"level":"page","dynasty":3}]}`
+  shelf: Text? = each(none, "not json", other_win)
+  tab.store(:local, "shelf", shelf)
+  tab.back()
+  tab.click("Following dynasty")
+  tab.reload()
+  expect tab.texts(css(".level small"))[..2] == [
+    if shelf == other_win { "1 solved" } else { "5 royals" },
+    if is_right and is_proclaimed { "1 solved" } else { "7 royals" },
+  ]
 }
