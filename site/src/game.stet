@@ -154,9 +154,15 @@ pub helper game(id: PuzzleId) {
     @saved.set(Attempt { ..@attempt, is_proclaimed: true, refusals })
     if not is_right { return }
 
-    shelf.note_solved(id)
     @history.clear()
     @parade.play()
+  }
+
+  // The shelf is saved apart from the sheet, so it may have missed an earlier win.
+  task shelve_win {
+    run while @is_solved
+
+    shelf.note_solved(id)
   }
 
   pub fn replay() { @parade.play() }
