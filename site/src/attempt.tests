@@ -56,3 +56,17 @@ test "a puzzle can be solved even when nothing can be saved" {
   solve(tab)
   expect herald_says(tab) == ["Long live King Fulk!", "Solved at the first try, with no hints."]
 }
+
+// Returns what's saved for the House of Swanfell after these ticks, in some other browser.
+fn saved_after(links: [(Str, Str)]) -> Text? {
+  other = open_tab(swanfell, browser: "other")
+  tick(other, links)
+  other.stored(:local, "squire-1")
+}
+
+test "a tick doesn't wipe out work that this tab hadn't heard of" {
+  tab = open_tab(swanfell)
+  tab.store(:local, "squire-1", saved_after([("Joan", "Wystan")]), is_heard: false)
+  tick(tab, [("Cecily", "Ivo")])
+  expect marked(tab, "chosen").has("Joan, child of Wystan")
+}
