@@ -1,5 +1,7 @@
-import test_tabs { css, open_tab }
-import ./court { herald_says, marked, solve, square, swanfell, tick, tick_answer, wearer }
+import test_tabs { becomes_true, css, open_tab }
+import ./court {
+  herald_says, make_older, marked, solve, square, swanfell, tick, tick_answer, wearer,
+}
 
 with test_tabs
 
@@ -69,4 +71,36 @@ test "a tick doesn't wipe out work that this tab hadn't heard of" {
   tab.store(:local, "squire-1", saved_after([("Joan", "Wystan")]), is_heard: false)
   tick(tab, [("Cecily", "Ivo")])
   expect marked(tab, "chosen").has("Joan, child of Wystan")
+}
+
+test "whatever a tab does, work that it hadn't heard of is kept, and then shown" {
+  set_time_limit(120s)
+
+  // This leaves a finished sheet with a mistake, and something both to undo and to redo.
+  tab = open_tab(swanfell)
+  tick_answer(tab)
+  tick(tab, [("Cecily", "Fulk"), ("Cecily", "Joan")])
+  tab.click("Undo")
+  control = each(
+    square("Ivo", "Joan"),
+    "Move Ivo",
+    "Undo",
+    "Redo",
+    "Start over",
+    "Hint",
+    "Do it for me",
+    "Proclaim this tree",
+  )
+
+  if control == "Do it for me" {
+    tab.click("Hint")
+    expect becomes_true(30s, () => tab.is_visible(control))
+  }
+
+  theirs = saved_after([("Joan", "Wystan")])
+  tab.store(:local, "squire-1", theirs, is_heard: false)
+  if control == "Move Ivo" { make_older(tab, "Ivo") } else { tab.click(control) }
+  expect becomes_true(30s, () => herald_says(tab) == ["5 royals still need a parent."])
+  expect tab.stored(:local, "squire-1") == theirs
+  expect tab.is_disabled("Undo") and tab.is_disabled("Redo")
 }
