@@ -59,6 +59,17 @@ test "a puzzle can be solved even when nothing can be saved" {
   expect herald_says(tab) == ["Long live King Fulk!", "Solved at the first try, with no hints."]
 }
 
+test "work goes on when storage fills up partway, and is all saved once there's room" {
+  tab = open_tab(swanfell)
+  tick(tab, [("Joan", "Wystan")])
+  tab.set_storage_full(true)
+  tick(tab, [("Leofric", "Wystan"), ("Fulk", "Wystan")])
+  tab.set_storage_full(false)
+  tick(tab, [("Hilda", "Leofric")])
+  tab.reload()
+  expect herald_says(tab) == ["2 royals still need a parent."]
+}
+
 // Returns what's saved for the House of Swanfell after these ticks, in some other browser.
 fn saved_after(links: [(Str, Str)]) -> Text? {
   other = open_tab(swanfell, browser: "other")

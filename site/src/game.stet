@@ -77,7 +77,13 @@ pub helper game(id: PuzzleId) {
   fn show(take next: Sheet) {
     if @is_solved and next != Sheet(id.level.size) { panic("a solved sheet can only be wiped") }
     drop_hint()
-    @saved.set(Attempt { ..@attempt, sheet: next, is_proclaimed: false })
+    save(Attempt { ..@attempt, sheet: next, is_proclaimed: false })
+  }
+
+  // `next` was made from what this tab last saw. If another has saved since, its work stands.
+  fn save(next: Attempt) {
+    seen = @attempt
+    @saved.change(newest => if newest == seen { newest = next })
   }
 
   // Choosing the parent who's already chosen rubs the choice out.
@@ -126,7 +132,7 @@ pub helper game(id: PuzzleId) {
     if @is_solved or @hint is not none { return }
     (asked, work) = (@puzzle, @sheet)
     @hint = await worker.run(() => next_hint(asked, work)) else next_hint(asked, work)
-    @saved.set(Attempt { ..@attempt, hints: @attempt.hints + 1 })
+    save(Attempt { ..@attempt, hints: @attempt.hints + 1 })
   }
 
   pub fn follow_hint() {
@@ -151,7 +157,7 @@ pub helper game(id: PuzzleId) {
     is_right = (judge_sheet(@puzzle, @sheet) else return) is :solved
     drop_hint()
     refusals = @attempt.refusals + (if is_right { 0 } else { 1 })
-    @saved.set(Attempt { ..@attempt, is_proclaimed: true, refusals })
+    save(Attempt { ..@attempt, is_proclaimed: true, refusals })
     if not is_right { return }
 
     @history.clear()
