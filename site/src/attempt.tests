@@ -115,3 +115,10 @@ test "whatever a tab does, work that it hadn't heard of is kept, and then shown"
   expect tab.stored(:local, "squire-1") == theirs
   expect tab.is_disabled("Undo") and tab.is_disabled("Redo")
 }
+
+test "a hint can be had even if the saved count of them is as large as it can be" {
+  tab = open_tab(swanfell)
+  tab.store(:local, "squire-1", `{"hints":72057594037927936}`)
+  tab.click("Hint")
+  expect becomes_true(30s, () => tab.is_visible("Do it for me"))
+}
