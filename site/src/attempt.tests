@@ -122,3 +122,23 @@ test "a hint can be had even if the saved count of them is as large as it can be
   tab.click("Hint")
   expect becomes_true(30s, () => tab.is_visible("Do it for me"))
 }
+
+test "a puzzle can be played to the end from any saved counts, and neither ever goes down" {
+  set_time_limit(120s)
+  counts: List<Size> = [0, (1 << 56) - 1, 1 << 56]
+  before = Attempt { refusals: each(counts), hints: each(counts) }
+  tab = open_tab(swanfell)
+  tab.store(:local, "squire-1", json.encode(before))
+  tick_answer(tab)
+  tick(tab, [("Cecily", "Fulk")])
+  tab.click("Proclaim this tree")
+  tab.click("Hint")
+  expect becomes_true(30s, () => tab.is_visible("Do it for me"))
+  tick(tab, [("Cecily", "Ivo")])
+  tab.click("Proclaim this tree")
+  tab.click("Skip")
+  expect herald_says(tab)[0] == "Long live King Fulk!"
+
+  after = json.decode<Attempt>(tab.stored(:local, "squire-1") else panic("the work is saved"))
+  expect after.refusals >= max(1, before.refusals) and after.hints >= max(1, before.hints)
+}
