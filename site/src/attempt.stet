@@ -21,6 +21,9 @@ pub fn Attempt.sheet_for(self, size: Int) -> Sheet {
   if @sheet is some(saved) and saved.parents.size == size { saved } else { Sheet(size) }
 }
 
+// A count comes from storage, and so may already be as large as it can be.
+pub fn one_more(count: Size) -> Size { Size.of(count + 1) else count }
+
 pub fn Attempt.summary(self) -> Text {
   tries: Text = if @refusals == 0 { "at the first try" } else { "in {@refusals + 1} tries" }
   help: Text = if @hints == 0 { "no hints" } else { @hints.with_noun("hint", "hints") }

@@ -4,7 +4,7 @@ import worker
 import extra/undo
 import widgets/toasts
 import ./address { PuzzleId }
-import ./attempt { Attempt }
+import ./attempt { Attempt, one_more }
 import ./procession { procession }
 import ./rules/chronicle { Dispute }
 import ./rules/hint { Hint, next_hint }
@@ -132,7 +132,7 @@ pub helper game(id: PuzzleId) {
     if @is_solved or @hint is not none { return }
     (asked, work) = (@puzzle, @sheet)
     @hint = await worker.run(() => next_hint(asked, work)) else next_hint(asked, work)
-    save(Attempt { ..@attempt, hints: @attempt.hints + 1 })
+    save(Attempt { ..@attempt, hints: one_more(@attempt.hints) })
   }
 
   pub fn follow_hint() {
@@ -156,7 +156,7 @@ pub helper game(id: PuzzleId) {
   pub fn proclaim() {
     is_right = (judge_sheet(@puzzle, @sheet) else return) is :solved
     drop_hint()
-    refusals = @attempt.refusals + (if is_right { 0 } else { 1 })
+    refusals = if is_right { @attempt.refusals } else { one_more(@attempt.refusals) }
     save(Attempt { ..@attempt, is_proclaimed: true, refusals })
     if not is_right { return }
 
