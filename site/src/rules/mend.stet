@@ -8,6 +8,9 @@ pub fn Hint.apply(self, puzzle: Puzzle, edit sheet: Sheet) {
     is_done(self, sheet, puzzle.answer) and loses_no_ground(old sheet, sheet, puzzle.answer)
   }
 
+  // The rest of the puzzle is left for the player.
+  claim if is_true(self, puzzle, old sheet) { does_no_more(self, old sheet, sheet) }
+
   // A player who had made no mistake still hasn't, and so gets no red mark.
   claim if is_true(self, puzzle, old sheet) and has_no_mistake(old sheet, puzzle.answer) {
     has_no_mistake(sheet, puzzle.answer)
@@ -31,11 +34,45 @@ spec fn is_done(hint: Hint, sheet: Sheet, answer: [Seat]) -> Bool {
   match hint {
     :wrong_tick(child) => 0 <= child < sheet.parents.size and sheet.parents[child] is none
     :wrong_cross(link) => not sheet.ruled_out.has(link)
-    :deduction(link, _) =>
-      0 <= link.child < sheet.parents.size and sheet.parents[link.child] == link.parent
+    :deduction(link, _) => 0 <= link.child < sheet.parents.size
+      and sheet.parents[link.child] == link.parent
+      and not is_misranked(sheet, answer, link.parent)
     :wrong_order(parent) => not is_misranked(sheet, answer, parent)
     :ready => shows(sheet, answer)
   }
+}
+
+// Whether nothing has changed but the square that the hint is about, and the order of that parent's
+// children.
+spec fn does_no_more(hint: Hint, before: Sheet, after: Sheet) -> Bool {
+  match hint {
+    :wrong_tick(child) => changes_only(before, after, child, none, none)
+    :wrong_cross(link) => changes_only(before, after, none, none, link)
+    :deduction(link, _) => changes_only(before, after, link.child, link.parent, link)
+    :wrong_order(parent) => changes_only(before, after, none, parent, none)
+    :ready => changes_only(before, after, none, none, none)
+  }
+}
+
+// Whether no other child has a new parent, no other parent's children have a new order, and no
+// other cross has gone.
+spec fn changes_only(
+  before: Sheet,
+  after: Sheet,
+  child: Person?,
+  parent: Person?,
+  cross: Link?,
+) -> Bool {
+  after.parents.size == before.parents.size
+    and (every person, choice in after.parents {
+      person == child or choice == before.parents[person]
+    })
+    and (every one, choice in after.parents {
+      every other in 0..after.parents.size {
+        if is_elder(after, one, other) { choice == parent or is_elder(before, one, other) }
+      }
+    })
+    and (every link in before.ruled_out { link == cross or after.ruled_out.has(link) })
 }
 
 // Whether each new tick is right, each tick or cross that went was wrong, no cross is new, and any
@@ -67,6 +104,11 @@ fn tick(edit sheet: Sheet, answer: [Seat], link: Link) {
     has_right_ticks(old sheet, answer) and is_child_in(answer, link.child, link.parent)
   claim if is_sound {
     loses_no_ground(old sheet, sheet, answer) and sheet.parents[link.child] == link.parent
+  }
+
+  claim if is_sound {
+    not is_misranked(sheet, answer, link.parent)
+      and changes_only(old sheet, sheet, link.child, link.parent, link)
   }
 
   proof if is_sound and descends(sheet, link.parent, link.child) {
