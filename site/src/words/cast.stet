@@ -86,7 +86,7 @@ fn random_look(edit rng: Rng, robe: Int) -> Look {
 
 pub fn Cast.name(self, person: Person) -> Str { @royals[person].name }
 
-pub fn Cast.voice(self, remark_number: Int) -> Voice { @voices[remark_number % @voices.size] }
+pub fn Cast.voice(self, remark_number: Int) -> Voice { @voices[remark_number] }
 
 // Chooses the word that suits this person.
 pub fn Cast.word(self, person: Person, hers: Str, his: Str) -> Text {
