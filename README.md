@@ -13,6 +13,15 @@ There are four levels, of 5, 7, 9 and 11 royals. Each puzzle has its own address
 
 It's written in Stet, whose pages are experimental. It has only been tried in Chromium.
 
+## Open questions
+
+The brief doesn't settle these.
+
+1. **Should a hint explain a red mark that comes from the order of siblings?** It only looks at their order once everyone has a parent, so until then it points to some other row. Looking sooner would give away orders that the player hasn't yet thought about.
+2. **Should "Do it for me" give away a birth order?** When it ticks a parent, it ranks that parent's children too, without saying so, and the remarks that it cited may not settle their order. Otherwise following a hint could earn a red mark.
+3. **Should "Start over" ask first?** It wipes even a solved tree at one press. Undo brings the tree back, but Undo is forgotten at a reload, on opening another puzzle, and whenever another tab saves this one.
+4. **Is Chancellor fast enough?** Most hints come at once, but the slowest in the first 1,000 dynasties takes about 10 seconds in Chromium (dynasty 312). The slowest of the first 20,000 to open freezes the page for about 4 seconds (dynasty 18837).
+
 ## The rules
 
 - Everyone but the founder has exactly one royal parent, and nobody is their own ancestor.
@@ -44,6 +53,12 @@ A remark that someone was a firstborn, second, third or fourth child goes by the
 ## Hints
 
 "Do it for me" never adds a mistake. When it ticks a parent, it also puts that parent's children so far in their true order. A tick of your own always makes the child the youngest.
+
+## Saving
+
+- A solved sheet is sealed, and only "Start over" changes it. The counts of tries and hints carry on after that.
+- Tabs share a puzzle's sheet. If one hasn't yet heard of another's save, it drops your press and shows that work instead.
+- If a solved dynasty's crown couldn't be saved, it comes back when you next open that dynasty.
 
 ## What's proved
 
@@ -77,24 +92,27 @@ These hold for every puzzle that the page makes, and for every sheet, even one t
 **The hints**
 
 - **What a hint says is true** (`next_hint`). A tick, a cross or an order that it calls wrong is wrong. A parent that it says you can work out is the true one, in every tree that fits the chronicle, your ticks and the remarks that it cites. "Nothing left to mend" means that you have the answer.
-- **"Do it for me" never leads away from the answer** (`Hint.apply`). It mends what the hint pointed to, keeps every right tick and right cross, and adds no wrong tick, no cross and no pair of siblings in the wrong order. That's for a hint about the sheet as it stands. Dropping a hint when the sheet changes is only tested.
+- **"Do it for me" never leads away from the answer** (`Hint.apply`). It mends what the hint pointed to, keeps every right tick and right cross, and adds no wrong tick, no cross and no pair of siblings in the wrong order.
+- **It does no more than the hint said.** It changes just the square that the hint is about, and the order of that one parent's children.
+
+Those two are for a hint about the sheet as it stands. Dropping a hint when the sheet changes is only tested.
 
 ## Where the proofs stop
 
 - They're about calls that return. That making a puzzle, judging and finding a hint always finish, and never panic, is only tested.
 - They end at the values in rules/. Nothing is proved about the words, the views, or which rule a click calls.
 - They take `Remark.fits` as the meaning of a remark, and `has_better_claim` as the law.
-- That a sheet is the size of its puzzle, and that a person's number is on the sheet, are checked at run time.
+- That a sheet is the size of its puzzle, that a person's number is on the sheet, and that a solved sheet is only ever wiped, are checked at run time.
 
 ## What's only tested
 
 - That each kind of remark means what its words say, and that the law is the one in the brief. A plain model (`rules/model.tests`) tries every family of 5 and of 7, and has to find the same single answer. So does a search on top of it (`rules/large_model.tests`) for the first 100 Herald and 15 Chancellor dynasties. That search skips families that can't fit, and is compared with the full lists at 5 and 7.
 - That no remark is needless, at every level.
-- That a hint cites as few remarks as it can, that it names wrong ticks in the grid's order, and that following hints reaches the answer.
+- That a hint cites as few remarks as it can, that it names wrong ticks and crosses before anything else, that it takes wrong ticks in the grid's order, and that following hints reaches the answer.
 - When the other kinds of remark get their mark on an unfinished sheet.
 - The count of trees that the chronicle allows, which is compared with the model up to Herald.
 - That an address keeps opening the same puzzle. A test has fingerprints of some dynasties at each level.
-- All of the wording, the drawing, the controls and the saving. Page tests play a puzzle that was solved by hand and one at each level, and read back what's shown. The animations were only looked at.
+- All of the wording, the drawing, the controls and the saving. Page tests play a puzzle that was solved by hand and one at each level, and read back what's shown. The animations and the ring round the focus were only looked at.
 
 ## The code
 

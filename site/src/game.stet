@@ -125,7 +125,7 @@ pub helper game(id: PuzzleId) {
     if @history.redo(edit next) { show(next) }
   }
 
-  // A hint for a large family can take a second or two to find, so a worker does it.
+  // A hint for a large family can take ten seconds to find, so a worker does it.
   pub action ask_for_hint() {
     skip if running
 

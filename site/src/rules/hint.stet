@@ -1,4 +1,5 @@
-// Finds the player's next step: a mistake to mend, or else the easiest thing to work out.
+// Finds the player's next step: a wrong tick or cross to mend, or else the easiest parent to work
+// out. The order of siblings comes last, once everyone has a parent.
 import ./gossip { Remark }
 import ./place { Kinship }
 import ./puzzle { Puzzle }
