@@ -12,6 +12,7 @@
 import test_tabs { BrowserTab, css }
 
 pub const swanfell = "/?level=squire&dynasty=1"
+pub const ashholt = "/?level=squire&dynasty=4"
 
 pub fn square(child: Str, parent: Str) -> Text { "{child}, child of {parent}" }
 
@@ -19,6 +20,13 @@ pub fn square(child: Str, parent: Str) -> Text { "{child}, child of {parent}" }
 pub fn tick(tab: BrowserTab, links: [(Str, Str)]) {
   for (child, parent) in links { tab.click(square(child, parent)) }
 }
+
+// The children are listed eldest first.
+pub fn tick_children(tab: BrowserTab, parent: Str, children: [Str]) {
+  for child in children { tick(tab, [(child, parent)]) }
+}
+
+pub fn red_remarks(tab: BrowserTab) -> List<Text> { tab.texts(css(".gossip .disagrees p")) }
 
 // Returns the squares that have this mark, such as "chosen" or "crossed", row by row.
 pub fn marked(tab: BrowserTab, mark: Str) -> List<Text> {

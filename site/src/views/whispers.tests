@@ -1,5 +1,5 @@
 import test_tabs { BrowserTab, css, open_tab }
-import ../court { swanfell, tick }
+import ../court { ashholt, red_remarks, swanfell, tick, tick_children }
 
 with test_tabs
 
@@ -7,7 +7,6 @@ const untested = "Your tree doesn’t say yet"
 const agrees = "Your tree agrees so far"
 const disagrees = "Your tree disagrees"
 
-const ashholt = "/?level=squire&dynasty=4"
 const rosemont = "/?level=squire&dynasty=8"
 const elderwick = "/?level=herald&dynasty=3"
 
@@ -19,13 +18,6 @@ fn standings(tab: BrowserTab) -> List<Text?> {
 
 fn standing_of(tab: BrowserTab, remark: Str) -> Text? {
   standings(tab)[try tab.texts(css(".gossip p")).find(remark)]
-}
-
-fn red_remarks(tab: BrowserTab) -> List<Text> { tab.texts(css(".gossip .disagrees p")) }
-
-// The children are listed eldest first.
-fn tick_children(tab: BrowserTab, parent: Str, children: [Str]) {
-  for child in children { tick(tab, [(child, parent)]) }
 }
 
 test "each remark shows whether the tree agrees with it so far" {

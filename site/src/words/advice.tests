@@ -1,5 +1,7 @@
 import test_tabs { BrowserTab, becomes_true, css, open_tab, wait }
-import ../court { herald_says, marked, square, swanfell, tick, tick_answer }
+import ../court {
+  ashholt, herald_says, marked, red_remarks, square, swanfell, tick, tick_answer, tick_children,
+}
 
 with test_tabs
 
@@ -51,11 +53,92 @@ test "a hint mends the order of siblings, and hints are counted" {
   tick(tab, [("Hilda", "Leofric"), ("Hilda", "Leofric")])
   tab.click("Proclaim this tree")
   expect ask(tab) == ["Every parent is right, but Leofric’s children are out of order."]
+  expect red_remarks(tab).size == 1 and highlighted(tab) == []
   tab.click("Do it for me")
   expect ask(tab) == ["There’s nothing left to mend."]
   tab.click("Proclaim this tree")
   tab.click("Skip")
   expect herald_says(tab) == ["Long live King Fulk!", "Solved in 2 tries, with 2 hints."]
+}
+
+fn highlighted(tab: BrowserTab) -> List<Text> { tab.texts(css("li.hinted p")) }
+
+fn siblings(tab: BrowserTab) -> List<Text> { tab.texts(css(".sibling")) }
+
+test "a hint explains a red mark, and mending it is one step for Undo" {
+  tab = open_tab(swanfell)
+  tick_children(tab, "Leofric", ["Ivo", "Hilda"])
+  expect ask(tab) == ["Your ticks are right, but Leofric’s children are out of order."]
+  expect highlighted(tab) == ["Hilda was Ivo’s elder sister."] and tab.count(css("tr.hinted")) == 0
+  tab.click("Do it for me")
+  expect siblings(tab) == ["Hilda", "Ivo"] and red_remarks(tab) == []
+  expect herald_says(tab) == ["4 royals still need a parent."]
+  expect ask(tab) == ["You can work out Joan’s parent from just the chronicle and your ticks."]
+  tab.click("Undo")
+  expect siblings(tab) == ["Ivo", "Hilda"]
+}
+
+test "a hint about a red mark counts as one hint" {
+  tab = open_tab(swanfell)
+  tick_children(tab, "Leofric", ["Ivo", "Hilda"])
+  _ = ask(tab)
+  tab.click("Do it for me")
+  tick_children(tab, "Wystan", ["Joan", "Leofric", "Fulk"])
+  tick_children(tab, "Ivo", ["Cecily"])
+  tab.click("Proclaim this tree")
+  tab.click("Skip")
+  expect herald_says(tab).last() == "Solved at the first try, with 1 hint."
+}
+
+test "red marks are explained from the top, a family at a time" {
+  tab = open_tab(swanfell)
+  tick_children(tab, "Wystan", ["Fulk", "Joan"])
+  tick_children(tab, "Leofric", ["Ivo", "Hilda"])
+  expect red_remarks(tab).size == 2
+  expect ask(tab) == ["Your ticks are right, but Leofric’s children are out of order."]
+  tab.click("Do it for me")
+  expect siblings(tab) == ["Fulk", "Joan", "Hilda", "Ivo"]
+  expect ask(tab) == ["Your ticks are right, but Wystan’s children are out of order."]
+  expect highlighted(tab) == ["Joan was Fulk’s elder sister."]
+}
+
+test "a wrong tick comes before a red mark" {
+  tab = open_tab(swanfell)
+  tick_children(tab, "Leofric", ["Ivo", "Hilda", "Fulk"])
+  expect ask(tab) == ["You’ve given Fulk the wrong parent."] and highlighted(tab) == []
+}
+
+test "a wrong cross comes before a red mark" {
+  tab = open_tab(swanfell)
+  tick_children(tab, "Leofric", ["Ivo", "Hilda"])
+  tab.right_click(square("Fulk", "Wystan"))
+  expect ask(tab) == ["You’ve ruled out Fulk’s true parent."] and highlighted(tab) == []
+}
+
+test "a wrong order that no red mark shows isn't mentioned" {
+  tab = open_tab(ashholt)
+  tick_children(tab, "Tancred", ["Edmund", "Petra"])
+  expect red_remarks(tab) == []
+  expect ask(tab) == ["You can work out Tancred’s parent from just the chronicle and your ticks."]
+}
+
+test "a red birth rank is mended, and nobody gets a parent by it" {
+  tab = open_tab(ashholt)
+  tick_children(tab, "Tancred", ["Petra", "Norbert", "Edmund"])
+  ticks = marked(tab, "chosen")
+  expect ask(tab) == ["Your ticks are right, but Tancred’s children are out of order."]
+  expect highlighted(tab) == ["Edmund was a second child."]
+  tab.click("Do it for me")
+  expect siblings(tab) == ["Petra", "Edmund", "Norbert"] and marked(tab, "chosen") == ticks
+}
+
+test "only the topmost red mark is highlighted, and the hint names its subject's parent" {
+  tab = open_tab("/?level=herald&dynasty=1")
+  tick_children(tab, "Joan", ["Roland", "Ursula"])
+  tick_children(tab, "Wilma", ["Joan", "Odile"])
+  expect red_remarks(tab).has("Ursula was a firstborn child.")
+  expect ask(tab) == ["Your ticks are right, but Wilma’s children are out of order."]
+  expect highlighted(tab) == ["Joan was the younger of two children."]
 }
 
 test "a hint goes when another tab changes the grid" {
