@@ -11,6 +11,7 @@ import ./sheet {
 import ./tree {
   Person, Seat, Tree, founder, has_no_repeats, is_child_in, is_elder_in, is_tree, parent_of,
 }
+import ./verdict { standing }
 
 part mend, proofs/hints
 
@@ -71,9 +72,16 @@ spec fn is_misranked(sheet: Sheet, answer: [Seat], parent: Person) -> Bool {
   }
 }
 
+fn is_red(remark: Remark, sheet: Sheet) -> Bool { standing(remark, sheet) is :disagrees }
+
 pub fn next_hint(puzzle: Puzzle, sheet: Sheet) -> Hint {
   require sheet.parents.size == puzzle.answer.size
   claim is_true(result, puzzle, sheet)
+
+  // A player who's been told of a mistake is shown one.
+  claim if any remark in puzzle.evidence.gossip { is_red(remark, sheet) } {
+    result is not (:deduction(_, _) | :ready)
+  }
 
   links = true_links(puzzle)
   if links.first_where(link => (sheet.parents[link.child] else link.parent) != link.parent)

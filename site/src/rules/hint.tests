@@ -1,3 +1,4 @@
+import random
 import ./large_model
 import ./level { Level }
 import ./model { Family }
@@ -54,6 +55,33 @@ test "hints alone never put siblings out of order, or turn a remark red" {
 
       expect next_hint(puzzle, sheet) is :ready
     }
+  }
+}
+
+test "with right ticks in any order, hints mend each red mark before they place anyone" (
+  number: u16,
+  seed: u32,
+) {
+  puzzle = Puzzle(:squire, number)
+  plain = model.from_tree(puzzle.answer)
+  var rng = random.new(seed), sheet = Sheet(Level.squire.size)
+  for child in rng.sample(sheet.unplaced(), Level.squire.size - 2) {
+    expect sheet.link(child, plain.parent(child) else panic("only the founder has no parent"))
+    var mended = copy sheet
+    while puzzle.evidence.gossip.first_where(remark => standing(remark, mended) is :disagrees)
+        is some(red) {
+      var expected = sheet.people().map(parent => mended.children(parent))
+      parent = plain.parent(red.subject) else panic("the founder has no siblings to misrank")
+      expected[parent] = plain.children[parent].filter(it => sheet.parents[it] is not none)
+
+      hint = next_hint(puzzle, mended)
+      for at, remark in puzzle.evidence.gossip { expect hint.cites(at) == (remark == red) }
+      hint.apply(puzzle, edit mended)
+      expect sheet.people().map(person => mended.children(person)) == expected
+      expect standing(red, mended) != :disagrees
+    }
+
+    expect next_hint(puzzle, mended) is :deduction(_, _)
   }
 }
 
