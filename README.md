@@ -17,10 +17,9 @@ It's written in Stet, whose pages are experimental. It has only been tried in Ch
 
 The brief doesn't settle these.
 
-1. **Should a hint explain a red mark that comes from the order of siblings?** It only looks at their order once everyone has a parent, so until then it points to some other row. Looking sooner would give away orders that the player hasn't yet thought about.
-2. **Should "Do it for me" give away a birth order?** When it ticks a parent, it ranks that parent's children too, without saying so, and the remarks that it cited may not settle their order. Otherwise following a hint could earn a red mark.
-3. **Should "Start over" ask first?** It wipes even a solved tree at one press. Undo brings the tree back, but Undo is forgotten at a reload, on opening another puzzle, and whenever another tab saves this one.
-4. **Is Chancellor fast enough?** Most hints come at once, but the slowest in the first 1,000 dynasties takes about 10 seconds in Chromium (dynasty 312). The slowest of the first 20,000 to open freezes the page for about 4 seconds (dynasty 18837).
+1. **Should "Do it for me" give away a birth order?** When it ticks a parent, it ranks that parent's children too, without saying so, and the remarks that it cited may not settle their order. Otherwise following a hint could earn a red mark.
+2. **Should "Start over" ask first?** It wipes even a solved tree at one press. Undo brings the tree back, but Undo is forgotten at a reload, on opening another puzzle, and whenever another tab saves this one.
+3. **Is Chancellor fast enough?** Most hints come at once, but the slowest in the first 1,000 dynasties takes about 10 seconds in Chromium (dynasty 312). The slowest of the first 20,000 to open freezes the page for about 4 seconds (dynasty 18837).
 
 ## The rules
 
@@ -51,6 +50,14 @@ A remark that someone was a firstborn, second, third or fourth child goes by the
 | fewer | doesn't say yet while any royal still needs a parent, and disagrees once none does |
 
 ## Hints
+
+**While any remark is red, a hint points to a mistake,** and never to a parent to work out. A hint is about the first of these that there is:
+
+1. A wrong tick.
+2. A wrong cross.
+3. While some royal still needs a parent, the topmost red remark. The hint highlights it, and says that the children of its first person's parent are out of order. "Do it for me" puts that parent's children so far in their true order, and changes nothing else.
+4. A parent to work out. A wrong order that no red mark shows isn't mentioned yet.
+5. Once everyone has a parent, a family that's out of order. No remark is highlighted.
 
 "Do it for me" never adds a mistake. When it ticks a parent, it also puts that parent's children so far in their true order. A tick of your own always makes the child the youngest.
 
@@ -85,17 +92,18 @@ These hold for every puzzle that the page makes, and for every sheet, even one t
 
 **The marks** (`standing`)
 
-- **A red mark means a mistake.** While your ticks are right and your siblings are in their true order, no true remark is red.
+- **A red mark means a mistake.** While your ticks are right and your siblings are in their true order, no true remark is red. While some royal still needs a parent, only the order of the remark's first person and their siblings matters.
 - **Once everyone has a parent, a remark is green if it's true of your tree, and red if it isn't.** That leaves out a birth rank for the founder, which is true of no tree and so is never gossip.
 - "Was a firstborn, second, third or fourth child" is marked as the table above says.
 
 **The hints**
 
 - **What a hint says is true** (`next_hint`). A tick, a cross or an order that it calls wrong is wrong. A parent that it says you can work out is the true one, in every tree that fits the chronicle, your ticks and the remarks that it cites. "Nothing left to mend" means that you have the answer.
+- **While a remark is red, a hint points to a real mistake:** a wrong tick, a wrong cross or a wrong order. One that highlights a red remark has the topmost, and names the true parent of its first person. Your ticks are then all right, and that parent's children are out of order.
 - **"Do it for me" never leads away from the answer** (`Hint.apply`). It mends what the hint pointed to, keeps every right tick and right cross, and adds no wrong tick, no cross and no pair of siblings in the wrong order.
 - **It does no more than the hint said.** It changes just the square that the hint is about, and the order of that one parent's children.
 
-Those two are for a hint about the sheet as it stands. Dropping a hint when the sheet changes is only tested.
+The last two are for a hint about the sheet as it stands. Dropping a hint when the sheet changes is only tested.
 
 ## Where the proofs stop
 
@@ -108,7 +116,7 @@ Those two are for a hint about the sheet as it stands. Dropping a hint when the 
 
 - That each kind of remark means what its words say, and that the law is the one in the brief. A plain model (`rules/model.tests`) tries every family of 5 and of 7, and has to find the same single answer. So does a search on top of it (`rules/large_model.tests`) for the first 100 Herald and 15 Chancellor dynasties. That search skips families that can't fit, and is compared with the full lists at 5 and 7.
 - That no remark is needless, at every level.
-- That a hint cites as few remarks as it can, that it names wrong ticks and crosses before anything else, that it takes wrong ticks in the grid's order, and that following hints reaches the answer.
+- That a hint cites as few remarks as it can, that it names wrong ticks and crosses before anything else, that it takes wrong ticks in the grid's order, that a wrong order with no red mark waits until everyone has a parent, that a red mark goes once its hint is followed, and that following hints reaches the answer.
 - When the other kinds of remark get their mark on an unfinished sheet.
 - The count of trees that the chronicle allows, which is compared with the model up to Herald.
 - That an address keeps opening the same puzzle. A test has fingerprints of some dynasties at each level.

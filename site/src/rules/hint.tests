@@ -117,13 +117,14 @@ test "a deduction follows from the remarks that it cites, and needs each of them
     var families = everyone.filter(family => family.agrees_with(puzzle.evidence.chronicle))
     var sheet = Sheet(Level.squire.size)
     while not sheet.unplaced().is_empty() {
-      :deduction(link, cited) = next_hint(puzzle, sheet) else panic("nothing is wrong")
+      hint = next_hint(puzzle, sheet)
+      :deduction(link, cited) = hint else panic("nothing is wrong")
       remarks = cited.map(at => puzzle.evidence.gossip[at])
       expect is_forced(families, remarks, link)
       expect remarks.all(
         left_out => not is_forced(families, remarks.filter(it => it != left_out), link)
       )
-      expect sheet.link(link.child, link.parent)
+      hint.apply(puzzle, edit sheet)
       families.retain(family => family.parent(link.child) == link.parent)
     }
   }
@@ -141,7 +142,8 @@ test "at Herald, a deduction follows, and no row could be worked out from fewer 
 
   var sheet = Sheet(Level.herald.size)
   while not sheet.unplaced().is_empty() {
-    :deduction(link, cited) = next_hint(puzzle, sheet) else panic("nothing is wrong")
+    hint = next_hint(puzzle, sheet)
+    :deduction(link, cited) = hint else panic("nothing is wrong")
     expect is_forced(families, cited.map(at => gossip[at]), link)
     for child in sheet.unplaced() {
       other = Link { child, parent: answer.parent(child) else panic("the founder isn't unplaced") }
@@ -154,7 +156,7 @@ test "at Herald, a deduction follows, and no row could be worked out from fewer 
       }
     }
 
-    expect sheet.link(link.child, link.parent)
+    hint.apply(puzzle, edit sheet)
     families.retain(family => family.parent(link.child) == link.parent)
   }
 }

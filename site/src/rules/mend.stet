@@ -20,7 +20,7 @@ pub fn Hint.apply(self, puzzle: Puzzle, edit sheet: Sheet) {
     :wrong_tick(child) => sheet.unlink(child)
     :wrong_cross(link) => sheet.toggle_ruled_out(link)
     :deduction(link, _) => tick(edit sheet, puzzle.answer, link)
-    :wrong_order(parent) => put_in_order(edit sheet, puzzle.answer, parent)
+    :red_mark(parent, _) | :wrong_order(parent) => put_in_order(edit sheet, puzzle.answer, parent)
     :ready => {}
   }
 
@@ -37,7 +37,7 @@ spec fn is_done(hint: Hint, sheet: Sheet, answer: [Seat]) -> Bool {
     :deduction(link, _) => 0 <= link.child < sheet.parents.size
       and sheet.parents[link.child] == link.parent
       and not is_misranked(sheet, answer, link.parent)
-    :wrong_order(parent) => not is_misranked(sheet, answer, parent)
+    :red_mark(parent, _) | :wrong_order(parent) => not is_misranked(sheet, answer, parent)
     :ready => shows(sheet, answer)
   }
 }
@@ -49,7 +49,7 @@ spec fn does_no_more(hint: Hint, before: Sheet, after: Sheet) -> Bool {
     :wrong_tick(child) => changes_only(before, after, child, none, none)
     :wrong_cross(link) => changes_only(before, after, none, none, link)
     :deduction(link, _) => changes_only(before, after, link.child, link.parent, link)
-    :wrong_order(parent) => changes_only(before, after, none, parent, none)
+    :red_mark(parent, _) | :wrong_order(parent) => changes_only(before, after, none, parent, none)
     :ready => changes_only(before, after, none, none, none)
   }
 }

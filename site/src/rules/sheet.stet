@@ -279,6 +279,21 @@ pub spec fn has_no_mistake(sheet: Sheet, answer: [Seat]) -> Bool {
     })
 }
 
+// Whether each tick is true of this tree, and so is the order of this person and their siblings.
+// Other families may be out of order.
+pub spec fn has_no_mistake_about(sheet: Sheet, answer: [Seat], person: Person) -> Bool {
+  is_tree(answer, sheet.parents.size)
+    and 0 <= person < sheet.parents.size
+    and (every one in answer {
+      every other in answer {
+        (sheet.parents[other.person] != one.person or is_parent(one.place, other.place))
+          and (sheet.parents[one.person] != sheet.parents[person]
+            or not is_elder(sheet, one.person, other.person)
+            or is_elder_sibling(one.place, other.place))
+      }
+    })
+}
+
 // Returns `head` and their descendants, as a tree of their own.
 pub fn Sheet.branch(self, head: Person) -> Tree {
   require 0 <= head < @parents.size and @parents[head] is none

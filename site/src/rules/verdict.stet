@@ -4,8 +4,8 @@ import ./gossip { Remark }
 import ./place { kinship }
 import ./puzzle { Puzzle }
 import ./sheet {
-  Sheet, brood_is_ranked, has_no_mistake, is_branch, is_brood, is_complete, rank_on, shows,
-  shows_a_tree_once_complete, shows_it_once_complete, shows_only_one_tree,
+  Sheet, brood_is_ranked, has_no_mistake, has_no_mistake_about, is_branch, is_brood, is_complete,
+  rank_on, shows, shows_a_tree_once_complete, shows_it_once_complete, shows_only_one_tree,
 }
 import ./tree { Person, Seat, Tree, founder, is_tree }
 
@@ -58,6 +58,15 @@ pub fn standing(remark: Remark, sheet: Sheet) -> Standing {
     if remark.fits(answer) and has_no_mistake(sheet, answer) { result != :disagrees }
   }
 
+  // On an unfinished sheet, that's a wrong tick or the order of the subject's own siblings.
+  claim every answer: Tree {
+    if remark.fits(answer)
+        and not is_complete(sheet)
+        and has_no_mistake_about(sheet, answer, remark.subject) {
+      result != :disagrees
+    }
+  }
+
   // On a finished sheet it's green if it's true, and red if it isn't. That leaves out the founder's
   // birth rank, which is true of no tree.
   claim if is_complete(sheet)
@@ -87,7 +96,7 @@ pub fn standing(remark: Remark, sheet: Sheet) -> Standing {
   }
 
   prove every answer: Tree {
-    if is_tested and remark.fits(answer) and has_no_mistake(sheet, answer) { fits }
+    if is_tested and remark.fits(answer) and is_right_enough(sheet, answer, remark.subject) { fits }
   } by {
     stays_true(remark, sheet, head, branch, answer)
   }

@@ -8,6 +8,8 @@ pub fn advice(cast: Cast, sheet: Sheet, hint: Hint) -> Text {
   match hint {
     :wrong_tick(child) => "You’ve given {cast.name(child)} the wrong parent."
     :wrong_cross(link) => "You’ve ruled out {cast.name(link.child)}’s true parent."
+    :red_mark(parent, _) =>
+      "Your ticks are right, but {cast.name(parent)}’s children are out of order."
     :deduction(link, cited) => {
       var sources: List<Text> = ["the chronicle"]
       if sheet.parents.any(parent => parent is not none) { sources.push("your ticks") }

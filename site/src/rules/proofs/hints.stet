@@ -89,6 +89,45 @@ proof fn has_the_answer(sheet: Sheet, answer: [Seat]) {
   shows_it_once_complete(sheet, answer)
 }
 
+proof fn red_means_misranked(remark: Remark, sheet: Sheet, answer: [Seat]) {
+  require is_tree(answer, sheet.parents.size) and has_right_ticks(sheet, answer)
+  require not is_complete(sheet) and remark.fits(answer) and is_red(remark, sheet)
+  claim 0 <= remark.subject < sheet.parents.size
+  claim sheet.parents[remark.subject] is some(parent) and is_misranked(sheet, answer, parent)
+
+  if sheet.parents[remark.subject] is some(parent) {
+    if is_misranked(sheet, answer, parent) { return }
+    agrees_on_elders(sheet, answer, parent)
+  }
+
+  prove has_no_mistake_about(sheet, answer, remark.subject)
+}
+
+// Two right ticks make siblings in the answer, so if they aren't the wrong way round, they're the
+// right way.
+proof fn agrees_on_elders(sheet: Sheet, answer: [Seat], parent: Person) {
+  require is_tree(answer, sheet.parents.size) and has_right_ticks(sheet, answer)
+  require not is_misranked(sheet, answer, parent)
+  claim every one in answer {
+    every other in answer {
+      if sheet.parents[one.person] == parent and is_elder(sheet, one.person, other.person) {
+        place.is_elder_sibling(one.place, other.place)
+      }
+    }
+  }
+
+  prove every one in 0..answer.size {
+    every other in 0..answer.size {
+      if sheet.parents[answer[one].person] == parent
+          and is_elder(sheet, answer[one].person, answer[other].person) {
+        place.is_elder_sibling(answer[one].place, answer[other].place)
+      }
+    }
+  } by {
+    siblings_are_in_order(answer, parent, min(one, other), max(one, other))
+  }
+}
+
 spec fn states_a_tick(remark: Remark, sheet: Sheet) -> Bool {
   0 <= remark.subject < sheet.parents.size
     and sheet.parents[remark.subject] is some(parent)

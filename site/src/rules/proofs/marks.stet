@@ -1,10 +1,24 @@
-// Why a true remark is never marked against a sheet that has no mistake. A branch of such a sheet
-// is a piece of the answer: its people are related just as they are there, though some of their
-// siblings may be missing.
+// Why a true remark is never marked against a sheet that has no mistake about its subject. A branch
+// of such a sheet is a piece of the answer: its people are related just as they are there, though
+// some of their siblings may be missing.
 part of verdict
 
-spec fn is_piece(sheet: Sheet, head: Person, branch: [Seat], answer: [Seat]) -> Bool {
-  is_branch(sheet, head, branch) and shows(sheet, branch) and has_no_mistake(sheet, answer)
+spec fn is_piece(
+  sheet: Sheet,
+  head: Person,
+  branch: [Seat],
+  answer: [Seat],
+  subject: Person,
+) -> Bool {
+  is_branch(sheet, head, branch)
+    and shows(sheet, branch)
+    and has_no_mistake_about(sheet, answer, subject)
+}
+
+// A finished sheet is compared with the answer as a whole.
+spec fn is_right_enough(sheet: Sheet, answer: [Seat], subject: Person) -> Bool {
+  has_no_mistake_about(sheet, answer, subject)
+    and (not is_complete(sheet) or has_no_mistake(sheet, answer))
 }
 
 // Whether the sheet has enough on it to judge the remark by.
@@ -19,7 +33,8 @@ spec fn has_enough(remark: Remark, sheet: Sheet) -> Bool {
 }
 
 proof fn stays_true(remark: Remark, sheet: Sheet, head: Person, branch: [Seat], answer: [Seat]) {
-  require is_piece(sheet, head, branch, answer) and remark.fits(answer)
+  require is_piece(sheet, head, branch, answer, remark.subject) and remark.fits(answer)
+  require is_right_enough(sheet, answer, remark.subject)
   require 0 <= remark.subject < sheet.parents.size and has_enough(remark, sheet)
   require if is_complete(sheet) { is_tree(branch, sheet.parents.size) }
   claim remark.fits(branch)
@@ -44,7 +59,7 @@ proof fn stays_true(remark: Remark, sheet: Sheet, head: Person, branch: [Seat], 
       }
     }
   } by {
-    are_related_alike(sheet, head, branch, answer, own, at, true_own, true_at)
+    are_related_alike(sheet, head, branch, answer, remark.subject, own, at, true_own, true_at)
   }
 
   if remark.fact is :born(_) | :youngest(_) {
@@ -69,12 +84,13 @@ proof fn are_related_alike(
   head: Person,
   branch: [Seat],
   answer: [Seat],
+  subject: Person,
   one: Int,
   other: Int,
   true_one: Int,
   true_other: Int,
 ) {
-  require is_piece(sheet, head, branch, answer)
+  require is_piece(sheet, head, branch, answer, subject) and branch.size <= Size.max_items()
   require 0 <= one < branch.size
     and 0 <= true_one < answer.size
     and branch[one].person == answer[true_one].person
@@ -87,15 +103,16 @@ proof fn are_related_alike(
 
   if branch[one].person == branch[other].person { return }
   if branch[one].place.size < branch[other].place.size {
-    are_related_alike(sheet, head, branch, answer, other, one, true_other, true_one)
+    are_related_alike(sheet, head, branch, answer, subject, other, one, true_other, true_one)
     return
   }
 
   parent = sheet.parents[branch[one].person] else return
   above = tree.position_of(branch, parent) else return
   true_above = tree.position_of(answer, parent) else return
-  are_related_alike(sheet, head, branch, answer, above, other, true_above, true_other)
+  are_related_alike(sheet, head, branch, answer, subject, above, other, true_above, true_other)
   place.is_a_step_further(branch[above].place, branch[one].place, branch[other].place)
+  tree.has_its_own_place(answer, true_one, true_other)
   place.is_a_step_further(
     answer[true_above].place,
     answer[true_one].place,
@@ -112,8 +129,9 @@ proof fn ranks_no_later(
   rank: Int,
   at: Int,
 ) {
-  require has_no_mistake(sheet, answer) and is_brood(sheet, parent, brood)
-  require 0 <= rank < brood.size and 0 <= at < answer.size and answer[at].person == brood[rank]
+  require is_brood(sheet, parent, brood) and 0 <= rank < brood.size
+  require has_no_mistake_about(sheet, answer, brood[rank])
+  require 0 <= at < answer.size and answer[at].person == brood[rank]
   decreases rank
   claim answer[at].place.last() is some(elders) and elders >= rank
 
