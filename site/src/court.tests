@@ -41,6 +41,13 @@ pub fn marked(tab: BrowserTab, mark: Str) -> List<Text> {
   found
 }
 
+// Holds a key down until it has repeated so many times.
+pub fn hold(tab: BrowserTab, key: Str, repeats: Int) {
+  tab.key_down(key)
+  for _ in 0..repeats { tab.key_repeat(key) }
+  tab.key_up(key)
+}
+
 // Moves a sibling one place toward the eldest, by the keys.
 pub fn make_older(tab: BrowserTab, name: Str) {
   tab.press_in("Move {name}", "space")

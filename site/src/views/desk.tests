@@ -1,5 +1,5 @@
 import test_tabs { css, open_tab }
-import ../court { marked, square, swanfell, tick }
+import ../court { hold, marked, square, swanfell, tick }
 
 with test_tabs
 
@@ -45,6 +45,15 @@ test "a square is ruled out by the pen, a right-click or the X key" {
   tick(tab, [("Joan", "Ivo")])
   expect marked(tab, "crossed") == ["Joan, child of Fulk"]
   expect marked(tab, "chosen") == ["Joan, child of Ivo"]
+}
+
+test "holding X rules a square out once, and is one step for Undo" {
+  tab = open_tab(swanfell)
+  tab.focus(square("Joan", "Ivo"))
+  hold(tab, "x", each(1..=3))
+  expect marked(tab, "crossed") == ["Joan, child of Ivo"]
+  tab.click("Undo")
+  expect marked(tab, "crossed") == [] and tab.is_disabled("Undo")
 }
 
 test "the arrow keys step over the diagonal, and stop at the edges" {
