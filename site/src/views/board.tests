@@ -1,5 +1,5 @@
 import test_tabs { becomes_true, css, open_tab, wait }
-import ../court { herald_says, marked, solve, square, swanfell, tick }
+import ../court { herald_says, hold, marked, solve, square, swanfell, tick }
 
 with test_tabs
 
@@ -62,6 +62,33 @@ test "the keys act on the puzzle that's open, however it was reached" {
   tab.click(each("Next dynasty", "Following dynasty", css("[role=tab]", showing: "Page")))
   tab.press("h")
   expect becomes_true(30s, () => tab.is_visible("Do it for me"))
+}
+
+test "whatever a key switches on, it stays on for as long as the key is held" {
+  set_time_limit(120s)
+  tab = open_tab(swanfell)
+  tick(tab, [("Ivo", "Leofric"), ("Hilda", "Leofric")])
+  (target, keys, switched_on) = each(
+    (square("Joan", "Ivo"), "x", ".square.crossed"),
+    (square("Joan", "Ivo"), "shift x", ".square.crossed"),
+    (square("Joan", "Ivo"), "ContextMenu", ".square.crossed"),
+    (square("Joan", "Ivo"), "shift F10", ".square.crossed"),
+    (square("Joan", "Ivo"), "enter", ".square.chosen[aria-label^=Joan]"),
+    ("Ivo’s relatives", "enter", ".member[aria-pressed=true]"),
+    ("Ivo’s relatives", "space", ".member[aria-pressed=true]"),
+  )
+  tab.focus(target)
+  for key in keys.words() { tab.key_down(key) }
+  last = keys.words().list().last() else panic("there's a key")
+  for _ in 0..3 {
+    expect tab.count(css(switched_on)) == 1
+    tab.key_repeat(last)
+  }
+
+  // A fresh press switches it off again.
+  tab.key_up(last)
+  hold(tab, last, 1)
+  expect tab.count(css(switched_on)) == 0
 }
 
 test "the largest puzzle fits across a phone, a tablet and a laptop" {
