@@ -61,6 +61,10 @@ A remark that someone was a firstborn, second, third or fourth child goes by the
 
 "Do it for me" never adds a mistake. When it ticks a parent, it also puts that parent's children so far in their true order. A tick of your own always makes the child the youngest.
 
+## The keys
+
+One press of a key changes a square, or chooses a face, just once, however long it's held.
+
 ## Saving
 
 - A solved sheet is sealed, and only "Start over" changes it. The counts of tries and hints carry on after that.

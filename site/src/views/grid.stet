@@ -102,6 +102,16 @@ view Square(game: game, link: Link, pen: Pen, is_cursor: Bool, on.enter) {
   live mark = mark_for(game.sheet, link)
   live label = "{game.cast.name(link.child)}, child of {game.cast.name(link.parent)}"
 
+  // A held key changes the square just once. The browser takes the menu key and Shift+F10 for a
+  // right-click, so their repeats have to be stopped here.
+  fn hear(event: KeyEvent) {
+    if event.repeat {
+      if event.key is "ContextMenu" | "F10" { event.prevent_default() }
+    } else if event.key is "x" | "X" and not (event.ctrl or event.meta) {
+      game.rule_out(link)
+    }
+  }
+
   <button
     id="square-{link.child}-{link.parent}"
     class="plain square {@mark.name} robe-{game.cast.royals[link.parent].look.robe}"
@@ -113,9 +123,7 @@ view Square(game: game, link: Link, pen: Pen, is_cursor: Bool, on.enter) {
     on.focus={on.enter()}
     on.click={if pen is :parent { game.choose(link) } else { game.rule_out(link) }}
     on.contextmenu.prevent={game.rule_out(link)}
-    on.keydown={
-      if event.key is "x" | "X" and not (event.ctrl or event.meta) { game.rule_out(link) }
-    }
+    on.keydown={hear(event)}
   >
     if @mark is :chosen { <Icon name={icons.check}/> }
     if @mark is :crossed { <Icon name={icons.x}/> }

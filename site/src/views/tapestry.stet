@@ -88,8 +88,8 @@ view Member(game: game, person: Person, edit chosen: Person?) {
     aria-description={@relation}
     aria-pressed={@chosen == person}
     on.click={toggle()}
-    on.keydown.enter={toggle()}
-    on.keydown.space.prevent={toggle()}
+    on.keydown.enter={if not event.repeat { toggle() }}
+    on.keydown.space.prevent={if not event.repeat { toggle() }}
   >
     <Figure
       royal={game.cast.royals[person]}
