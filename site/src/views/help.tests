@@ -25,6 +25,13 @@ test "the help says that a green mark only agrees so far" {
   expect tab.has_text(role(:dialog), "Your tree agrees so far")
 }
 
+test "Squire 8 calls an only child a firstborn, and the help says that it may" {
+  tab = open_tab("/?level=squire&dynasty=8")
+  expect tab.texts(css(".gossip p")).has("Norbert was a firstborn child.")
+  tab.click("How to play")
+  expect tab.has_text(role(:dialog), "An only child counts as a firstborn")
+}
+
 test "every tooltip is on something that takes the focus, or else its words are in the help" {
   tab = open_tab(swanfell)
 
