@@ -1,5 +1,9 @@
 import test_tabs { css, open_tab, role }
 import ../court { swanfell, tick }
+import ../rules/gossip { Remark }
+import ../rules/level { Level }
+import ../rules/model { Family }
+import ../rules/puzzle { Puzzle }
 
 with test_tabs
 
@@ -30,6 +34,41 @@ test "Squire 8 calls an only child a firstborn, and the help says that it may" {
   expect tab.texts(css(".gossip p")).has("Norbert was a firstborn child.")
   tab.click("How to play")
   expect tab.has_text(role(:dialog), "An only child counts as a firstborn")
+}
+
+// If a true remark's words suggest relatives whom its subject didn't have, this is what the player
+// needs to have been told. The match has no `else`, so that a new kind of remark gets some thought.
+fn warning_for(remark: Remark, family: Family) -> Text? {
+  is_only_child = family.children.any(brood => brood == [remark.subject])
+  is_childless = family.children[remark.subject].is_empty()
+  match remark.fact {
+    :born(_) => if is_only_child { "An only child counts as a firstborn" } else { none }
+    :no_grandchildren => if is_childless { "may have had no children" } else { none }
+
+    // These name the other person, or say how many there were.
+    :kin_to(_, _) | :elder_sibling_of(_) | :same_generation_as(_) | :descended_from(_) => none
+    :not_descended_from(_) | :not_child_of(_) | :youngest(_) | :childless => none
+  }
+}
+
+test "the help warns of every remark that suggests relatives who never lived" {
+  set_time_limit(120s)
+  var warnings = Set<Text>()
+  for level in [Level.page, Level.squire, Level.herald] {
+    // Few dynasties say that a childless royal never had a grandchild. Herald 381 is the first.
+    for number in List.filled_by(40, at => at + 1) + [381] {
+      puzzle = Puzzle(level, number)
+      family = model.from_tree(puzzle.answer)
+      for remark in puzzle.evidence.gossip {
+        warnings.add(warning_for(remark, family) else continue)
+      }
+    }
+  }
+
+  tab = open_tab(swanfell)
+  tab.click("How to play")
+  expect warnings.size == 2
+  expect warnings.keys().filter(warning => not tab.has_text(role(:dialog), warning)) == []
 }
 
 test "every tooltip is on something that takes the focus, or else its words are in the help" {
