@@ -31,7 +31,8 @@ The brief leaves these open, so they were decided here:
 
 - Daughters and sons count alike, and a dead person's children keep their claim.
 - Births aren't in the chronicle. Anyone who hasn't died yet counts as living.
-- A tree includes the order of its siblings. An only child is also a firstborn.
+- A tree includes the order of its siblings.
+- An only child counts as a firstborn, and someone who never had a grandchild may have had no children. "How to play" says both.
 - Names and faces are drawn by lot, and are no clue.
 
 ## The marks beside the gossip

@@ -27,6 +27,9 @@ pub view Help(on.close) {
           <li>
             "The dead are skipped, but their children keep their claim. Anyone who hasn’t died yet counts as living."
           </li>
+          <li>
+            "An only child counts as a firstborn, and someone who never had a grandchild may have had no children."
+          </li>
         </ul>
         <h3>"Your part"</h3>
         <p>
