@@ -13,14 +13,6 @@ There are four levels, of 5, 7, 9 and 11 royals. Each puzzle has its own address
 
 It's written in Stet, whose pages are experimental. It has only been tried in Chromium.
 
-## Open questions
-
-The brief doesn't settle these.
-
-1. **Should "Do it for me" give away a birth order?** When it ticks a parent, it ranks that parent's children too, without saying so, and the remarks that it cited may not settle their order. Otherwise following a hint could earn a red mark.
-2. **Should "Start over" ask first?** It wipes even a solved tree at one press. Undo brings the tree back, but Undo is forgotten at a reload, on opening another puzzle, and whenever another tab saves this one.
-3. **Is Chancellor fast enough?** Most hints come at once, but the slowest in the first 1,000 dynasties takes about 10 seconds in Chromium (dynasty 312). The slowest of the first 20,000 to open freezes the page for about 4 seconds (dynasty 18837).
-
 ## The rules
 
 - Everyone but the founder has exactly one royal parent, and nobody is their own ancestor.
@@ -60,7 +52,7 @@ A remark that someone was a firstborn, second, third or fourth child goes by the
 4. A parent to work out. A wrong order that no red mark shows isn't mentioned yet.
 5. Once everyone has a parent, a family that's out of order. No remark is highlighted.
 
-"Do it for me" never adds a mistake. When it ticks a parent, it also puts that parent's children so far in their true order. A tick of your own always makes the child the youngest.
+"Do it for me" never adds a mistake. When it ticks a parent, it also puts that parent's children so far in their true order, even if the remarks that it cited don't settle that order. A tick of your own always makes the child the youngest. "How to play" says both.
 
 ## The keys
 
@@ -69,8 +61,13 @@ One press of a key changes a square, or chooses a face, just once, however long 
 ## Saving
 
 - A solved sheet is sealed, and only "Start over" changes it. The counts of tries and hints carry on after that.
+- "Start over" doesn't ask first, since Undo is beside it. Undo is forgotten at a reload, on opening another puzzle, and whenever another tab saves this one.
 - Tabs share a puzzle's sheet. If one hasn't yet heard of another's save, it drops your press and shows that work instead.
 - If a solved dynasty's crown couldn't be saved, it comes back when you next open that dynasty.
+
+## A known limit
+
+A few Chancellor puzzles are slow. Most hints come at once, but the slowest in the first 1,000 dynasties takes about 10 seconds in Chromium (dynasty 312). The slowest of the first 20,000 to open freezes the page for about 4 seconds (dynasty 18837).
 
 ## What's proved
 

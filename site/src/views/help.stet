@@ -35,6 +35,9 @@ pub view Help(on.close) {
         <p>
           "Tick each royal’s parent in the grid, drag siblings into order of birth, and proclaim your tree. To rule a square out, right-click it or press X."
         </p>
+        <p>
+          "Your own tick makes the child the youngest. When a hint’s “Do it for me” ticks a parent, it also puts that parent’s children so far in their true order."
+        </p>
         <p>"Watch the uncrowned. They stood behind every monarch who reigned while they lived."</p>
         <shortcuts.Sheet commands={keys.commands}/>
       </div>

@@ -29,6 +29,16 @@ test "the help says that a green mark only agrees so far" {
   expect tab.has_text(role(:dialog), "Your tree agrees so far")
 }
 
+test "the help says where a tick puts a child, whether it's the player's or a hint's" {
+  tab = open_tab(swanfell)
+  tab.click("How to play")
+  expect tab.has_text(role(:dialog), "Your own tick makes the child the youngest")
+  expect tab.has_text(
+    role(:dialog),
+    "“Do it for me” ticks a parent, it also puts that parent’s children so far in their true order",
+  )
+}
+
 test "Squire 8 calls an only child a firstborn, and the help says that it may" {
   tab = open_tab("/?level=squire&dynasty=8")
   expect tab.texts(css(".gossip p")).has("Norbert was a firstborn child.")
