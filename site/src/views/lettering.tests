@@ -1,7 +1,12 @@
 // Measures the names, the labels and the lines of a tree, as Chromium draws them.
+import json
+import random
 import test_tabs { BoundingBox, BrowserTab, css, open_tab }
+import ../attempt { Attempt }
 import ../court { numbers_in, tick_children }
 import ../layout
+import ../rules/sheet { Sheet }
+import ../words/cast { Cast }
 
 with test_tabs
 
@@ -41,6 +46,8 @@ fn lines_in(tab: BrowserTab, picture: Str) -> List<BoundingBox> {
     }
   }
 
+  threads = css("{picture} .loose")
+  if tab.count(threads) > 0 { found.append(tab.bounding_boxes(threads)) }
   found
 }
 
@@ -86,4 +93,42 @@ test "Viola's ten relatives have labels that are large enough to read, and that 
 
   expect crossed(tab, ".tapestry", ".note") == [] and crossed(tab, ".tapestry", ".name") == []
   expect tab.bounding_boxes(css(".note")).all(box => box.height >= 12.0)
+}
+
+// Each number is the parent of the next person after the founder, or themselves if they have none.
+fn sheet_from(parents: [Int]) -> Sheet {
+  var sheet = Sheet(parents.size + 1)
+  for at, parent in parents { _ = sheet.link(at + 1, parent) }
+  sheet
+}
+
+test "in a tree of any shape, whoever is chosen, no line crosses a name or a label" {
+  set_time_limit(300s)
+  var sheets: List<Sheet> = [
+    sheet_from([0, 1, 2, 3, 4, 5, 6, 7, 8, 9]),   // The tallest
+    sheet_from([0, 0, 0, 0, 0, 0, 0, 0, 0, 0]),   // The widest
+    sheet_from([0, 1, 2, 3, 4, 0, 6, 7, 8, 9]),   // The most distant cousins
+    sheet_from([0, 1, 2, 3, 5, 5, 7, 7, 9, 10]),  // Loose branches and a bench
+  ]
+
+  var rng = random.new(1)
+  for _ in 0..6 {
+    sheets.push(sheet_from(List.filled_by(10, at => rng.below(at + 2))))
+  }
+
+  tab = open_still("/?level=chancellor&dynasty=2")
+  for sheet in sheets {
+    tab.store(:local, "chancellor-2", json.encode(Attempt { sheet }))
+    expect tab.count(css(".descent")) == sheet.parents.count(parent => parent is not none)
+    for royal in Cast(:chancellor, 2).royals {
+      tab.click("{royal.name}’s relatives")
+      expect crossed(tab, ".tapestry", ":is(.name, .note)") == []
+    }
+  }
+}
+
+test "no line crosses a label in the help's sample family" {
+  tab = open_still("/?level=page&dynasty=1")
+  tab.click("How to play")
+  expect crossed(tab, "figure svg", ".note") == []
 }
