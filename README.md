@@ -54,6 +54,10 @@ A remark that someone was a firstborn, second, third or fourth child goes by the
 
 "Do it for me" never adds a mistake. When it ticks a parent, it also puts that parent's children so far in their true order, even if the remarks that it cited don't settle that order. A tick of your own always makes the child the youngest. "How to play" says both.
 
+## The labels in the tree
+
+No line crosses a name or a label. A label is as large as the names where there's room, and takes two lines if that makes it larger. A face shrinks while it has a label, and nobody moves.
+
 ## The keys
 
 One press of a key changes a square, or chooses a face, just once, however long it's held.
@@ -122,6 +126,7 @@ The last two are for a hint about the sheet as it stands. Dropping a hint when t
 - When the other kinds of remark get their mark on an unfinished sheet.
 - The count of trees that the chronicle allows, which is compared with the model up to Herald.
 - That an address keeps opening the same puzzle. A test has fingerprints of some dynasties at each level.
+- That no line crosses a name or a label. Chromium measures the help's sample, and eleven trees at 1366 by 768. A label's width is estimated from its count of letters, so in a much wider font, neighbors could touch.
 - All of the wording, the drawing, the controls and the saving. Page tests play a puzzle that was solved by hand and one at each level, and read back what's shown. The animations and the ring round the focus were only looked at.
 
 ## The code

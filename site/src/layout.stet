@@ -1,4 +1,5 @@
 // Works out where everyone stands in the picture of the player's tree.
+import ./label { Label, Room }
 import ./rules/sheet { Sheet }
 import ./rules/tree { Person, founder }
 
@@ -10,6 +11,15 @@ pub const height = 560.0
 const cell_width = 92.0
 const cell_height = 116.0
 const face_height = 52.0
+
+// These are distances below a spot. A name moves up to make room for a label, and a parent's label
+// has to end above the lines to their children.
+const name_bottom = 55.0
+const label_top = 36.0
+const parents_label_bottom = 67.0
+const label_bottom = 79.0
+
+const line_clearance = 6.0
 
 const margin = 14.0
 const largest_scale = 1.4
@@ -105,9 +115,39 @@ fn seat_bench(bench: [Person], rows: Int, top: F64, edit spots: List<Spot>) {
   }
 }
 
-// An SVG path from under a parent's name to the top of their child's face.
-pub fn descent_path(parent: Spot, child: Spot) -> Text {
-  (start, bend, end) =
-    (parent.y + 54.0 * parent.scale, child.y - 48.0 * child.scale, child.y - 30.0 * child.scale)
+// `relations` and the result have an item for each person.
+pub fn Layout.labels(self, sheet: Sheet, relations: [Text?]) -> List<Label?> {
+  sheet.people()
+    .map(person => relations[person].map(words => Label(words, @room_for(sheet, person))))
+}
+
+// A label shares its row with its neighbors, and keeps clear of the lines that lead to other
+// people's children in the row below.
+fn Layout.room_for(self, sheet: Sheet, person: Person) -> Room {
+  spot = @spots[person]
+  var left = -spot.x / spot.scale, right = (width - spot.x) / spot.scale
+  for other, theirs in @spots {
+    if other == person or sheet.parents[other] == person or @bench.has(other) { continue }
+    across = (theirs.x - spot.x) / spot.scale
+    reach = match ((theirs.y - spot.y) / spot.scale / cell_height).round().to_int() {
+      some(0) => across.abs() / 2.0
+      some(1) => across.abs() - line_clearance
+      else => continue
+    }
+
+    if across < 0.0 { left = max(left, -reach) } else { right = min(right, reach) }
+  }
+
+  lowest = if sheet.children(person).is_empty() { label_bottom } else { parents_label_bottom }
+  Room { left, right, top: label_top, bottom: min(lowest, (@bench_top - spot.y) / spot.scale) }
+}
+
+// An SVG path from under a parent's name, or their label if they have one, to the top of their
+// child's face.
+pub fn descent_path(parent: Spot, child: Spot, parents_label: Label?) -> Text {
+  words_bottom = parents_label.map(label => label.bottom()) else name_bottom
+  start = parent.y + (words_bottom + 4.0) * parent.scale
+  bend = min(start + 9.0 * parent.scale, child.y - 40.0 * child.scale)
+  end = child.y - 30.0 * child.scale
   "M{parent.x.to_fixed(1)} {start.to_fixed(1)}V{bend.to_fixed(1)}H{child.x.to_fixed(1)}V{end.to_fixed(1)}"
 }

@@ -12,7 +12,7 @@
 
 text { fill: #f7edd3; text-anchor: middle }
 .name { font-size: 20px; font-weight: bold }
-.note { fill: #a9dcff; stroke: var(--night); stroke-width: 4; stroke-linejoin: round; paint-order: stroke; font-size: 15px; font-style: italic }
+.note { fill: #a9dcff; font-style: italic }
 
 .reign circle { fill: var(--gold); stroke: var(--night); stroke-width: 2 }
 .reign text { fill: #33230a; font-size: 15px; font-weight: bold }

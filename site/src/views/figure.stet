@@ -1,4 +1,5 @@
 // The pieces that a family tree is drawn from. They all go inside an <svg>.
+import ../label { Label }
 import ../layout { Spot, descent_path }
 import ../words/cast { Royal }
 import ./portrait { Face }
@@ -15,42 +16,41 @@ pub view Placed(spot: Spot, children: view(), ...g) {
   </g>
 }
 
-pub view Descent(parent: Spot, child: Spot, ...path) {
-  <path class="descent" d={descent_path(parent, child)} .../>
+pub view Descent(parent: Spot, child: Spot, parents_label: Label?, ...path) {
+  <path class="descent" d={descent_path(parent, child, parents_label)} .../>
 }
 
 // A claimant was passed over in a dispute, in favor of the one who was crowned.
 pub type Halo = bare | chosen | claimant | crowned
 
-// `note` goes under the name, in smaller letters.
+// If there's both a name and a label, the face shrinks to make room for them.
 pub view Figure(
   royal: Royal,
   name: Str,
   number: Int?,
-  note: Str = "",
+  label: Label?,
   halo: Halo = :bare,
   is_dead: Bool = false,
 ) {
+  is_small = label is not none and not name.is_empty()
+
   <g class="figure {halo.name}" class.dead={is_dead}>
-    <circle class="halo" r="33"/>
-    <g class="likeness"><Face royal={royal}/></g>
+    <g transform={if is_small { "translate(0 -10) scale(0.7)" }}>
+      <circle class="halo" r="33"/>
+      <g class="likeness"><Face royal={royal}/></g>
+    </g>
     if number is some(shown) {
-      <g class="reign" transform="translate(26 18)"><circle r="10"/><text y="5">"{shown}"</text></g>
+      <g class="reign" transform={if is_small { "translate(24 1)" } else { "translate(26 18)" }}>
+        <circle r="10"/><text y="5">"{shown}"</text>
+      </g>
     }
-    <text class="name" y="50">
+    <text class="name" y={if is_small { 31 } else { 50 }}>
       if is_dead { "†" } {name}
     </text>
-    note_top = if name.is_empty() { 50 } else { 66 }
-    for at, line in wrapped(note) key at { <text class="note" y={note_top + at * 14}>{line}</text> }
+    if label is some(note) {
+      for at, line in note.lines key at {
+        <text class="note" x={note.x} y={note.baseline(at)} font-size={note.size}>{line}</text>
+      }
+    }
   </g>
-}
-
-const longest_line = 17
-
-// Breaks a long relation in two, after "cousin" or the last "great-".
-fn wrapped(note: Str) -> List<Text> {
-  if note.is_empty() { return [] }
-  if note.size <= longest_line { return [note] }
-  if note.cut_text("cousin ") is (before, some(after)) { return ["{before}cousin", after] }
-  if note.cut_last('-') is (before, some(after)) { ["{before}-", after] } else { [note] }
 }

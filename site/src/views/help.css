@@ -13,7 +13,6 @@ li { margin: 0.15rem 0 }
 
 figure { margin: 0 }
 svg { display: block; width: 100%; border-radius: 10px; background: var(--night) }
-svg :global(.note) { font-size: 17px }
 figcaption { margin-top: 0.3rem; color: var(--faded-ink); font-style: italic; text-align: center }
 
 .help :global(.shortcuts) { margin-top: 0.6rem }

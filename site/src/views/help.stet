@@ -73,7 +73,10 @@ fn sample_sheet() -> Sheet {
 
 view SampleFamily() {
   (sheet, cast) = (sample_sheet(), Cast(:chancellor, 0))
-  spots = Layout(sheet, sheet.people()).spots
+  picture = Layout(sheet, sheet.people())
+  spots = picture.spots
+  labels =
+    picture.labels(sheet, sheet.people().map(person => relation_on(sheet, cast, person, you)))
 
   <svg
     viewBox="0 0 {layout.width} {layout.height}"
@@ -81,7 +84,7 @@ view SampleFamily() {
     aria-label="A sample family. A great-aunt is a grandparent’s sister. First cousins share a grandparent, and second cousins a great-grandparent."
   >
     for at, parent in sample_parents key at {
-      <Descent parent={spots[parent]} child={spots[at + 1]}/>
+      <Descent parent={spots[parent]} child={spots[at + 1]} parents_label={labels[parent]}/>
     }
     for person in sheet.people() {
       <Placed spot={spots[person]}>
@@ -89,7 +92,7 @@ view SampleFamily() {
           royal={cast.royals[person]}
           name={if person == you { "You" } else { "" }}
           number={person + 1}
-          note={relation_on(sheet, cast, person, you) else ""}
+          label={labels[person]}
           halo={if person == you { :chosen } else { :bare }}
         />
       </Placed>

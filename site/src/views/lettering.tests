@@ -63,6 +63,31 @@ fn crossed(tab: BrowserTab, picture: Str, selector: Str) -> List<Text> {
   found
 }
 
+// Large labels mustn't run into each other, into a face or out of the picture.
+fn check_room(tab: BrowserTab) {
+  frame = tab.bounding_box(css(".tapestry"))
+  faces = tab.bounding_boxes(css(".tapestry .halo"))
+  target = css(".tapestry :is(.name, .note)")
+  words = tab.texts(target)
+
+  // Each person's words begin with their name, and only names have capitals.
+  var earlier = List<BoundingBox>(), own = List<BoundingBox>()
+  for at, box in tab.bounding_boxes(target) {
+    if words[at][0] is 'A'..='Z' {
+      earlier.append(replace(edit own, []))
+    } else {
+      expect not faces.any(face => face.overlaps(box))
+      expect frame.x <= box.x <= frame.x + frame.width - box.width
+
+      // Chromium rounds the height of a line to whole pixels.
+      expect box.y + box.height <= frame.y + frame.height + 1.0
+    }
+
+    expect not earlier.any(other => other.overlaps(box))
+    own.push(box)
+  }
+}
+
 fn label_of(tab: BrowserTab, name: Str) -> Text {
   tab.texts(css("[data-name={name}] .note")).join(" ").replace("- ", "-")
 }
@@ -93,6 +118,7 @@ test "Viola's ten relatives have labels that are large enough to read, and that 
 
   expect crossed(tab, ".tapestry", ".note") == [] and crossed(tab, ".tapestry", ".name") == []
   expect tab.bounding_boxes(css(".note")).all(box => box.height >= 12.0)
+  check_room(tab)
 }
 
 // Each number is the parent of the next person after the founder, or themselves if they have none.
@@ -102,7 +128,7 @@ fn sheet_from(parents: [Int]) -> Sheet {
   sheet
 }
 
-test "in a tree of any shape, whoever is chosen, no line crosses a name or a label" {
+test "in a tree of any shape, whoever is chosen, nothing crosses a name or a label" {
   set_time_limit(300s)
   var sheets: List<Sheet> = [
     sheet_from([0, 1, 2, 3, 4, 5, 6, 7, 8, 9]),   // The tallest
@@ -123,6 +149,7 @@ test "in a tree of any shape, whoever is chosen, no line crosses a name or a lab
     for royal in Cast(:chancellor, 2).royals {
       tab.click("{royal.name}’s relatives")
       expect crossed(tab, ".tapestry", ":is(.name, .note)") == []
+      check_room(tab)
     }
   }
 }

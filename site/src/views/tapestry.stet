@@ -1,5 +1,6 @@
 // The picture of the player's family tree, which assembles as the grid is filled.
 import ../game { game }
+import ../label { Label }
 import ../layout { Layout }
 import ../rules/tree { Person, founder }
 import ../words/kin { relation_on }
@@ -13,6 +14,9 @@ pub view Tapestry(game: game) {
 
   // Everyone who's joined to this person is labeled with what they are to them.
   var chosen: Person? = none
+  live relations =
+    game.sheet.people().map(person => relation_on(game.sheet, game.cast, person, try @chosen))
+  live labels = @picture.labels(game.sheet, @relations)
 
   <svg
     class="tapestry"
@@ -29,6 +33,7 @@ pub view Tapestry(game: game) {
       <Descent
         parent={@picture.spots[parent]}
         child={@picture.spots[child]}
+        parents_label={@labels[parent]}
         data-child={game.cast.name(child)}
       />
     }
@@ -38,7 +43,13 @@ pub view Tapestry(game: game) {
         if game.sheet.unplaced().has(person) and not @picture.bench.has(person) {
           <path class="loose" d="M0-32V-58"/>
         }
-        <Member game={game} person={person} chosen={edit @chosen}/>
+        <Member
+          game={game}
+          person={person}
+          relation={@relations[person]}
+          label={@labels[person]}
+          chosen={edit @chosen}
+        />
       </Placed>
     }
     <Placed
@@ -67,9 +78,7 @@ view Welcome(y: F64) {
   </g>
 }
 
-view Member(game: game, person: Person, edit chosen: Person?) {
-  live relation =
-    @chosen.map(other => relation_on(game.sheet, game.cast, person, other) else "") else ""
+view Member(game: game, person: Person, relation: Text?, label: Label?, edit chosen: Person?) {
   live halo: Halo = match game.dispute {
     some(dispute) if dispute.claimant == person => :claimant
     some(dispute) if dispute.crowned == person => :crowned
@@ -85,7 +94,7 @@ view Member(game: game, person: Person, edit chosen: Person?) {
     role="button"
     tabindex="0"
     aria-label="{game.cast.name(person)}’s relatives"
-    aria-description={@relation}
+    aria-description={relation else ""}
     aria-pressed={@chosen == person}
     on.click={toggle()}
     on.keydown.enter={if not event.repeat { toggle() }}
@@ -95,7 +104,7 @@ view Member(game: game, person: Person, edit chosen: Person?) {
       royal={game.cast.royals[person]}
       name={game.cast.name(person)}
       number={game.chronicle.monarchs().find(person).map(at => at + 1)}
-      note={@relation}
+      label={label}
       halo={@halo}
       is_dead={game.moment is some(moment) and game.chronicle.is_dead(person, moment)}
     />
