@@ -56,7 +56,7 @@ A remark that someone was a firstborn, second, third or fourth child goes by the
 
 ## The labels in the tree
 
-No line crosses a name or a label. A label is as large as the names where there's room, and takes two lines if that makes it larger. A face shrinks while it has a label, and nobody moves.
+No line crosses a name or a label. A label is as large as the names where there's room, and takes two lines if that makes it larger. A face shrinks while it has a label, so that the tree can keep its shape.
 
 ## The keys
 
@@ -105,7 +105,7 @@ These hold for every puzzle that the page makes, and for every sheet, even one t
 **The hints**
 
 - **What a hint says is true** (`next_hint`). A tick, a cross or an order that it calls wrong is wrong. A parent that it says you can work out is the true one, in every tree that fits the chronicle, your ticks and the remarks that it cites. "Nothing left to mend" means that you have the answer.
-- **While a remark is red, a hint points to a real mistake:** a wrong tick, a wrong cross or a wrong order. One that highlights a red remark has the topmost, and names the true parent of its first person. Your ticks are then all right, and that parent's children are out of order.
+- **While a remark is red, a hint points to a real mistake:** a wrong tick, a wrong cross or a wrong order. A hint about a red remark is about the topmost, and names the true parent of its first person. Your ticks are then all right, and that parent's children are out of order. Highlighting that remark is only tested.
 - **"Do it for me" never leads away from the answer** (`Hint.apply`). It mends what the hint pointed to, keeps every right tick and right cross, and adds no wrong tick, no cross and no pair of siblings in the wrong order.
 - **It does no more than the hint said.** It changes just the square that the hint is about, and the order of that one parent's children.
 
