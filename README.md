@@ -42,15 +42,43 @@ A remark that someone was a firstborn, second, third or fourth child goes by the
 | more | disagrees |
 | fewer | doesn't say yet while any royal still needs a parent, and disagrees once none does |
 
+## The marks on the reigns
+
+A monarch's rivals are everyone else who was alive when they were crowned. Your tree puts one royal ahead of another if the first is the second's ancestor, or if their branches part at two siblings and the first's is the elder. That holds even before they're joined to the founder.
+
+| Your tree puts | The mark |
+|-|-|
+| any rival ahead of the monarch | disagrees |
+| the monarch ahead of every rival | agrees so far |
+| neither | doesn't say yet |
+
+The founder, and a monarch with no rivals, get no mark. Choosing a red reign explains it in the herald's words, and names the rival whom your tree puts foremost. That's neither a try nor a hint.
+
+## The line of succession
+
+The line is for the living and the dead alike. It starts with the monarchs, fixed in order of reign, and the uncrowned wait beside it. You can put one anywhere after the founder, move them, or take them out. The line and your tree never change each other, and proclaiming ignores the line.
+
+An uncrowned royal's place is red if they stand ahead of a monarch whose rival they were, or if your tree puts them and anyone in the line the other way round. Otherwise it has no mark, whether it's right or wrong. Choosing a red place says whom they clash with, and why.
+
+The grid shades each square whose parent stands behind its child in your line. You can still tick or cross there.
+
+The ticket leaves these open, so they were decided here:
+
+- An explanation opens beside its mark, since on a phone the herald is far down the page. It leaves any hint or verdict as it is.
+- If a place clashes with several people, it names the foremost monarch whose rival they were, or else the foremost in your line whom your tree puts the other way round.
+- Those who wait stay in the grid's order.
+- A change to the line puts a hint or a refusal away, as any other change to the sheet does.
+
 ## Hints
 
-**While any remark is red, a hint points to a mistake,** and never to a parent to work out. A hint is about the first of these that there is:
+**While any mark is red, a hint points to a mistake,** and never to a parent to work out. A hint is about the first of these that there is:
 
 1. A wrong tick.
 2. A wrong cross.
-3. While some royal still needs a parent, the topmost red remark. The hint highlights it, and says that the children of its first person's parent are out of order. "Do it for me" puts that parent's children so far in their true order, and changes nothing else.
-4. A parent to work out. A wrong order that no red mark shows isn't mentioned yet.
-5. Once everyone has a parent, a family that's out of order. No remark is highlighted.
+3. A wrong place in the line, red or not. The hint names the foremost uncrowned royal in your line who's on the wrong side of a monarch, or failing that, of anyone in it. "Do it for me" just takes them out.
+4. While some royal still needs a parent, the topmost red remark, or else the earliest red reign, or else the foremost red place. The hint highlights that mark, and says whose children are out of order. For a remark, that's its first person's parent. If several families make a reign or a place red, it's the parent nearest the founder. "Do it for me" puts that parent's children so far in their true order, and changes nothing else.
+5. A parent to work out, which never relies on your line. A wrong order that no red mark shows isn't mentioned yet.
+6. Once everyone has a parent, a family that's out of order. No mark is highlighted.
 
 "Do it for me" never adds a mistake. When it ticks a parent, it also puts that parent's children so far in their true order, even if the remarks that it cited don't settle that order. A tick of your own always makes the child the youngest. "How to play" says both.
 
@@ -58,12 +86,18 @@ A remark that someone was a firstborn, second, third or fourth child goes by the
 
 No line crosses a name or a label. A label is as large as the names where there's room, and takes two lines if that makes it larger. A face shrinks while it has a label, so that the tree can keep its shape.
 
+## The screen
+
+At 1366 by 768, the chronicle, the line, the whole grid and "Hint" are on screen together at every level. At 390 wide, nothing scrolls sideways.
+
 ## The keys
 
 One press of a key changes a square, or chooses a face, just once, however long it's held.
 
 ## Saving
 
+- The line is part of the sheet. Each change to it is one step for Undo, and "Start over" resets it. A sheet that was saved with no line, or with one that can't be this puzzle's, has just the monarchs in it.
+- A solved sheet shows the true line, even if it was saved before there was a line. If you undo "Start over", you get your own line back.
 - A solved sheet is sealed, and only "Start over" changes it. The counts of tries and hints carry on after that.
 - "Start over" doesn't ask first, since Undo is beside it. Undo is forgotten at a reload, on opening another puzzle, and whenever another tab saves this one.
 - Tabs share a puzzle's sheet. If one hasn't yet heard of another's save, it drops your press and shows that work instead.
