@@ -98,3 +98,25 @@ pub fn Family.bears_out(self, remark: Remark) -> Bool {
     :no_grandchildren => @children[subject].all(child => @children[child].is_empty())
   }
 }
+
+// Lists someone and all their descendants, in order of succession.
+pub fn Family.line_from(self, head: Person) -> List<Person> {
+  [head] + @children[head].flat_map(child => @line_from(child))
+}
+
+// The family may be unfinished, with several people who have no parent.
+pub fn Family.is_ahead(self, one: Person, other: Person) -> Bool {
+  line = @line_from(@ancestors(one).last() else one)
+  line.has(other) and not line[..(line.find(one) else 0) + 1].has(other)
+}
+
+// Lists everyone else who was alive at the death of the monarch before this one.
+pub fn rivals(chronicle: Chronicle, monarch: Person) -> List<Person> {
+  var living = List.filled_by(chronicle.size, person => person).filter(person => person != monarch)
+  for moment, dying in chronicle.deaths {
+    if chronicle.rulers[moment] == monarch { break }
+    living.retain(person => person != dying)
+  }
+
+  living
+}

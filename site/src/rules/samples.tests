@@ -7,7 +7,10 @@
 //     Cora   Edda     Gil
 //      │
 //     Dan
+import random { Rng }
 import ./chronicle { Chronicle }
+import ./dynasty
+import ./level { Level }
 import ./model { Family }
 import ./sheet { Sheet }
 import ./tree { Person, Tree }
@@ -72,4 +75,26 @@ pub fn sheet_like(plain: Family) -> Sheet {
   }
 
   sheet
+}
+
+// Gives most people a parent, in any order. Each is the true one with this chance.
+pub fn muddle(edit rng: Rng, answer: Family, accuracy: F64) -> Sheet {
+  size = answer.children.size
+  var sheet = Sheet(size)
+  for child in rng.sample(sheet.unplaced(), size - 1 - rng.below(size / 2)) {
+    parent = answer.parent(child) else panic("only the founder has no parent")
+    _ = sheet.link(child, if rng.chance(accuracy) { parent } else { rng.below(size) })
+  }
+
+  sheet
+}
+
+pub fn family_on(sheet: Sheet) -> Family {
+  Family { children: sheet.people().map(parent => sheet.children(parent)) }
+}
+
+// This is much quicker than making a puzzle, since it needs no gossip.
+pub fn dynasty_for(edit rng: Rng, level: Level) -> (Family, Chronicle) {
+  answer = dynasty.invent_family(edit rng, level)
+  (model.from_tree(answer), Chronicle.of(answer, dynasty.invent_deaths(edit rng, answer, level)))
 }

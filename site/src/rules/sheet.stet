@@ -3,7 +3,7 @@ import json { Json }
 import ./place { is_elder_sibling, is_parent }
 import ./tree { Person, Seat, Tree, founder, has_no_gaps, has_no_repeats, is_tree }
 
-part proofs/branch, proofs/one_tree
+part ahead, proofs/branch, proofs/one_tree
 
 pub data Link { child: Person, parent: Person }
 pub Link is Json

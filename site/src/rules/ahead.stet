@@ -1,0 +1,46 @@
+// Whom the player's tree puts ahead of whom, even in a branch that isn't joined to the founder.
+part of sheet
+
+// Whether the first is the second's ancestor, or their branches part at two siblings and the
+// first's is the elder.
+pub fn Sheet.is_ahead(self, one: Person, other: Person) -> Bool {
+  require 0 <= one < @parents.size and 0 <= other < @parents.size
+  claim result == (descends(self, other, one) or any elder in 0..@parents.size {
+    any younger in 0..@parents.size { parts_at(self, elder, younger, one, other) }
+  })
+
+  (one != other and @is_in_line_of(other, one)) or @fork(one, other) is not none
+}
+
+// If the first is ahead by being in an elder sibling's line, this returns those siblings' parent.
+pub fn Sheet.fork(self, one: Person, other: Person) -> Person? {
+  require 0 <= one < @parents.size and 0 <= other < @parents.size
+  claim terminates
+  decreases @generations[one]
+  claim match result {
+    some(parent) => any elder in 0..@parents.size {
+      any younger in 0..@parents.size {
+        @parents[elder] == parent and parts_at(self, elder, younger, one, other)
+      }
+    }
+    none => every elder in 0..@parents.size {
+      every younger in 0..@parents.size { not parts_at(self, elder, younger, one, other) }
+    }
+  }
+
+  parent = try @parents[one]
+  brood = @children(parent)
+  rank = try brood.find(one)
+  if brood[rank + 1..].any(younger => @is_in_line_of(other, younger)) { return parent }
+  @fork(parent, other)
+}
+
+// Whether these are an elder and a younger sibling, with `one` in the first's line and `other` in
+// the second's.
+spec fn parts_at(sheet: Sheet, elder: Person, younger: Person, one: Person, other: Person) -> Bool {
+  require 0 <= one < sheet.parents.size and 0 <= other < sheet.parents.size
+
+  is_elder(sheet, elder, younger)
+    and sheet.is_in_line_of(one, elder)
+    and sheet.is_in_line_of(other, younger)
+}
