@@ -28,6 +28,19 @@ pub fn tick_children(tab: BrowserTab, parent: Str, children: [Str]) {
 
 pub fn red_remarks(tab: BrowserTab) -> List<Text> { tab.texts(css(".gossip .disagrees p")) }
 
+// Returns the monarchs whose reigns have this mark, such as "agrees" or "untested".
+pub fn reigns_marked(tab: BrowserTab, mark: Str) -> List<Text> {
+  tab.texts(css(".monarch:has([data-standing={mark}]) b"))
+}
+
+// Chooses a red reign or a red place, and returns what it says.
+pub fn objection_to(tab: BrowserTab, name: Str, within: Str) -> List<Text> {
+  tab.click(css("{within} .objected", showing: name))
+  said = tab.texts(css(".objection :is(h3, p)"))
+  tab.press("escape")
+  said
+}
+
 // Returns the squares that have this mark, such as "chosen" or "crossed", row by row.
 pub fn marked(tab: BrowserTab, mark: Str) -> List<Text> {
   var found = List<Text>()

@@ -26,7 +26,7 @@ pub view Board(id: PuzzleId) {
   <title>"The House of {@play.cast.house} · The Order of the Crown"</title>
   <tabs.Panel id="levels" class="board">
     <div class="across">
-      <Timeline chronicle={@play.chronicle} cast={@play.cast} now={@play.moment}/>
+      <Timeline game={@play}/>
     </div>
     <Whispers game={@play}/>
     <Desk game={@play}/>

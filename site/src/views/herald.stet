@@ -3,7 +3,7 @@ import icons { Icon }
 import ../game { game }
 import ../shelf
 import ../words/advice { advice }
-import ../words/sentences { capitalized, explain_dispute, narrate, remark_clause }
+import ../words/sentences { better_claim, capitalized, explain_dispute, narrate, remark_clause }
 import ./prose { Prose }
 
 pub view Herald(game: game) {
@@ -73,7 +73,7 @@ view Message(game: game) {
       <p>{game.attempt.summary()}</p>
     }
     some(:wrong_succession(dispute)) => {
-      <h3>"{cast.name(dispute.claimant)} had the better claim"</h3>
+      <h3>{better_claim(cast, dispute)}</h3>
       <p><Prose text={explain_dispute(cast, game.chronicle, game.family, dispute)} cast={cast}/></p>
     }
     some(:against_gossip(remark)) => {

@@ -18,13 +18,14 @@ ol {
   list-style: none;
 }
 
+.deaths li, .monarch { display: flex; align-items: center; gap: 0.35rem; padding: 0.15rem 0.35rem }
+
 li {
-  display: flex;
+  position: relative;
+  display: grid;
   grid-row: span var(--span, 1);
-  align-items: center;
-  gap: 0.35rem;
   margin: 0;
-  padding: 0.15rem 0.35rem;
+  padding: 0;
   border: 1px solid transparent;
   border-radius: 6px;
   font-size: 0.95rem;
@@ -33,6 +34,8 @@ li {
 
 small { color: var(--faded-ink); font-size: 0.78rem }
 .monarchs li { border-color: color-mix(in srgb, var(--gold) 70%, var(--rule)); background: var(--gold-wash) }
+.monarchs .disagrees { border-color: var(--bad); background: var(--bad-wash) }
+.monarch :global(.seal) { position: absolute; top: calc(50% - 0.65rem); right: 0.3rem }
 .timeline .now { border-color: var(--rubric); box-shadow: 0 0 0 1px var(--rubric) }
 .deaths b { font-weight: normal }
 .deaths small { display: block; font-style: italic }
@@ -46,14 +49,16 @@ small { color: var(--faded-ink); font-size: 0.78rem }
 
   h3 { align-self: center; padding-right: 0.5rem }
   ol { grid-area: auto / 2 / auto / -1; grid-template: auto / subgrid }
-  li { grid-area: auto / span var(--span, 1); flex-wrap: wrap; align-content: center; row-gap: 0 }
+  li { grid-area: auto / span var(--span, 1) }
+  .deaths li, .monarch { flex-wrap: wrap; align-content: center; row-gap: 0 }
   small { display: block }
-  .monarchs li { padding-block: 0.25rem; --portrait-size: 2.25rem }
+  .monarch { padding-block: 0.25rem; --portrait-size: 2.25rem }
+  .monarch :global(.seal) { top: -0.55rem; right: -0.15rem }
 }
 
 @media (1100px <= width < 1400px) {
   .long li { font-size: 0.88rem; --portrait-size: 1.5rem }
-  .long .monarchs li { padding-inline: 0.25rem; --portrait-size: 1.6rem }
+  .long .monarch { padding-inline: 0.25rem; --portrait-size: 1.6rem }
 }
 
 @media (1100px <= width < 1250px) {

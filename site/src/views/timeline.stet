@@ -1,10 +1,18 @@
 // The list of monarchs and the list of deaths, lined up so that each death is beside its reign.
-import ../rules/chronicle { Chronicle }
+import ../game { game }
+import ../rules/chronicle { Reign }
+import ../rules/succession { reign_dispute, reign_standing }
+import ../rules/verdict { Standing }
 import ../words/cast { Cast }
+import ../words/sentences { better_claim, explain_dispute }
+import ./objection { Objection }
 import ./portrait { Portrait }
+import ./seal { Seal, caption }
 
-// `now` picks out a moment, by the reign that it's in and the death that brought it about.
-pub view Timeline(chronicle: Chronicle, cast: Cast, now: Int?) {
+// The game's moment is picked out, by the reign that it's in and the death that brought it about.
+pub view Timeline(game: game) {
+  (chronicle, cast) = (game.chronicle, game.cast)
+
   <section class="panel" aria-labelledby="chronicle-title">
     <div class="panel-head">
       <h2 id="chronicle-title">"The chronicle"</h2>
@@ -20,22 +28,13 @@ pub view Timeline(chronicle: Chronicle, cast: Cast, now: Int?) {
       <h3 id="monarchs-title">"Monarchs"</h3>
       <ol class="monarchs" aria-labelledby="monarchs-title">
         for at, reign in chronicle.reigns() key at {
-          <li
-            style.--span={reign.last - reign.first + 1}
-            class.now={now is some(moment) and reign.first <= moment <= reign.last}
-          >
-            <Portrait royal={cast.royals[reign.monarch]}/>
-            <span>
-              <small>"{at + 1}. {cast.word(reign.monarch, "Queen", "King")} "</small>
-              <b>{cast.name(reign.monarch)}</b>
-            </span>
-          </li>
+          <MarkedReign game={game} reign={reign} number={at + 1}/>
         }
       </ol>
       <h3 id="deaths-title">"Deaths"</h3>
       <ol class="deaths" aria-labelledby="deaths-title">
         for moment, person in chronicle.deaths key moment {
-          <li class.now={now == moment + 1}>
+          <li class.now={game.moment == moment + 1}>
             <Portrait royal={cast.royals[person]}/>
             <span>
               <b>{cast.name(person)}</b>
@@ -52,4 +51,41 @@ pub view Timeline(chronicle: Chronicle, cast: Cast, now: Int?) {
       </ol>
     </div>
   </section>
+}
+
+view MarkedReign(game: game, reign: Reign, number: Int) {
+  live so_far = reign_standing(game.chronicle, reign, game.sheet)
+  live dispute = reign_dispute(game.chronicle, reign, game.sheet)
+
+  <li
+    style.--span={reign.last - reign.first + 1}
+    class.disagrees={@so_far is some(:disagrees)}
+    class.now={game.moment is some(moment) and reign.first <= moment <= reign.last}
+  >
+    if @dispute is some(dispute) {
+      branch = game.sheet.branch(game.sheet.head_of(reign.monarch))
+      <Objection
+        title={better_claim(game.cast, dispute)}
+        reason={explain_dispute(game.cast, game.chronicle, branch, dispute)}
+        cast={game.cast}
+      >
+        <Monarch cast={game.cast} reign={reign} number={number} so_far={@so_far}/>
+      </Objection>
+    } else {
+      <Monarch cast={game.cast} reign={reign} number={number} so_far={@so_far}/>
+    }
+  </li>
+}
+
+view Monarch(cast: Cast, reign: Reign, number: Int, so_far: Standing?) {
+  <span class="monarch">
+    <Portrait royal={cast.royals[reign.monarch]}/>
+    <span>
+      <small>"{number}. {cast.word(reign.monarch, "Queen", "King")} "</small>
+      <b>{cast.name(reign.monarch)}</b>
+    </span>
+    if so_far is some(mark) {
+      <Seal standing={mark} role="img" aria-label={caption(mark)} data-tip={caption(mark)}/>
+    }
+  </span>
 }

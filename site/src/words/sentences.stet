@@ -37,7 +37,11 @@ table brood_size(count: Int) -> Text {
 
 fn sibling_word(cast: Cast, person: Person) -> Text { cast.word(person, "sister", "brother") }
 
-// `family` is the player's tree, in which the dispute arose.
+pub fn better_claim(cast: Cast, dispute: Dispute) -> Text {
+  "{cast.name(dispute.claimant)} had the better claim"
+}
+
+// `family` is the player's tree, or the branch of it in which the dispute arose.
 pub fn explain_dispute(cast: Cast, chronicle: Chronicle, family: [Seat], dispute: Dispute) -> Text {
   // Every tree begins with the founder, so a dispute always follows a death.
   late_monarch = chronicle.deaths[dispute.moment - 1]
@@ -67,7 +71,7 @@ fn why_ahead(cast: Cast, family: [Seat], dispute: Dispute) -> Text {
 }
 
 fn place_of(family: [Seat], person: Person) -> List<Int> {
-  tree.seat_of(family, person)?.place else panic("a finished tree has everyone")
+  tree.seat_of(family, person)?.place else panic("the branch has both of them")
 }
 
 fn person_at(family: [Seat], wanted: [Int]) -> Person {

@@ -1,0 +1,13 @@
+// A red reign or a red place, which says what's wrong when it's chosen.
+import widgets/menus
+import ./prose { Prose }
+import ../words/cast { Cast }
+
+// The words open beside the mark, since on a phone the herald is far down the page.
+pub view Objection(title: Str, reason: Str, cast: Cast, children: view()) {
+  <menus.Popover class="plain objected" popup_class="objection" popup_label={title}>
+    view label() { children() }
+    <h3>{title}</h3>
+    <p><Prose text={reason} cast={cast}/></p>
+  </menus.Popover>
+}
