@@ -1,6 +1,7 @@
 // Finds the player's next step: a wrong tick, a wrong cross or a red mark to mend, or else the
 // easiest parent to work out. An order of siblings that no mark shows to be wrong comes last, once
 // everyone has a parent.
+import ./chronicle { Chronicle }
 import ./gossip { Remark }
 import ./place { Kinship }
 import ./puzzle { Puzzle }
@@ -9,23 +10,27 @@ import ./sheet {
   Link, Sheet, are_the_children, descends, has_no_mistake, has_no_mistake_about, has_one_brood,
   is_brood, is_complete, is_elder, place_on, shows, shows_it_once_complete,
 }
+import ./succession { passed_over, reign_standing }
 import ./tree {
   Person, Seat, Tree, founder, has_no_repeats, is_child_in, is_elder_in, is_tree, parent_of,
 }
 import ./verdict { standing }
 
-part mend, proofs/hints
+part mend, red_marks, proofs/hints
 
 // A deduction follows from the chronicle, the parents that are ticked, and the remarks that it
-// cites by their positions in the gossip. A red mark cites one in the same way, which is red
-// because that parent's children are out of order.
+// cites by their positions in the gossip. A red mark is red because that parent's children are out
+// of order.
 pub type Hint =
   | wrong_tick(child: Person)
   | wrong_cross(link: Link)
-  | red_mark(parent: Person, cited: Int)
+  | red_mark(parent: Person, mark: Mark)
   | deduction(link: Link, cited: List<Int>)
   | wrong_order(parent: Person)
   | ready
+
+// A remark or a reign goes by its position in its list.
+pub type Mark = remark(Int) | reign(Int)
 
 // Whether what the hint tells the player is true.
 pub spec fn is_true(hint: Hint, puzzle: Puzzle, sheet: Sheet) -> Bool {
@@ -35,10 +40,9 @@ pub spec fn is_true(hint: Hint, puzzle: Puzzle, sheet: Sheet) -> Bool {
       and sheet.parents[child] is some(parent)
       and not is_child_in(answer, child, parent)
     :wrong_cross(link) => sheet.ruled_out.has(link) and is_child_in(answer, link.child, link.parent)
-    :red_mark(parent, cited) => has_right_ticks(sheet, answer)
+    :red_mark(parent, mark) => has_right_ticks(sheet, answer)
       and is_misranked(sheet, answer, parent)
-      and is_topmost_red(puzzle.evidence.gossip, sheet, cited)
-      and is_child_in(answer, puzzle.evidence.gossip[cited].subject, parent)
+      and is_first_red(mark, parent, puzzle, sheet)
     :deduction(link, cited) => has_right_ticks(sheet, answer)
       and is_child_in(answer, link.child, link.parent)
       and 0 <= link.child < sheet.parents.size
@@ -79,22 +83,12 @@ spec fn is_misranked(sheet: Sheet, answer: [Seat], parent: Person) -> Bool {
   }
 }
 
-fn is_red(remark: Remark, sheet: Sheet) -> Bool { standing(remark, sheet) is :disagrees }
-
-spec fn is_topmost_red(remarks: [Remark], sheet: Sheet, at: Int) -> Bool {
-  0 <= at < remarks.size
-    and is_red(remarks[at], sheet)
-    and every above in 0..at { not is_red(remarks[above], sheet) }
-}
-
 pub fn next_hint(puzzle: Puzzle, sheet: Sheet) -> Hint {
   require sheet.parents.size == puzzle.answer.size
   claim is_true(result, puzzle, sheet)
 
   // A player who's been told of a mistake is shown one.
-  claim if any remark in puzzle.evidence.gossip { is_red(remark, sheet) } {
-    result is not (:deduction(_, _) | :ready)
-  }
+  claim if has_red_mark(puzzle, sheet) { result is not (:deduction(_, _) | :ready) }
 
   links = true_links(puzzle)
   if links.first_where(link => (sheet.parents[link.child] else link.parent) != link.parent)
@@ -108,23 +102,6 @@ pub fn next_hint(puzzle: Puzzle, sheet: Sheet) -> Hint {
 
   if sheet.unplaced().is_empty() { return check_order(puzzle.answer, sheet) }
   explain_red_mark(puzzle, sheet) else easiest_deduction(puzzle, sheet)
-}
-
-// With every tick right, a remark can only be red because of the order of its subject's siblings.
-fn explain_red_mark(puzzle: Puzzle, sheet: Sheet) -> Hint? {
-  proved require sheet.parents.size == puzzle.answer.size
-    and has_right_ticks(sheet, puzzle.answer)
-    and not is_complete(sheet)
-  claim match result {
-    some(hint) => hint is :red_mark(_, _) and is_true(hint, puzzle, sheet)
-    none => every remark in puzzle.evidence.gossip { not is_red(remark, sheet) }
-  }
-
-  remarks = puzzle.evidence.gossip
-  at = try remarks.find_where(remark => is_red(remark, sheet))
-  proof red_means_misranked(remarks[at], sheet, puzzle.answer)
-  parent = sheet.parents[remarks[at].subject] else panic("siblings have a parent")
-  :red_mark(parent, at)
 }
 
 fn check_order(answer: [Seat], sheet: Sheet) -> Hint {
@@ -159,9 +136,13 @@ pub fn Hint.child(self) -> Person? {
   }
 }
 
+pub fn Hint.is_about_reign(self, at: Int) -> Bool {
+  self is :red_mark(_, mark) and mark == :reign(at)
+}
+
 pub fn Hint.cites(self, remark_number: Int) -> Bool {
   match self {
-    :red_mark(_, cited) => cited == remark_number
+    :red_mark(_, mark) => mark == :remark(remark_number)
     :deduction(_, cited) => cited.has(remark_number)
     :wrong_tick(_) | :wrong_cross(_) | :wrong_order(_) | :ready => false
   }

@@ -2,7 +2,7 @@ import random
 import ./large_model
 import ./level { Level }
 import ./model { Family }
-import ./samples { sheet_for }
+import ./samples { family_on, sheet_for }
 import ./verdict { judge, standing }
 
 type Member = Int where 0 <= it < 7
@@ -81,7 +81,23 @@ test "with right ticks in any order, hints mend each red mark before they place 
       expect standing(red, mended) != :disagrees
     }
 
+    mend_red_reigns(puzzle, edit mended)
     expect next_hint(puzzle, mended) is :deduction(_, _)
+  }
+}
+
+// Expects a hint for each red reign in turn, until the plain model finds none.
+fn mend_red_reigns(puzzle: Puzzle, edit sheet: Sheet) {
+  chronicle = puzzle.evidence.chronicle
+  for at, monarch in chronicle.monarchs() {
+    loop {
+      plain = family_on(sheet)
+      ahead = model.rivals(chronicle, monarch).filter(rival => plain.is_ahead(rival, monarch))
+      if ahead.is_empty() { break }
+      hint = next_hint(puzzle, sheet)
+      expect hint == :red_mark(plain.shared_ancestor([monarch] + ahead), :reign(at))
+      hint.apply(puzzle, edit sheet)
+    }
   }
 }
 

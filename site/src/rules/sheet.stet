@@ -44,6 +44,9 @@ pub fn Sheet.new(size: Int) -> Sheet {
 
 pub fn Sheet.people(self) -> List<Person> { List.filled_by(@parents.size, person => person) }
 
+// Counts this person's known ancestors.
+pub fn Sheet.generation(self, person: Person) -> Size { @generations[person] }
+
 pub spec fn descends(sheet: Sheet, person: Person, ancestor: Person) -> Bool {
   require 0 <= person < sheet.parents.size and 0 <= ancestor < sheet.parents.size
   decreases sheet.generations[person]

@@ -36,6 +36,7 @@ small { color: var(--faded-ink); font-size: 0.78rem }
 .monarchs li { border-color: color-mix(in srgb, var(--gold) 70%, var(--rule)); background: var(--gold-wash) }
 .monarchs .disagrees { border-color: var(--bad); background: var(--bad-wash) }
 .monarch :global(.seal) { position: absolute; top: calc(50% - 0.65rem); right: 0.3rem }
+.monarchs .hinted { outline: 3px solid var(--gold) }
 .timeline .now { border-color: var(--rubric); box-shadow: 0 0 0 1px var(--rubric) }
 .deaths b { font-weight: normal }
 .deaths small { display: block; font-style: italic }

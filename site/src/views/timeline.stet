@@ -28,7 +28,7 @@ pub view Timeline(game: game) {
       <h3 id="monarchs-title">"Monarchs"</h3>
       <ol class="monarchs" aria-labelledby="monarchs-title">
         for at, reign in chronicle.reigns() key at {
-          <MarkedReign game={game} reign={reign} number={at + 1}/>
+          <MarkedReign game={game} reign={reign} at={at}/>
         }
       </ol>
       <h3 id="deaths-title">"Deaths"</h3>
@@ -53,13 +53,14 @@ pub view Timeline(game: game) {
   </section>
 }
 
-view MarkedReign(game: game, reign: Reign, number: Int) {
+view MarkedReign(game: game, reign: Reign, at: Int) {
   live so_far = reign_standing(game.chronicle, reign, game.sheet)
   live dispute = reign_dispute(game.chronicle, reign, game.sheet)
 
   <li
     style.--span={reign.last - reign.first + 1}
     class.disagrees={@so_far is some(:disagrees)}
+    class.hinted={game.hint is some(hint) and hint.is_about_reign(at)}
     class.now={game.moment is some(moment) and reign.first <= moment <= reign.last}
   >
     if @dispute is some(dispute) {
@@ -69,10 +70,10 @@ view MarkedReign(game: game, reign: Reign, number: Int) {
         reason={explain_dispute(game.cast, game.chronicle, branch, dispute)}
         cast={game.cast}
       >
-        <Monarch cast={game.cast} reign={reign} number={number} so_far={@so_far}/>
+        <Monarch cast={game.cast} reign={reign} number={at + 1} so_far={@so_far}/>
       </Objection>
     } else {
-      <Monarch cast={game.cast} reign={reign} number={number} so_far={@so_far}/>
+      <Monarch cast={game.cast} reign={reign} number={at + 1} so_far={@so_far}/>
     }
   </li>
 }

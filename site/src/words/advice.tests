@@ -1,6 +1,7 @@
 import test_tabs { BrowserTab, becomes_true, css, open_tab, wait }
 import ../court {
-  ashholt, herald_says, marked, red_remarks, square, swanfell, tick, tick_answer, tick_children,
+  ashholt, herald_says, marked, objection_to, red_remarks, reigns_marked, square, swanfell, tick,
+  tick_answer, tick_children,
 }
 
 with test_tabs
@@ -139,6 +140,44 @@ test "only the topmost red mark is highlighted, and the hint names its subject's
   expect red_remarks(tab).has("Ursula was a firstborn child.")
   expect ask(tab) == ["Your ticks are right, but Wilma’s children are out of order."]
   expect highlighted(tab) == ["Joan was the younger of two children."]
+}
+
+test "a red reign is explained after the red remarks" {
+  tab = open_tab(swanfell)
+  tick_children(tab, "Wystan", ["Leofric", "Joan"])
+  tick_children(tab, "Leofric", ["Ivo", "Hilda"])
+  expect reigns_marked(tab, "disagrees") == ["Joan"]
+  expect objection_to(tab, "Joan", ".monarchs")[0] == "Leofric had the better claim"
+  expect ask(tab) == ["Your ticks are right, but Leofric’s children are out of order."]
+  expect highlighted(tab) == ["Hilda was Ivo’s elder sister."] and tab.count(css(".hinted")) == 1
+  tab.click("Do it for me")
+  expect ask(tab) == ["Your ticks are right, but Wystan’s children are out of order."]
+  expect tab.texts(css(".monarchs .hinted b")) == ["Joan"] and tab.count(css(".hinted")) == 1
+  tab.click("Do it for me")
+  expect tab.count(css(".disagrees")) == 0
+  tick(tab, [("Fulk", "Wystan")])
+  expect reigns_marked(tab, "agrees") == ["Ivo"]
+  expect reigns_marked(tab, "untested") == ["Joan", "Leofric"]
+}
+
+test "if two families make a reign red, the one nearer the founder comes first" {
+  tab = open_tab(ashholt)
+  tick_children(tab, "Ulric", ["Alaric", "Tancred"])
+  tick_children(tab, "Tancred", ["Norbert", "Edmund"])
+  for parent in ["Ulric", "Tancred"] {
+    expect ask(tab) == ["Your ticks are right, but {parent}’s children are out of order."]
+    expect tab.texts(css(".monarchs .hinted b")) == ["Edmund"]
+    tab.click("Do it for me")
+  }
+
+  expect tab.count(css(".disagrees")) == 0
+}
+
+test "a wrong tick comes before the reign that it turns red" {
+  tab = open_tab(swanfell)
+  tick(tab, [("Ivo", "Fulk")])
+  expect ask(tab) == ["You’ve given Ivo the wrong parent."]
+  expect tab.count(css(".monarchs .hinted")) == 0
 }
 
 test "a hint goes when another tab changes the grid" {
