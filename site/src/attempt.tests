@@ -27,6 +27,18 @@ test "a solved puzzle stays solved, and says how many tries it took" {
   expect wearer(tab) == "Fulk" and tab.count(css(".confetti")) == 0
 }
 
+// The page wrote this for the answer, before a sheet had a line.
+const old_sheet = `{"parents":[null,6,0,0,6,4,0],"generations":[0,2,1,1,2,3,1],"births":[0,0,2,0,1,0,1],"ruled_out":[]}`
+
+test "work that was saved before there was a line still opens" {
+  tab = open_tab(swanfell)
+  tab.store(:local, "squire-1", `{"sheet":` + old_sheet + `,"refusals":1,"hints":2}`)
+  tab.reload()
+  tab.click("Proclaim this tree")
+  tab.click("Skip")
+  expect herald_says(tab) == ["Long live King Fulk!", "Solved in 2 tries, with 2 hints."]
+}
+
 test "two tabs share a sheet, and neither can undo the other's work" {
   (first, second) = (open_tab(swanfell), open_tab(swanfell))
   tick(first, [("Joan", "Wystan")])

@@ -5,9 +5,10 @@ part of sheet
 // first's is the elder.
 pub fn Sheet.is_ahead(self, one: Person, other: Person) -> Bool {
   require 0 <= one < @parents.size and 0 <= other < @parents.size
-  claim result == (descends(self, other, one) or any elder in 0..@parents.size {
-    any younger in 0..@parents.size { parts_at(self, elder, younger, one, other) }
-  })
+  claim result
+    == (descends(self, other, one) or any elder in 0..@parents.size {
+      any younger in 0..@parents.size { parts_at(self, elder, younger, one, other) }
+    })
 
   (one != other and @is_in_line_of(other, one)) or @fork(one, other) is not none
 }

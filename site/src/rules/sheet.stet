@@ -8,13 +8,15 @@ part ahead, proofs/branch, proofs/one_tree
 pub data Link { child: Person, parent: Person }
 pub Link is Json
 
-// Each list but `ruled_out` has an item for each person. `generations` counts their known
-// ancestors, and of two siblings, the one with the lower number in `births` is the elder.
+// The first three lists have an item for each person. `generations` counts their known ancestors,
+// and of two siblings, the one with the lower number in `births` is the elder. `line` is the line
+// of succession as it's saved, and only makes sense beside a chronicle, so read it with `line_on`.
 pub type Sheet {
   pub readonly parents: List<Person?>,
   generations: List<Size>,
   births: List<Int>,
   pub readonly ruled_out: List<Link>,
+  pub readonly line: List<Person> = [],
 }
   claim @parents.size >= 1 and @generations.size == @parents.size and @births.size == @parents.size
   claim @parents[founder] is none
@@ -31,7 +33,7 @@ pub Sheet is Json
 
 pub fn Sheet.new(size: Int) -> Sheet {
   require size >= 1
-  claim result.parents.size == size and result.ruled_out.is_empty()
+  claim result.parents.size == size and result.ruled_out.is_empty() and result.line.is_empty()
   claim every choice in result.parents { choice is none }
 
   Sheet {
@@ -119,7 +121,7 @@ pub fn Sheet.link(edit self, child: Person, parent: Person) -> Bool {
     identical(self, old self)
   }
 
-  claim keeps_order_apart_from(old self, self, child)
+  claim keeps_order_apart_from(old self, self, child) and @line == old @line
   claim if result {
     every sibling, choice in @parents {
       if sibling != child and choice == parent { is_elder(self, sibling, child) }
@@ -146,7 +148,7 @@ pub fn Sheet.link(edit self, child: Person, parent: Person) -> Bool {
 
 pub fn Sheet.unlink(edit self, child: Person) {
   require 0 <= child < @parents.size
-  claim changes_one_parent(old self, self, child, none)
+  claim changes_one_parent(old self, self, child, none) and @line == old @line
   claim keeps_order_apart_from(old self, self, child) and @ruled_out == old @ruled_out
 
   @set_parent(child, none)
@@ -174,7 +176,7 @@ fn Sheet.set_parent(edit self, child: Person, parent: Person?) {
   }
 
   claim changes_one_parent(old self, self, child, parent)
-  claim @births == old @births and @ruled_out == old @ruled_out
+  claim @births == old @births and @ruled_out == old @ruled_out and @line == old @line
 
   generation = if parent is some(chosen) { @generations[chosen] + 1 } else { 0 }
   shift = generation - @generations[child]
@@ -187,7 +189,7 @@ fn Sheet.set_parent(edit self, child: Person, parent: Person?) {
 
 // Puts these siblings in this order, eldest first. The order among everyone else stays as it was.
 pub fn Sheet.rank(edit self, siblings: [Person]) {
-  claim @parents == old @parents and @ruled_out == old @ruled_out
+  claim @parents == old @parents and @ruled_out == old @ruled_out and @line == old @line
   claim every parent: Person {
     if has_no_repeats(siblings) and are_the_children(old self, parent, siblings) {
       is_brood(self, parent, siblings)
@@ -207,6 +209,7 @@ pub fn Sheet.rank(edit self, siblings: [Person]) {
 
 // Makes or rubs out a note that this isn't the child's parent.
 pub fn Sheet.toggle_ruled_out(edit self, link: Link) {
+  claim @line == old @line
   claim every other: Link {
     @ruled_out.has(other) == ((old @ruled_out).has(other) != (other == link))
   }
@@ -224,6 +227,17 @@ pub fn Sheet.toggle_ruled_out(edit self, link: Link) {
     if @parents[link.child] == link.parent { @unlink(link.child) }
     @ruled_out.push(link)
   }
+}
+
+pub fn Sheet.set_line(edit self, take line: List<Person>) {
+  claim identical(self, Sheet { ..old self, line })
+
+  @line = line
+}
+
+// Whether these two sheets are the same, apart from their lines.
+pub spec fn has_the_same_grid(one: Sheet, other: Sheet) -> Bool {
+  identical(one, Sheet { ..other, line: one.line })
 }
 
 // Lists them eldest first.

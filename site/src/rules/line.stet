@@ -1,0 +1,77 @@
+// The player's line of succession, in which the monarchs are fixed and the uncrowned can be moved.
+import ./chronicle { Chronicle }
+import ./sheet { Link, Sheet, has_the_same_grid }
+import ./tree { Person, Seat, founder, has_no_repeats }
+
+// A line starts at the founder, has the monarchs in order of reign, and has nobody twice.
+pub fn is_line(people: [Person], chronicle: Chronicle) -> Bool {
+  claim result
+    == (people.first() == founder
+      and has_no_repeats(people)
+      and (every person in people { 0 <= person < chronicle.size })
+      and crowned_in(people, chronicle) == chronicle.monarchs())
+
+  for at, person in people {
+    if person < 0 or person >= chronicle.size or people[..at].has(person) { return false }
+  }
+
+  people.first() == founder and crowned_in(people, chronicle) == chronicle.monarchs()
+}
+
+fn crowned_in(people: [Person], chronicle: Chronicle) -> List<Person> {
+  people.filter(person => chronicle.rulers.has(person))
+}
+
+// A sheet starts with no line, and one from storage may have a line that can't be this puzzle's.
+pub fn line_on(sheet: Sheet, chronicle: Chronicle) -> List<Person> {
+  claim is_line(result, chronicle)
+  claim result == (if is_line(sheet.line, chronicle) { sheet.line } else { chronicle.monarchs() })
+
+  if is_line(sheet.line, chronicle) { sheet.line } else { chronicle.monarchs() }
+}
+
+pub fn true_line(answer: [Seat]) -> List<Person> { answer.map(seat => seat.person) }
+
+// Lists those who aren't in the line, in an order that gives nothing away.
+pub fn waiting(line: [Person], chronicle: Chronicle) -> List<Person> {
+  claim every person: Person {
+    result.has(person) == (0 <= person < chronicle.size and not line.has(person))
+  }
+
+  chronicle.roll().filter(person => not line.has(person))
+}
+
+pub fn without(line: [Person], person: Person) -> List<Person> {
+  line.filter(other => other != person)
+}
+
+// Puts an uncrowned royal in the line or moves them, so that `at` others are ahead of them.
+pub fn put_in_line(edit sheet: Sheet, chronicle: Chronicle, person: Person, at: Int) {
+  spec others = without(line_on(old sheet, chronicle), person)
+  require 0 <= person < chronicle.size and not chronicle.rulers.has(person)
+  require 1 <= at <= without(line_on(sheet, chronicle), person).size
+  claim line_on(sheet, chronicle) == others[..at] + [person] + others[at..]
+  claim has_the_same_grid(sheet, old sheet)
+
+  var line = without(line_on(sheet, chronicle), person)
+  line.insert(at, person)
+  sheet.set_line(line)
+}
+
+pub fn take_out_of_line(edit sheet: Sheet, chronicle: Chronicle, person: Person) {
+  require not chronicle.rulers.has(person)
+  claim line_on(sheet, chronicle) == without(line_on(old sheet, chronicle), person)
+  claim has_the_same_grid(sheet, old sheet)
+
+  // With only the monarchs left, the sheet is just as it was before anyone was put in.
+  line = without(line_on(sheet, chronicle), person)
+  sheet.set_line(if line == chronicle.monarchs() { [] } else { line })
+}
+
+// Whether both are in the line, and the first is ahead of the second.
+pub fn stands_ahead(line: [Person], one: Person, other: Person) -> Bool {
+  line.find(one) is some(first) and line.find(other) is some(second) and first < second
+}
+
+// A parent is always ahead of their child, so the line tells against this square.
+pub fn is_shaded(line: [Person], link: Link) -> Bool { stands_ahead(line, link.child, link.parent) }
