@@ -1,6 +1,7 @@
 import test_tabs { becomes_true, css, open_tab }
 import ./court {
-  herald_says, make_older, marked, solve, square, swanfell, tick, tick_answer, wearer,
+  handle_of, herald_says, line_of, make_older, marked, put_behind, solve, square, swanfell, tick,
+  tick_answer, wearer,
 }
 
 with test_tabs
@@ -37,6 +38,13 @@ test "work that was saved before there was a line still opens" {
   tab.click("Proclaim this tree")
   tab.click("Skip")
   expect herald_says(tab) == ["Long live King Fulk!", "Solved in 2 tries, with 2 hints."]
+}
+
+test "a sheet that was solved before there was a line shows the true one" {
+  tab = open_tab(swanfell)
+  tab.store(:local, "squire-1", `{"sheet":` + old_sheet + `,"is_proclaimed":true}`)
+  tab.reload()
+  expect line_of(tab) == ["Wystan", "Joan", "Leofric", "Hilda", "Ivo", "Cecily", "Fulk"]
 }
 
 test "two tabs share a sheet, and neither can undo the other's work" {
@@ -107,6 +115,7 @@ test "whatever a tab does, work that it hadn't heard of is kept, and then shown"
   control = each(
     square("Ivo", "Joan"),
     "Move Ivo",
+    handle_of("Hilda"),
     "Undo",
     "Redo",
     "Start over",
@@ -122,7 +131,14 @@ test "whatever a tab does, work that it hadn't heard of is kept, and then shown"
 
   theirs = saved_after([("Joan", "Wystan")])
   tab.store(:local, "squire-1", theirs, is_heard: false)
-  if control == "Move Ivo" { make_older(tab, "Ivo") } else { tab.click(control) }
+  if control == "Move Ivo" {
+    make_older(tab, "Ivo")
+  } else if control == handle_of("Hilda") {
+    put_behind(tab, "Hilda", "Joan")
+  } else {
+    tab.click(control)
+  }
+
   expect becomes_true(30s, () => herald_says(tab) == ["5 royals still need a parent."])
   expect tab.stored(:local, "squire-1") == theirs
   expect tab.is_disabled("Undo") and tab.is_disabled("Redo")

@@ -68,6 +68,22 @@ pub fn make_older(tab: BrowserTab, name: Str) {
   tab.press("space")
 }
 
+pub fn line_of(tab: BrowserTab) -> List<Text> { tab.texts(css(".lineup .tag:not(.waiting)")) }
+
+pub fn who_waits(tab: BrowserTab) -> List<Text> { tab.texts(css(".lineup .waiting")) }
+
+pub fn handle_of(name: Str) -> Text { "Move {name}’s place" }
+
+// Puts an uncrowned royal straight behind someone in the line, by the keys.
+pub fn put_behind(tab: BrowserTab, name: Str, ahead: Str) {
+  row = line_of(tab) + ["Waiting"] + who_waits(tab)
+  from = row.find(name) else panic("{name} isn't of this house")
+  to = (row.filter(other => other != name).find(ahead) else panic("{ahead} isn't in the line")) + 1
+  tab.press_in(handle_of(name), "space")
+  for _ in 0..(to - from).abs() { tab.press(if to < from { "left" } else { "right" }) }
+  tab.press("space")
+}
+
 // Ticks the answer's parents, with siblings in their right order.
 pub fn tick_answer(tab: BrowserTab) {
   tick(tab, [("Joan", "Wystan"), ("Leofric", "Wystan"), ("Fulk", "Wystan")])

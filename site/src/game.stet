@@ -8,6 +8,7 @@ import ./attempt { Attempt, one_more }
 import ./procession { procession }
 import ./rules/chronicle { Dispute }
 import ./rules/hint { Hint, next_hint }
+import ./rules/line { line_on, put_in_line, take_out_of_line, true_line }
 import ./rules/puzzle { Puzzle }
 import ./rules/sheet { Link, Sheet }
 import ./rules/tree { Person, founder }
@@ -31,7 +32,9 @@ pub helper game(id: PuzzleId) {
   pub live sheet = @attempt.sheet_for(id.level.size)
   pub live can_undo = @history.can_undo()
   pub live can_redo = @history.can_redo()
-  pub live is_blank = @sheet.parents.all(parent => parent is none) and @sheet.ruled_out.is_empty()
+  pub live is_blank = @sheet.parents.all(parent => parent is none)
+    and @sheet.ruled_out.is_empty()
+    and @sheet.line.is_empty()
 
   pub live family = @sheet.branch(founder)
   pub live is_complete = @sheet.unplaced().is_empty()
@@ -44,6 +47,8 @@ pub helper game(id: PuzzleId) {
 
   pub live is_solved = @verdict is some(:solved)
   pub live dispute: Dispute? = if @verdict is some(:wrong_succession(found)) { found } else { none }
+
+  pub live line = if @is_solved { true_line(@puzzle.answer) } else { line_on(@sheet, @chronicle) }
 
   live parade = procession(@chronicle)
   pub live parade_moment: Int? = if @is_solved { @parade.moment } else { none }
@@ -112,6 +117,18 @@ pub helper game(id: PuzzleId) {
   pub fn rank(siblings: List<Person>) {
     var next = copy @sheet
     next.rank(siblings)
+    write(next)
+  }
+
+  // `at` is how many will be ahead of them, or none to take them out.
+  pub fn move_in_line(person: Person, at: Int?) {
+    if @is_solved { return }
+    var next = copy @sheet
+    match at {
+      some(ahead) => put_in_line(edit next, @chronicle, person, ahead)
+      none => take_out_of_line(edit next, @chronicle, person)
+    }
+
     write(next)
   }
 

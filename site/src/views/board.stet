@@ -5,6 +5,7 @@ import ../game { game }
 import ../keys
 import ./desk { Desk }
 import ./hall { Hall }
+import ./lineup { Lineup }
 import ./timeline { Timeline }
 import ./whispers { Whispers }
 
@@ -27,6 +28,7 @@ pub view Board(id: PuzzleId) {
   <tabs.Panel id="levels" class="board">
     <div class="across">
       <Timeline game={@play}/>
+      <Lineup game={@play}/>
     </div>
     <Whispers game={@play}/>
     <Desk game={@play}/>

@@ -35,7 +35,7 @@ li {
 small { color: var(--faded-ink); font-size: 0.78rem }
 .monarchs li { border-color: color-mix(in srgb, var(--gold) 70%, var(--rule)); background: var(--gold-wash) }
 .monarchs .disagrees { border-color: var(--bad); background: var(--bad-wash) }
-.monarch :global(.seal) { position: absolute; top: calc(50% - 0.65rem); right: 0.3rem }
+.monarch :global(.seal) { flex: none; margin-left: auto }
 .monarchs .hinted { outline: 3px solid var(--gold) }
 .timeline .now { border-color: var(--rubric); box-shadow: 0 0 0 1px var(--rubric) }
 .deaths b { font-weight: normal }
@@ -54,7 +54,7 @@ small { color: var(--faded-ink); font-size: 0.78rem }
   .deaths li, .monarch { flex-wrap: wrap; align-content: center; row-gap: 0 }
   small { display: block }
   .monarch { padding-block: 0.25rem; --portrait-size: 2.25rem }
-  .monarch :global(.seal) { top: -0.55rem; right: -0.15rem }
+  .monarch :global(.seal) { position: absolute; top: -0.55rem; right: -0.15rem }
 }
 
 @media (1100px <= width < 1400px) {

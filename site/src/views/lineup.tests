@@ -1,0 +1,122 @@
+import test_tabs { css, open_blank_tab, open_tab, wait }
+import ../court {
+  handle_of, herald_says, line_of, marked, put_behind, swanfell, tick, tick_answer, who_waits,
+}
+
+with test_tabs
+
+const monarchs: List<Text> = ["Wystan", "Joan", "Leofric", "Ivo", "Fulk"]
+
+fn tag(name: Str) -> Text { css(".tag", showing: name) }
+
+test "the line starts with the monarchs, and only the uncrowned can be moved" {
+  tab = open_tab(swanfell)
+  expect tab.is_visible("The line of succession")
+  expect line_of(tab) == monarchs and who_waits(tab) == ["Cecily", "Hilda"]
+  expect tab.is_visible(handle_of("Hilda")) and not tab.is_visible(handle_of("Ivo"))
+  tab.drag(tag("Ivo"), tag("Joan"))
+  tab.drag(css(".divider"), tag("Joan"))
+  expect line_of(tab) == monarchs and tab.is_disabled("Undo")
+}
+
+test "the keys reach every place after the founder, and take someone out again" {
+  tab = open_tab(swanfell)
+  for at, monarch in monarchs {
+    put_behind(tab, "Hilda", monarch)
+    expect line_of(tab) == monarchs[..at + 1] + ["Hilda"] + monarchs[at + 1..]
+    expect who_waits(tab) == ["Cecily"] and tab.is_focused(handle_of("Hilda"))
+  }
+
+  for key in ["space", "right", "space"] { tab.press(key) }
+  expect line_of(tab) == monarchs and who_waits(tab) == ["Cecily", "Hilda"]
+  expect tab.is_disabled("Start over")
+
+  tab.press("space")
+  for _ in 0..10 { tab.press("left") }
+  tab.press("space")
+  expect line_of(tab)[..3] == ["Wystan", "Hilda", "Joan"]
+}
+
+test "the mouse puts someone in, moves them and takes them out" {
+  tab = open_tab(swanfell)
+  tab.drag(tag("Hilda"), tag("Leofric"))
+  expect line_of(tab) == ["Wystan", "Joan", "Hilda", "Leofric", "Ivo", "Fulk"]
+  wait(1s)
+  tab.drag(tag("Hilda"), tag("Wystan"))
+  expect line_of(tab) == ["Wystan", "Hilda", "Joan", "Leofric", "Ivo", "Fulk"]
+  wait(1s)
+  tab.drag(tag("Hilda"), tag("Cecily"))
+  expect line_of(tab) == monarchs and who_waits(tab) == ["Cecily", "Hilda"]
+}
+
+test "on a phone, a tap on a handle and a tap on a place do the same" {
+  tab = open_blank_tab()
+  tab.add_touch_screen()
+  tab.resize(390, 800)
+  tab.visit(swanfell)
+  for (name, place, line) in [
+    ("Hilda", tag("Ivo"), "Wystan Joan Leofric Hilda Ivo Fulk"),
+    ("Cecily", css(".divider"), "Wystan Joan Leofric Hilda Ivo Fulk Cecily"),
+    ("Cecily", tag("Joan"), "Wystan Cecily Joan Leofric Hilda Ivo Fulk"),
+    ("Hilda", css(".divider"), "Wystan Cecily Joan Leofric Ivo Fulk"),
+  ] {
+    tab.tap(handle_of(name))
+    tab.tap(place)
+    wait(1s)
+    expect line_of(tab).join(" ") == line
+  }
+}
+
+test "each change is one step for Undo, and shuffling those who wait is none" {
+  tab = open_tab(swanfell)
+  put_behind(tab, "Cecily", "Hilda")
+  expect who_waits(tab) == ["Cecily", "Hilda"] and tab.is_disabled("Undo")
+  put_behind(tab, "Hilda", "Joan")
+  put_behind(tab, "Hilda", "Ivo")
+  tab.click("Start over")
+  expect line_of(tab) == monarchs
+  for at in [4, 2] {
+    tab.click("Undo")
+    expect line_of(tab).find("Hilda") == at
+  }
+
+  tab.click("Undo")
+  expect line_of(tab) == monarchs and tab.is_disabled("Undo")
+  tab.click("Redo")
+  expect line_of(tab).find("Hilda") == 2
+}
+
+test "two tabs share the line, and it lasts through a reload" {
+  (first, second) = (open_tab(swanfell), open_tab(swanfell))
+  put_behind(first, "Hilda", "Leofric")
+  tick(second, [("Hilda", "Fulk")])
+  put_behind(second, "Cecily", "Fulk")
+  expect line_of(first) == ["Wystan", "Joan", "Leofric", "Hilda", "Ivo", "Fulk", "Cecily"]
+  expect first.is_disabled("Undo")
+  first.reload()
+  expect line_of(first) == line_of(second) and marked(first, "chosen") == ["Hilda, child of Fulk"]
+}
+
+test "someone who's held while another tab changes the line lands where the gap is" {
+  (first, second) = (open_tab(swanfell), open_tab(swanfell))
+  first.press_in(handle_of("Hilda"), "space")
+  for _ in 0..4 { first.press("left") }
+  put_behind(second, "Cecily", "Fulk")
+  first.press("space")
+  expect line_of(second) == ["Wystan", "Joan", "Leofric", "Hilda", "Ivo", "Fulk", "Cecily"]
+}
+
+test "proclaiming ignores the line, and a solved sheet shows the true one, sealed" {
+  tab = open_tab(swanfell)
+  tick_answer(tab)
+  put_behind(tab, "Cecily", "Wystan")
+  tab.click("Proclaim this tree")
+  tab.click("Skip")
+  expect herald_says(tab).last() == "Solved at the first try, with no hints."
+  truth: List<Text> = ["Wystan", "Joan", "Leofric", "Hilda", "Ivo", "Cecily", "Fulk"]
+  expect line_of(tab) == truth and not tab.is_visible(handle_of("Cecily"))
+  tab.drag(tag("Cecily"), tag("Joan"))
+  expect line_of(tab) == truth
+  tab.click("Start over")
+  expect line_of(tab) == monarchs and who_waits(tab) == ["Cecily", "Hilda"]
+}
