@@ -19,6 +19,7 @@
   --good: light-dark(#2b6b3a, #8fd19e);
   --bad: light-dark(#b3261e, #ff9c93);
   --bad-wash: light-dark(#fbe3dc, #43211d);
+  --shade: light-dark(#cfd8e6, #2c3a57);
   --night: #182444;
 }
 

@@ -1,5 +1,5 @@
 import test_tabs { css, open_tab }
-import ../court { hold, marked, square, swanfell, tick }
+import ../court { hold, marked, put_behind, square, swanfell, tick }
 
 with test_tabs
 
@@ -30,6 +30,32 @@ test "a loop is shaded in advance, and refused with a reason" {
     "Nobody can be their own ancestor, and you have Cecily descending from Leofric."
   )
   expect marked(tab, "chosen") == ["Ivo, child of Leofric", "Cecily, child of Ivo"]
+}
+
+test "a square is shaded if its parent stands behind its child in the line" {
+  tab = open_tab(swanfell)
+  expect marked(tab, "shaded") == [
+    "Joan, child of Leofric", "Joan, child of Ivo", "Joan, child of Fulk", "Leofric, child of Ivo",
+    "Leofric, child of Fulk", "Ivo, child of Fulk",
+  ]
+  put_behind(tab, "Hilda", "Ivo")
+  expect marked(tab, "shaded").filter(label => label.contains("Hilda")) == [
+    "Joan, child of Hilda",
+    "Leofric, child of Hilda",
+    "Ivo, child of Hilda",
+    "Hilda, child of Fulk",
+  ]
+  expect tab.count(css(".shaded")) == 10
+}
+
+test "a shaded square is no cross, and can still be ticked or crossed" {
+  tab = open_tab(swanfell)
+  expect tab.count(css(".square svg")) == 0
+  expect tab.attribute(square("Joan", "Ivo"), "aria-description") == "Shaded by your line"
+  tick(tab, [("Ivo", "Fulk")])
+  tab.right_click(square("Joan", "Ivo"))
+  expect marked(tab, "shaded.chosen") == ["Ivo, child of Fulk"]
+  expect marked(tab, "shaded.crossed") == ["Joan, child of Ivo"]
 }
 
 test "a square is ruled out by the pen, a right-click or the X key" {

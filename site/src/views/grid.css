@@ -51,7 +51,8 @@ tbody tr:is(:hover, :has(:focus-visible)) th { color: var(--rubric); text-decora
 .square[aria-disabled=true] { opacity: 1; cursor: default }
 .crossed { color: var(--faded-ink) }
 .looping { background-image: repeating-linear-gradient(45deg, var(--rule) 0 1px, transparent 1px 5px) }
-.settled .chosen { background-color: var(--robe); color: white }
+.grid .shaded { background-color: var(--shade); box-shadow: inset 0 0 0 3px var(--shade) }
+.settled .square.chosen { background-color: var(--robe); color: white }
 .chosen :global(svg) { stroke-width: 3; animation: stamp 0.25s ease-out }
 
 @media (hover: hover) {

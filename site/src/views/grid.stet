@@ -2,6 +2,7 @@
 import icons { Icon }
 import widgets/list_keys
 import ../game { game }
+import ../rules/line { is_shaded }
 import ../rules/sheet { Link, Sheet }
 import ../rules/tree { Person }
 import ./portrait { Portrait }
@@ -15,6 +16,13 @@ fn mark_for(sheet: Sheet, link: Link) -> Mark {
   if sheet.parents[link.child] == link.parent { return :chosen }
   if sheet.ruled_out.has(link) { return :crossed }
   if sheet.can_link(link.child, link.parent) { :blank } else { :looping }
+}
+
+table description(mark: Mark, is_in_shade: Bool) -> Str? {
+  :crossed | true  => "Ruled out, and shaded by your line"
+  :crossed | false => "Ruled out"
+  _        | true  => "Shaded by your line"
+  _        | false => none
 }
 
 pub view Grid(game: game, pen: Pen) {
@@ -100,6 +108,7 @@ fn step(move: list_keys.Move, people: [Person], from: Person, skipping: Person) 
 
 view Square(game: game, link: Link, pen: Pen, is_cursor: Bool, on.enter) {
   live mark = mark_for(game.sheet, link)
+  live is_in_shade = is_shaded(game.line, link)
   live label = "{game.cast.name(link.child)}, child of {game.cast.name(link.parent)}"
 
   // A held key changes the square just once. The browser takes the menu key and Shift+F10 for a
@@ -115,11 +124,12 @@ view Square(game: game, link: Link, pen: Pen, is_cursor: Bool, on.enter) {
   <button
     id="square-{link.child}-{link.parent}"
     class="plain square {@mark.name} robe-{game.cast.royals[link.parent].look.robe}"
+    class.shaded={@is_in_shade}
     tabindex={if is_cursor { 0 } else { -1 }}
     aria-label={@label}
     aria-disabled={game.is_solved}
     aria-pressed={@mark is :chosen}
-    aria-description={if @mark is :crossed { "Ruled out" }}
+    aria-description={description(@mark, @is_in_shade)}
     on.focus={on.enter()}
     on.click={if pen is :parent { game.choose(link) } else { game.rule_out(link) }}
     on.contextmenu.prevent={game.rule_out(link)}
