@@ -72,6 +72,8 @@ pub fn line_of(tab: BrowserTab) -> List<Text> { tab.texts(css(".lineup .tag:not(
 
 pub fn who_waits(tab: BrowserTab) -> List<Text> { tab.texts(css(".lineup .waiting")) }
 
+pub fn red_places(tab: BrowserTab) -> List<Text> { tab.texts(css(".lineup .disagrees")) }
+
 pub fn handle_of(name: Str) -> Text { "Move {name}’s place" }
 
 // Puts an uncrowned royal straight behind someone in the line, by the keys.

@@ -1,6 +1,7 @@
 // The player's line of succession, in which the monarchs are fixed and the uncrowned can be moved.
 import ./chronicle { Chronicle }
 import ./sheet { Link, Sheet, has_the_same_grid }
+import ./succession { is_rival, rivals }
 import ./tree { Person, Seat, founder, has_no_repeats }
 
 // A line starts at the founder, has the monarchs in order of reign, and has nobody twice.
@@ -75,3 +76,48 @@ pub fn stands_ahead(line: [Person], one: Person, other: Person) -> Bool {
 
 // A parent is always ahead of their child, so the line tells against this square.
 pub fn is_shaded(line: [Person], link: Link) -> Bool { stands_ahead(line, link.child, link.parent) }
+
+// Why a place is red. Either it's ahead of a monarch whose rival they were, or the tree has two
+// people in this order and the line has them the other way round.
+pub type Clash = rival_of(monarch: Person) | against_tree(ahead: Person, behind: Person)
+
+// Returns none unless this person's place is red. The chronicle is the surer witness, so it's heard
+// before the tree.
+pub fn clash(chronicle: Chronicle, sheet: Sheet, line: [Person], person: Person) -> Clash? {
+  claim (result is not none)
+    == (not chronicle.rulers.has(person)
+      and ((any reign in chronicle.reigns() {
+        is_rival(chronicle, reign, person) and stands_ahead(line, person, reign.monarch)
+      }) or (any other in line { is_reversed(sheet, line, person, other) })))
+
+  claim match result {
+    some(:rival_of(monarch)) => stands_ahead(line, person, monarch)
+      and any reign in chronicle.reigns() {
+        reign.monarch == monarch and is_rival(chronicle, reign, person)
+      }
+    some(:against_tree(ahead, behind)) => (person == ahead or person == behind)
+      and sheet.is_ahead(ahead, behind)
+      and stands_ahead(line, behind, ahead)
+    none => true
+  }
+
+  if chronicle.rulers.has(person) { return none }
+  for reign in chronicle.reigns() {
+    if stands_ahead(line, person, reign.monarch) and rivals(chronicle, reign).has(person) {
+      return :rival_of(reign.monarch)
+    }
+  }
+
+  other = try line.first_where(other => is_reversed(sheet, line, person, other))
+  if stands_ahead(line, person, other) {
+    :against_tree(other, person)
+  } else {
+    :against_tree(person, other)
+  }
+}
+
+// Whether the line has these two one way round, and the tree has them the other.
+pub fn is_reversed(sheet: Sheet, line: [Person], one: Person, other: Person) -> Bool {
+  (stands_ahead(line, one, other) and sheet.is_ahead(other, one))
+    or (stands_ahead(line, other, one) and sheet.is_ahead(one, other))
+}

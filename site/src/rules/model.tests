@@ -126,3 +126,10 @@ pub fn Family.shared_ancestor(self, people: [Person]) -> Person {
   @ancestors(people[0]).first_where(head => people.all(person => @line_from(head).has(person)))
     else panic("these are all of one branch")
 }
+
+// Lists those whom the line and this family put the other way round from this person.
+pub fn Family.reversed_with(self, line: [Person], person: Person) -> List<Person> {
+  at = line.find(person) else return []
+  line[..at].filter(other => @is_ahead(person, other))
+    + line[at + 1..].filter(other => @is_ahead(other, person))
+}

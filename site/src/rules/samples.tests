@@ -98,3 +98,14 @@ pub fn dynasty_for(edit rng: Rng, level: Level) -> (Family, Chronicle) {
   answer = dynasty.invent_family(edit rng, level)
   (model.from_tree(answer), Chronicle.of(answer, dynasty.invent_deaths(edit rng, answer, level)))
 }
+
+// Puts most of the uncrowned somewhere in the sheet's line, and returns that line.
+pub fn scatter(edit rng: Rng, edit sheet: Sheet, chronicle: Chronicle) -> List<Person> {
+  var line = chronicle.monarchs()
+  for person in chronicle.roll()[line.size..] {
+    if rng.chance(0.7) { line.insert(1 + rng.below(line.size), person) }
+  }
+
+  sheet.set_line(line)
+  line
+}

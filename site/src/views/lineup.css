@@ -18,6 +18,7 @@
 .places :global(.sortable-row:has(.fixed) > .sortable-handle) { display: none }
 .places :global(.sortable-row:has(.waiting, .divider)) { background: none; box-shadow: none }
 .places :global(.sortable-row:has(.waiting)) { outline: 1px dashed var(--faded-ink); outline-offset: -1px }
+.places :global(.sortable-row:has(.disagrees)) { background: var(--bad-wash); box-shadow: inset 0 0 0 1px var(--bad) }
 
 .fixed { cursor: default }
 
@@ -31,8 +32,9 @@
   --portrait-size: 1.5rem;
 }
 
-.tag { padding-right: 0.4rem; border-radius: 6px }
+.tag { position: relative; padding-right: 0.4rem; border-radius: 6px }
 .fixed .tag { padding-left: 0.25rem }
+.tag :global(.seal) { position: absolute; top: -0.5rem; right: -0.25rem; width: 1.1rem; height: 1.1rem; font-size: 0.7rem }
 .crowned { background: var(--gold-wash); box-shadow: inset 0 0 0 1px color-mix(in srgb, var(--gold) 70%, var(--rule)); font-weight: bold }
 .divider { margin-left: 0.4rem; padding: 0 0.2rem 0 0.5rem; border-left: 3px double var(--faded-ink); color: var(--faded-ink); font-variant: small-caps }
 

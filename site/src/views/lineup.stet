@@ -1,9 +1,12 @@
 // The player's line of succession, with the uncrowned who aren't in it waiting at its end.
 import extra/sortable { Sortable }
 import ../game { game }
-import ../rules/line { waiting, without }
+import ../rules/line { clash, waiting, without }
 import ../rules/tree { Person, founder }
+import ../words/sentences { clash_title, explain_clash }
+import ./objection { Objection }
 import ./portrait { Portrait }
+import ./seal { Seal }
 
 // The line and those who wait are one list with a divider in it. So the same keys, and the same
 // tap, move someone along the line, into it and out of it.
@@ -49,6 +52,14 @@ fn slots_for(people: [Person]) -> List<Slot> { people.map(person => Slot.royal(p
 view Royal(game: game, person: Person) {
   if game.is_solved or game.chronicle.rulers.has(person) {
     <Fixed><Tag game={game} person={person}/></Fixed>
+  } else if clash(game.chronicle, game.sheet, game.line, person) is some(found) {
+    <Objection
+      title={clash_title(game.cast, person, found)}
+      reason={explain_clash(game.cast, game.sheet, person, found)}
+      cast={game.cast}
+    >
+      <Tag game={game} person={person} is_red/>
+    </Objection>
   } else {
     <Tag game={game} person={person}/>
   }
@@ -59,12 +70,16 @@ view Fixed(children: view()) {
   <div class="fixed" on.pointerdown={event.stop_propagation()}>children()</div>
 }
 
-view Tag(game: game, person: Person) {
+view Tag(game: game, person: Person, is_red: Bool = false) {
   <span
     class="tag"
     class.crowned={game.chronicle.rulers.has(person)}
     class.waiting={not game.line.has(person)}
+    class.disagrees={is_red}
   >
     <Portrait royal={game.cast.royals[person]}/><span>{game.cast.name(person)}</span>
+    if is_red {
+      <Seal standing={:disagrees} role="img" aria-label="This place clashes"/>
+    }
   </span>
 }

@@ -1,6 +1,7 @@
 import test_tabs { css, open_blank_tab, open_tab, wait }
 import ../court {
-  handle_of, herald_says, line_of, marked, put_behind, swanfell, tick, tick_answer, who_waits,
+  ashholt, handle_of, herald_says, line_of, marked, objection_to, put_behind, red_places, swanfell,
+  tick, tick_answer, tick_children, who_waits,
 }
 
 with test_tabs
@@ -110,13 +111,61 @@ test "proclaiming ignores the line, and a solved sheet shows the true one, seale
   tab = open_tab(swanfell)
   tick_answer(tab)
   put_behind(tab, "Cecily", "Wystan")
+  expect red_places(tab) == ["Cecily"]
   tab.click("Proclaim this tree")
   tab.click("Skip")
   expect herald_says(tab).last() == "Solved at the first try, with no hints."
   truth: List<Text> = ["Wystan", "Joan", "Leofric", "Hilda", "Ivo", "Cecily", "Fulk"]
   expect line_of(tab) == truth and not tab.is_visible(handle_of("Cecily"))
+  expect tab.count(css(".disagrees")) == 0
   tab.drag(tag("Cecily"), tag("Joan"))
   expect line_of(tab) == truth
   tab.click("Start over")
   expect line_of(tab) == monarchs and who_waits(tab) == ["Cecily", "Hilda"]
+}
+
+test "a place ahead of a monarch is red only if they were alive at the crowning" {
+  tab = open_tab(swanfell)
+  put_behind(tab, "Hilda", "Joan")
+  expect red_places(tab) == ["Hilda"]
+  expect objection_to(tab, "Hilda", ".lineup") == [
+    "Hilda clashes with Leofric",
+    "Your line has Hilda ahead of Leofric. But Hilda was still alive when Leofric was crowned, so she stood behind him.",
+  ]
+
+  // The first of these is her true place, and the second isn't.
+  for monarch in ["Leofric", "Ivo"] {
+    put_behind(tab, "Hilda", monarch)
+    expect tab.count(css(".lineup .seal")) == 0
+  }
+}
+
+test "a place is red if the tree has it the other way round, even if it's the true one" {
+  tab = open_tab(ashholt)
+  tick_children(tab, "Tancred", ["Edmund", "Petra"])
+  expect tab.count(css(".disagrees")) == 0
+  put_behind(tab, "Petra", "Ulric")
+  expect objection_to(tab, "Petra", ".lineup") == [
+    "Petra clashes with Edmund",
+    "Your line has Petra ahead of Edmund. But in your tree Edmund is Petra’s elder brother.",
+  ]
+}
+
+test "two of the uncrowned who clash are both red, and each names the other" {
+  tab = open_tab(swanfell)
+  put_behind(tab, "Cecily", "Fulk")
+  put_behind(tab, "Hilda", "Cecily")
+  tick(tab, [("Cecily", "Hilda")])
+  expect red_places(tab) == ["Cecily", "Hilda"]
+  reason = "Your line has Cecily ahead of Hilda. But in your tree Hilda is Cecily’s mother."
+  expect objection_to(tab, "Cecily", ".lineup") == ["Cecily clashes with Hilda", reason]
+  expect objection_to(tab, "Hilda", ".lineup") == ["Hilda clashes with Cecily", reason]
+}
+
+test "pressing on the words about a red place doesn't move it" {
+  tab = open_tab(swanfell)
+  put_behind(tab, "Hilda", "Joan")
+  tab.click(css(".lineup .objected"))
+  tab.drag(css(".objection p"), tag("Fulk"))
+  expect line_of(tab).find("Hilda") == 2
 }

@@ -7,7 +7,10 @@ import ../words/cast { Cast }
 pub view Objection(title: Str, reason: Str, cast: Cast, children: view()) {
   <menus.Popover class="plain objected" popup_class="objection" popup_label={title}>
     view label() { children() }
-    <h3>{title}</h3>
-    <p><Prose text={reason} cast={cast}/></p>
+    // A press on the words mustn't lift the row that the mark is in.
+    <div on.pointerdown={event.stop_propagation()}>
+      <h3>{title}</h3>
+      <p><Prose text={reason} cast={cast}/></p>
+    </div>
   </menus.Popover>
 }

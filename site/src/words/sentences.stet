@@ -1,6 +1,7 @@
 // Puts gossip and verdicts into words.
 import ../rules/chronicle { Chronicle, Dispute }
 import ../rules/gossip { Remark }
+import ../rules/line { Clash }
 import ../rules/place { kinship }
 import ../rules/sheet { Sheet }
 import ../rules/tree { Person, Seat }
@@ -47,14 +48,36 @@ pub fn explain_dispute(cast: Cast, chronicle: Chronicle, family: [Seat], dispute
   late_monarch = chronicle.deaths[dispute.moment - 1]
   "When {cast.name(late_monarch)} died, the crown went to {cast.name(dispute.crowned)}. "
     + "But {cast.name(dispute.claimant)} was still alive, and in your tree "
-    + "{cast.word(dispute.claimant, "she", "he")} {why_ahead(cast, family, dispute)}."
+    + "{cast.word(dispute.claimant, "she", "he")} "
+    + "{why_ahead(cast, family, dispute.claimant, dispute.crowned)}."
 }
 
-fn why_ahead(cast: Cast, family: [Seat], dispute: Dispute) -> Text {
-  (claimant, crowned) = (dispute.claimant, cast.name(dispute.crowned))
-  (ahead, behind) = (place_of(family, claimant), place_of(family, dispute.crowned))
+pub fn clash_title(cast: Cast, person: Person, clash: Clash) -> Text {
+  other = match clash {
+    :rival_of(monarch) => monarch
+    :against_tree(ahead, behind) => if ahead == person { behind } else { ahead }
+  }
+
+  "{cast.name(person)} clashes with {cast.name(other)}"
+}
+
+pub fn explain_clash(cast: Cast, sheet: Sheet, person: Person, clash: Clash) -> Text {
+  match clash {
+    :rival_of(monarch) => "Your line has {cast.name(person)} ahead of {cast.name(monarch)}. "
+      + "But {cast.name(person)} was still alive when {cast.name(monarch)} was crowned, "
+      + "so {cast.word(person, "she", "he")} stood behind {cast.word(monarch, "her", "him")}."
+    :against_tree(ahead, behind) =>
+      "Your line has {cast.name(behind)} ahead of {cast.name(ahead)}. "
+        + "But in your tree {cast.name(ahead)} "
+        + "{why_ahead(cast, sheet.branch(sheet.head_of(person)), ahead, behind)}."
+  }
+}
+
+fn why_ahead(cast: Cast, family: [Seat], claimant: Person, other: Person) -> Text {
+  name = cast.name(other)
+  (ahead, behind) = (place_of(family, claimant), place_of(family, other))
   kin = kinship(ahead, behind)
-  if kin.up == 0 { return "is {crowned}’s {kin_word(cast, claimant, kin)}" }
+  if kin.up == 0 { return "is {name}’s {kin_word(cast, claimant, kin)}" }
 
   // These are the two siblings at whom the lines part.
   fork = ahead.size - kin.up + 1
@@ -62,11 +85,11 @@ fn why_ahead(cast: Cast, family: [Seat], dispute: Dispute) -> Text {
   elder_words = "elder {sibling_word(cast, elder)}"
   younger_words = "younger {sibling_word(cast, younger)} {cast.name(younger)}"
   match (kin.up, kin.down) {
-    (1, 1) => "is {crowned}’s {elder_words}"
-    (_, 1) => "descends from {crowned}’s {elder_words} {cast.name(elder)}"
-    (1, _) => "comes before {cast.word(claimant, "her", "his")} {younger_words}, from whom {crowned} descends"
-    else =>
-      "descends from {cast.name(elder)}, and {crowned} from {cast.name(elder)}’s {younger_words}"
+    (1, 1) => "is {name}’s {elder_words}"
+    (_, 1) => "descends from {name}’s {elder_words} {cast.name(elder)}"
+    (1, _) =>
+      "comes before {cast.word(claimant, "her", "his")} {younger_words}, from whom {name} descends"
+    else => "descends from {cast.name(elder)}, and {name} from {cast.name(elder)}’s {younger_words}"
   }
 }
 

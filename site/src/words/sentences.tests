@@ -50,7 +50,7 @@ test "each kind of remark says what it means" {
 }
 
 fn why(claimant: Person, crowned: Person) -> Text {
-  why_ahead(sample_cast(), family(), Dispute { moment: 1, crowned, claimant })
+  why_ahead(sample_cast(), family(), claimant, crowned)
 }
 
 test "a better claim is traced to where the two lines part" {
