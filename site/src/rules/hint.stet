@@ -1,8 +1,12 @@
-// Finds the player's next step: a wrong tick, a wrong cross or a red mark to mend, or else the
-// easiest parent to work out. An order of siblings that no mark shows to be wrong comes last, once
-// everyone has a parent.
+// Finds the player's next step: a wrong tick, a wrong cross, a wrong place or a red mark to mend,
+// or else the easiest parent to work out. An order of siblings that no mark shows to be wrong comes
+// last, once everyone has a parent.
 import ./chronicle { Chronicle }
 import ./gossip { Remark }
+import ./line {
+  clash, is_misplaced, is_reversed, is_right_line, line_on, misplaced, stands_ahead,
+  take_out_of_line, without,
+}
 import ./place { Kinship }
 import ./puzzle { Puzzle }
 import ./search { Evidence, find_rival }
@@ -24,22 +28,24 @@ part mend, red_marks, proofs/hints
 pub type Hint =
   | wrong_tick(child: Person)
   | wrong_cross(link: Link)
+  | wrong_place(Person)
   | red_mark(parent: Person, mark: Mark)
   | deduction(link: Link, cited: List<Int>)
   | wrong_order(parent: Person)
   | ready
 
 // A remark or a reign goes by its position in its list.
-pub type Mark = remark(Int) | reign(Int)
+pub type Mark = remark(Int) | reign(Int) | place(Person)
 
 // Whether what the hint tells the player is true.
 pub spec fn is_true(hint: Hint, puzzle: Puzzle, sheet: Sheet) -> Bool {
-  answer = puzzle.answer
+  (answer, chronicle) = (puzzle.answer, puzzle.evidence.chronicle)
   match hint {
     :wrong_tick(child) => 0 <= child < sheet.parents.size
       and sheet.parents[child] is some(parent)
       and not is_child_in(answer, child, parent)
     :wrong_cross(link) => sheet.ruled_out.has(link) and is_child_in(answer, link.child, link.parent)
+    :wrong_place(person) => is_misplaced(line_on(sheet, chronicle), chronicle, answer, person)
     :red_mark(parent, mark) => has_right_ticks(sheet, answer)
       and is_misranked(sheet, answer, parent)
       and is_first_red(mark, parent, puzzle, sheet)
@@ -100,6 +106,11 @@ pub fn next_hint(puzzle: Puzzle, sheet: Sheet) -> Hint {
     return :wrong_cross(link)
   }
 
+  chronicle = puzzle.evidence.chronicle
+  if misplaced(line_on(sheet, chronicle), chronicle, puzzle.answer) is some(person) {
+    return :wrong_place(person)
+  }
+
   if sheet.unplaced().is_empty() { return check_order(puzzle.answer, sheet) }
   explain_red_mark(puzzle, sheet) else easiest_deduction(puzzle, sheet)
 }
@@ -132,7 +143,7 @@ pub fn Hint.child(self) -> Person? {
   match self {
     :wrong_tick(child) => child
     :wrong_cross(link) | :deduction(link, _) => link.child
-    :red_mark(_, _) | :wrong_order(_) | :ready => none
+    :wrong_place(_) | :red_mark(_, _) | :wrong_order(_) | :ready => none
   }
 }
 
@@ -140,11 +151,15 @@ pub fn Hint.is_about_reign(self, at: Int) -> Bool {
   self is :red_mark(_, mark) and mark == :reign(at)
 }
 
+pub fn Hint.is_about_place(self, person: Person) -> Bool {
+  self == :wrong_place(person) or (self is :red_mark(_, mark) and mark == :place(person))
+}
+
 pub fn Hint.cites(self, remark_number: Int) -> Bool {
   match self {
     :red_mark(_, mark) => mark == :remark(remark_number)
     :deduction(_, cited) => cited.has(remark_number)
-    :wrong_tick(_) | :wrong_cross(_) | :wrong_order(_) | :ready => false
+    :wrong_tick(_) | :wrong_cross(_) | :wrong_place(_) | :wrong_order(_) | :ready => false
   }
 }
 

@@ -2,7 +2,7 @@ import random
 import ./large_model
 import ./level { Level }
 import ./model { Family }
-import ./samples { family_on, sheet_for }
+import ./samples { family_on, muddle, scatter, sheet_for }
 import ./verdict { judge, standing }
 
 type Member = Int where 0 <= it < 7
@@ -23,11 +23,14 @@ test "hints lead from any muddle to the answer" (
   number: u16,
   ticks: List<(Member, Member)>,
   crosses: List<(Member, Member)>,
+  seed: u32,
 ) {
-  var sheet = Sheet(7)
+  puzzle = Puzzle(:squire, number)
+  var sheet = Sheet(7), rng = random.new(seed)
+  _ = scatter(edit rng, edit sheet, puzzle.evidence.chronicle)
   for (child, parent) in crosses { sheet.toggle_ruled_out(Link { child, parent }) }
   for (child, parent) in ticks { _ = sheet.link(child, parent) }
-  follow_hints(Puzzle(:squire, number), edit sheet)
+  follow_hints(puzzle, edit sheet)
 }
 
 test "hints solve the largest puzzles" {
@@ -99,6 +102,62 @@ fn mend_red_reigns(puzzle: Puzzle, edit sheet: Sheet) {
       hint.apply(puzzle, edit sheet)
     }
   }
+}
+
+// Returns the hint that the plain model expects for a wrong place, if there is one.
+fn wrong_place_in(line: [Person], answer: Family, monarchs: [Person]) -> Hint? {
+  wrong = line.filter(it => not monarchs.has(it) and not answer.reversed_with(line, it).is_empty())
+  worst = wrong.first_where(it => answer.reversed_with(line, it).any(other => monarchs.has(other)))
+  :wrong_place(worst else try wrong.first())
+}
+
+// Does the same for a red place, in a line that's right.
+fn red_place_in(line: [Person], plain: Family, monarchs: [Person]) -> Hint? {
+  person = try line.first_where(
+    it => not monarchs.has(it) and not plain.reversed_with(line, it).is_empty()
+  )
+  :red_mark(plain.shared_ancestor([person] + plain.reversed_with(line, person)), :place(person))
+}
+
+test "with right ticks, hints mend the wrong places first, and the red places last" {
+  set_time_limit(120s)
+  var rng = random.new(1), red_places = 0
+  for (level, number) in [(Level.squire, 4), (Level.herald, 1), (Level.chancellor, 2)] {
+    puzzle = Puzzle(level, number)
+    chronicle = puzzle.evidence.chronicle
+    (answer, monarchs) = (model.from_tree(puzzle.answer), chronicle.monarchs())
+    for _ in 0..100 {
+      var sheet = muddle(edit rng, answer, 1.0)
+      sheet.unlink(1 + rng.below(level.size - 1))
+      _ = scatter(edit rng, edit sheet, chronicle)
+      while wrong_place_in(line_on(sheet, chronicle), answer, monarchs) is some(expected) {
+        expect next_hint(puzzle, sheet) == expected
+        expected.apply(puzzle, edit sheet)
+      }
+
+      line = answer.line_from(founder).filter(it => monarchs.has(it) or rng.chance(0.8))
+      sheet.set_line(line)
+      while puzzle.evidence.gossip.any(remark => is_red(remark, sheet)) {
+        next_hint(puzzle, sheet).apply(puzzle, edit sheet)
+      }
+
+      mend_red_reigns(puzzle, edit sheet)
+      while red_place_in(line, family_on(sheet), monarchs) is some(expected) {
+        expect next_hint(puzzle, sheet) == expected
+        expected.apply(puzzle, edit sheet)
+        red_places += 1
+      }
+    }
+  }
+
+  expect red_places >= 10
+}
+
+test "a parent to work out is the same whatever right line there is" (number: u16) {
+  puzzle = Puzzle(:squire, number)
+  var sheet = Sheet(Level.squire.size)
+  sheet.set_line(model.from_tree(puzzle.answer).line_from(founder))
+  expect next_hint(puzzle, sheet) == next_hint(puzzle, Sheet(Level.squire.size))
 }
 
 test "wrong ticks are pointed out in the grid's order, which gives nothing away" (number: u16) {

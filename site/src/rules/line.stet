@@ -2,7 +2,7 @@
 import ./chronicle { Chronicle }
 import ./sheet { Link, Sheet, has_the_same_grid }
 import ./succession { is_rival, rivals }
-import ./tree { Person, Seat, founder, has_no_repeats }
+import ./tree { Person, Seat, founder, has_no_repeats, is_ahead_in, is_tree }
 
 // A line starts at the founder, has the monarchs in order of reign, and has nobody twice.
 pub fn is_line(people: [Person], chronicle: Chronicle) -> Bool {
@@ -120,4 +120,41 @@ pub fn clash(chronicle: Chronicle, sheet: Sheet, line: [Person], person: Person)
 pub fn is_reversed(sheet: Sheet, line: [Person], one: Person, other: Person) -> Bool {
   (stands_ahead(line, one, other) and sheet.is_ahead(other, one))
     or (stands_ahead(line, other, one) and sheet.is_ahead(one, other))
+}
+
+// Whether everyone in the line has a better claim than all who are behind them.
+pub spec fn is_right_line(line: [Person], answer: [Seat]) -> Bool {
+  every one in line {
+    every other in line { not stands_ahead(line, one, other) or is_ahead_in(answer, one, other) }
+  }
+}
+
+// Whether this is one of the uncrowned, who's on the wrong side of someone in the line.
+pub spec fn is_misplaced(line: [Person], chronicle: Chronicle, answer: [Seat], person: Person) -> Bool {
+  not chronicle.rulers.has(person) and any other in line {
+    (stands_ahead(line, person, other) and is_ahead_in(answer, other, person))
+      or (stands_ahead(line, other, person) and is_ahead_in(answer, person, other))
+  }
+}
+
+// Returns the foremost of the uncrowned who's on the wrong side of a monarch, or failing that, of
+// anyone in the line.
+pub fn misplaced(line: [Person], chronicle: Chronicle, answer: [Seat]) -> Person? {
+  proved require is_line(line, chronicle) and is_tree(answer, chronicle.size) and chronicle.fits(answer)
+  claim match result {
+    some(person) => is_misplaced(line, chronicle, answer, person)
+    none => is_right_line(line, answer)
+  }
+
+  truth = true_line(answer)
+  uncrowned = line.filter(person => not chronicle.rulers.has(person))
+  for others in [chronicle.monarchs(), uncrowned] {
+    for person in uncrowned {
+      if others.any(other => stands_ahead(line, person, other) != stands_ahead(truth, person, other)) {
+        return person
+      }
+    }
+  }
+
+  none
 }

@@ -5,11 +5,19 @@ part of hint
 pub fn Hint.apply(self, puzzle: Puzzle, edit sheet: Sheet) {
   require sheet.parents.size == puzzle.answer.size
   claim if is_true(self, puzzle, old sheet) {
-    is_done(self, sheet, puzzle.answer) and loses_no_ground(old sheet, sheet, puzzle.answer)
+    is_done(self, sheet, puzzle) and loses_no_ground(old sheet, sheet, puzzle.answer)
   }
 
   // The rest of the puzzle is left for the player.
   claim if is_true(self, puzzle, old sheet) { does_no_more(self, old sheet, sheet) }
+
+  // Only a hint about a wrong place changes the line, and it just takes that person out.
+  spec chronicle = puzzle.evidence.chronicle
+  claim if self is :wrong_place(person) {
+    line_on(sheet, chronicle) == without(line_on(old sheet, chronicle), person)
+  } else {
+    sheet.line == old sheet.line
+  }
 
   // A player who had made no mistake still hasn't, and so gets no red mark.
   claim if is_true(self, puzzle, old sheet) and has_no_mistake(old sheet, puzzle.answer) {
@@ -19,6 +27,7 @@ pub fn Hint.apply(self, puzzle: Puzzle, edit sheet: Sheet) {
   match self {
     :wrong_tick(child) => sheet.unlink(child)
     :wrong_cross(link) => sheet.toggle_ruled_out(link)
+    :wrong_place(person) => take_out_of_line(edit sheet, puzzle.evidence.chronicle, person)
     :deduction(link, _) => tick(edit sheet, puzzle.answer, link)
     :red_mark(parent, _) | :wrong_order(parent) => put_in_order(edit sheet, puzzle.answer, parent)
     :ready => {}
@@ -30,10 +39,12 @@ pub fn Hint.apply(self, puzzle: Puzzle, edit sheet: Sheet) {
 }
 
 // Whether what the hint pointed to has been put right.
-spec fn is_done(hint: Hint, sheet: Sheet, answer: [Seat]) -> Bool {
+spec fn is_done(hint: Hint, sheet: Sheet, puzzle: Puzzle) -> Bool {
+  answer = puzzle.answer
   match hint {
     :wrong_tick(child) => 0 <= child < sheet.parents.size and sheet.parents[child] is none
     :wrong_cross(link) => not sheet.ruled_out.has(link)
+    :wrong_place(person) => not line_on(sheet, puzzle.evidence.chronicle).has(person)
     :deduction(link, _) => 0 <= link.child < sheet.parents.size
       and sheet.parents[link.child] == link.parent
       and not is_misranked(sheet, answer, link.parent)
@@ -50,7 +61,7 @@ spec fn does_no_more(hint: Hint, before: Sheet, after: Sheet) -> Bool {
     :wrong_cross(link) => changes_only(before, after, none, none, link)
     :deduction(link, _) => changes_only(before, after, link.child, link.parent, link)
     :red_mark(parent, _) | :wrong_order(parent) => changes_only(before, after, none, parent, none)
-    :ready => changes_only(before, after, none, none, none)
+    :wrong_place(_) | :ready => changes_only(before, after, none, none, none)
   }
 }
 
@@ -102,6 +113,7 @@ fn tick(edit sheet: Sheet, answer: [Seat], link: Link) {
   proved require is_tree(answer, sheet.parents.size)
   spec is_sound =
     has_right_ticks(old sheet, answer) and is_child_in(answer, link.child, link.parent)
+  claim sheet.line == old sheet.line
   claim if is_sound {
     loses_no_ground(old sheet, sheet, answer) and sheet.parents[link.child] == link.parent
   }
@@ -127,6 +139,7 @@ fn tick(edit sheet: Sheet, answer: [Seat], link: Link) {
 fn put_in_order(edit sheet: Sheet, answer: [Seat], parent: Person) {
   proved require is_tree(answer, sheet.parents.size)
   claim sheet.parents == old sheet.parents and sheet.ruled_out == old sheet.ruled_out
+  claim sheet.line == old sheet.line
   claim if has_right_ticks(old sheet, answer) {
     not is_misranked(sheet, answer, parent) and every one, choice in sheet.parents {
       every other in 0..sheet.parents.size {

@@ -70,6 +70,14 @@ pub spec fn is_elder_in(tree: [Seat], elder: Person, younger: Person) -> Bool {
   }
 }
 
+pub spec fn is_ahead_in(tree: [Seat], ahead: Person, behind: Person) -> Bool {
+  any one in tree {
+    any other in tree {
+      one.person == ahead and other.person == behind and has_better_claim(one.place, other.place)
+    }
+  }
+}
+
 pub fn parent_of(tree: [Seat], person: Person) -> Person? {
   claim if is_tree(tree, tree.size) {
     every parent: Person { (result == parent) == is_child_in(tree, person, parent) }

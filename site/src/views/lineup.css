@@ -19,6 +19,7 @@
 .places :global(.sortable-row:has(.waiting, .divider)) { background: none; box-shadow: none }
 .places :global(.sortable-row:has(.waiting)) { outline: 1px dashed var(--faded-ink); outline-offset: -1px }
 .places :global(.sortable-row:has(.disagrees)) { background: var(--bad-wash); box-shadow: inset 0 0 0 1px var(--bad) }
+.places :global(.sortable-row:has(.hinted)) { outline: 3px solid var(--gold) }
 
 .fixed { cursor: default }
 

@@ -76,6 +76,7 @@ view Tag(game: game, person: Person, is_red: Bool = false) {
     class.crowned={game.chronicle.rulers.has(person)}
     class.waiting={not game.line.has(person)}
     class.disagrees={is_red}
+    class.hinted={game.hint is some(hint) and hint.is_about_place(person)}
   >
     <Portrait royal={game.cast.royals[person]}/><span>{game.cast.name(person)}</span>
     if is_red {

@@ -8,6 +8,7 @@ pub fn advice(cast: Cast, sheet: Sheet, hint: Hint) -> Text {
   match hint {
     :wrong_tick(child) => "You’ve given {cast.name(child)} the wrong parent."
     :wrong_cross(link) => "You’ve ruled out {cast.name(link.child)}’s true parent."
+    :wrong_place(person) => "You’ve put {cast.name(person)} in the wrong place in the line."
     :red_mark(parent, _) =>
       "Your ticks are right, but {cast.name(parent)}’s children are out of order."
     :deduction(link, cited) => {

@@ -1,7 +1,7 @@
 import test_tabs { BrowserTab, becomes_true, css, open_tab, wait }
 import ../court {
-  ashholt, herald_says, marked, objection_to, red_remarks, reigns_marked, square, swanfell, tick,
-  tick_answer, tick_children,
+  ashholt, herald_says, line_of, marked, objection_to, put_behind, red_places, who_waits,
+  red_remarks, reigns_marked, square, swanfell, tick, tick_answer, tick_children,
 }
 
 with test_tabs
@@ -178,6 +178,64 @@ test "a wrong tick comes before the reign that it turns red" {
   tick(tab, [("Ivo", "Fulk")])
   expect ask(tab) == ["You’ve given Ivo the wrong parent."]
   expect tab.count(css(".monarchs .hinted")) == 0
+}
+
+test "a wrong place is taken out, which leaves the ticks and is one step for Undo" {
+  tab = open_tab(swanfell)
+  put_behind(tab, "Hilda", "Ivo")
+  expect red_places(tab) == []
+  tick_children(tab, "Leofric", ["Hilda", "Ivo"])
+  expect red_places(tab) == ["Hilda"]
+  expect ask(tab) == ["You’ve put Hilda in the wrong place in the line."]
+  expect tab.texts(css(".hinted")) == ["Hilda"]
+  tab.click("Do it for me")
+  expect who_waits(tab) == ["Cecily", "Hilda"] and siblings(tab) == ["Hilda", "Ivo"]
+  tab.click("Undo")
+  tab.reload()
+  expect line_of(tab) == ["Wystan", "Joan", "Leofric", "Ivo", "Hilda", "Fulk"]
+}
+
+test "a wrong place comes after a wrong cross, and before a red remark" {
+  tab = open_tab(swanfell)
+  tick_children(tab, "Leofric", ["Ivo", "Hilda"])
+  tab.right_click(square("Fulk", "Wystan"))
+  put_behind(tab, "Cecily", "Fulk")
+  for words in [
+    "You’ve ruled out Fulk’s true parent.",
+    "You’ve put Cecily in the wrong place in the line.",
+    "Your ticks are right, but Leofric’s children are out of order.",
+  ] {
+    expect ask(tab) == [words]
+    tab.click("Do it for me")
+  }
+}
+
+test "whoever is on the wrong side of a monarch is named first, though nothing is red" {
+  tab = open_tab(ashholt)
+  on_a_blank_sheet = ask(tab)
+  put_behind(tab, "Petra", "Ulric")
+  put_behind(tab, "Tancred", "Petra")
+  expect line_of(tab) == ["Ulric", "Petra", "Tancred", "Edmund", "Jasper", "Norbert", "Alaric"]
+  expect tab.count(css(".disagrees")) == 0 and tab.count(css(".shaded")) == 15
+  expect ask(tab) == ["You’ve put Petra in the wrong place in the line."]
+  put_behind(tab, "Tancred", "Edmund")
+  expect tab.count(css(".disagrees")) == 0
+  expect ask(tab) == ["You’ve put Tancred in the wrong place in the line."]
+  tab.click("Do it for me")
+  expect ask(tab) == on_a_blank_sheet
+  expect on_a_blank_sheet[0].starts_with("You can work out Alaric’s parent")
+}
+
+test "a true place that's red is mended in the tree, and the line is left alone" {
+  tab = open_tab(ashholt)
+  tick_children(tab, "Tancred", ["Edmund", "Petra"])
+  put_behind(tab, "Petra", "Ulric")
+  line = line_of(tab)
+  expect ask(tab) == ["Your ticks are right, but Tancred’s children are out of order."]
+  expect tab.texts(css(".lineup .hinted")) == ["Petra"] and tab.count(css(".hinted")) == 1
+  tab.click("Do it for me")
+  expect siblings(tab) == ["Petra", "Edmund"] and line_of(tab) == line
+  expect tab.count(css(".disagrees")) == 0
 }
 
 test "a hint goes when another tab changes the grid" {
