@@ -65,7 +65,7 @@ html, body {
 }
 
 /* A red reign or place is a button, and this is the box that it opens. */
-.objected { display: grid; align-items: stretch; justify-content: stretch; width: 100%; height: auto; min-height: 0; padding: 0; border-radius: 6px; font: inherit; cursor: pointer }
+.objected { display: grid; align-items: stretch; justify-content: stretch; width: auto; height: auto; min-height: 0; padding: 0; border-radius: 6px; font: inherit; cursor: pointer }
 .objection { --popover-width: 21rem }
 .objection > * { padding: 0; border: 1px solid var(--bad); background: var(--vellum) }
 

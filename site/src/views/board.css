@@ -14,6 +14,6 @@
 }
 
 @media (min-width: 1100px) {
-  .board { grid-template-columns: minmax(0, 23fr) minmax(0, 35fr) minmax(0, 42fr) }
+  .board { grid-template-columns: minmax(0, 23fr) minmax(0, 35fr) minmax(0, 42fr); row-gap: 0.4rem; padding-top: 0.4rem }
   .across { grid-column: 1 / -1 }
 }

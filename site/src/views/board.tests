@@ -1,5 +1,12 @@
-import test_tabs { becomes_true, css, open_tab, wait }
-import ../court { herald_says, hold, marked, solve, square, swanfell, tick }
+import json
+import test_tabs { BrowserTab, becomes_true, css, open_tab, wait }
+import ../attempt { Attempt }
+import ../court {
+  handle_of, herald_says, hold, line_of, marked, red_places, solve, square, swanfell, tick,
+}
+import ../rules/level { Level }
+import ../rules/puzzle { Puzzle }
+import ../rules/sheet { Sheet }
 
 with test_tabs
 
@@ -99,6 +106,65 @@ test "the largest puzzle fits across a phone, a tablet and a laptop" {
     expect not tab.overflows_horizontally(css("html"))
     expect not tab.overflows_horizontally(css(".desk"))
       and not tab.overflows_horizontally(css(".timeline"))
+  }
+}
+
+fn check_fit(tab: BrowserTab) {
+  tab.resize(1366, 768)
+  expect tab.bounding_box(css("h1")).y >= 0.0
+  for target in [css(".timeline"), css(".lineup"), css(".grid"), css(".herald"), "Hint"] {
+    box = tab.bounding_box(target)
+    expect box.y >= 0.0 and box.y + box.height <= 768.0 and box.x + box.width <= 1366.0
+  }
+
+  for width in [1366, 390] {
+    tab.resize(width, 800)
+    for part in ["html", ".timeline", ".lineup", ".desk"] {
+      expect not tab.overflows_horizontally(css(part))
+    }
+  }
+}
+
+test "the longest line can be made by the keys alone, and fits a laptop and a phone" {
+  set_time_limit(120s)
+  tab = open_tab("/?level=chancellor&dynasty=2")
+  tab.resize(1366, 768)
+  for (name, steps) in [("Freya", 6), ("Aldith", 2), ("Norbert", 2), ("Viola", 2)] {
+    for _ in 0..10 {
+      if not tab.is_focused(handle_of(name)) { tab.press("tab") }
+    }
+
+    tab.press("space")
+    for _ in 0..steps { tab.press("left") }
+    tab.press("space")
+  }
+
+  expect line_of(tab).join(" ")
+    == "Conrad Maud Freya Sybil Hugh Perkin Roland Aldith Norbert Viola Isolde"
+  expect tab.count(css(".disagrees")) == 0 and tab.count(css(".shaded")) == 45
+
+  // Tab passed through the whole board, which scrolled the page.
+  tab.focus("How to play")
+  check_fit(tab)
+}
+
+test "at every level, the page still fits with red places and a refusal on it" {
+  set_time_limit(120s)
+  tab = open_tab(swanfell)
+  tab.set_reduced_motion(true)
+
+  // Chancellor 907 has some of the longest names.
+  for (level, number) in [(Level.page, 1), (:squire, 1), (:herald, 7), (:chancellor, 907)] {
+    chronicle = Puzzle(level, number).evidence.chronicle
+    (roll, monarchs) = (chronicle.roll(), chronicle.monarchs())
+    uncrowned = roll[monarchs.size..]
+    var sheet = Sheet(level.size)
+    for child in monarchs[1..].reversed() + uncrowned { expect sheet.link(child, roll[0]) }
+    sheet.set_line(monarchs[..1] + uncrowned + monarchs[1..])
+    tab.store(:local, "{level.name}-{number}", json.encode(Attempt { sheet, is_proclaimed: true }))
+    tab.visit("/?level={level.name}&dynasty={number}")
+    expect tab.count(css(".herald.refused")) == 1 and not red_places(tab).is_empty()
+    check_fit(tab)
   }
 }
 

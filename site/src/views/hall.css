@@ -12,3 +12,10 @@
 
 .hall h2 { color: var(--gold); font-size: 1.35rem; text-align: center }
 p { margin: 0; color: #b9c3dd; font-size: 0.85rem; font-style: italic; line-height: 1.1; text-align: center }
+
+/* On a laptop the herald has to stay on screen, so the tree gives way to a long message. */
+@media (min-width: 1100px) {
+  .hall { display: flex; flex-direction: column; max-height: max(31rem, 100dvh - 15.75rem); padding-block: 0.6rem 0.75rem }
+  .hall > :global(*) { flex: none }
+  .hall > :global(.tapestry) { flex: 0 1 auto; min-height: 0 }
+}

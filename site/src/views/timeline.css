@@ -42,6 +42,8 @@ small { color: var(--faded-ink); font-size: 0.78rem }
 .deaths small { display: block; font-style: italic }
 
 @media (min-width: 1100px) {
+  .panel { padding-block: 0.4rem }
+
   .timeline {
     grid-template: auto auto / auto repeat(var(--moments), minmax(min-content, 1fr));
     grid-auto-flow: row;
@@ -54,7 +56,7 @@ small { color: var(--faded-ink); font-size: 0.78rem }
   .deaths li, .monarch { flex-wrap: wrap; align-content: center; row-gap: 0 }
   small { display: block }
   .monarch { padding-block: 0.25rem; --portrait-size: 2.25rem }
-  .monarch :global(.seal) { position: absolute; top: -0.55rem; right: -0.15rem }
+  .monarch :global(.seal) { position: absolute; top: -0.55rem; right: 0 }
 }
 
 @media (1100px <= width < 1400px) {
