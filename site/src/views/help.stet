@@ -38,7 +38,14 @@ pub view Help(on.close) {
         <p>
           "Your own tick makes the child the youngest. When a hint’s “Do it for me” ticks a parent, it also puts that parent’s children so far in their true order."
         </p>
+        <h3>"The line of succession"</h3>
         <p>"Watch the uncrowned. They stood behind every monarch who reigned while they lived."</p>
+        <p>
+          "Note where they stand in the line, which is for the living and the dead alike. Drag one into it, or tap their handle and then a place, or press Space on the handle, ← or →, and Space again. To take them out, move them past “Waiting”. The line never changes your tree, and proclaiming ignores it."
+        </p>
+        <p>
+          "The grid shades a square blue if its parent stands behind its child in your line. You can still tick or cross there."
+        </p>
         <shortcuts.Sheet commands={keys.commands}/>
       </div>
       <div>
@@ -48,12 +55,21 @@ pub view Help(on.close) {
             "Elder siblings are on the left, and the numbers are the order of succession."
           </figcaption>
         </figure>
-        <h3>"The marks beside the gossip"</h3>
+        <h3>"The marks on the gossip and the reigns"</h3>
         <ul class="legend">
           for standing in Standing.all {
             <li><Seal standing={standing}/>{caption(standing)}</li>
           }
         </ul>
+        <p>
+          "A monarch’s rivals are everyone else alive when they were crowned. A reign is red if your tree puts any rival ahead of the monarch, and green if it puts the monarch ahead of them all."
+        </p>
+        <p>
+          "An uncrowned royal’s place is red if they stand ahead of a monarch whose rival they were, or if your tree has them and anyone in the line the other way round. A place with no mark may still be wrong."
+        </p>
+        <p>
+          "Red always means a mistake. Choose a red reign or place to see why, which isn’t a try or a hint."
+        </p>
       </div>
     </div>
     <footer><button class="primary" on.click={on.close()}>"To the archives"</button></footer>

@@ -39,6 +39,19 @@ test "the help says where a tick puts a child, whether it's the player's or a hi
   )
 }
 
+test "the help explains the line, the marks and the shading" {
+  tab = open_tab(swanfell)
+  tab.click("How to play")
+  for words in [
+    "To take them out, move them past “Waiting”",
+    "A reign is red if your tree puts any rival ahead of the monarch",
+    "An uncrowned royal’s place is red if",
+    "The grid shades a square blue if its parent stands behind its child",
+  ] {
+    expect tab.has_text(role(:dialog), words)
+  }
+}
+
 test "Squire 8 calls an only child a firstborn, and the help says that it may" {
   tab = open_tab("/?level=squire&dynasty=8")
   expect tab.texts(css(".gossip p")).has("Norbert was a firstborn child.")
