@@ -82,7 +82,10 @@ pub fn put_behind(tab: BrowserTab, name: Str, ahead: Str) {
   from = row.find(name) else panic("{name} isn't of this house")
   to = (row.filter(other => other != name).find(ahead) else panic("{ahead} isn't in the line")) + 1
   tab.press_in(handle_of(name), "space")
-  for _ in 0..(to - from).abs() { tab.press(if to < from { "left" } else { "right" }) }
+  for _ in 0..(to - from).abs() {
+    tab.press(if to < from { "left" } else { "right" })
+  }
+
   tab.press("space")
 }
 

@@ -32,6 +32,7 @@ pub helper game(id: PuzzleId) {
   pub live sheet = @attempt.sheet_for(id.level.size)
   pub live can_undo = @history.can_undo()
   pub live can_redo = @history.can_redo()
+
   pub live is_blank = @sheet.parents.all(parent => parent is none)
     and @sheet.ruled_out.is_empty()
     and @sheet.line.is_empty()

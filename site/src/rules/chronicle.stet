@@ -82,7 +82,8 @@ pub fn Chronicle.fits(self, family: [Seat]) -> Bool {
 // Returns the first moment at which this tree gives the crown to the wrong person.
 pub fn Chronicle.first_dispute(self, family: [Seat]) -> Dispute? {
   claim if result is some(dispute) {
-    dispute.crowned == @rulers[dispute.moment]
+    0 <= dispute.moment < @rulers.size
+      and dispute.crowned == @rulers[dispute.moment]
       and dispute.claimant != dispute.crowned
       and heir(family, @deaths[..dispute.moment]) == dispute.claimant
       and every moment in 0..dispute.moment { heir(family, @deaths[..moment]) == @rulers[moment] }

@@ -4,19 +4,23 @@
 import ./chronicle { Chronicle }
 import ./gossip { Remark }
 import ./line {
-  clash, is_misplaced, is_reversed, is_right_line, line_on, misplaced, stands_ahead,
-  take_out_of_line, without,
+  clash, is_misplaced, is_red_place, is_right_line, line_on, misplaced, red_place_means_a_mistake,
+  reversed_with, stands_ahead, take_out_of_line, without,
 }
 import ./place { Kinship }
 import ./puzzle { Puzzle }
 import ./search { Evidence, find_rival }
 import ./sheet {
-  Link, Sheet, are_the_children, descends, has_no_mistake, has_no_mistake_about, has_one_brood,
-  is_brood, is_complete, is_elder, place_on, shows, shows_it_once_complete,
+  Link, Sheet, are_the_children, descends, elder_line_is_truly_ahead, forks_at, has_no_mistake,
+  has_no_mistake_about, has_one_brood, is_brood, is_complete, is_elder, is_never_ahead_both_ways,
+  parts_at, place_on, puts_ahead, shows, shows_it_once_complete,
 }
-import ./succession { passed_over, reign_standing }
+import ./succession {
+  is_red_reign, is_rival, monarch_is_ahead, passed_over, red_reign_means_a_mistake,
+}
 import ./tree {
-  Person, Seat, Tree, founder, has_no_repeats, is_child_in, is_elder_in, is_tree, parent_of,
+  Person, Seat, Tree, founder, has_no_repeats, is_ahead_in, is_child_in, is_elder_in, is_tree,
+  parent_of,
 }
 import ./verdict { standing }
 
@@ -96,6 +100,10 @@ pub fn next_hint(puzzle: Puzzle, sheet: Sheet) -> Hint {
   // A player who's been told of a mistake is shown one.
   claim if has_red_mark(puzzle, sheet) { result is not (:deduction(_, _) | :ready) }
 
+  // Only a wrong tick or a wrong cross comes before a wrong place.
+  claim result is :wrong_tick(_) | :wrong_cross(_) | :wrong_place(_)
+    or is_right_line(line_on(sheet, puzzle.evidence.chronicle), puzzle.answer)
+
   links = true_links(puzzle)
   if links.first_where(link => (sheet.parents[link.child] else link.parent) != link.parent)
       is some(link) {
@@ -111,6 +119,7 @@ pub fn next_hint(puzzle: Puzzle, sheet: Sheet) -> Hint {
     return :wrong_place(person)
   }
 
+  proof if shows(sheet, puzzle.answer) { answer_has_no_red_mark(puzzle, sheet) }
   if sheet.unplaced().is_empty() { return check_order(puzzle.answer, sheet) }
   explain_red_mark(puzzle, sheet) else easiest_deduction(puzzle, sheet)
 }

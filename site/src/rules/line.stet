@@ -1,8 +1,11 @@
 // The player's line of succession, in which the monarchs are fixed and the uncrowned can be moved.
-import ./chronicle { Chronicle }
-import ./sheet { Link, Sheet, has_the_same_grid }
-import ./succession { is_rival, rivals }
-import ./tree { Person, Seat, founder, has_no_repeats, is_ahead_in, is_tree }
+import ./chronicle { Chronicle, Reign, are_the_reigns, has_died_by }
+import ./place
+import ./sheet { Link, Sheet, has_no_mistake, has_the_same_grid, is_truly_ahead, puts_ahead }
+import ./succession { is_rival, monarch_is_ahead, rivals }
+import ./tree { Person, Seat, founder, has_no_repeats, is_ahead_in, is_child_in, is_tree, rank_in }
+
+part proofs/line
 
 // A line starts at the founder, has the monarchs in order of reign, and has nobody twice.
 pub fn is_line(people: [Person], chronicle: Chronicle) -> Bool {
@@ -26,12 +29,19 @@ fn crowned_in(people: [Person], chronicle: Chronicle) -> List<Person> {
 // A sheet starts with no line, and one from storage may have a line that can't be this puzzle's.
 pub fn line_on(sheet: Sheet, chronicle: Chronicle) -> List<Person> {
   claim is_line(result, chronicle)
-  claim result == (if is_line(sheet.line, chronicle) { sheet.line } else { chronicle.monarchs() })
 
   if is_line(sheet.line, chronicle) { sheet.line } else { chronicle.monarchs() }
 }
 
-pub fn true_line(answer: [Seat]) -> List<Person> { answer.map(seat => seat.person) }
+pub fn true_line(answer: [Seat]) -> List<Person> {
+  claim every one: Person {
+    every other: Person {
+      stands_ahead(result, one, other) == is_ahead_in(answer, one, other)
+    }
+  }
+
+  answer.map(seat => seat.person)
+}
 
 // Lists those who aren't in the line, in an order that gives nothing away.
 pub fn waiting(line: [Person], chronicle: Chronicle) -> List<Person> {
@@ -55,7 +65,9 @@ pub fn put_in_line(edit sheet: Sheet, chronicle: Chronicle, person: Person, at: 
   claim has_the_same_grid(sheet, old sheet)
 
   var line = without(line_on(sheet, chronicle), person)
+  proof stays_a_line_without(line_on(sheet, chronicle), chronicle, person)
   line.insert(at, person)
+  proof stays_a_line_with(others, chronicle, person, at)
   sheet.set_line(line)
 }
 
@@ -66,6 +78,7 @@ pub fn take_out_of_line(edit sheet: Sheet, chronicle: Chronicle, person: Person)
 
   // With only the monarchs left, the sheet is just as it was before anyone was put in.
   line = without(line_on(sheet, chronicle), person)
+  proof stays_a_line_without(line_on(sheet, chronicle), chronicle, person)
   sheet.set_line(if line == chronicle.monarchs() { [] } else { line })
 }
 
@@ -81,22 +94,36 @@ pub fn is_shaded(line: [Person], link: Link) -> Bool { stands_ahead(line, link.c
 // people in this order and the line has them the other way round.
 pub type Clash = rival_of(monarch: Person) | against_tree(ahead: Person, behind: Person)
 
+// Whether this is one of the uncrowned, who stands ahead of a monarch whose rival they were, or
+// whom the tree and the line put different ways round with anyone.
+pub spec fn is_red_place(
+  chronicle: Chronicle,
+  sheet: Sheet,
+  line: [Person],
+  person: Person,
+) -> Bool {
+  not chronicle.rulers.has(person)
+    and ((any reign in chronicle.reigns() {
+      is_rival(chronicle, reign, person) and stands_ahead(line, person, reign.monarch)
+    }) or (any other in line { is_against_tree(sheet, line, person, other) }))
+}
+
+pub spec fn is_against_tree(sheet: Sheet, line: [Person], one: Person, other: Person) -> Bool {
+  (stands_ahead(line, one, other) and puts_ahead(sheet, other, one))
+    or (stands_ahead(line, other, one) and puts_ahead(sheet, one, other))
+}
+
 // Returns none unless this person's place is red. The chronicle is the surer witness, so it's heard
 // before the tree.
 pub fn clash(chronicle: Chronicle, sheet: Sheet, line: [Person], person: Person) -> Clash? {
-  claim (result is not none)
-    == (not chronicle.rulers.has(person)
-      and ((any reign in chronicle.reigns() {
-        is_rival(chronicle, reign, person) and stands_ahead(line, person, reign.monarch)
-      }) or (any other in line { is_reversed(sheet, line, person, other) })))
-
+  claim (result is not none) == is_red_place(chronicle, sheet, line, person)
   claim match result {
     some(:rival_of(monarch)) => stands_ahead(line, person, monarch)
       and any reign in chronicle.reigns() {
         reign.monarch == monarch and is_rival(chronicle, reign, person)
       }
     some(:against_tree(ahead, behind)) => (person == ahead or person == behind)
-      and sheet.is_ahead(ahead, behind)
+      and puts_ahead(sheet, ahead, behind)
       and stands_ahead(line, behind, ahead)
     none => true
   }
@@ -108,7 +135,7 @@ pub fn clash(chronicle: Chronicle, sheet: Sheet, line: [Person], person: Person)
     }
   }
 
-  other = try line.first_where(other => is_reversed(sheet, line, person, other))
+  other = try reversed_with(sheet, line, person).first()
   if stands_ahead(line, person, other) {
     :against_tree(other, person)
   } else {
@@ -116,21 +143,34 @@ pub fn clash(chronicle: Chronicle, sheet: Sheet, line: [Person], person: Person)
   }
 }
 
-// Whether the line has these two one way round, and the tree has them the other.
-pub fn is_reversed(sheet: Sheet, line: [Person], one: Person, other: Person) -> Bool {
-  (stands_ahead(line, one, other) and sheet.is_ahead(other, one))
-    or (stands_ahead(line, other, one) and sheet.is_ahead(one, other))
+// Lists those whom the line puts on one side of this person, and the tree on the other.
+pub fn reversed_with(sheet: Sheet, line: [Person], person: Person) -> List<Person> {
+  claim every other: Person {
+    result.has(other) == is_against_tree(sheet, line, person, other)
+  }
+
+  line.filter(other => {
+    (stands_ahead(line, person, other) and sheet.is_ahead(other, person))
+      or (stands_ahead(line, other, person) and sheet.is_ahead(person, other))
+  })
 }
 
 // Whether everyone in the line has a better claim than all who are behind them.
 pub spec fn is_right_line(line: [Person], answer: [Seat]) -> Bool {
   every one in line {
-    every other in line { not stands_ahead(line, one, other) or is_ahead_in(answer, one, other) }
+    every other in line {
+      not stands_ahead(line, one, other) or is_ahead_in(answer, one, other)
+    }
   }
 }
 
 // Whether this is one of the uncrowned, who's on the wrong side of someone in the line.
-pub spec fn is_misplaced(line: [Person], chronicle: Chronicle, answer: [Seat], person: Person) -> Bool {
+pub spec fn is_misplaced(
+  line: [Person],
+  chronicle: Chronicle,
+  answer: [Seat],
+  person: Person,
+) -> Bool {
   not chronicle.rulers.has(person) and any other in line {
     (stands_ahead(line, person, other) and is_ahead_in(answer, other, person))
       or (stands_ahead(line, other, person) and is_ahead_in(answer, person, other))
@@ -140,21 +180,59 @@ pub spec fn is_misplaced(line: [Person], chronicle: Chronicle, answer: [Seat], p
 // Returns the foremost of the uncrowned who's on the wrong side of a monarch, or failing that, of
 // anyone in the line.
 pub fn misplaced(line: [Person], chronicle: Chronicle, answer: [Seat]) -> Person? {
-  proved require is_line(line, chronicle) and is_tree(answer, chronicle.size) and chronicle.fits(answer)
+  proved require is_line(line, chronicle)
+    and is_tree(answer, chronicle.size)
+    and chronicle.fits(answer)
   claim match result {
     some(person) => is_misplaced(line, chronicle, answer, person)
     none => is_right_line(line, answer)
   }
 
   truth = true_line(answer)
-  uncrowned = line.filter(person => not chronicle.rulers.has(person))
-  for others in [chronicle.monarchs(), uncrowned] {
-    for person in uncrowned {
-      if others.any(other => stands_ahead(line, person, other) != stands_ahead(truth, person, other)) {
-        return person
-      }
-    }
-  }
+  proof monarchs_are_in_order(line, chronicle, answer)
+  first_astray(line, chronicle, truth, chronicle.monarchs())
+    else first_astray(line, chronicle, truth, line)
+}
 
-  none
+// Returns the foremost of the uncrowned who's on the wrong side of any of these others.
+fn first_astray(
+  line: [Person],
+  chronicle: Chronicle,
+  truth: [Person],
+  others: [Person],
+) -> Person? {
+  line.first_where(person => {
+    not chronicle.rulers.has(person) and others.any(other => {
+      (stands_ahead(line, person, other) and stands_ahead(truth, other, person))
+        or (stands_ahead(line, other, person) and stands_ahead(truth, person, other))
+    })
+  })
+}
+
+pub proof fn red_place_means_a_mistake(
+  chronicle: Chronicle,
+  sheet: Sheet,
+  line: [Person],
+  person: Person,
+  answer: [Seat],
+) {
+  require is_tree(answer, chronicle.size) and chronicle.fits(answer)
+  require is_red_place(chronicle, sheet, line, person)
+  claim not (has_no_mistake(sheet, answer) and is_right_line(line, answer))
+
+  if not has_no_mistake(sheet, answer) or not is_right_line(line, answer) { return }
+  is_behind_every_victor(line, chronicle, answer, person)
+  prove every other in line { not is_against_tree(sheet, line, person, other) } by {
+    if puts_ahead(sheet, person, other) { is_truly_ahead(sheet, answer, person, other) }
+    if puts_ahead(sheet, other, person) { is_truly_ahead(sheet, answer, other, person) }
+  }
+}
+
+pub proof fn no_true_parent_is_shaded(line: [Person], answer: [Seat], link: Link) {
+  require is_tree(answer, answer.size) and is_right_line(line, answer)
+  require is_child_in(answer, link.child, link.parent)
+  claim not is_shaded(line, link)
+
+  place.ancestors_come_first(tree.place_in(answer, link.parent), tree.place_in(answer, link.child))
+  tree.better_claim_is_ahead(answer, link.parent, link.child)
 }

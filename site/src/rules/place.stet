@@ -63,6 +63,26 @@ pub proof fn better_claims_chain(first: [Int], second: [Int], third: [Int]) {
   claim has_better_claim(first, third)
 }
 
+// Whether this is the head's own place, or a descendant's.
+pub spec fn is_within(place: [Int], head: [Int]) -> Bool {
+  head.size <= place.size and every at in 0..head.size { place[at] == head[at] }
+}
+
+pub proof fn ancestors_come_first(place: [Int], other: [Int]) {
+  require is_within(other, place) and place.size < other.size
+  claim has_better_claim(place, other)
+
+  prove parts_ahead_at(place.size, place, other)
+}
+
+pub proof fn elder_lines_come_first(elder: [Int], younger: [Int], place: [Int], other: [Int]) {
+  require elder.size == younger.size and parts_ahead_at(elder.size - 1, elder, younger)
+  require is_within(place, elder) and is_within(other, younger)
+  claim has_better_claim(place, other)
+
+  prove parts_ahead_at(elder.size - 1, place, other)
+}
+
 // A child is one step further than their parent from anyone outside the child's own line.
 pub proof fn is_a_step_further(parent: [Int], child: [Int], other: [Int]) {
   require is_parent(parent, child) and not other.starts_with(child)

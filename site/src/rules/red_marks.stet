@@ -15,17 +15,13 @@ spec fn has_red_remark(puzzle: Puzzle, sheet: Sheet) -> Bool {
 
 // Whether any of the first so many reigns is red.
 spec fn has_red_reign(chronicle: Chronicle, sheet: Sheet, count: Int) -> Bool {
-  any at, reign in chronicle.reigns() {
-    at < count and reign_standing(chronicle, reign, sheet) is some(:disagrees)
-  }
+  any at, reign in chronicle.reigns() { at < count and is_red_reign(chronicle, reign, sheet) }
 }
 
 // Whether any of the first so many places in the line is red.
 spec fn has_red_place(chronicle: Chronicle, sheet: Sheet, count: Int) -> Bool {
   line = line_on(sheet, chronicle)
-  any at, person in line {
-    at < count and clash(chronicle, sheet, line, person) is not none
-  }
+  any at, person in line { at < count and is_red_place(chronicle, sheet, line, person) }
 }
 
 spec fn has_red_mark(puzzle: Puzzle, sheet: Sheet) -> Bool {
@@ -38,30 +34,42 @@ spec fn has_red_mark(puzzle: Puzzle, sheet: Sheet) -> Bool {
 // Whether this is the first red mark in the hints' order, and this parent's family makes it red.
 spec fn is_first_red(mark: Mark, parent: Person, puzzle: Puzzle, sheet: Sheet) -> Bool {
   chronicle = puzzle.evidence.chronicle
-  (reigns, line) = (chronicle.reigns(), line_on(sheet, chronicle))
   match mark {
     :remark(at) => is_topmost_red(puzzle.evidence.gossip, sheet, at)
       and is_child_in(puzzle.answer, puzzle.evidence.gossip[at].subject, parent)
-    :reign(at) => not has_red_remark(puzzle, sheet)
-      and not has_red_reign(chronicle, sheet, at)
-      and 0 <= at < reigns.size
-      and any rival in passed_over(chronicle, reigns[at], sheet) {
-        is_fork(sheet, parent, reigns[at].monarch, rival)
-      }
+    :reign(at) =>
+      not has_red_remark(puzzle, sheet) and is_earliest_red(chronicle, sheet, at, parent)
     :place(person) => not has_red_remark(puzzle, sheet)
-      and not has_red_reign(chronicle, sheet, reigns.size)
-      and line.find(person) is some(at)
-      and not has_red_place(chronicle, sheet, at)
-      and clash(chronicle, sheet, line, person) is not none
-      and any other in line {
-        is_reversed(sheet, line, person, other) and is_fork(sheet, parent, person, other)
-      }
+      and not has_red_reign(chronicle, sheet, chronicle.reigns().size)
+      and is_foremost_red(chronicle, sheet, person, parent)
   }
 }
 
-// Whether these two branch apart at this parent's children.
-spec fn is_fork(sheet: Sheet, parent: Person, one: Person, other: Person) -> Bool {
-  sheet.fork(one, other) == parent or sheet.fork(other, one) == parent
+spec fn is_earliest_red(chronicle: Chronicle, sheet: Sheet, at: Int, parent: Person) -> Bool {
+  reigns = chronicle.reigns()
+  0 <= at < reigns.size
+    and not has_red_reign(chronicle, sheet, at)
+    and is_red_reign(chronicle, reigns[at], sheet)
+    and any rival in 0..chronicle.size {
+      is_rival(chronicle, reigns[at], rival) and forks_at(sheet, parent, rival, reigns[at].monarch)
+    }
+}
+
+spec fn is_foremost_red(
+  chronicle: Chronicle,
+  sheet: Sheet,
+  person: Person,
+  parent: Person,
+) -> Bool {
+  line = line_on(sheet, chronicle)
+  (any at in 0..line.size {
+    line[at] == person and not has_red_place(chronicle, sheet, at)
+  })
+    and is_red_place(chronicle, sheet, line, person)
+    and any other in line {
+      (stands_ahead(line, person, other) and forks_at(sheet, parent, other, person))
+        or (stands_ahead(line, other, person) and forks_at(sheet, parent, person, other))
+    }
 }
 
 fn explain_red_mark(puzzle: Puzzle, sheet: Sheet) -> Hint? {
@@ -82,23 +90,81 @@ fn explain_red_mark(puzzle: Puzzle, sheet: Sheet) -> Hint? {
     return :red_mark(parent, :remark(at))
   }
 
+  if earliest_red_reign(chronicle, sheet, puzzle.answer) is some((at, parent)) {
+    return :red_mark(parent, :reign(at))
+  }
+
+  (person, parent) = try foremost_red_place(chronicle, sheet, puzzle.answer)
+  :red_mark(parent, :place(person))
+}
+
+// Whether this answer is the chronicle's, and each tick is true of it.
+spec fn is_well_ticked(chronicle: Chronicle, sheet: Sheet, answer: [Seat]) -> Bool {
+  sheet.parents.size == chronicle.size
+    and is_tree(answer, chronicle.size)
+    and chronicle.fits(answer)
+    and has_right_ticks(sheet, answer)
+}
+
+// Returns the reign's position, and the parent whose children make it red.
+fn earliest_red_reign(chronicle: Chronicle, sheet: Sheet, answer: [Seat]) -> (Int, Person)? {
+  proved require is_well_ticked(chronicle, sheet, answer)
+  claim match result {
+    some((at, parent)) =>
+      is_earliest_red(chronicle, sheet, at, parent) and is_misranked(sheet, answer, parent)
+    none => not has_red_reign(chronicle, sheet, chronicle.reigns().size)
+  }
+
   for at, reign in chronicle.reigns() {
-    rivals = passed_over(chronicle, reign, sheet)
-    if rivals.is_empty() { continue }
-    return :red_mark(family_at_fault(sheet, reign.monarch, rivals), :reign(at))
+    invariant not has_red_reign(chronicle, sheet, at)
+
+    ahead = passed_over(chronicle, reign, sheet)
+    if ahead.is_empty() { continue }
+    (rival, parent) = highest_fork(sheet, reign.monarch, ahead)
+    proof monarch_is_ahead(chronicle, reign, answer, rival)
+    proof fork_is_misranked(sheet, answer, parent, rival, reign.monarch)
+    return (at, parent)
+  }
+
+  none
+}
+
+// Returns whose place it is, and the parent whose children make it red.
+fn foremost_red_place(chronicle: Chronicle, sheet: Sheet, answer: [Seat]) -> (Person, Person)? {
+  proved require is_well_ticked(chronicle, sheet, answer)
+    and is_right_line(line_on(sheet, chronicle), answer)
+  claim match result {
+    some((person, parent)) =>
+      is_foremost_red(chronicle, sheet, person, parent) and is_misranked(sheet, answer, parent)
+    none => not has_red_place(chronicle, sheet, line_on(sheet, chronicle).size)
   }
 
   line = line_on(sheet, chronicle)
-  person = try line.first_where(it => clash(chronicle, sheet, line, it) is not none)
-  others = line.filter(other => is_reversed(sheet, line, person, other))
-  :red_mark(family_at_fault(sheet, person, others), :place(person))
+  for at, person in line {
+    invariant not has_red_place(chronicle, sheet, at)
+
+    if clash(chronicle, sheet, line, person) is none { continue }
+    (other, parent) = highest_fork(sheet, person, reversed_with(sheet, line, person))
+    proof if stands_ahead(line, person, other) {
+      fork_is_misranked(sheet, answer, parent, other, person)
+    } else {
+      fork_is_misranked(sheet, answer, parent, person, other)
+    }
+
+    return (person, parent)
+  }
+
+  none
 }
 
-// The sheet has this person and each of the others the wrong way round. Their branches part at
-// the children of one of the person's ancestors, and this returns whichever is nearest the founder.
-fn family_at_fault(sheet: Sheet, person: Person, others: [Person]) -> Person {
+// The sheet has this person the wrong way round with each of the others. This returns the one who
+// branches off nearest the founder, and the parent at whose children that happens.
+fn highest_fork(sheet: Sheet, person: Person, others: [Person]) -> (Person, Person) {
+  claim others.has(result.0)
+  claim forks_at(sheet, result.1, result.0, person) or forks_at(sheet, result.1, person, result.0)
+
   others
-      .filter_map(other => sheet.fork(other, person) else sheet.fork(person, other))
-      .min_by(parent => sheet.generation(parent))
-    else panic("a true ancestor is truly ahead")
+      .filter_map(other => (other, sheet.fork(other, person) else try sheet.fork(person, other)))
+      .min_by(((_, parent)) => sheet.generation(parent))
+    else panic("with right ticks, only siblings can be the wrong way round")
 }

@@ -1,9 +1,11 @@
 // The player's working sheet: who was whose parent, and the order of siblings.
 import json { Json }
-import ./place { is_elder_sibling, is_parent }
-import ./tree { Person, Seat, Tree, founder, has_no_gaps, has_no_repeats, is_tree }
+import ./place { has_better_claim, is_elder_sibling, is_parent }
+import ./tree {
+  Person, Seat, Tree, founder, has_no_gaps, has_no_repeats, is_ahead_in, is_tree, rank_in,
+}
 
-part ahead, proofs/branch, proofs/one_tree
+part ahead, proofs/ahead, proofs/branch, proofs/one_tree
 
 pub data Link { child: Person, parent: Person }
 pub Link is Json

@@ -70,12 +70,18 @@ pub spec fn is_elder_in(tree: [Seat], elder: Person, younger: Person) -> Bool {
   }
 }
 
+// Counts those who are ahead of this person in a tree's line of succession.
+pub spec fn rank_in(tree: [Seat], person: Person) -> Int {
+  opaque
+
+  claim 0 <= result <= tree.size and (result == tree.size or tree[result].person == person)
+  claim every at in 0..result { tree[at].person != person }
+
+  tree.find_where(seat => seat.person == person) else tree.size
+}
+
 pub spec fn is_ahead_in(tree: [Seat], ahead: Person, behind: Person) -> Bool {
-  any one in tree {
-    any other in tree {
-      one.person == ahead and other.person == behind and has_better_claim(one.place, other.place)
-    }
-  }
+  rank_in(tree, ahead) < rank_in(tree, behind) < tree.size
 }
 
 pub fn parent_of(tree: [Seat], person: Person) -> Person? {
@@ -106,6 +112,21 @@ pub proof fn is_in_order_of_claim(tree: [Seat], earlier: Int, later: Int) {
 
     // Each is ahead of the next, and being ahead carries along the line.
     place.better_claims_chain(tree[earlier].place, previous, last)
+  }
+}
+
+pub spec fn place_in(tree: [Seat], person: Person) -> [Int] {
+  seat = tree.get(rank_in(tree, person)) else return []
+  seat.place
+}
+
+pub proof fn better_claim_is_ahead(tree: [Seat], one: Person, other: Person) {
+  require has_no_gaps(tree) and rank_in(tree, one) < tree.size and rank_in(tree, other) < tree.size
+  require has_better_claim(place_in(tree, one), place_in(tree, other))
+  claim is_ahead_in(tree, one, other)
+
+  if rank_in(tree, other) < rank_in(tree, one) {
+    is_in_order_of_claim(tree, rank_in(tree, other), rank_in(tree, one))
   }
 }
 

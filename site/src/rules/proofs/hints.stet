@@ -128,6 +128,60 @@ proof fn agrees_on_elders(sheet: Sheet, answer: [Seat], parent: Person) {
   }
 }
 
+// The sheet puts `one` ahead, and their branches part at this parent's children. The answer
+// doesn't.
+proof fn fork_is_misranked(
+  sheet: Sheet,
+  answer: [Seat],
+  parent: Person,
+  one: Person,
+  other: Person,
+) {
+  require is_tree(answer, sheet.parents.size) and has_right_ticks(sheet, answer)
+  require puts_ahead(sheet, one, other) and not is_ahead_in(answer, one, other)
+  require forks_at(sheet, parent, one, other) or forks_at(sheet, parent, other, one)
+  claim forks_at(sheet, parent, one, other) and is_misranked(sheet, answer, parent)
+
+  is_never_ahead_both_ways(sheet, one, other)
+  prove forks_at(sheet, parent, one, other)
+  if is_misranked(sheet, answer, parent) { return }
+  agrees_on_elders(sheet, answer, parent)
+  prove every elder in 0..sheet.parents.size {
+    every younger in 0..sheet.parents.size {
+      if sheet.parents[elder] == parent and parts_at(sheet, elder, younger, one, other) {
+        is_ahead_in(answer, one, other)
+      }
+    }
+  } by {
+    prove has_no_mistake_about(sheet, answer, elder)
+    elder_line_is_truly_ahead(sheet, answer, elder, younger, one, other)
+  }
+}
+
+proof fn answer_has_no_red_mark(puzzle: Puzzle, sheet: Sheet) {
+  spec chronicle = puzzle.evidence.chronicle
+  spec line = line_on(sheet, chronicle)
+
+  require sheet.parents.size == puzzle.answer.size and shows(sheet, puzzle.answer)
+  require is_right_line(line, puzzle.answer)
+
+  claim not has_red_reign(chronicle, sheet, chronicle.reigns().size)
+  claim not has_red_place(chronicle, sheet, line.size)
+
+  prove has_no_mistake(sheet, puzzle.answer)
+  prove every reign in chronicle.reigns() { not is_red_reign(chronicle, reign, sheet) } by {
+    if is_red_reign(chronicle, reign, sheet) {
+      red_reign_means_a_mistake(chronicle, reign, sheet, puzzle.answer)
+    }
+  }
+
+  prove every person in line { not is_red_place(chronicle, sheet, line, person) } by {
+    if is_red_place(chronicle, sheet, line, person) {
+      red_place_means_a_mistake(chronicle, sheet, line, person, puzzle.answer)
+    }
+  }
+}
+
 spec fn states_a_tick(remark: Remark, sheet: Sheet) -> Bool {
   0 <= remark.subject < sheet.parents.size
     and sheet.parents[remark.subject] is some(parent)

@@ -41,7 +41,7 @@ proof fn is_in_a_reign(reigns: [Reign], rulers: [Person], moment: Int, latest: I
 }
 
 // A reign ends with its monarch's death, and so they can't have a later one.
-proof fn has_died_by(chronicle: Chronicle, reigns: [Reign], earlier: Int, later: Int) {
+pub proof fn has_died_by(chronicle: Chronicle, reigns: [Reign], earlier: Int, later: Int) {
   require are_the_reigns(reigns, chronicle.rulers) and 0 <= earlier < later < reigns.size
   claim reigns[earlier].last < reigns[later].first
   claim chronicle.deaths[reigns[earlier].last] == reigns[earlier].monarch

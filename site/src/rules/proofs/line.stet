@@ -1,0 +1,95 @@
+// Why moving the uncrowned leaves a line, and why the monarchs in one are always in their true
+// order.
+part of line
+
+proof fn stays_a_line_without(line: [Person], chronicle: Chronicle, person: Person) {
+  require is_line(line, chronicle) and not chronicle.rulers.has(person)
+  claim is_line(without(line, person), chronicle)
+
+  keeps_the_crowned(line, chronicle.rulers, person)
+}
+
+proof fn keeps_the_crowned(line: [Person], rulers: [Person], person: Person) {
+  require not rulers.has(person)
+  claim line.filter(other => other != person).filter(other => rulers.has(other))
+    == line.filter(other => rulers.has(other))
+
+  if line.size > 0 { keeps_the_crowned(line[..line.size - 1], rulers, person) }
+}
+
+proof fn stays_a_line_with(line: [Person], chronicle: Chronicle, person: Person, at: Int) {
+  require is_line(line, chronicle) and not chronicle.rulers.has(person) and not line.has(person)
+  require 0 <= person < chronicle.size and 1 <= at <= line.size < Size.max_items()
+  claim is_line(line[..at] + [person] + line[at..], chronicle)
+
+  prove line[..at] + line[at..] == line
+
+  filter_join(line[..at], line[at..], other => chronicle.rulers.has(other))
+  filter_join(line[..at] + [person], line[at..], other => chronicle.rulers.has(other))
+  filter_join(line[..at], [person], other => chronicle.rulers.has(other))
+}
+
+// Each monarch was a rival of all who reigned before them.
+proof fn monarchs_are_in_order(line: [Person], chronicle: Chronicle, answer: [Seat]) {
+  require is_line(line, chronicle) and is_tree(answer, chronicle.size) and chronicle.fits(answer)
+  claim every one in line {
+    every other in line {
+      if chronicle.rulers.has(one)
+          and chronicle.rulers.has(other)
+          and stands_ahead(line, one, other) {
+        is_ahead_in(answer, one, other)
+      }
+    }
+  }
+
+  reigns = chronicle.reigns()
+  prove every later in 0..reigns.size {
+    every earlier in 0..later {
+      is_ahead_in(answer, reigns[earlier].monarch, reigns[later].monarch)
+    }
+  } by {
+    has_died_by(chronicle, reigns, earlier, later)
+    monarch_is_ahead(chronicle, reigns[earlier], answer, reigns[later].monarch)
+  }
+
+  prove every later in 0..line.size {
+    every earlier in 0..later {
+      if chronicle.rulers.has(line[earlier]) and chronicle.rulers.has(line[later]) {
+        is_ahead_in(answer, line[earlier], line[later])
+      }
+    }
+  } by {
+    keeps_its_order(line, chronicle.rulers, earlier, later)
+  }
+}
+
+proof fn keeps_its_order(line: [Person], rulers: [Person], earlier: Int, later: Int) {
+  spec crowned = line.filter(person => rulers.has(person))
+
+  require 0 <= earlier < later < line.size and rulers.has(line[earlier]) and rulers.has(line[later])
+
+  claim any second in 0..crowned.size {
+    any first in 0..second {
+      crowned[first] == line[earlier] and crowned[second] == line[later]
+    }
+  }
+}
+
+// In a right line, nobody is ahead of a monarch whose rival they were.
+pub proof fn is_behind_every_victor(
+  line: [Person],
+  chronicle: Chronicle,
+  answer: [Seat],
+  person: Person,
+) {
+  require is_tree(answer, chronicle.size) and chronicle.fits(answer) and is_right_line(line, answer)
+  claim every reign in chronicle.reigns() {
+    if is_rival(chronicle, reign, person) { not stands_ahead(line, person, reign.monarch) }
+  }
+
+  prove every reign in chronicle.reigns() {
+    if is_rival(chronicle, reign, person) { not stands_ahead(line, person, reign.monarch) }
+  } by {
+    monarch_is_ahead(chronicle, reign, answer, person)
+  }
+}
