@@ -67,7 +67,6 @@ pub fn put_in_line(edit sheet: Sheet, chronicle: Chronicle, person: Person, at: 
   var line = without(line_on(sheet, chronicle), person)
   proof stays_a_line_without(line_on(sheet, chronicle), chronicle, person)
   line.insert(at, person)
-  proof stays_a_line_with(others, chronicle, person, at)
   sheet.set_line(line)
 }
 

@@ -71,16 +71,12 @@ pub spec fn is_within(place: [Int], head: [Int]) -> Bool {
 pub proof fn ancestors_come_first(place: [Int], other: [Int]) {
   require is_within(other, place) and place.size < other.size
   claim has_better_claim(place, other)
-
-  prove parts_ahead_at(place.size, place, other)
 }
 
 pub proof fn elder_lines_come_first(elder: [Int], younger: [Int], place: [Int], other: [Int]) {
   require elder.size == younger.size and parts_ahead_at(elder.size - 1, elder, younger)
   require is_within(place, elder) and is_within(other, younger)
   claim has_better_claim(place, other)
-
-  prove parts_ahead_at(elder.size - 1, place, other)
 }
 
 // A child is one step further than their parent from anyone outside the child's own line.

@@ -116,8 +116,6 @@ fn earliest_red_reign(chronicle: Chronicle, sheet: Sheet, answer: [Seat]) -> (In
   }
 
   for at, reign in chronicle.reigns() {
-    invariant not has_red_reign(chronicle, sheet, at)
-
     ahead = passed_over(chronicle, reign, sheet)
     if ahead.is_empty() { continue }
     (rival, parent) = highest_fork(sheet, reign.monarch, ahead)

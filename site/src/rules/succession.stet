@@ -137,8 +137,6 @@ pub proof fn herald_refuses_if_any_is_red(
   claim chronicle.fits(family)
     == (every reign in reigns { not is_red_reign(chronicle, reign, sheet) })
 
-  prove has_no_mistake(sheet, family)
-
   if chronicle.fits(family) {
     prove every reign in reigns { not is_red_reign(chronicle, reign, sheet) } by {
       if is_red_reign(chronicle, reign, sheet) {
@@ -165,14 +163,6 @@ pub proof fn herald_names_the_earliest(
   require every before in 0..at { not is_red_reign(chronicle, reigns[before], sheet) }
   claim if chronicle.first_dispute(family) returns found { found == dispute }
 
-  prove has_no_mistake(sheet, family)
-
   if at > 0 { fits_so_far(chronicle, reigns, sheet, family, at - 1) }
   claimant_is_the_heir(chronicle, reigns[at], sheet, family, dispute)
-  prove every moment in 0..dispute.moment {
-    heir(family, chronicle.deaths[..moment]) == chronicle.rulers[moment]
-  }
-
-  prove heir(family, chronicle.deaths[..dispute.moment]) != chronicle.rulers[dispute.moment]
-  prove not chronicle.fits(family)
 }

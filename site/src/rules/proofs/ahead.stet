@@ -15,6 +15,7 @@ proof fn has_the_better_place(sheet: Sheet, one: Person, other: Person) {
   claim has_better_claim(place_on(sheet, one), place_on(sheet, other))
 
   if descends(sheet, other, one) {
+    // An ancestor's place is the start of their descendant's.
     starts_at_the_head(sheet, other, one)
     place.ancestors_come_first(place_on(sheet, one), place_on(sheet, other))
     return
@@ -27,6 +28,7 @@ proof fn has_the_better_place(sheet: Sheet, one: Person, other: Person) {
       }
     }
   } by {
+    // Each place starts with a sibling's, and those two differ only in their last rank.
     starts_at_the_head(sheet, one, elder)
     starts_at_the_head(sheet, other, younger)
     elders_rank_first(sheet, elder, younger)
@@ -65,13 +67,11 @@ pub proof fn one_is_ahead(sheet: Sheet, one: Person, other: Person) {
   parent = sheet.parents[one] else return
   if parent == other { return }
   if sheet.parents[other] == parent {
-    prove parts_at(sheet, one, other, one, other) or parts_at(sheet, other, one, other, one)
     prove forks_at(sheet, parent, one, other) or forks_at(sheet, parent, other, one)
     return
   }
 
   one_is_ahead(sheet, parent, other)
-  prove not descends(sheet, other, parent)
   prove every fork in 0..sheet.parents.size {
     if forks_at(sheet, fork, parent, other) { forks_at(sheet, fork, one, other) }
   }
@@ -122,19 +122,11 @@ pub proof fn elder_line_is_truly_ahead(
   require parts_at(sheet, elder, younger, one, other) and has_no_mistake_about(sheet, answer, elder)
   claim is_ahead_in(answer, one, other)
 
-  prove has_no_mistake_about(sheet, answer, founder)
-
   is_truly_in_line(sheet, answer, one, elder)
   is_truly_in_line(sheet, answer, other, younger)
   prove is_elder_sibling(
     answer[rank_in(answer, elder)].place,
     answer[rank_in(answer, younger)].place,
-  )
-  place.elder_lines_come_first(
-    tree.place_in(answer, elder),
-    tree.place_in(answer, younger),
-    tree.place_in(answer, one),
-    tree.place_in(answer, other),
   )
   tree.better_claim_is_ahead(answer, one, other)
 }
@@ -151,5 +143,4 @@ proof fn is_truly_in_line(sheet: Sheet, answer: [Seat], person: Person, head: Pe
   if person == head { return }
   parent = sheet.parents[person] else return
   is_truly_in_line(sheet, answer, parent, head)
-  prove is_parent(answer[rank_in(answer, parent)].place, answer[rank_in(answer, person)].place)
 }

@@ -143,7 +143,6 @@ proof fn fork_is_misranked(
   claim forks_at(sheet, parent, one, other) and is_misranked(sheet, answer, parent)
 
   is_never_ahead_both_ways(sheet, one, other)
-  prove forks_at(sheet, parent, one, other)
   if is_misranked(sheet, answer, parent) { return }
   agrees_on_elders(sheet, answer, parent)
   prove every elder in 0..sheet.parents.size {
@@ -153,7 +152,6 @@ proof fn fork_is_misranked(
       }
     }
   } by {
-    prove has_no_mistake_about(sheet, answer, elder)
     elder_line_is_truly_ahead(sheet, answer, elder, younger, one, other)
   }
 }
@@ -168,7 +166,6 @@ proof fn answer_has_no_red_mark(puzzle: Puzzle, sheet: Sheet) {
   claim not has_red_reign(chronicle, sheet, chronicle.reigns().size)
   claim not has_red_place(chronicle, sheet, line.size)
 
-  prove has_no_mistake(sheet, puzzle.answer)
   prove every reign in chronicle.reigns() { not is_red_reign(chronicle, reign, sheet) } by {
     if is_red_reign(chronicle, reign, sheet) {
       red_reign_means_a_mistake(chronicle, reign, sheet, puzzle.answer)

@@ -17,18 +17,6 @@ proof fn keeps_the_crowned(line: [Person], rulers: [Person], person: Person) {
   if line.size > 0 { keeps_the_crowned(line[..line.size - 1], rulers, person) }
 }
 
-proof fn stays_a_line_with(line: [Person], chronicle: Chronicle, person: Person, at: Int) {
-  require is_line(line, chronicle) and not chronicle.rulers.has(person) and not line.has(person)
-  require 0 <= person < chronicle.size and 1 <= at <= line.size < Size.max_items()
-  claim is_line(line[..at] + [person] + line[at..], chronicle)
-
-  prove line[..at] + line[at..] == line
-
-  filter_join(line[..at], line[at..], other => chronicle.rulers.has(other))
-  filter_join(line[..at] + [person], line[at..], other => chronicle.rulers.has(other))
-  filter_join(line[..at], [person], other => chronicle.rulers.has(other))
-}
-
 // Each monarch was a rival of all who reigned before them.
 proof fn monarchs_are_in_order(line: [Person], chronicle: Chronicle, answer: [Seat]) {
   require is_line(line, chronicle) and is_tree(answer, chronicle.size) and chronicle.fits(answer)
@@ -57,20 +45,6 @@ proof fn monarchs_are_in_order(line: [Person], chronicle: Chronicle, answer: [Se
       if chronicle.rulers.has(line[earlier]) and chronicle.rulers.has(line[later]) {
         is_ahead_in(answer, line[earlier], line[later])
       }
-    }
-  } by {
-    keeps_its_order(line, chronicle.rulers, earlier, later)
-  }
-}
-
-proof fn keeps_its_order(line: [Person], rulers: [Person], earlier: Int, later: Int) {
-  spec crowned = line.filter(person => rulers.has(person))
-
-  require 0 <= earlier < later < line.size and rulers.has(line[earlier]) and rulers.has(line[later])
-
-  claim any second in 0..crowned.size {
-    any first in 0..second {
-      crowned[first] == line[earlier] and crowned[second] == line[later]
     }
   }
 }

@@ -8,9 +8,6 @@ pub proof fn monarch_is_ahead(chronicle: Chronicle, reign: Reign, family: [Seat]
   require is_rival(chronicle, reign, rival)
   claim is_ahead_in(family, reign.monarch, rival)
 
-  prove heir(family, chronicle.deaths[..reign.first]) == reign.monarch
-  prove not chronicle.deaths[..reign.first].has(rival)
-
   heir_is_ahead(family, chronicle.deaths[..reign.first], reign.monarch, rival)
 }
 
@@ -58,13 +55,11 @@ proof fn claimant_is_the_heir(
   claim heir(family, chronicle.deaths[..reign.first]) == dispute.claimant
 
   dead = chronicle.deaths[..reign.first]
-  prove not dead.has(reign.monarch) and not dead.has(dispute.claimant)
   prove rank_in(family, reign.monarch) < family.size
   crowned = heir(family, dead) else return
   if crowned == dispute.claimant { return }
   puts_the_heir_ahead(sheet, family, dead, crowned, dispute.claimant)
   puts_the_heir_ahead(sheet, family, dead, crowned, reign.monarch)
-  prove is_rival(chronicle, reign, crowned)
 }
 
 // A monarch with no rival ahead of them is the heir all through their reign.
@@ -82,12 +77,10 @@ proof fn keeps_the_crown(
   claim heir(family, chronicle.deaths[..moment]) == reign.monarch
 
   dead = chronicle.deaths[..moment]
-  prove not dead.has(reign.monarch)
   prove rank_in(family, reign.monarch) < family.size
   crowned = heir(family, dead) else return
   if crowned == reign.monarch { return }
   puts_the_heir_ahead(sheet, family, dead, crowned, reign.monarch)
-  prove is_rival(chronicle, reign, crowned)
 }
 
 proof fn fits_so_far(
