@@ -11,6 +11,16 @@ li { margin: 0.15rem 0 }
 .legend { padding: 0; list-style: none }
 .legend li { display: flex; align-items: center; gap: 0.4rem }
 
+/* The help is taller than a laptop's screen, so its button stays put while the rest scrolls. */
+.help footer {
+  position: sticky;
+  bottom: 0;
+  padding-top: 0.6rem;
+  border-top: 1px solid var(--rule);
+  background: var(--vellum);
+  box-shadow: 0 2rem 0 var(--vellum);
+}
+
 figure { margin: 0 }
 svg { display: block; width: 100%; border-radius: 10px; background: var(--night) }
 figcaption { margin-top: 0.3rem; color: var(--faded-ink); font-style: italic; text-align: center }

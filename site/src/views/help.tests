@@ -18,6 +18,14 @@ test "the help opens and closes" {
   expect not tab.is_visible(role(:dialog))
 }
 
+test "the help's button is in view on a laptop without scrolling" {
+  tab = open_tab(swanfell)
+  tab.resize(1366, 768)
+  tab.click("How to play")
+  (dialog, button) = (tab.bounding_box(role(:dialog)), tab.bounding_box("To the archives"))
+  expect button.y + button.height <= dialog.y + dialog.height
+}
+
 test "the sample family's numbers are its order of succession" {
   sheet = sample_sheet()
   expect sheet.branch(0).map(seat => seat.person) == sheet.people()
