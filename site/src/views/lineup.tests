@@ -68,6 +68,22 @@ test "on a phone, a tap on a handle and a tap on a place do the same" {
   }
 }
 
+test "a finger can drag someone into the line" {
+  tab = open_blank_tab()
+  tab.add_touch_screen()
+  tab.resize(390, 800)
+  tab.visit(swanfell)
+  tab.finger_down(tag("Hilda"), 30.0, 16.0)
+  wait(1s)
+  for x in [20.0, 10.0] {
+    tab.finger_move(tag("Joan"), x, 16.0)
+    wait(100ms)
+  }
+
+  tab.finger_up()
+  expect line_of(tab).has("Hilda") and who_waits(tab) == ["Cecily"]
+}
+
 test "each change is one step for Undo, and shuffling those who wait is none" {
   tab = open_tab(swanfell)
   put_behind(tab, "Cecily", "Hilda")

@@ -1,6 +1,6 @@
 import test_tabs { becomes_true, css, open_tab }
 import ../court {
-  herald_says, make_older, objection_to, reigns_marked, swanfell, tick, tick_children,
+  herald_says, hold, make_older, objection_to, reigns_marked, swanfell, tick, tick_children,
 }
 
 with test_tabs
@@ -55,4 +55,14 @@ test "the keys still work while a reign is being explained, and the words go wit
   expect becomes_true(30s, () => herald_says(tab) == ["You’ve given Ivo the wrong parent."])
   tab.press("ctrl+z")
   expect not tab.is_visible("Fulk had the better claim")
+}
+
+test "holding a key on a red reign opens its words once, and Escape goes back to it" {
+  tab = open_tab(swanfell)
+  tick(tab, [("Ivo", "Fulk")])
+  tab.focus(css(".objected"))
+  hold(tab, each("enter", "space"), each(1..=2))
+  expect tab.is_visible("Fulk had the better claim")
+  tab.press("escape")
+  expect tab.count(css(".objection")) == 0 and tab.is_focused(css(".objected"))
 }
