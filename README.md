@@ -2,7 +2,7 @@
 
 A deduction puzzle in a web page. A royal family tree has been lost, and you rebuild it from who reigned, who died and a few scraps of court gossip.
 
-Tick each royal's parent in the grid, drag siblings into order of birth, and proclaim your tree. If it's right, the crown hops through it. If it isn't, the herald names the living person who had the better claim, or else the remark that it contradicts. A hint points to a mistake, or to a row that you can work out and the gossip that settles it. Choose a face in the tree to see what everyone is to them.
+Tick each royal's parent in the grid, drag siblings into order of birth, and proclaim your tree. If it's right, the crown hops through it. If it isn't, the herald names the living person who had the better claim, or else the remark that it contradicts. A hint points to a mistake, or to a row that you can work out and the gossip that settles it. Choose a face in the tree to see what everyone is to them. Each reign and each remark is marked as your tree grows, and you can note where the uncrowned stand in a line of succession.
 
 There are four levels, of 5, 7, 9 and 11 royals. Each puzzle has its own address, such as `?level=herald&dynasty=3`, and your work on it is saved in the browser.
 
@@ -56,7 +56,7 @@ The founder, and a monarch with no rivals, get no mark. Choosing a red reign exp
 
 ## The line of succession
 
-The line is for the living and the dead alike. It starts with the monarchs, fixed in order of reign, and the uncrowned wait beside it. You can put one anywhere after the founder, move them, or take them out. The line and your tree never change each other, and proclaiming ignores the line.
+The line is for the living and the dead alike. It starts with the monarchs, fixed in order of reign, and the uncrowned wait beside it. You can put one anywhere after the founder, move them, or take them out by moving them past "Waiting". Drag them, or tap their handle and then a place, or use Space and the left and right arrows. The line and your tree never change each other, and proclaiming ignores the line.
 
 An uncrowned royal's place is red if they stand ahead of a monarch whose rival they were, or if your tree puts them and anyone in the line the other way round. Otherwise it has no mark, whether it's right or wrong. Choosing a red place says whom they clash with, and why.
 
@@ -88,7 +88,7 @@ No line crosses a name or a label. A label is as large as the names where there'
 
 ## The screen
 
-At 1366 by 768, the chronicle, the line, the whole grid and "Hint" are on screen together at every level. At 390 wide, nothing scrolls sideways.
+At 1366 by 768, the chronicle, the line, the whole grid and "Hint" are on screen together at every level. The tree shrinks a little while the herald has a long message. At 390 wide, nothing scrolls sideways.
 
 ## The keys
 
@@ -136,27 +136,45 @@ These hold for every puzzle that the page makes, and for every sheet, even one t
 - **Once everyone has a parent, a remark is green if it's true of your tree, and red if it isn't.** That leaves out a birth rank for the founder, which is true of no tree and so is never gossip.
 - "Was a firstborn, second, third or fourth child" is marked as the table above says.
 
+**The reigns**
+
+- **Each reign is marked as its table says,** with rivals and "ahead" as they're defined there, and a red one names the foremost rival (`Sheet.is_ahead`, `reign_standing`, `reign_dispute`).
+- **A red reign means a wrong tick, or siblings in the wrong order** (`red_reign_means_a_mistake`).
+- **Once everyone has a parent, some reign is red just when the herald would refuse your succession,** and the earliest has the same monarch and claimant as he does (`herald_refuses_if_any_is_red`, `herald_names_the_earliest`).
+
+**The line**
+
+- **Your line starts at the founder, has the monarchs in order of reign, and has nobody twice.** Everyone else waits (`line_on`, `waiting`).
+- **A move puts that person just where it's asked to, or takes them out,** and changes no other place, and no tick, cross or order of siblings (`put_in_line`, `take_out_of_line`). Ticking, crossing and ranking leave the line alone.
+- **A place is red just when the rule above says,** and the reason that's found for it is true (`clash`).
+- **A red place means a mistake** in your line, your ticks or your order of siblings (`red_place_means_a_mistake`).
+- **While your line is right, no true parent is shaded** (`no_true_parent_is_shaded`).
+
 **The hints**
 
-- **What a hint says is true** (`next_hint`). A tick, a cross or an order that it calls wrong is wrong. A parent that it says you can work out is the true one, in every tree that fits the chronicle, your ticks and the remarks that it cites. "Nothing left to mend" means that you have the answer.
-- **While a remark is red, a hint points to a real mistake:** a wrong tick, a wrong cross or a wrong order. A hint about a red remark is about the topmost, and names the true parent of its first person. Your ticks are then all right, and that parent's children are out of order. Highlighting that remark is only tested.
+- **What a hint says is true** (`next_hint`). A tick, a cross, a place or an order that it calls wrong is wrong. A parent that it says you can work out is the true one, in every tree that fits the chronicle, your ticks and the remarks that it cites. "Nothing left to mend" means that you have the answer.
+- **A wrong place is never passed over.** While your line is wrong, a hint is about a wrong tick, a wrong cross or a wrong place.
+- **While a remark, a reign or a place is red, a hint points to a real mistake:** a wrong tick, a wrong cross, a wrong place or a wrong order. A hint about a red mark is about the topmost red remark, or else the earliest red reign, or else the foremost red place. It names the true parent of a remark's first person, or a parent whose children make the reign or the place red. Your ticks are then all right, and that parent's children are out of order. Highlighting that mark is only tested.
 - **"Do it for me" never leads away from the answer** (`Hint.apply`). It mends what the hint pointed to, keeps every right tick and right cross, and adds no wrong tick, no cross and no pair of siblings in the wrong order.
-- **It does no more than the hint said.** It changes just the square that the hint is about, and the order of that one parent's children.
+- **It does no more than the hint said.** It changes just the square that the hint is about, and the order of that one parent's children. For a wrong place it just takes that person out, and no other hint changes the line.
 
 The last two are for a hint about the sheet as it stands. Dropping a hint when the sheet changes is only tested.
 
 ## Where the proofs stop
 
-- They're about calls that return. That making a puzzle, judging and finding a hint always finish, and never panic, is only tested.
+- They're about calls that return. That making a puzzle, judging, marking and finding a hint always finish, and never panic, is only tested.
 - They end at the values in rules/. Nothing is proved about the words, the views, or which rule a click calls.
 - They take `Remark.fits` as the meaning of a remark, and `has_better_claim` as the law.
-- That a sheet is the size of its puzzle, that a person's number is on the sheet, and that a solved sheet is only ever wiped, are checked at run time.
+- That a sheet is the size of its puzzle, that a person's number is on the sheet, that only the uncrowned are moved, and that a solved sheet is only ever wiped, are checked at run time.
 
 ## What's only tested
 
 - That each kind of remark means what its words say, and that the law is the one in the brief. A plain model (`rules/model.tests`) tries every family of 5 and of 7, and has to find the same single answer. So does a search on top of it (`rules/large_model.tests`) for the first 100 Herald and 15 Chancellor dynasties. That search skips families that can't fit, and is compared with the full lists at 5 and 7.
 - That no remark is needless, at every level.
 - That a hint cites as few remarks as it can, that it names wrong ticks and crosses before anything else, that it takes wrong ticks in the grid's order, that a wrong order with no red mark waits until everyone has a parent, that a red mark goes once its hint is followed, and that following hints reaches the answer.
+- Which wrong place a hint names, that it names the parent nearest the founder when several families are at fault, and whom a red place names when it clashes with several. These are compared with the plain model on random sheets.
+- Which squares are shaded, that proclaiming ignores the line, and that a solved sheet shows the true one.
+- That the page fits at 1366 by 768 and at 390 wide. Chromium measures a dynasty or two at each level, in one font.
 - When the other kinds of remark get their mark on an unfinished sheet.
 - The count of trees that the chronicle allows, which is compared with the model up to Herald.
 - That an address keeps opening the same puzzle. A test has fingerprints of some dynasties at each level.
@@ -169,8 +187,10 @@ In site/src, rules/ has the puzzle, with no page in it, words/ has the names and
 
 A puzzle is made afresh from its level and number. So a change to how they're made changes what old links and saved sheets refer to.
 
-The page uses Stet's look, icons, tabs, dialog, toasts, tooltips, shortcuts, list_keys, extra/sortable and extra/undo. It leaves three parts that might seem to fit:
+The page uses Stet's look, icons, tabs, dialog, toasts, tooltips, the popover from menus, shortcuts, list_keys, extra/sortable and extra/undo. It leaves three parts that might seem to fit:
 
 - extra/data_table and its grid are for records to sort, filter and edit as text. The grid here is a fixed square of toggles, with people along both edges.
 - extra/tree_view draws an outline that folds, and not a family tree that a crown can hop across.
 - extra/zoomable isn't needed, since the tree is always scaled to fit.
+
+The line is one sortable list with a divider in it, and not a board of two. On a board, only the up and down arrows cross from one list to the other, though these lie side by side.
