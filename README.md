@@ -164,7 +164,7 @@ The last two are for a hint about the sheet as it stands. Dropping a hint when t
 
 - They're about calls that return. That making a puzzle, judging, marking and finding a hint always finish, and never panic, is only tested.
 - They end at the values in rules/. Nothing is proved about the words, the views, or which rule a click calls.
-- They take `Remark.fits` as the meaning of a remark, and `has_better_claim` as the law.
+- They take `Remark.fits` as the meaning of a remark, and `has_better_claim` as the law. They take `stands_ahead` and `without` as what it means to be ahead in your line, and to be taken out of it.
 - That a sheet is the size of its puzzle, that a person's number is on the sheet, that only the uncrowned are moved, and that a solved sheet is only ever wiped, are checked at run time.
 
 ## What's only tested
