@@ -31,7 +31,7 @@ The brief leaves these open, so they were decided here:
 
 Each remark is marked "doesn't say yet", "agrees so far" (green) or "disagrees" (red).
 
-**A red mark means that your sheet has a mistake:** a wrong tick, or siblings in the wrong order. A sheet that's only unfinished never gets one. A green mark can still turn red as you go on. Once everyone has a parent, each remark is green if it's true of your tree, and red if it isn't.
+**A red mark means that your sheet has a mistake:** a wrong tick, siblings in the wrong order, or a wrong place in the line. A sheet that's only unfinished never gets one. A green mark can still turn red as you go on. Once everyone has a parent, each remark is green if it's true of your tree, and red if it isn't, unless your line turns it red.
 
 A remark that someone was a firstborn, second, third or fourth child goes by their elder siblings on your sheet:
 
@@ -41,6 +41,14 @@ A remark that someone was a firstborn, second, third or fourth child goes by the
 | just as many elder siblings as it says | agrees so far |
 | more | disagrees |
 | fewer | doesn't say yet while any royal still needs a parent, and disagrees once none does |
+
+Some remarks say outright who stands ahead in the line of succession:
+
+- A mother or father is ahead of their daughter or son, with any "grand" or "great" added, and whichever of the two the remark names first.
+- Someone who "was descended from" another is behind them.
+- An elder sister or brother is ahead of the younger.
+
+If both people are in your line the wrong way round, the remark is red whatever you've ticked, even if your tree agrees with it. Its mark reads "Your line disagrees", or "Your tree disagrees" if your tree does too. Your line never turns a remark green. It says nothing while either person waits, and nothing about any other kind of remark. A solved sheet shows the true line, so none of its remarks is red.
 
 ## The marks on the reigns
 
@@ -75,7 +83,7 @@ The ticket leaves these open, so they were decided here:
 
 1. A wrong tick.
 2. A wrong cross.
-3. A wrong place in the line, red or not. The hint names the foremost uncrowned royal in your line who's on the wrong side of a monarch, or failing that, of anyone in it. "Do it for me" just takes them out.
+3. A wrong place in the line, whether or not it makes anything red. The hint names the foremost uncrowned royal in your line who's on the wrong side of a monarch, or failing that, of anyone in it. "Do it for me" just takes them out.
 4. While some royal still needs a parent, the topmost red remark, or else the earliest red reign, or else the foremost red place. The hint highlights that mark, and says whose children are out of order. For a remark, that's its first person's parent. If several families make a reign or a place red, it's the parent nearest the founder. "Do it for me" puts that parent's children so far in their true order, and changes nothing else.
 5. A parent to work out, which never relies on your line. A wrong order that no red mark shows isn't mentioned yet.
 6. Once everyone has a parent, a family that's out of order. No mark is highlighted.
