@@ -25,6 +25,18 @@ pub fn Fact.other(self) -> Person? {
   }
 }
 
+// If a remark says outright who stands ahead of whom, this returns the two of them in that order.
+pub fn Remark.precedence(self) -> (Person, Person)? {
+  match @fact {
+    :kin_to(other, kin) if kin.up == 0 and kin.down > 0 => (@subject, other)
+    :kin_to(other, kin) if kin.down == 0 and kin.up > 0 => (other, @subject)
+    :descended_from(other) => (other, @subject)
+    :elder_sibling_of(other) => (@subject, other)
+    :kin_to(_, _) | :same_generation_as(_) | :not_descended_from(_) | :not_child_of(_) => none
+    :born(_) | :youngest(_) | :childless | :no_grandchildren => none
+  }
+}
+
 // Every fact is a test of its subject's place against one other seat at a time. So once part of a
 // tree has broken a remark, adding more people can't mend it.
 fn Fact.allows(self, own: [Int], seat: Seat) -> Bool {

@@ -127,6 +127,20 @@ pub fn Family.shared_ancestor(self, people: [Person]) -> Person {
     else panic("these are all of one branch")
 }
 
+// Whether the line has a forebear behind their descendant, or an elder sibling behind the younger,
+// going by this remark alone.
+pub fn contradicts(line: [Person], remark: Remark) -> Bool {
+  at = line.find(remark.subject) else return false
+  (before, after) = (line[..at], line[at + 1..])
+  match remark.fact {
+    :kin_to(other, kinship) =>
+      (kinship.up == 0 and before.has(other)) or (kinship.down == 0 and after.has(other))
+    :descended_from(other) => after.has(other)
+    :elder_sibling_of(other) => before.has(other)
+    else => false
+  }
+}
+
 // Lists those whom the line and this family put the other way round from this person.
 pub fn Family.reversed_with(self, line: [Person], person: Person) -> List<Person> {
   at = line.find(person) else return []
