@@ -9,7 +9,7 @@
 //                  │
 //                Cecily
 
-import test_tabs { BrowserTab, css }
+import test_tabs { BrowserTab, becomes_true, css }
 
 pub const swanfell = "/?level=squire&dynasty=1"
 pub const ashholt = "/?level=squire&dynasty=4"
@@ -89,6 +89,9 @@ pub fn put_behind(tab: BrowserTab, name: Str, ahead: Str) {
   tab.press("space")
 }
 
+// Moves someone in the line to just past "Waiting", by the keys.
+pub fn take_out(tab: BrowserTab, name: Str) { put_behind(tab, name, "Waiting") }
+
 // Ticks the answer's parents, with siblings in their right order.
 pub fn tick_answer(tab: BrowserTab) {
   tick(tab, [("Joan", "Wystan"), ("Leofric", "Wystan"), ("Fulk", "Wystan")])
@@ -110,6 +113,13 @@ pub fn place_of(tab: BrowserTab, selector: Str) -> (F64, F64) {
 pub fn spot_of(tab: BrowserTab, name: Str) -> (F64, F64) { place_of(tab, "[data-name={name}]") }
 
 pub fn herald_says(tab: BrowserTab) -> List<Text> { tab.texts(css(".herald .message > *")) }
+
+// Asks for a hint, and returns what it says.
+pub fn ask(tab: BrowserTab) -> List<Text> {
+  tab.click("Hint")
+  expect becomes_true(30s, () => not tab.is_visible("The archivist is searching the rolls…"))
+  herald_says(tab)
+}
 
 pub fn wearer(tab: BrowserTab) -> Text? { tab.attribute(css("[data-wearer]"), "data-wearer") }
 

@@ -1,10 +1,10 @@
-// The court's gossip, who said it, and whether the player's tree agrees so far.
+// The court's gossip, who said it, and whether the player's tree and line agree so far.
 import ../game { game }
 import ../rules/census { count_trees }
-import ../rules/verdict { standing }
+import ../rules/remark_mark { mark_remark }
 import ../words/sentences { remark_clause }
 import ./prose { Prose }
-import ./seal { Seal, caption }
+import ./seal { Seal, remark_caption }
 
 pub view Whispers(game: game) {
   <section class="panel" aria-labelledby="gossip-title">
@@ -15,17 +15,17 @@ pub view Whispers(game: game) {
     <ul class="gossip">
       for at, remark in game.puzzle.evidence.gossip key at {
         voice = game.cast.voice(at)
-        so_far = standing(remark, game.sheet)
-        <li class={so_far.name} class.hinted={game.hint is some(hint) and hint.cites(at)}>
+        mark = mark_remark(remark, game.sheet, game.line)
+        <li class={mark.seal().name} class.hinted={game.hint is some(hint) and hint.cites(at)}>
           <div>
             <small><cite>{voice.title}</cite>" {voice.opening}"</small>
             <p><Prose text="{remark_clause(game.cast, remark)}." cast={game.cast}/></p>
           </div>
           <Seal
-            standing={so_far}
+            standing={mark.seal()}
             role="img"
-            aria-label={caption(so_far)}
-            data-tip={caption(so_far)}
+            aria-label={remark_caption(mark)}
+            data-tip={remark_caption(mark)}
           />
         </li>
       }

@@ -1,14 +1,20 @@
 import test_tabs { BrowserTab, css, open_tab }
-import ../court { ashholt, red_remarks, swanfell, tick, tick_children }
+import ../court {
+  ashholt, ask, line_of, put_behind, red_places, red_remarks, swanfell, take_out, tick, tick_answer,
+  tick_children,
+}
 
 with test_tabs
 
 const untested = "Your tree doesn’t say yet"
 const agrees = "Your tree agrees so far"
 const disagrees = "Your tree disagrees"
+const line_disagrees = "Your line disagrees"
 
 const rosemont = "/?level=squire&dynasty=8"
 const elderwick = "/?level=herald&dynasty=3"
+
+const hilda_was_elder = "Hilda was Ivo’s elder sister."
 
 fn standings(tab: BrowserTab) -> List<Text?> {
   List.filled_by(tab.count(css(".gossip li")), at => {
@@ -80,4 +86,108 @@ test "a second child agrees once the missing sibling is dragged to the front" {
   tab.drag("Move Milo", "Move Dagmar")
   expect tab.texts(css(".sibling")) == ["Milo", "Dagmar", "Rowena"]
   expect standing_of(tab, "Dagmar was a second child.") == agrees
+}
+
+// Expects this remark to be the only red mark on the page, and the line to be why.
+fn expect_only_red(tab: BrowserTab, remark: Str) {
+  expect red_remarks(tab) == [remark] and tab.count(css(".disagrees")) == 1
+  expect standing_of(tab, remark) == line_disagrees
+  expect tab.attribute(css(".gossip [data-standing=disagrees]"), "data-tip") == line_disagrees
+}
+
+fn is_anything_red(tab: BrowserTab) -> Bool { tab.count(css(".disagrees")) > 0 }
+
+test "an elder sister behind her brother turns the remark red, through a hint, Undo and a reload" {
+  tab = open_tab(swanfell)
+  put_behind(tab, "Hilda", "Ivo")
+  expect_only_red(tab, hilda_was_elder)
+  expect tab.count(css(".lineup .seal")) == 0
+  expect ask(tab) == ["You’ve put Hilda in the wrong place in the line."]
+  tab.click("Do it for me")
+  expect standing_of(tab, hilda_was_elder) == untested
+  tab.click("Undo")
+  expect_only_red(tab, hilda_was_elder)
+  tab.reload()
+  expect_only_red(tab, hilda_was_elder)
+  put_behind(tab, "Hilda", "Leofric")
+  expect standing_of(tab, hilda_was_elder) == untested
+}
+
+test "if the tree and the line both disagree, the mark names the tree" {
+  tab = open_tab(swanfell)
+  put_behind(tab, "Hilda", "Ivo")
+  tick_children(tab, "Leofric", ["Ivo", "Hilda"])
+  expect red_remarks(tab) == [hilda_was_elder] and standing_of(tab, hilda_was_elder) == disagrees
+  take_out(tab, "Hilda")
+  expect not line_of(tab).has("Hilda")
+  expect red_remarks(tab) == [hilda_was_elder] and standing_of(tab, hilda_was_elder) == disagrees
+  expect ask(tab) == ["Your ticks are right, but Leofric’s children are out of order."]
+}
+
+test "a grandmother's wrong place is red only once she's behind her grandchild" {
+  tab = open_tab("/?level=page&dynasty=7")
+  put_behind(tab, "Sybil", "Leofric")
+  expect not is_anything_red(tab)
+  expect ask(tab) == ["You’ve put Sybil in the wrong place in the line."]
+  put_behind(tab, "Sybil", "Joan")
+  expect_only_red(tab, "Sybil was Joan’s grandmother.")
+}
+
+test "a remark that names the grandson first still puts him behind" {
+  set_time_limit(120s)
+  tab = open_tab("/?level=chancellor&dynasty=4")
+  put_behind(tab, "Ursula", "Yorick")
+  expect_only_red(tab, "Yorick was Ursula’s grandson.")
+  put_behind(tab, "Ursula", "Berthe")
+  expect not is_anything_red(tab)
+}
+
+test "a descendant ahead of his forebear turns the remark red, whether or not his place is" {
+  set_time_limit(120s)
+  tab = open_tab("/?level=chancellor&dynasty=17")
+  descended = "Norbert was descended from Isolde."
+  put_behind(tab, "Norbert", "Conrad")
+  expect_only_red(tab, descended)
+  put_behind(tab, "Norbert", "Odile")
+  expect red_remarks(tab) == [descended] and red_places(tab) == ["Norbert"]
+  put_behind(tab, "Norbert", "Isolde")
+  expect not is_anything_red(tab)
+}
+
+test "a remark about two of the uncrowned waits until both are in the line" {
+  tab = open_tab("/?level=squire&dynasty=11")
+  put_behind(tab, "Hugh", line_of(tab).last() else panic("the founder is always in the line"))
+  expect not is_anything_red(tab)
+  put_behind(tab, "Yvaine", "Perkin")
+  expect_only_red(tab, "Hugh was Yvaine’s elder brother.")
+  expect ask(tab) == ["You’ve put Hugh in the wrong place in the line."]
+  tab.click("Do it for me")
+  expect not is_anything_red(tab) and line_of(tab).has("Yvaine")
+}
+
+test "an aunt may stand on either side of her nephew" {
+  tab = open_tab(ashholt)
+  put_behind(tab, "Petra", "Jasper")
+  expect not is_anything_red(tab) and standing_of(tab, "Petra was Jasper’s aunt.") == untested
+  put_behind(tab, "Petra", "Norbert")
+  expect_only_red(tab, "Petra was Norbert’s elder sister.")
+}
+
+test "the mark follows a move in another tab" {
+  (tab, other) = (open_tab(swanfell), open_tab(swanfell))
+  put_behind(other, "Hilda", "Ivo")
+  expect_only_red(tab, hilda_was_elder)
+  take_out(other, "Hilda")
+  expect standing_of(tab, hilda_was_elder) == untested
+}
+
+test "the line turns a remark red on the true tree too, until that's proclaimed" {
+  tab = open_tab(swanfell)
+  tick_answer(tab)
+  put_behind(tab, "Hilda", "Ivo")
+  expect standings(tab) == [line_disagrees, agrees, agrees, agrees]
+  tab.click("Proclaim this tree")
+  expect standings(tab) == [agrees, agrees, agrees, agrees]
+  tab.reload()
+  expect standings(tab) == [agrees, agrees, agrees, agrees]
 }

@@ -1,16 +1,10 @@
-import test_tabs { BrowserTab, becomes_true, css, open_tab, wait }
+import test_tabs { BrowserTab, css, open_tab, wait }
 import ../court {
-  ashholt, herald_says, line_of, marked, objection_to, put_behind, red_places, who_waits,
+  ashholt, ask, herald_says, line_of, marked, objection_to, put_behind, red_places, who_waits,
   red_remarks, reigns_marked, square, swanfell, tick, tick_answer, tick_children,
 }
 
 with test_tabs
-
-fn ask(tab: BrowserTab) -> List<Text> {
-  tab.click("Hint")
-  expect becomes_true(30s, () => not tab.is_visible("The archivist is searching the rolls…"))
-  herald_says(tab)
-}
 
 test "the first hint points to a row, and the grid is only changed on request" {
   tab = open_tab(swanfell)
