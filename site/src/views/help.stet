@@ -8,7 +8,7 @@ import ../rules/verdict { Standing }
 import ../words/cast { Cast }
 import ../words/kin { relation_on }
 import ./figure { Descent, Figure, Placed }
-import ./seal { Seal, caption }
+import ./seal { Seal, caption, remark_caption }
 
 pub view Help(on.close) {
   <dialog.Dialog class="help" aria-labelledby="help-title" on.close={on.close()}>
@@ -60,7 +60,11 @@ pub view Help(on.close) {
           for standing in Standing.all {
             <li><Seal standing={standing}/>{caption(standing)}</li>
           }
+          <li><Seal standing={:disagrees}/>{remark_caption(:against_line)}</li>
         </ul>
+        <p>
+          "Your line can turn a remark red, but never green. A remark is red if it says who stands ahead, and you have both people in the line the wrong way round. A mother or father is ahead of their daughter or son, with any “grand” or “great” added. Someone who “was descended from” another is behind them. An elder sister or brother is ahead of the younger. The line says nothing about any other remark."
+        </p>
         <p>
           "A monarch’s rivals are everyone else alive when they were crowned. A reign is red if your tree puts any rival ahead of the monarch, and green if it puts the monarch ahead of them all."
         </p>

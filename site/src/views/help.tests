@@ -1,5 +1,5 @@
-import test_tabs { css, open_tab, role }
-import ../court { swanfell, tick }
+import test_tabs { BrowserTab, css, open_tab, role }
+import ../court { put_behind, swanfell, tick }
 import ../rules/gossip { Remark }
 import ../rules/level { Level }
 import ../rules/model { Family }
@@ -60,6 +60,19 @@ test "the help explains the line, the marks and the shading" {
   }
 }
 
+test "the help says that the line can turn a remark red, and which remarks" {
+  tab = open_tab(swanfell)
+  tab.click("How to play")
+  for words in [
+    "Your line can turn a remark red, but never green",
+    "A mother or father is ahead of their daughter or son, with any “grand” or “great” added",
+    "Someone who “was descended from” another is behind them",
+    "An elder sister or brother is ahead of the younger",
+  ] {
+    expect tab.has_text(role(:dialog), words)
+  }
+}
+
 test "Squire 8 calls an only child a firstborn, and the help says that it may" {
   tab = open_tab("/?level=squire&dynasty=8")
   expect tab.texts(css(".gossip p")).has("Norbert was a firstborn child.")
@@ -102,13 +115,20 @@ test "the help warns of every remark that suggests relatives who never lived" {
   expect warnings.keys().filter(warning => not tab.has_text(role(:dialog), warning)) == []
 }
 
-test "every tooltip is on something that takes the focus, or else its words are in the help" {
-  tab = open_tab(swanfell)
-
-  // This gives the gossip one of each mark.
-  tick(tab, [("Ivo", "Leofric"), ("Hilda", "Leofric")])
+fn expect_tooltips_explained(tab: BrowserTab) {
   tab.click("How to play")
   explained = tab.texts(css("dialog li")).map(line => ":not([data-tip='{line}'])").join("")
   expect tab.count(css("[data-tip]")) > 0
   expect tab.count(css("[data-tip]:not(button, [tabindex='0']){explained}")) == 0
+  tab.click("To the archives")
+}
+
+test "every tooltip is on something that takes the focus, or else its words are in the help" {
+  tab = open_tab(swanfell)
+
+  // The line gives the gossip its own mark, and then the ticks give it one of each of the tree's.
+  put_behind(tab, "Hilda", "Ivo")
+  expect_tooltips_explained(tab)
+  tick(tab, [("Ivo", "Leofric"), ("Hilda", "Leofric")])
+  expect_tooltips_explained(tab)
 }
