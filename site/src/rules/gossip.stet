@@ -1,6 +1,6 @@
 // What the court says about the family, and what each remark rules out.
 import ./place { Kinship, is_ancestor, is_elder_sibling, is_parent, kinship }
-import ./tree { Person, Seat }
+import ./tree { Person, Seat, is_ahead_in, is_tree, place_in, rank_in }
 
 pub type Fact =
   | kin_to(other: Person, kinship: Kinship)
@@ -64,6 +64,20 @@ pub fn Remark.fits(self, family: [Seat]) -> Bool {
 pub proof fn fits_the_start_too(remark: Remark, family: [Seat], size: Int) {
   require remark.fits(family) and 0 <= size <= family.size
   claim remark.fits(family[..size])
+}
+
+// Whoever a true remark puts ahead really is ahead.
+pub proof fn precedence_is_true(remark: Remark, family: [Seat], ahead: Person, behind: Person) {
+  require is_tree(family, family.size) and remark.fits(family)
+  require remark.precedence() == (ahead, behind)
+  require rank_in(family, ahead) < family.size and rank_in(family, behind) < family.size
+  claim is_ahead_in(family, ahead, behind)
+
+  (first, second) = (place_in(family, ahead), place_in(family, behind))
+  place.kinship_tells_descent(first, second)
+  place.kinship_tells_descent(second, first)
+  prove is_ancestor(first, second) or is_elder_sibling(first, second)
+  tree.better_claim_is_ahead(family, ahead, behind)
 }
 
 // Whether two places are related just as another two are.

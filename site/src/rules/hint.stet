@@ -9,6 +9,7 @@ import ./line {
 }
 import ./place { Kinship }
 import ./puzzle { Puzzle }
+import ./remark_mark { mark_remark }
 import ./search { Evidence, find_rival }
 import ./sheet {
   Link, Sheet, are_the_children, descends, elder_line_is_truly_ahead, forks_at, has_no_mistake,

@@ -137,7 +137,7 @@ test "with right ticks, hints mend the wrong places first, and the red places la
 
       line = answer.line_from(founder).filter(it => monarchs.has(it) or rng.chance(0.8))
       sheet.set_line(line)
-      while puzzle.evidence.gossip.any(remark => is_red(remark, sheet)) {
+      while puzzle.evidence.gossip.any(remark => is_red(remark, chronicle, sheet)) {
         next_hint(puzzle, sheet).apply(puzzle, edit sheet)
       }
 

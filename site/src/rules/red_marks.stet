@@ -1,16 +1,18 @@
 // Finds the family that's behind a red mark, on an unfinished sheet whose ticks and line are right.
 part of hint
 
-fn is_red(remark: Remark, sheet: Sheet) -> Bool { standing(remark, sheet) is :disagrees }
+fn is_red(remark: Remark, chronicle: Chronicle, sheet: Sheet) -> Bool {
+  mark_remark(remark, sheet, line_on(sheet, chronicle)).seal() is :disagrees
+}
 
-spec fn is_topmost_red(remarks: [Remark], sheet: Sheet, at: Int) -> Bool {
+spec fn is_topmost_red(remarks: [Remark], chronicle: Chronicle, sheet: Sheet, at: Int) -> Bool {
   0 <= at < remarks.size
-    and is_red(remarks[at], sheet)
-    and every above in 0..at { not is_red(remarks[above], sheet) }
+    and is_red(remarks[at], chronicle, sheet)
+    and every above in 0..at { not is_red(remarks[above], chronicle, sheet) }
 }
 
 spec fn has_red_remark(puzzle: Puzzle, sheet: Sheet) -> Bool {
-  any remark in puzzle.evidence.gossip { is_red(remark, sheet) }
+  any remark in puzzle.evidence.gossip { is_red(remark, puzzle.evidence.chronicle, sheet) }
 }
 
 // Whether any of the first so many reigns is red.
@@ -35,7 +37,7 @@ spec fn has_red_mark(puzzle: Puzzle, sheet: Sheet) -> Bool {
 spec fn is_first_red(mark: Mark, parent: Person, puzzle: Puzzle, sheet: Sheet) -> Bool {
   chronicle = puzzle.evidence.chronicle
   match mark {
-    :remark(at) => is_topmost_red(puzzle.evidence.gossip, sheet, at)
+    :remark(at) => is_topmost_red(puzzle.evidence.gossip, chronicle, sheet, at)
       and is_child_in(puzzle.answer, puzzle.evidence.gossip[at].subject, parent)
     :reign(at) =>
       not has_red_remark(puzzle, sheet) and is_earliest_red(chronicle, sheet, at, parent)
@@ -82,9 +84,9 @@ fn explain_red_mark(puzzle: Puzzle, sheet: Sheet) -> Hint? {
     none => not has_red_mark(puzzle, sheet)
   }
 
-  // With every tick right, a remark can only be red because of the order of its subject's siblings.
+  // With the ticks and the line right, only the order of its subject's siblings makes a remark red.
   Evidence { chronicle, gossip } = puzzle.evidence
-  if gossip.find_where(remark => is_red(remark, sheet)) is some(at) {
+  if gossip.find_where(remark => is_red(remark, chronicle, sheet)) is some(at) {
     proof red_means_misranked(gossip[at], sheet, puzzle.answer)
     parent = sheet.parents[gossip[at].subject] else panic("siblings have a parent")
     return :red_mark(parent, :remark(at))

@@ -91,7 +91,7 @@ proof fn has_the_answer(sheet: Sheet, answer: [Seat]) {
 
 proof fn red_means_misranked(remark: Remark, sheet: Sheet, answer: [Seat]) {
   require is_tree(answer, sheet.parents.size) and has_right_ticks(sheet, answer)
-  require not is_complete(sheet) and remark.fits(answer) and is_red(remark, sheet)
+  require not is_complete(sheet) and remark.fits(answer) and standing(remark, sheet) is :disagrees
   claim 0 <= remark.subject < sheet.parents.size
   claim sheet.parents[remark.subject] is some(parent) and is_misranked(sheet, answer, parent)
 
@@ -163,6 +163,7 @@ proof fn answer_has_no_red_mark(puzzle: Puzzle, sheet: Sheet) {
   require sheet.parents.size == puzzle.answer.size and shows(sheet, puzzle.answer)
   require is_right_line(line, puzzle.answer)
 
+  claim not has_red_remark(puzzle, sheet)
   claim not has_red_reign(chronicle, sheet, chronicle.reigns().size)
   claim not has_red_place(chronicle, sheet, line.size)
 
