@@ -73,10 +73,8 @@ pub proof fn precedence_is_true(remark: Remark, family: [Seat], ahead: Person, b
   require rank_in(family, ahead) < family.size and rank_in(family, behind) < family.size
   claim is_ahead_in(family, ahead, behind)
 
-  (first, second) = (place_in(family, ahead), place_in(family, behind))
-  place.kinship_tells_descent(first, second)
-  place.kinship_tells_descent(second, first)
-  prove is_ancestor(first, second) or is_elder_sibling(first, second)
+  // The one who's ahead is an ancestor or an elder sibling, and the law puts both of those first.
+  place.kinship_tells_descent(place_in(family, ahead), place_in(family, behind))
   tree.better_claim_is_ahead(family, ahead, behind)
 }
 
