@@ -2,7 +2,7 @@
 
 A deduction puzzle in a web page. A royal family tree has been lost, and you rebuild it from who reigned, who died and a few scraps of court gossip.
 
-Tick each royal's parent in the grid, drag siblings into order of birth, and proclaim your tree. If it's right, the crown hops through it. If it isn't, the herald names the living person who had the better claim, or else the remark that it contradicts. A hint points to a mistake, or to a row that you can work out and the gossip that settles it. Choose a face in the tree to see what everyone is to them. Each reign and each remark is marked as your tree grows, and you can note where the uncrowned stand in a line of succession.
+Tick each royal's parent in the grid, drag siblings into order of birth, and proclaim your tree. If it's right, the crown hops through it. If it isn't, the herald names the living person who had the better claim, or else the remark that it contradicts. A hint points to a mistake, or to a row that you can work out and the gossip that settles it. Choose a face in the tree to see what everyone is to them. Each reign and each remark is marked as your tree grows, and you can note where the uncrowned stand in a line of succession, which the gossip checks too.
 
 There are four levels, of 5, 7, 9 and 11 royals. Each puzzle has its own address, such as `?level=herald&dynasty=3`, and your work on it is saved in the browser.
 
@@ -138,11 +138,13 @@ These hold for every puzzle that the page makes, and for every sheet, even one t
 - **A sheet is accepted if it has the answer's parents and order of siblings, and only then.** It gets a verdict just when everyone has a parent (`judge_sheet`).
 - **A wrong succession is reported at the first place that it goes wrong,** and names the heir that your own tree gives then (`Chronicle.first_dispute`). Any other refusal quotes a remark that your tree breaks (`judge`).
 
-**The marks** (`standing`)
+**The marks** (`mark_remark`, and `standing` for your tree's part)
 
-- **A red mark means a mistake.** While your ticks are right and your siblings are in their true order, no true remark is red. While some royal still needs a parent, only the order of the remark's first person and their siblings matters.
-- **Once everyone has a parent, a remark is green if it's true of your tree, and red if it isn't.** That leaves out a birth rank for the founder, which is true of no tree and so is never gossip.
-- "Was a firstborn, second, third or fourth child" is marked as the table above says.
+- **A red mark means a mistake.** While your ticks and your line are right, and your siblings are in their true order, no true remark is red. While some royal still needs a parent, the only siblings whose order matters are the remark's first person and theirs.
+- **Your line disagrees with a remark just when the rule above says,** and your tree doesn't disagree too. Every other remark has the mark that your tree gives it, so the line turns none green.
+- **If your line disagrees with a true remark, the line itself is wrong,** whatever you've ticked.
+- **Once everyone has a parent, your tree agrees with a remark that's true of it, and disagrees with one that isn't.** That leaves out a birth rank for the founder, which is true of no tree and so is never gossip.
+- Your tree marks "was a firstborn, second, third or fourth child" as the table above says.
 
 **The reigns**
 
@@ -181,9 +183,10 @@ The last two are for a hint about the sheet as it stands. Dropping a hint when t
 - That no remark is needless, at every level.
 - That a hint cites as few remarks as it can, that it names wrong ticks and crosses before anything else, that it takes wrong ticks in the grid's order, that a wrong order with no red mark waits until everyone has a parent, that a red mark goes once its hint is followed, and that following hints reaches the answer.
 - Which wrong place a hint names, that it names the parent nearest the founder when several families are at fault, and whom a red place names when it clashes with several. These are compared with the plain model on random sheets.
+- That a remark's mark follows each move, Undo, a reload and another tab.
 - Which squares are shaded, that proclaiming ignores the line, and that a solved sheet shows the true one.
 - That the page fits at 1366 by 768 and at 390 wide. Chromium measures a dynasty or two at each level, in one font.
-- When the other kinds of remark get their mark on an unfinished sheet.
+- When your tree gives the other kinds of remark their mark on an unfinished sheet.
 - The count of trees that the chronicle allows, which is compared with the model up to Herald.
 - That an address keeps opening the same puzzle. A test has fingerprints of some dynasties at each level.
 - That no line crosses a name or a label. Chromium measures the help's sample, and eleven trees at 1366 by 768. A label's width is estimated from its count of letters, so in a much wider font, neighbors could touch.
