@@ -117,12 +117,12 @@ A few Chancellor puzzles are slow. Most hints come at once, but the slowest in t
 
 ## What's proved
 
-These hold for every puzzle that the page makes, and for every sheet, even one that's read from storage.
+These hold for every puzzle that the page makes, and for every sheet, even one that's read from storage. Your *sheet* is your ticks, crosses, order of siblings and line. The *answer* is the true tree.
 
 **The puzzle**
 
 - **Exactly one tree fits what you're shown.** The answer fits the chronicle and every remark. Any tree in which the listed deaths crown the listed monarchs, and which bears out the gossip, is the answer (`Puzzle`, `what_is_shown_settles_it`). The puzzle maker keeps searching until that's so, and the search is proved to miss no tree (`find_rival`).
-- **The chronicle's lists agree, and leave nobody out.** Nobody dies twice, and a monarch reigns until they die. The reigns cover every moment in order, each under whoever was ruling. The survivors are just those who haven't died, and the roll that the grid is drawn from has everyone once (`Chronicle`, `reigns`, `monarchs`, `survivors`, `roll`).
+- **The chronicle's lists agree, and leave nobody out.** Nobody dies twice, and a monarch reigns until they die. The reigns follow one another with no gaps. The survivors are just those who haven't died, and the grid's list of royals has everyone once (`Chronicle`, `reigns`, `monarchs`, `survivors`, `roll`).
 - **In any tree, everyone but the founder has exactly one parent,** who is ahead of them in line (`has_exactly_one_parent`).
 - **The heir is alive, and has a better claim than anyone else who is** (`heir`, `heir_has_the_best_claim`).
 
@@ -140,10 +140,10 @@ These hold for every puzzle that the page makes, and for every sheet, even one t
 
 **The marks** (`mark_remark`, and `standing` for your tree's part)
 
-- **A red mark means a mistake.** While your ticks and your line are right, and your siblings are in their true order, no true remark is red. While some royal still needs a parent, the only siblings whose order matters are the remark's first person and theirs.
-- **Your line disagrees with a remark just when the rule above says,** and your tree doesn't disagree too. Every other remark has the mark that your tree gives it, so the line turns none green.
-- **If your line disagrees with a true remark, the line itself is wrong,** whatever you've ticked.
-- **Once everyone has a parent, your tree agrees with a remark that's true of it, and disagrees with one that isn't.** That leaves out a birth rank for the founder, which is true of no tree and so is never gossip.
+- **A red remark means a mistake** in your ticks, your line or your order of siblings. While some royal still needs a parent, a wrong order turns a remark red only if it's among the remark's first person and their siblings.
+- **Your line objects to a remark just when it has the two people the wrong way round,** for the three kinds of remark listed above. If your tree disagrees too, or your line has no objection, the mark is your tree's. So the line turns no remark green.
+- **If your line objects to a remark, the line itself is wrong,** whatever you've ticked.
+- **Once everyone has a parent, your tree agrees with a remark that's true of it, and disagrees with one that isn't.** The one exception is a birth rank for the founder, which is never gossip.
 - Your tree marks "was a firstborn, second, third or fourth child" as the table above says.
 
 **The reigns**
@@ -162,19 +162,20 @@ These hold for every puzzle that the page makes, and for every sheet, even one t
 
 **The hints**
 
+These are about a hint for the sheet as it stands. That a hint is put away when the sheet changes is only tested.
+
 - **What a hint says is true** (`next_hint`). A tick, a cross, a place or an order that it calls wrong is wrong. A parent that it says you can work out is the true one, in every tree that fits the chronicle, your ticks and the remarks that it cites. "Nothing left to mend" means that you have the answer.
 - **A wrong place is never passed over.** While your line is wrong, a hint is about a wrong tick, a wrong cross or a wrong place.
-- **While a remark, a reign or a place is red, a hint points to a real mistake:** a wrong tick, a wrong cross, a wrong place or a wrong order. A hint about a red mark is about the topmost red remark, or else the earliest red reign, or else the foremost red place. It names the true parent of a remark's first person, or a parent whose children make the reign or the place red. Your ticks are then all right, and that parent's children are out of order. Highlighting that mark is only tested.
+- **While a remark, a reign or a place is red, a hint points to a real mistake:** a wrong tick, a wrong cross, a wrong place or a wrong order. For remarks, the proof relies on the hints' own test of which ones are red (`is_red`). That this matches the marks that you see is only tested.
+- **A hint that explains a red mark takes the first one:** the topmost remark, or else the earliest reign, or else the foremost place. Your ticks are then all right, and the parent whom it names has children out of order. That's the true parent of the remark's first person, or a parent whose children make the reign or the place red. Highlighting the mark is only tested.
 - **"Do it for me" never leads away from the answer** (`Hint.apply`). It mends what the hint pointed to, keeps every right tick and right cross, and adds no wrong tick, no cross and no pair of siblings in the wrong order.
-- **It does no more than the hint said.** It changes just the square that the hint is about, and the order of that one parent's children. For a wrong place it just takes that person out, and no other hint changes the line.
-
-The last two are for a hint about the sheet as it stands. Dropping a hint when the sheet changes is only tested.
+- **It leaves the rest of your sheet alone.** At most, it changes the square that the hint is about and the order of one parent's children. For a wrong place it just takes that person out, and no other hint changes the line.
 
 ## Where the proofs stop
 
-- They're about calls that return. That making a puzzle, judging, marking and finding a hint always finish, and never panic, is only tested.
-- They end at the values in rules/. Nothing is proved about the words, the views, or which rule a click calls.
-- They take `Remark.fits` as the meaning of a remark, and `has_better_claim` as the law. They take `stands_ahead` and `without` as what it means to be ahead in your line, and to be taken out of it.
+- They say that a result is right, and not that one always comes. That making a puzzle, judging, marking and finding a hint always finish, and never panic, is only tested.
+- They cover the rules in rules/, and not the page around them. Nothing is proved about the words, the drawing, what a click does, Undo, saving, or the counts of tries and hints.
+- They take a few definitions on trust: what a remark means (`Remark.fits`), how two people are related (`kinship`, `is_parent`, `is_elder_sibling`), the law (`has_better_claim`), and what it is to be ahead in your line or taken out of it (`stands_ahead`, `without`).
 - That a sheet is the size of its puzzle, that a person's number is on the sheet, that only the uncrowned are moved, and that a solved sheet is only ever wiped, are checked at run time.
 
 ## What's only tested
