@@ -13,6 +13,7 @@ import test_tabs { BrowserTab, becomes_true, css }
 
 pub const swanfell = "/?level=squire&dynasty=1"
 pub const ashholt = "/?level=squire&dynasty=4"
+pub const searching = "The archivist is searching the rolls…"
 
 pub fn square(child: Str, parent: Str) -> Text { "{child}, child of {parent}" }
 
@@ -117,7 +118,7 @@ pub fn herald_says(tab: BrowserTab) -> List<Text> { tab.texts(css(".herald .mess
 // Asks for a hint, and returns what it says.
 pub fn ask(tab: BrowserTab) -> List<Text> {
   tab.click("Hint")
-  expect becomes_true(30s, () => not tab.is_visible("The archivist is searching the rolls…"))
+  expect becomes_true(30s, () => not tab.is_visible(searching))
   herald_says(tab)
 }
 
