@@ -1,9 +1,10 @@
 // A hint takes a while to find, and the player needn't wait for it. In a test, every search takes
 // 10 ms of the page's time, however long it would really take.
 import json
+import random
 import test_tabs { BrowserTab, css, open_tab, wait }
 import ./attempt { Attempt }
-import ./court { ask, herald_says, marked, searching, tick, tick_children }
+import ./court { ask, herald_says, marked, searching, swanfell, tick, tick_children }
 
 with test_tabs
 
@@ -72,4 +73,91 @@ test "a hint that was left doesn't turn Undo off" {
 
 fn hints_counted(tab: BrowserTab, key: Str) -> Int {
   json.decode<Attempt>(tab.stored(:local, key) else return 0).hints
+}
+
+type Way = following | previous | level_tab | back | forward | address_bar
+
+test "however a search is left, and however soon the player is back, it saves nothing" {
+  set_time_limit(120s)
+  (way, time_away) = (each(Way.all), each(0ms, 1s))
+  home = "/?level=squire&dynasty=2"
+  tab = open_tab(swanfell)
+  for _ in 0..2 { tab.click("Following dynasty") }
+  tab.back()
+  expect tab.address() == home
+
+  start_searching(tab)
+  match way {
+    :following => tab.click("Following dynasty")
+    :previous => tab.click("Previous dynasty")
+    :level_tab => tab.click(css("[role=tab]", showing: "Page"))
+    :back => tab.back()
+    :forward => tab.forward()
+    :address_bar => tab.visit(swanfell)
+  }
+
+  wait(time_away)
+  if way is :back { tab.forward() } else { tab.back() }
+  expect tab.address() == home
+  wait(1s)
+  expect herald_says(tab) == ["6 royals still need a parent."]
+  expect tab.stored_keys(:local) == ["shelf"]
+}
+
+type Step = ask | pause | cross | look_away | reload | switch_tabs
+
+test "whatever is done in two tabs, the count of hints is the number that were shown" {
+  set_time_limit(120s)
+  var rng = random.new(each(1..=4)), steps = List<Step>()
+  for _ in 0..20 {
+    steps.push(:ask)
+    for _ in 0..rng.below(3) { steps.push(Step.all[rng.below(Step.all.size)]) }
+    steps.push(:pause)
+  }
+
+  // As in a real window, only one of the tabs is in front.
+  tabs = [open_tab(swanfell), open_tab(swanfell)]
+  tabs[1].hide()
+  var front = 0, shown = 0, has_asked = [false, false]
+  for step in steps {
+    tab = tabs[front]
+    match step {
+      :ask => if tab.is_visible("Hint") {
+        tab.press("h")
+        has_asked[front] = true
+      }
+      :pause => wait(20ms)
+      :cross => tab.press_in("Ivo, child of Joan", "x")
+      :look_away => {
+        tab.click("Following dynasty")
+        tab.click("Previous dynasty")
+      }
+      :reload => tab.reload()
+      :switch_tabs => {
+        tab.hide()
+        front = 1 - front
+        tabs[front].show()
+      }
+    }
+
+    if has_asked[front] and tabs[front].is_visible("Do it for me") {
+      has_asked[front] = false
+      shown += 1
+    }
+
+    expect hints_counted(tab, "squire-1") == shown
+  }
+
+  expect shown > 0
+}
+
+test "a hint that's found behind another tab is shown, and counted, once the player is back" {
+  tab = open_tab(swanfell)
+  start_searching(tab)
+  tab.hide()
+  wait(1s)
+  expect hints_counted(tab, "squire-1") == 0
+  tab.show()
+  expect herald_says(tab) == ["You can work out Joan’s parent from just the chronicle."]
+  expect hints_counted(tab, "squire-1") == 1
 }
