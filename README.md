@@ -90,6 +90,8 @@ The ticket leaves these open, so they were decided here:
 
 "Do it for me" never adds a mistake. When it ticks a parent, it also puts that parent's children so far in their true order, even if the remarks that it cited don't settle that order. A tick of your own always makes the child the youngest. "How to play" says both.
 
+**A hint is counted only as it's shown.** Leaving for another puzzle, by any route, ends a search and changes nothing. A hint that's found while its tab is hidden waits until you're back.
+
 ## The labels in the tree
 
 No line crosses a name or a label. A label is as large as the names where there's room, and takes two lines if that makes it larger. A face shrinks while it has a label, so that the tree can keep its shape.
@@ -184,6 +186,7 @@ These are about a hint for the sheet as it stands. That a hint is put away when 
 - That no remark is needless, at every level.
 - That a hint cites as few remarks as it can, that it names wrong ticks and crosses before anything else, that it takes wrong ticks in the grid's order, that a wrong order with no red mark waits until everyone has a parent, that a red mark goes once its hint is followed, and that following hints reaches the answer.
 - Which wrong place a hint names, that it names the parent nearest the founder when several families are at fault, and whom a red place names when it clashes with several. These are compared with the plain model on random sheets.
+- That the count of hints is the number that were shown, through random steps in two tabs, and that a search that's left saves nothing.
 - That a remark's mark follows each move, Undo, a reload and another tab.
 - Which squares are shaded, that proclaiming ignores the line, and that a solved sheet shows the true one.
 - That the page fits at 1366 by 768 and at 390 wide. Chromium measures a dynasty or two at each level, in one font.

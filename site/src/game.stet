@@ -1,5 +1,6 @@
 // The state of one puzzle as it's being played.
 import storage
+import tab
 import worker
 import extra/undo
 import widgets/toasts
@@ -149,8 +150,22 @@ pub helper game(id: PuzzleId) {
 
     if @is_solved or @hint is not none { return }
     (asked, work) = (@puzzle, @sheet)
-    @hint = await worker.run(() => next_hint(asked, work)) else next_hint(asked, work)
+    found = await worker.run(() => next_hint(asked, work)) else next_hint(asked, work)
+
+    // A hint is counted as it's shown, and nobody would see it behind another tab.
+    await until tab.visible
+    @hint = found
     save(Attempt { ..@attempt, hints: one_more(@attempt.hints) })
+  }
+
+  // An action would outlast the board that it's on. It would also go on after Back, if the player
+  // left by the address bar and the browser kept the page.
+  task end_search_on_leaving {
+    on_exit(() => ask_for_hint.stop())
+    loop {
+      await Window.wait_for(["pagehide"])
+      ask_for_hint.stop()
+    }
   }
 
   pub fn follow_hint() {

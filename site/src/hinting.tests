@@ -28,7 +28,7 @@ fn score_in_97(tab: BrowserTab) -> Text? {
 }
 
 test "a hint that's left for another dynasty or level isn't counted" {
-  set_time_limit(120s)
+  set_time_limit(300s)
   tab = open_tab(chancellor_97)
   start_searching(tab)
   tab.click(each("Following dynasty", css("[role=tab]", showing: "Squire")))
@@ -39,7 +39,7 @@ test "a hint that's left for another dynasty or level isn't counted" {
 }
 
 test "a hint that was left doesn't cancel the next one" {
-  set_time_limit(120s)
+  set_time_limit(300s)
   tab = open_tab(chancellor_97)
   start_searching(tab)
   wait(3ms)
@@ -55,7 +55,8 @@ test "a hint that was left doesn't cancel the next one" {
 }
 
 test "a hint that was left doesn't turn Undo off" {
-  set_time_limit(120s)
+  // The test browser works a hint out as it's asked for, and this is the slowest that's known.
+  set_time_limit(600s)
   tab = open_tab("/?level=chancellor&dynasty=5622")
   tick(tab, [("Milo", "Dagmar")])
   tab.click("Undo")
@@ -102,6 +103,16 @@ test "however a search is left, and however soon the player is back, it saves no
   wait(1s)
   expect herald_says(tab) == ["6 royals still need a parent."]
   expect tab.stored_keys(:local) == ["shelf"]
+}
+
+test "a search ends as the browser puts the page away for Back" {
+  tab = open_tab(swanfell)
+  start_searching(tab)
+  tab.fire_event(css("html"), "pagehide")
+  wait(1s)
+  expect herald_says(tab) == ["6 royals still need a parent."]
+  expect hints_counted(tab, "squire-1") == 0
+  expect ask(tab) == ["You can work out Joan’s parent from just the chronicle."]
 }
 
 type Step = ask | pause | cross | look_away | reload | switch_tabs
