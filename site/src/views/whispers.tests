@@ -191,3 +191,26 @@ test "the line turns a remark red on the true tree too, until that's proclaimed"
   tab.reload()
   expect standings(tab) == [agrees, agrees, agrees, agrees]
 }
+
+test "a finished tree that bears a remark out makes it green, whatever the line has" {
+  tab = open_tab(swanfell)
+  put_behind(tab, "Hilda", "Ivo")
+  tick_answer(tab)
+  expect standings(tab) == [agrees, agrees, agrees, agrees]
+  expect red_places(tab) == ["Hilda"] and tab.count(css(".disagrees")) == 1
+  expect ask(tab) == ["You’ve put Hilda in the wrong place in the line."]
+  tick(tab, [("Cecily", "Ivo")])
+  expect red_remarks(tab) == [hilda_was_elder]
+  expect standing_of(tab, hilda_was_elder) == line_disagrees
+  tab.click("Undo")
+  expect standing_of(tab, hilda_was_elder) == agrees
+}
+
+test "a finished tree alone marks the remarks, even if it's the wrong one" {
+  tab = open_tab("/?level=page&dynasty=7")
+  tick(tab, [("Sybil", "Ursula"), ("Leofric", "Sybil"), ("Thora", "Sybil"), ("Joan", "Leofric")])
+  put_behind(tab, "Sybil", "Joan")
+  expect standing_of(tab, "Sybil was Joan’s grandmother.") == agrees
+  expect standing_of(tab, "Leofric was Thora’s nephew.") == disagrees
+  expect red_places(tab) == ["Sybil"]
+}
