@@ -1,8 +1,8 @@
 // The mark beside a remark, which goes by both the player's tree and their line of succession.
 import ./gossip { Remark }
 import ./line { is_right_line, stands_ahead }
-import ./sheet { Sheet, has_no_mistake }
-import ./tree { Person, Tree, is_tree }
+import ./sheet { Sheet, has_no_mistake, is_complete }
+import ./tree { Person, Tree, founder, is_tree }
 import ./verdict { Standing, standing }
 
 pub type RemarkMark = by_tree(Standing) | against_line
@@ -12,6 +12,13 @@ pub fn mark_remark(remark: Remark, sheet: Sheet, line: [Person]) -> RemarkMark {
   claim (result is :against_line)
     == (has_wrong_way_round(line, remark) and standing(remark, sheet) != :disagrees)
   claim result is :against_line or result == :by_tree(standing(remark, sheet))
+
+  // Once everyone has a parent, the seal that's drawn is green if the remark is true of the tree,
+  // and red if it isn't. That leaves out the founder's birth rank, which is never gossip.
+  claim if is_complete(sheet)
+      and not (remark.subject == founder and remark.fact is :born(_) | :youngest(_)) {
+    result.seal() == (if remark.fits(sheet.branch(founder)) { :agrees } else { :disagrees })
+  }
 
   // "Your line disagrees" means that the line itself is wrong, whatever the tree has.
   claim every answer: Tree {

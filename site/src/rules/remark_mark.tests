@@ -1,6 +1,7 @@
 import random
 import ./gossip { Fact }
 import ./level { Level }
+import ./line { clash }
 import ./model
 import ./place { Kinship }
 import ./samples { ada, bert, cora, dan, edda, fay, gil, hal, sheet_of, true_sheet }
@@ -77,5 +78,23 @@ test "on any sheet, the marks match the plain model, and the line only objects t
     } else {
       expect mark == :by_tree(by_tree)
     }
+  }
+}
+
+test "on any finished sheet, each true remark is green, and a red place shows a line against it" (
+  level: Level,
+  seed: u32,
+) {
+  var rng = random.new(seed)
+  (answer, chronicle) = samples.dynasty_for(edit rng, level)
+  var sheet = samples.muddle(edit rng, answer, 0.7)
+  for child in sheet.unplaced() { expect sheet.link(child, ada) }
+  line = samples.scatter(edit rng, edit sheet, chronicle)
+  has_red_place = line.any(person => clash(chronicle, sheet, line, person) is not none)
+  for remark in gossip.true_remarks(samples.sheet_like(answer).branch(ada)) {
+    is_borne_out = remark.fits(sheet.branch(ada))
+    expect mark_remark(remark, sheet, line)
+      == :by_tree(if is_borne_out { :agrees } else { :disagrees })
+    if is_borne_out and model.contradicts(line, remark) { expect has_red_place }
   }
 }
