@@ -31,7 +31,7 @@ The brief leaves these open, so they were decided here:
 
 Each remark is marked "doesn't say yet", "agrees so far" (green) or "disagrees" (red).
 
-**A red mark means that your sheet has a mistake:** a wrong tick, siblings in the wrong order, or a wrong place in the line. A sheet that's only unfinished never gets one. A green mark can still turn red as you go on. Once everyone has a parent, each remark is green if it's true of your tree, and red if it isn't, unless your line turns it red.
+**A red mark means that your sheet has a mistake:** a wrong tick, siblings in the wrong order, or a wrong place in the line. A sheet that's only unfinished never gets one. A green mark can still turn red as you go on. Once everyone has a parent, each remark is green if it's true of your tree, and red if it isn't, whatever your line has.
 
 A remark that someone was a firstborn, second, third or fourth child goes by their elder siblings on your sheet:
 
@@ -48,7 +48,7 @@ Some remarks say outright who stands ahead in the line of succession:
 - Someone who "was descended from" another is behind them.
 - An elder sister or brother is ahead of the younger.
 
-If both people are in your line the wrong way round, the remark is red whatever you've ticked, even if your tree agrees with it. Its mark reads "Your line disagrees", or "Your tree disagrees" if your tree does too. Your line never turns a remark green. It says nothing while either person waits, and nothing about any other kind of remark. A solved sheet shows the true line, so none of its remarks is red.
+While some royal still needs a parent, such a remark is red if both people are in your line the wrong way round, even if your tree agrees with it so far. Its mark reads "Your line disagrees", or "Your tree disagrees" if your tree does too. Your line never turns a remark green. It says nothing while either person waits, and nothing about any other kind of remark.
 
 ## The marks on the reigns
 
@@ -143,9 +143,9 @@ These hold for every puzzle that the page makes, and for every sheet, even one t
 **The marks** (`mark_remark`, and `standing` for your tree's part)
 
 - **A red remark means a mistake** in your ticks, your line or your order of siblings. While some royal still needs a parent, a wrong order turns a remark red only if it's among the remark's first person and their siblings.
-- **Your line objects to a remark just when it has the two people the wrong way round,** for the three kinds of remark listed above. If your tree disagrees too, or your line has no objection, the mark is your tree's. So the line turns no remark green.
+- **Your line objects to a remark just when it has the two people the wrong way round, and some royal still needs a parent,** for the three kinds of remark listed above. If your tree disagrees too, or your line has no objection, the mark is your tree's. So the line turns no remark green.
 - **If your line objects to a remark, the line itself is wrong,** whatever you've ticked.
-- **Once everyone has a parent, your tree agrees with a remark that's true of it, and disagrees with one that isn't.** The one exception is a birth rank for the founder, which is never gossip.
+- **Once everyone has a parent, a remark's mark is green if it's true of your tree, and red if it isn't, whatever your line has.** The one exception is a birth rank for the founder, which is never gossip.
 - Your tree marks "was a firstborn, second, third or fourth child" as the table above says.
 
 **The reigns**
@@ -187,6 +187,7 @@ These are about a hint for the sheet as it stands. That a hint is put away when 
 - That a hint cites as few remarks as it can, that it names wrong ticks and crosses before anything else, that it takes wrong ticks in the grid's order, that a wrong order with no red mark waits until everyone has a parent, that a red mark goes once its hint is followed, and that following hints reaches the answer.
 - Which wrong place a hint names, that it names the parent nearest the founder when several families are at fault, and whom a red place names when it clashes with several. These are compared with the plain model on random sheets.
 - That the count of hints is the number that were shown, through random steps in two tabs, and that a search that's left saves nothing.
+- That a red place shows your mistake when a finished tree bears out a remark that your line goes against.
 - That a remark's mark follows each move, Undo, a reload and another tab.
 - Which squares are shaded, that proclaiming ignores the line, and that a solved sheet shows the true one.
 - That the page fits at 1366 by 768 and at 390 wide. Chromium measures a dynasty or two at each level, in one font.

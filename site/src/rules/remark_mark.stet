@@ -7,10 +7,13 @@ import ./verdict { Standing, standing }
 
 pub type RemarkMark = by_tree(Standing) | against_line
 
-// The line can only turn a remark red, and only one that the tree hasn't already.
+// The line can only turn a remark red, only one that the tree hasn't already, and only while some
+// royal still needs a parent.
 pub fn mark_remark(remark: Remark, sheet: Sheet, line: [Person]) -> RemarkMark {
   claim (result is :against_line)
-    == (has_wrong_way_round(line, remark) and standing(remark, sheet) != :disagrees)
+    == (not is_complete(sheet)
+      and has_wrong_way_round(line, remark)
+      and standing(remark, sheet) != :disagrees)
   claim result is :against_line or result == :by_tree(standing(remark, sheet))
 
   // Once everyone has a parent, the seal that's drawn is green if the remark is true of the tree,
@@ -45,8 +48,8 @@ pub fn mark_remark(remark: Remark, sheet: Sheet, line: [Person]) -> RemarkMark {
   }
 
   so_far = standing(remark, sheet)
-  if so_far != :disagrees and is_against_line(remark, line) { return :against_line }
-  :by_tree(so_far)
+  if so_far is :disagrees or sheet.unplaced().is_empty() { return :by_tree(so_far) }
+  if is_against_line(remark, line) { :against_line } else { :by_tree(so_far) }
 }
 
 // Returns which of the three seals is drawn for this mark.

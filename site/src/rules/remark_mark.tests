@@ -51,12 +51,14 @@ test "the line says nothing about any other kind of remark" {
   }
 }
 
-test "the line turns a green remark red, and leaves a red one to the tree" {
+test "the line turns a green remark red until the tree is finished, and leaves a red one to it" {
   elder = Remark { subject: cora, fact: :elder_sibling_of(edda) }
   (right, wrong) = ([ada, cora, edda], [ada, edda, cora])
-  expect mark_remark(elder, true_sheet(), right) == :by_tree(:agrees)
-  expect mark_remark(elder, true_sheet(), wrong) == :against_line
+  unfinished = sheet_of([(cora, bert), (edda, bert)])
+  expect mark_remark(elder, unfinished, right) == :by_tree(:agrees)
+  expect mark_remark(elder, unfinished, wrong) == :against_line
   for line in [right, wrong] {
+    expect mark_remark(elder, true_sheet(), line) == :by_tree(:agrees)
     expect mark_remark(elder, sheet_of([(edda, bert), (cora, bert)]), line) == :by_tree(:disagrees)
   }
 }
@@ -70,9 +72,10 @@ test "on any sheet, the marks match the plain model, and the line only objects t
   var sheet = samples.muddle(edit rng, answer, 0.7)
   line = samples.scatter(edit rng, edit sheet, chronicle)
   truths = gossip.true_remarks(samples.sheet_like(answer).branch(ada))
+  is_unfinished = sheet.parents[1..].any(parent => parent is none)
   for remark in truths {
     (mark, by_tree) = (mark_remark(remark, sheet, line), standing(remark, sheet))
-    if by_tree != :disagrees and model.contradicts(line, remark) {
+    if is_unfinished and by_tree != :disagrees and model.contradicts(line, remark) {
       other = remark.fact.other() else panic("the line only objects to a remark about two people")
       expect mark == :against_line and answer.reversed_with(line, remark.subject).has(other)
     } else {
@@ -81,7 +84,7 @@ test "on any sheet, the marks match the plain model, and the line only objects t
   }
 }
 
-test "on any finished sheet, each true remark is green, and a red place shows a line against it" (
+test "on any finished sheet, the tree alone gives the marks, and a red place shows the rest" (
   level: Level,
   seed: u32,
 ) {

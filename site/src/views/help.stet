@@ -63,7 +63,10 @@ pub view Help(on.close) {
           <li><Seal standing={:disagrees}/>{remark_caption(:against_line)}</li>
         </ul>
         <p>
-          "Your line can turn a remark red, but never green. A remark is red if it says who stands ahead, and you have both people in the line the wrong way round. A mother or father is ahead of their daughter or son, with any “grand” or “great” added. Someone who “was descended from” another is behind them. An elder sister or brother is ahead of the younger. The line says nothing about any other remark."
+          "Your line can turn a remark red, but never green. While some royal still needs a parent, a remark is red if it says who stands ahead, and you have both people in the line the wrong way round. A mother or father is ahead of their daughter or son, with any “grand” or “great” added. Someone who “was descended from” another is behind them. An elder sister or brother is ahead of the younger. The line says nothing about any other remark."
+        </p>
+        <p>
+          "Once everyone has a parent, each remark is green if it’s true of your tree, and red if it isn’t, whatever your line has."
         </p>
         <p>
           "A monarch’s rivals are everyone else alive when they were crowned. A reign is red if your tree puts any rival ahead of the monarch, and green if it puts the monarch ahead of them all."

@@ -65,6 +65,8 @@ test "the help says that the line can turn a remark red, and which remarks" {
   tab.click("How to play")
   for words in [
     "Your line can turn a remark red, but never green",
+    "While some royal still needs a parent, a remark is red if it says who stands ahead",
+    "Once everyone has a parent, each remark is green if it’s true of your tree, and red if it isn’t, whatever your line has",
     "A mother or father is ahead of their daughter or son, with any “grand” or “great” added",
     "Someone who “was descended from” another is behind them",
     "An elder sister or brother is ahead of the younger",

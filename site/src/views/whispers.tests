@@ -181,11 +181,11 @@ test "the mark follows a move in another tab" {
   expect standing_of(tab, hilda_was_elder) == untested
 }
 
-test "the line turns a remark red on the true tree too, until that's proclaimed" {
+test "the true tree's remarks are green despite the line, before it's proclaimed and after" {
   tab = open_tab(swanfell)
   tick_answer(tab)
   put_behind(tab, "Hilda", "Ivo")
-  expect standings(tab) == [line_disagrees, agrees, agrees, agrees]
+  expect standings(tab) == [agrees, agrees, agrees, agrees]
   tab.click("Proclaim this tree")
   expect standings(tab) == [agrees, agrees, agrees, agrees]
   tab.reload()
