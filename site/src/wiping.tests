@@ -1,5 +1,6 @@
 // "Start over" doesn't ask first, so Undo has to be able to bring the sheet back.
-import test_tabs { css, open_tab }
+import random
+import test_tabs { css, open_tab, wait }
 import ./court { ask, herald_says, line_of, marked, put_behind, solve, swanfell, tick }
 
 with test_tabs
@@ -28,4 +29,90 @@ test "a solved sheet that was wiped comes back after a reload, a visit and anoth
   tick(second, [("Joan", "Wystan")])
   expect first.is_disabled("Undo")
   for tab in [first, second] { expect marked(tab, "chosen") == ["Joan, child of Wystan"] }
+}
+
+const squares: List<Text> = ["Joan, child of Wystan", "Ivo, child of Leofric"]
+
+// In this plain model of Undo, a sheet says which of those squares are ticked.
+data Change { before: [Bool; 2], after: [Bool; 2], is_wipe: Bool = false }
+data Memory { done: List<Change> = [], undone: List<Change> = [] }
+type Step = toggle | start_over | undo | redo | hint | reload | look_away
+
+const blank = [false, false]
+
+test "whatever two tabs do, Undo has its own tab's steps, or else the wipe that made the sheet" {
+  set_time_limit(120s)
+  var rng = random.new(each(1..=4))
+  tabs = [open_tab(swanfell), open_tab(swanfell)]
+  var sheet = blank, memories = [Memory {}, Memory {}], wipe: Change? = none, at = 0
+  for _ in 0..150 {
+    if rng.chance(0.2) { at = 1 - at }
+    tab = tabs[at]
+    var memory = copy memories[at], has_saved = true
+    match Step.all[rng.below(Step.all.size)] {
+      :toggle => {
+        (which, before) = (rng.below(2), sheet)
+        tab.press_in(squares[which], "enter")
+        sheet[which] = not sheet[which]
+        memory = Memory { done: memory.done + [Change { before, after: sheet }] }
+        wipe = none
+      }
+      :start_over => {
+        if sheet == blank { continue }
+        tab.click("Start over")
+        change = Change { before: sheet, after: blank, is_wipe: true }
+        (sheet, wipe, memory) = (blank, change, Memory { done: memory.done + [change] })
+      }
+      :undo => {
+        change = memory.done.pop() else wipe else continue
+        tab.click("Undo")
+        memory.undone.push(change)
+        (sheet, wipe) = (change.before, none)
+      }
+      :redo => {
+        change = memory.undone.pop() else continue
+        tab.click("Redo")
+        memory.done.push(change)
+        (sheet, wipe) = (change.after, if change.is_wipe { change } else { none })
+      }
+      :hint => {
+        if not tab.is_visible("Hint") { continue }
+        tab.press("h")
+        wait(1s)
+      }
+      :reload => {
+        tab.reload()
+        (memory, has_saved) = (Memory {}, false)
+      }
+      :look_away => {
+        tab.click("Following dynasty")
+        tab.click("Previous dynasty")
+        (memory, has_saved) = (Memory {}, false)
+      }
+    }
+
+    memories[at] = memory
+    if has_saved { memories[1 - at] = Memory {} }
+    for number, seen in tabs {
+      expect squares.map(square => seen.attribute(square, "aria-pressed") == "true") == sheet
+      expect seen.is_disabled("Undo") == (memories[number].done.is_empty() and wipe is none)
+      expect seen.is_disabled("Redo") == memories[number].undone.is_empty()
+    }
+  }
+}
+
+test "bringing back a wiped sheet never overwrites work that this tab hadn't heard of" {
+  other = open_tab(swanfell, browser: "other")
+  tick(other, [("Joan", "Wystan")])
+  theirs = other.stored(:local, "squire-1")
+
+  tab = open_tab(swanfell)
+  tick(tab, [("Ivo", "Leofric")])
+  tab.click("Start over")
+  tab.reload()
+  tab.store(:local, "squire-1", theirs, is_heard: false)
+  tab.press("ctrl+z")
+  expect tab.stored(:local, "squire-1") == theirs
+  expect marked(tab, "chosen") == ["Joan, child of Wystan"]
+  expect tab.is_disabled("Undo") and tab.is_disabled("Redo")
 }
