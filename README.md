@@ -109,7 +109,8 @@ One press of a key changes a square, or chooses a face, just once, however long 
 - The line is part of the sheet. Each change to it is one step for Undo, and "Start over" resets it. A sheet that was saved with no line, or with one that can't be this puzzle's, has just the monarchs in it.
 - A solved sheet shows the true line, even if it was saved before there was a line. If you undo "Start over", you get your own line back.
 - A solved sheet is sealed, and only "Start over" changes it. The counts of tries and hints carry on after that.
-- "Start over" doesn't ask first, since Undo is beside it. Undo is forgotten at a reload, on opening another puzzle, and whenever another tab saves this one.
+- "Start over" doesn't ask first, since what it wipes is saved. Until the sheet next changes, Undo brings that back, not yet proclaimed, in any tab and after a reload or a visit to another puzzle. Asking for a hint isn't a change. A Redo of "Start over" saves what it wipes too.
+- Undo's other steps are forgotten at a reload, on opening another puzzle, and whenever another tab saves this one.
 - Tabs share a puzzle's sheet. If one hasn't yet heard of another's save, it drops your press and shows that work instead.
 - If a solved dynasty's crown couldn't be saved, it comes back when you next open that dynasty.
 
@@ -178,7 +179,7 @@ These are about a hint for the sheet as it stands. That a hint is put away when 
 - They say that a result is right, and not that one always comes. That making a puzzle, judging, marking and finding a hint always finish, and never panic, is only tested.
 - They cover the rules in rules/, and not the page around them. Nothing is proved about the words, the drawing, what a click does, Undo, saving, or the counts of tries and hints.
 - They take a few definitions on trust: what a remark means (`Remark.fits`), how two people are related (`kinship`, `is_parent`, `is_elder_sibling`), the law (`has_better_claim`), and what it is to be ahead in your line or taken out of it (`stands_ahead`, `without`).
-- That a sheet is the size of its puzzle, that a person's number is on the sheet, that only the uncrowned are moved, and that a solved sheet is only ever wiped, are checked at run time.
+- That a sheet is the size of its puzzle, that a person's number is on the sheet, that only the uncrowned are moved, that a solved sheet is only ever wiped, and that a wiped sheet isn't kept beside a newer one, are checked at run time.
 
 ## What's only tested
 
@@ -188,6 +189,7 @@ These are about a hint for the sheet as it stands. That a hint is put away when 
 - Which wrong place a hint names, that it names the parent nearest the founder when several families are at fault, and whom a red place names when it clashes with several. These are compared with the plain model on random sheets.
 - That the count of hints is the number that were shown, through random steps in two tabs, and that a search that's left saves nothing.
 - That a red place shows your mistake when a finished tree bears out a remark that your line goes against.
+- Undo, Redo and "Start over", which are compared with a plain model through random steps in two tabs.
 - That a remark's mark follows each move, Undo, a reload and another tab.
 - Which squares are shaded, that proclaiming ignores the line, and that a solved sheet shows the true one.
 - That the page fits at 1366 by 768 and at 390 wide. Chromium measures a dynasty or two at each level, in one font.

@@ -3,13 +3,15 @@ import json { Json }
 import ./rules/sheet { Sheet }
 
 // `is_proclaimed` says that this very sheet has been put to the herald. The verdict isn't saved,
-// since it can be worked out again.
+// since it can be worked out again. `wiped` is the sheet that "Start over" took away. It goes as
+// soon as there's another, so that it can never come back over newer work.
 pub data Attempt {
   sheet: Sheet? = none,
   is_proclaimed: Bool = false,
   refusals: Size = 0,
   hints: Size = 0,
-}
+  wiped: Sheet? = none,
+} where sheet is none or wiped is none
 
 pub Attempt is Json
 
@@ -20,6 +22,13 @@ pub fn Attempt.sheet_for(self, size: Int) -> Sheet {
 
   if @sheet is some(saved) and saved.parents.size == size { saved } else { Sheet(size) }
 }
+
+// A verdict is about one sheet, so it goes when that changes.
+pub fn Attempt.with_sheet(self, take sheet: Sheet?) -> Attempt {
+  Attempt { ..self, sheet, is_proclaimed: false, wiped: none }
+}
+
+pub fn Attempt.after_wipe(self) -> Attempt { Attempt { ..@with_sheet(none), wiped: @sheet } }
 
 // A count comes from storage, and so may already be as large as it can be.
 pub fn one_more(count: Size) -> Size { Size.of(count + 1) else count }

@@ -65,6 +65,13 @@ test "saved text that's damaged, or for another size of family, gives a blank sh
   }
 }
 
+test "a wiped sheet for another size of family comes back blank" {
+  tab = open_tab(swanfell)
+  tab.store(:local, "squire-1", json.encode(Attempt { wiped: Sheet(1) }))
+  tab.click("Undo")
+  expect herald_says(tab) == ["6 royals still need a parent."] and tab.is_disabled("Undo")
+}
+
 test "an unfinished sheet isn't judged, even if it was saved as proclaimed" {
   tab = open_tab(swanfell)
   tab.store(:local, "squire-1", json.encode(Attempt { sheet: Sheet(7), is_proclaimed: true }))

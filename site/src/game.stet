@@ -24,14 +24,15 @@ pub helper game(id: PuzzleId) {
   pub live next_puzzle = shelf.next_unsolved(id)
   pub live roll = @chronicle.roll()
 
-  var history = undo.History<Sheet>.new()
+  // This has the sheets as they're saved, where a new or a wiped one is none.
+  var history = undo.History<Sheet?>.new()
 
   live saved =
     storage.slot("{id.level.name}-{id.dynasty}", Attempt {}, on.outside_change: follow_other_tab())
 
   pub live attempt = @saved.value
   pub live sheet = @attempt.sheet_for(id.level.size)
-  pub live can_undo = @history.can_undo()
+  pub live can_undo = @history.can_undo() or @attempt.wiped is not none
   pub live can_redo = @history.can_redo()
 
   pub live is_blank = @sheet.parents.all(parent => parent is none)
@@ -70,21 +71,20 @@ pub helper game(id: PuzzleId) {
 
   // Every edit of the sheet comes through here. A solved sheet is sealed, and takes none.
   fn write(take next: Sheet) {
-    if not @is_solved { take_step(next) }
+    if not @is_solved and next != @sheet { take_step(@attempt.with_sheet(next)) }
   }
 
   // This is one step for Undo.
-  fn take_step(take next: Sheet) {
-    if next == @sheet { return }
-    @history.record(@sheet)
+  fn take_step(next: Attempt) {
+    @history.record(@attempt.sheet)
     show(next)
   }
 
-  // A verdict or a hint is about one sheet, so it goes when that changes.
-  fn show(take next: Sheet) {
-    if @is_solved and next != Sheet(id.level.size) { panic("a solved sheet can only be wiped") }
+  // A hint is about one sheet, so it goes when that changes.
+  fn show(next: Attempt) {
+    if @is_solved and next != @attempt.after_wipe() { panic("a solved sheet can only be wiped") }
     drop_hint()
-    save(Attempt { ..@attempt, sheet: next, is_proclaimed: false })
+    save(next)
   }
 
   // `next` was made from what this tab last saw. If another has saved since, its work stands.
@@ -135,13 +135,18 @@ pub helper game(id: PuzzleId) {
   }
 
   pub fn undo() {
-    var next = copy @sheet
-    if @history.undo(edit next) { show(next) }
+    // A wipe is the one step that's saved, so it's there even if this tab has no history.
+    if not @history.can_undo() and @attempt.wiped is some(wiped) { @history.record(wiped) }
+    var next = copy @attempt.sheet
+    if @history.undo(edit next) { show(@attempt.with_sheet(next)) }
   }
 
   pub fn redo() {
-    var next = copy @sheet
-    if @history.redo(edit next) { show(next) }
+    var next = copy @attempt.sheet
+    if not @history.redo(edit next) { return }
+
+    // Only "Start over" leads to no sheet at all, and redoing it is as safe as pressing it.
+    show(if next is none { @attempt.after_wipe() } else { @attempt.with_sheet(next) })
   }
 
   // A hint for a large family can take ten seconds to find, so a worker does it.
@@ -208,5 +213,7 @@ pub helper game(id: PuzzleId) {
 
   pub fn skip_parade() { @parade.end() }
 
-  pub fn start_over() { take_step(Sheet(id.level.size)) }
+  pub fn start_over() {
+    if not @is_blank { take_step(@attempt.after_wipe()) }
+  }
 }

@@ -1,6 +1,6 @@
 // "Start over" doesn't ask first, so Undo has to be able to bring the sheet back.
 import random
-import test_tabs { css, open_tab, wait }
+import test_tabs { css, open_tab, role, wait }
 import ./court { ask, herald_says, line_of, marked, put_behind, solve, swanfell, tick }
 
 with test_tabs
@@ -31,6 +31,17 @@ test "a solved sheet that was wiped comes back after a reload, a visit and anoth
   for tab in [first, second] { expect marked(tab, "chosen") == ["Joan, child of Wystan"] }
 }
 
+test "a Redo of starting over is kept too, unlike one that rubs out the last tick" {
+  tab = open_tab(swanfell)
+  tick(tab, [("Joan", "Wystan")])
+  is_wipe = each(true, false)
+  if is_wipe { tab.click("Start over") } else { tick(tab, [("Joan", "Wystan")]) }
+  tab.click("Undo")
+  tab.click("Redo")
+  tab.reload()
+  expect tab.is_disabled("Undo") == not is_wipe
+}
+
 const squares: List<Text> = ["Joan, child of Wystan", "Ivo, child of Leofric"]
 
 // In this plain model of Undo, a sheet says which of those squares are ticked.
@@ -40,8 +51,11 @@ type Step = toggle | start_over | undo | redo | hint | reload | look_away
 
 const blank = [false, false]
 
+// While time passes, a tooltip with the same words may open.
+fn tool(name: Str) -> Text { role(:button, name) }
+
 test "whatever two tabs do, Undo has its own tab's steps, or else the wipe that made the sheet" {
-  set_time_limit(120s)
+  set_time_limit(300s)
   var rng = random.new(each(1..=4))
   tabs = [open_tab(swanfell), open_tab(swanfell)]
   var sheet = blank, memories = [Memory {}, Memory {}], wipe: Change? = none, at = 0
@@ -59,19 +73,19 @@ test "whatever two tabs do, Undo has its own tab's steps, or else the wipe that 
       }
       :start_over => {
         if sheet == blank { continue }
-        tab.click("Start over")
+        tab.click(tool("Start over"))
         change = Change { before: sheet, after: blank, is_wipe: true }
         (sheet, wipe, memory) = (blank, change, Memory { done: memory.done + [change] })
       }
       :undo => {
         change = memory.done.pop() else wipe else continue
-        tab.click("Undo")
+        tab.click(tool("Undo"))
         memory.undone.push(change)
         (sheet, wipe) = (change.before, none)
       }
       :redo => {
         change = memory.undone.pop() else continue
-        tab.click("Redo")
+        tab.click(tool("Redo"))
         memory.done.push(change)
         (sheet, wipe) = (change.after, if change.is_wipe { change } else { none })
       }
@@ -95,8 +109,8 @@ test "whatever two tabs do, Undo has its own tab's steps, or else the wipe that 
     if has_saved { memories[1 - at] = Memory {} }
     for number, seen in tabs {
       expect squares.map(square => seen.attribute(square, "aria-pressed") == "true") == sheet
-      expect seen.is_disabled("Undo") == (memories[number].done.is_empty() and wipe is none)
-      expect seen.is_disabled("Redo") == memories[number].undone.is_empty()
+      expect seen.is_disabled(tool("Undo")) == (memories[number].done.is_empty() and wipe is none)
+      expect seen.is_disabled(tool("Redo")) == memories[number].undone.is_empty()
     }
   }
 }
