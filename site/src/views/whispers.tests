@@ -1,4 +1,4 @@
-import test_tabs { BrowserTab, css, open_tab }
+import test_tabs { BrowserTab, css, in_row, open_blank_tab, open_tab }
 import ../court {
   ashholt, ask, line_of, put_behind, red_places, red_remarks, swanfell, take_out, tick, tick_answer,
   tick_children,
@@ -213,4 +213,30 @@ test "a finished tree alone marks the remarks, even if it's the wrong one" {
   expect standing_of(tab, "Sybil was Joan’s grandmother.") == agrees
   expect standing_of(tab, "Leofric was Thora’s nephew.") == disagrees
   expect red_places(tab) == ["Sybil"]
+}
+
+fn mark_of(remark: Str) -> Text { in_row(remark, css(".seal")) }
+
+fn opened_words(tab: BrowserTab) -> List<Text> { tab.texts(css(".objection")) }
+
+test "on a phone, a tap on a red remark's mark says whether the line or the tree is at fault" {
+  tab = open_blank_tab()
+  tab.add_touch_screen()
+  tab.resize(390, 800)
+  tab.visit(swanfell)
+  put_behind(tab, "Hilda", "Ivo")
+  tick_children(tab, "Wystan", ["Fulk", "Joan"])
+  saved = tab.stored(:local, "squire-1")
+  for (remark, words) in [
+    (hilda_was_elder, line_disagrees),
+    ("Joan was Fulk’s elder sister.", disagrees),
+  ] {
+    tab.tap(mark_of(remark))
+    expect opened_words(tab) == [words]
+    box = tab.bounding_box(css(".objection"))
+    expect 0.0 <= box.x <= 390.0 - box.width and 0.0 <= box.y <= 800.0 - box.height
+    expect not tab.overflows_horizontally(css("html"))
+  }
+
+  expect tab.stored(:local, "squire-1") == saved
 }
