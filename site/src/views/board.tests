@@ -2,7 +2,8 @@ import json
 import test_tabs { BrowserTab, becomes_true, css, open_tab, wait }
 import ../attempt { Attempt }
 import ../court {
-  handle_of, herald_says, hold, line_of, marked, red_places, solve, square, swanfell, tick,
+  ask, handle_of, herald_says, hold, line_of, marked, put_behind, red_places, solve, square,
+  swanfell, tick, tick_children,
 }
 import ../rules/level { Level }
 import ../rules/puzzle { Puzzle }
@@ -96,6 +97,46 @@ test "whatever a key switches on, it stays on for as long as the key is held" {
   tab.key_up(last)
   hold(tab, last, 1)
   expect tab.count(css(switched_on)) == 0
+}
+
+// Returns a selector for each red mark on the page.
+fn red_marks(tab: BrowserTab) -> List<Text> {
+  red = "[data-standing=disagrees]"
+  found = [".monarchs li", ".lineup .sortable-row", ".gossip li"]
+    .flat_map(row => List.filled_by(12, at => "{row}:nth-child({at + 1}) {red}"))
+    .filter(selector => tab.count(css(selector)) > 0)
+  expect found.size == tab.count(css(red))
+  found
+}
+
+type Choice = tap | click | enter | space
+
+test "every red mark opens its words by tap, click or key, and leaves a hint or a verdict alone" {
+  set_time_limit(120s)
+  tab = open_tab(swanfell)
+  tab.resize(390, 800)
+  put_behind(tab, "Hilda", "Ivo")
+  tick_children(tab, "Wystan", ["Fulk", "Joan", "Leofric", "Ivo"])
+  tick_children(tab, "Fulk", ["Hilda", "Cecily"])
+  if each(true, false) { _ = ask(tab) } else { tab.click("Proclaim this tree") }
+  for part in [".monarchs", ".lineup", ".gossip"] { expect tab.count(css("{part} .disagrees")) > 0 }
+
+  (said, saved) = (herald_says(tab), tab.stored(:local, "squire-1"))
+  for mark in red_marks(tab) {
+    for choice in Choice.all {
+      match choice {
+        :tap => tab.tap(css(mark))
+        :click => tab.click(css(mark))
+        :enter | :space => tab.press_in(css(mark.replace(" [", " button:has([") + ")"), choice.name)
+      }
+
+      expect tab.texts(css(".objection h3")).size == 1
+      box = tab.bounding_box(css(".objection"))
+      expect 0.0 <= box.x <= 390.0 - box.width and 0.0 <= box.y <= 800.0 - box.height
+      tab.press("escape")
+      expect herald_says(tab) == said and tab.stored(:local, "squire-1") == saved
+    }
+  }
 }
 
 test "the largest puzzle fits across a phone, a tablet and a laptop" {
