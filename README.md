@@ -50,6 +50,8 @@ Some remarks say outright who stands ahead in the line of succession:
 
 While some royal still needs a parent, such a remark is red if both people are in your line the wrong way round, even if your tree agrees with it so far. Its mark reads "Your line disagrees", or "Your tree disagrees" if your tree does too. Your line never turns a remark green. It says nothing while either person waits, and nothing about any other kind of remark.
 
+Choosing a red remark's mark, by tap, click or key, opens its words beside it. That's neither a try nor a hint, and leaves any hint or verdict as it is.
+
 ## The marks on the reigns
 
 A monarch's rivals are everyone else who was alive when they were crowned. Your tree puts one royal ahead of another if the first is the second's ancestor, or if their branches part at two siblings and the first's is the elder. That holds even before they're joined to the founder.

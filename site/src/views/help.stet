@@ -75,7 +75,7 @@ pub view Help(on.close) {
           "An uncrowned royal’s place is red if they stand ahead of a monarch whose rival they were, or if your tree has them and anyone in the line the other way round. A place with no mark may still be wrong."
         </p>
         <p>
-          "Red always means a mistake. Choose a red reign or place to see why, which isn’t a try or a hint."
+          "Red always means a mistake. Choose a red remark’s mark, or a red reign or place, to see why, which isn’t a try or a hint."
         </p>
       </div>
     </div>

@@ -1,10 +1,15 @@
 // The court's gossip, who said it, and whether the player's tree and line agree so far.
+import widgets/floating { Placement }
 import ../game { game }
 import ../rules/census { count_trees }
-import ../rules/remark_mark { mark_remark }
+import ../rules/remark_mark { RemarkMark, mark_remark }
 import ../words/sentences { remark_clause }
+import ./objection { Objection }
 import ./prose { Prose }
 import ./seal { Seal, remark_caption }
+
+// Below a red mark, its words would cover the next remark's mark, and seem to be about that one.
+const to_the_side = Placement { side: :right, align: :center, gap: 0 }
 
 pub view Whispers(game: game) {
   <section class="panel" aria-labelledby="gossip-title">
@@ -21,12 +26,13 @@ pub view Whispers(game: game) {
             <small><cite>{voice.title}</cite>" {voice.opening}"</small>
             <p><Prose text="{remark_clause(game.cast, remark)}." cast={game.cast}/></p>
           </div>
-          <Seal
-            standing={mark.seal()}
-            role="img"
-            aria-label={remark_caption(mark)}
-            data-tip={remark_caption(mark)}
-          />
+          if mark.seal() is :disagrees {
+            <Objection title={remark_caption(mark)} cast={game.cast} placement={to_the_side}>
+              <RemarkSeal mark={mark}/>
+            </Objection>
+          } else {
+            <RemarkSeal mark={mark}/>
+          }
         </li>
       }
     </ul>
@@ -34,4 +40,10 @@ pub view Whispers(game: game) {
       "The chronicle alone allows {count_trees(game.chronicle).with_commas()} trees. With this gossip, just one remains."
     </p>
   </section>
+}
+
+view RemarkSeal(mark: RemarkMark) {
+  caption = remark_caption(mark)
+
+  <Seal standing={mark.seal()} role="img" aria-label={caption} data-tip={caption}/>
 }
