@@ -101,6 +101,14 @@ class Tab {
     }, selector);
   }
 
+  async press(selector, ...keys) {
+    await this.run(selector => document.querySelector(selector).focus(), selector);
+    for (const key of keys) {
+      for (const type of ["keyDown", "keyUp"]) await this.send("Input.dispatchKeyEvent", { type, key });
+      await this.run(() => new Promise(requestAnimationFrame));
+    }
+  }
+
   // Makes a change to an element for a moment. For each pixel in it, or within `margin` of it, this
   // returns the WCAG contrast between its color before and its color then.
   async contrastsOfChange(selector, at, change, margin = 0) {
