@@ -8,6 +8,7 @@ There are four levels, of 5, 7, 9 and 11 royals. Each puzzle has its own address
 
     stet run --watch    # serves it at http://127.0.0.1:8080
     stet test           # runs the tests, some of them in Chromium
+    stet test --scripts # also measures the page with forced colors
     stet prove          # proves the claims
     stet release        # writes the site to site/dist
 
@@ -101,6 +102,10 @@ No line crosses a name or a label. A label is as large as the names where there'
 ## The screen
 
 At 1366 by 768, the chronicle, the line, the whole grid and "Hint" are on screen together at every level. The tree shrinks a little while the herald has a long message. At 390 wide, nothing scrolls sideways.
+
+## High contrast
+
+With forced colors, in a light theme or a dark one, the tree is drawn in the theme's colors, and every word in it has a contrast of at least 4.5 to 1. A shaded square is filled with the theme's highlight, and no other square is filled. A tick is boxed, a square that would make a loop is hatched, and the diagonal is struck through. Whatever a hint or the herald points to is outlined. The red and green marks keep their colors.
 
 ## The keys
 
@@ -199,6 +204,7 @@ These are about a hint for the sheet as it stands. That a hint is put away when 
 - The count of trees that the chronicle allows, which is compared with the model up to Herald.
 - That an address keeps opening the same puzzle. A test has fingerprints of some dynasties at each level.
 - That no line crosses a name or a label. Chromium measures the help's sample, and eleven trees at 1366 by 768. A label's width is estimated from its count of letters, so in a much wider font, neighbors could touch.
+- That with forced colors the trees' words can be read, and the shading and the other signs stand out. test/forced_colors.mjs measures the pixels of Squire 1 and the help, in Chromium's emulation of both themes. Windows itself hasn't been tried.
 - All of the wording, the drawing, the controls and the saving. Page tests play a puzzle that was solved by hand and one at each level, and read back what's shown. The animations and the ring round the focus were only looked at.
 
 ## The code

@@ -28,3 +28,12 @@ text { fill: #f7edd3; text-anchor: middle }
 
 @keyframes appear { from, 50% { opacity: 0 } }
 @keyframes throb { to { stroke-width: 14 } }
+
+/* A browser that forces colors takes away the night behind the tree, but leaves an SVG's paint. */
+@media (forced-colors: active) {
+  text, .note, .reign text { fill: CanvasText }
+  .dead .name { opacity: 1 }
+  .descent { stroke: CanvasText }
+  .reign circle, .halo, .claimant .halo, .crowned .halo { fill: Canvas; stroke: CanvasText }
+  .chosen .halo { stroke: Highlight }
+}

@@ -67,3 +67,15 @@ tbody tr:is(:hover, :has(:focus-visible)) th { color: var(--rubric); text-decora
   tbody th :global(.portrait) { display: none }
   .corner { padding-right: 0.2rem }
 }
+
+/* Only a shaded square is filled. A browser that forces colors would drop the hatching. */
+@media (forced-colors: active) {
+  tbody td { forced-color-adjust: none; border-color: CanvasText }
+  .hinted > * { background: none }
+  tbody td.same { background: linear-gradient(to top right, transparent calc(50% - 1px), CanvasText 0 calc(50% + 1px), transparent 0) }
+  .square { border: 0; background-color: transparent !important; color: CanvasText !important }
+  .grid .shaded { background-color: Highlight !important; color: HighlightText !important; box-shadow: none }
+  .square.chosen { box-shadow: inset 0 0 0 2px }
+  .looping { background-image: repeating-linear-gradient(45deg, currentColor 0 1px, transparent 1px 7px) }
+  .square:focus-visible { outline: 3px solid; outline-offset: -6px }
+}

@@ -29,3 +29,9 @@ figcaption { margin-top: 0.3rem; color: var(--faded-ink); font-style: italic; te
 @media (hover: none) and (pointer: coarse) {
   .help :global(.shortcuts) { display: none }
 }
+
+@media (forced-colors: active) {
+  svg { background: Canvas }
+  .help footer { forced-color-adjust: none; border-color: CanvasText; --vellum: Canvas }
+  footer button { forced-color-adjust: auto }
+}

@@ -50,3 +50,7 @@ nav { display: flex; align-items: center }
 @media (min-width: 1000px) {
   h1 { margin-right: auto }
 }
+
+@media (forced-colors: active) {
+  .masthead :global([role=tab][aria-selected=true]) { background: Highlight; color: HighlightText; outline-color: CanvasText }
+}

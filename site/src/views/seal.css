@@ -13,3 +13,8 @@
 .seal :global(svg) { stroke-width: 3.5 }
 .seal[data-standing=agrees] { border: 0; background: var(--good) }
 .seal[data-standing=disagrees] { border: 0; background: var(--bad) }
+
+/* The help calls these marks red and green, so they keep their colors. */
+@media (forced-colors: active) {
+  .seal:not([data-standing=untested]) { forced-color-adjust: none }
+}

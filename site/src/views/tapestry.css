@@ -20,3 +20,10 @@ text { fill: #b9c3dd; font-style: italic; text-anchor: middle }
   80% { translate: 0 -24px; rotate: 5deg; scale: 1.15 0.8; animation-timing-function: ease-out }
   90% { translate: 0 -31px; scale: 1 }
 }
+
+@media (forced-colors: active) {
+  text { fill: CanvasText }
+  .bench rect { fill: Canvas; stroke: CanvasText }
+  .loose { stroke: CanvasText }
+  .member:focus-visible { outline-color: Highlight }
+}

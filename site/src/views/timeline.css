@@ -67,3 +67,8 @@ small { color: var(--faded-ink); font-size: 0.78rem }
 @media (1100px <= width < 1250px) {
   .long :global(.portrait) { display: none }
 }
+
+@media (forced-colors: active) {
+  .deaths li { border-color: Canvas }
+  .now::before { content: ""; position: absolute; inset: -1px; border: 4px solid Highlight; border-radius: inherit; pointer-events: none }
+}

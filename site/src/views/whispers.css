@@ -22,3 +22,7 @@ li :global(.objected) { position: absolute; top: calc(50% - 1rem); right: -1rem;
 .hinted { border-color: var(--gold); background: var(--gold-wash); box-shadow: 0 0 0 2px var(--gold) }
 
 .odds { margin-top: 0.6rem; color: var(--faded-ink); font-size: 0.88rem; font-style: italic; line-height: 1.25 }
+
+@media (forced-colors: active) {
+  .hinted { outline: 3px solid }
+}
