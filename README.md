@@ -123,7 +123,7 @@ One press of a key changes a square, or chooses a face, just once, however long 
 
 ## A known limit
 
-A few Chancellor puzzles are slow. Most hints come at once, but the slowest in the first 1,000 dynasties takes about 10 seconds in Chromium (dynasty 312). The slowest of the first 20,000 to open freezes the page for about 4 seconds (dynasty 18837).
+A few Chancellor puzzles are slow. Most hints come at once, but the slowest in the first 1,000 dynasties takes about 10 seconds in Chromium (dynasty 312), and the first hints of 4932 and 5622 take about 15. The slowest of the first 20,000 to open freezes the page for about 4 seconds (dynasty 18837), and opening 960070 or 997643 freezes it for about 9.
 
 ## What's proved
 
