@@ -1,7 +1,7 @@
 import test_tabs { becomes_true, css, open_tab }
 import ./court {
-  handle_of, herald_says, line_of, make_older, marked, put_behind, solve, square, swanfell, tick,
-  tick_answer, wearer,
+  ask, handle_of, herald_offers, herald_says, line_of, make_older, marked, put_behind, solve,
+  square, swanfell, tick, tick_answer, wearer,
 }
 
 with test_tabs
@@ -26,6 +26,42 @@ test "a solved puzzle stays solved, and says how many tries it took" {
   tab.reload()
   expect herald_says(tab) == ["Long live King Fulk!", "Solved in 2 tries, with no hints."]
   expect wearer(tab) == "Fulk" and tab.count(css(".confetti")) == 0
+}
+
+test "a refusal lasts through a reload, and a hint doesn't, though both are counted" {
+  tab = open_tab(swanfell)
+  tick_answer(tab)
+  tick(tab, [("Cecily", "Leofric")])
+  tab.click("Proclaim this tree")
+  tab.reload()
+  expect herald_says(tab)[0] == "The minstrel objects" and herald_offers(tab) == ["Hint"]
+  expect ask(tab) == ["You’ve given Cecily the wrong parent."]
+  tab.reload()
+  expect herald_says(tab)[0] == "The minstrel objects"
+  tick(tab, [("Cecily", "Ivo")])
+  tab.click("Proclaim this tree")
+  tab.click("Skip")
+  expect herald_says(tab).last() == "Solved in 2 tries, with 1 hint."
+}
+
+test "each step is saved in the form that it always has been" {
+  counts = `"is_proclaimed":false,"refusals":0,"hints":0`
+  rest = `"births":[0,0,0,0,0,0,0],"ruled_out":[],"line":[]`
+  ticked = `"parents":[null,null,null,0,null,null,null],"generations":[0,0,0,1,0,0,0]`
+  rubbed_out = `"parents":[null,null,null,null,null,null,null],"generations":[0,0,0,0,0,0,0]`
+  with_tick = "\{\"sheet\":\{{ticked},{rest}\},{counts}\}"
+  tab = open_tab(swanfell)
+  for (control, saved) in [
+    (square("Joan", "Wystan"), with_tick),
+    ("Start over", "\{{counts},\"wiped\":\{{ticked},{rest}\}\}"),
+    ("Undo", with_tick),
+    ("Undo", "\{{counts}\}"),
+    ("Redo", with_tick),
+    (square("Joan", "Wystan"), "\{\"sheet\":\{{rubbed_out},{rest}\},{counts}\}"),
+  ] {
+    tab.click(control)
+    expect tab.stored(:local, "squire-1") == saved
+  }
 }
 
 // The page wrote this for the answer, before a sheet had a line.

@@ -115,6 +115,8 @@ pub fn spot_of(tab: BrowserTab, name: Str) -> (F64, F64) { place_of(tab, "[data-
 
 pub fn herald_says(tab: BrowserTab) -> List<Text> { tab.texts(css(".herald .message > *")) }
 
+pub fn herald_offers(tab: BrowserTab) -> List<Text> { tab.texts(css(".herald button")) }
+
 // Asks for a hint, and returns what it says.
 pub fn ask(tab: BrowserTab) -> List<Text> {
   tab.click("Hint")

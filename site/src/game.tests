@@ -1,10 +1,24 @@
-// Whole puzzles, played through the page at the levels that are too large to work out by hand.
+// Whole puzzles, played through the page.
 import test_tabs { becomes_true, css, open_tab }
-import ./court { herald_says, make_older, tick }
+import ./court { herald_says, make_older, tick, tick_children }
 import ./rules/level { Level }
 import ./rules/model
 
 with test_tabs
+
+test "the first puzzle is solved as README.md says" {
+  tab = open_tab("/?level=page&dynasty=1")
+  expect tab.is_visible("The House of Goldwick")
+  expect tab.texts(css(".monarchs b")) == ["Jasper", "Aldith", "Yorick", "Edith"]
+  expect tab.texts(css(".deaths li:not(.living) b")) == ["Leofric", "Jasper", "Aldith", "Yorick"]
+  expect tab.texts(css(".gossip p"))
+    == ["Leofric was Edith’s nephew.", "Yorick was Leofric’s uncle."]
+  tick_children(tab, "Jasper", ["Aldith", "Yorick", "Edith"])
+  tick_children(tab, "Aldith", ["Leofric"])
+  tab.click("Proclaim this tree")
+  tab.click("Skip")
+  expect herald_says(tab) == ["Long live Queen Edith!", "Solved at the first try, with no hints."]
+}
 
 test "at every level, a tree is refused until its siblings are in order, and is drawn whole" {
   set_time_limit(120s)

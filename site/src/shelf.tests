@@ -1,5 +1,7 @@
 import test_tabs { BrowserTab, css, open_tab }
-import ./court { marked, solve, swanfell, tick, tick_answer }
+import ./court {
+  ashholt, herald_offers, herald_says, marked, solve, swanfell, tick, tick_answer, tick_children,
+}
 
 with test_tabs
 
@@ -56,6 +58,19 @@ test "Next dynasty passes over those that are solved" {
   solve(tab)
   tab.click("Next dynasty")
   expect tab.address() == "/?level=squire&dynasty=3"
+}
+
+test "nothing follows the last dynasty, and an address beyond it resumes the last puzzle" {
+  tab = open_tab("/?level=page&dynasty=999999")
+  expect tab.is_disabled("Following dynasty")
+  tick_children(tab, "Roland", ["Sybil", "Wystan"])
+  tick(tab, [("Berthe", "Wystan"), ("Joan", "Berthe")])
+  tab.click("Proclaim this tree")
+  tab.click("Skip")
+  expect herald_says(tab)[0] == "Long live Queen Joan!" and herald_offers(tab) == ["Replay"]
+  tab.visit(ashholt)
+  tab.visit("/?level=page&dynasty=1000000")
+  expect tab.address() == ashholt and tab.is_visible("The House of Ashholt")
 }
 
 test "a dynasty whose crown couldn't be saved gets it back when it's opened" {

@@ -1,7 +1,9 @@
 // "Start over" doesn't ask first, so Undo has to be able to bring the sheet back.
 import random
 import test_tabs { css, open_tab, role, wait }
-import ./court { ask, herald_says, line_of, marked, put_behind, solve, swanfell, tick }
+import ./court {
+  ask, herald_offers, herald_says, line_of, marked, put_behind, solve, swanfell, tick, tick_answer,
+}
 
 with test_tabs
 
@@ -40,6 +42,49 @@ test "a Redo of starting over is kept too, unlike one that rubs out the last tic
   tab.click("Redo")
   tab.reload()
   expect tab.is_disabled("Undo") == not is_wipe
+}
+
+test "a cross and a place are wiped with no tick, come back after a reload, and are wiped again" {
+  tab = open_tab(swanfell)
+  tab.right_click("Ivo, child of Joan")
+  put_behind(tab, "Hilda", "Leofric")
+  tab.click("Start over")
+  tab.reload()
+  expect not tab.is_disabled("Undo") and tab.is_disabled("Redo") and tab.is_disabled("Start over")
+  tab.click("Undo")
+  expect marked(tab, "crossed") == ["Ivo, child of Joan"] and tab.is_disabled("Undo")
+  expect line_of(tab) == ["Wystan", "Joan", "Leofric", "Hilda", "Ivo", "Fulk"]
+  tab.click("Redo")
+  expect marked(tab, "crossed") == [] and not line_of(tab).has("Hilda")
+}
+
+test "a wipe that's been written over can still be undone, but is no longer saved" {
+  tab = open_tab(swanfell)
+  tick(tab, [("Joan", "Wystan")])
+  tab.click("Start over")
+  tick(tab, [("Ivo", "Leofric")])
+  tab.click("Undo")
+  expect marked(tab, "chosen") == []
+  tab.click("Undo")
+  expect marked(tab, "chosen") == ["Joan, child of Wystan"]
+  for button in ["Redo", "Redo", "Undo"] { tab.click(button) }
+  tab.reload()
+  expect marked(tab, "chosen") == [] and tab.is_disabled("Undo")
+}
+
+test "a solved sheet comes back unproclaimed, and keeps its count of hints and its crown" {
+  tab = open_tab(swanfell)
+  tick_answer(tab)
+  ticks = marked(tab, "chosen")
+  expect ask(tab) == ["There’s nothing left to mend."]
+  expect herald_offers(tab) == ["Proclaim this tree"]
+  for button in ["Proclaim this tree", "Skip", "Start over", "Undo"] { tab.click(button) }
+  expect marked(tab, "chosen") == ticks
+  expect herald_says(tab) == ["Everyone has a parent. Are the siblings in order?"]
+  expect tab.texts(css(".level small"))[1] == "1 solved"
+  for button in ["Proclaim this tree", "Skip"] { tab.click(button) }
+  expect herald_says(tab).last() == "Solved at the first try, with 1 hint."
+  expect tab.texts(css(".level small"))[1] == "1 solved"
 }
 
 const squares: List<Text> = ["Joan, child of Wystan", "Ivo, child of Leofric"]

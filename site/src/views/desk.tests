@@ -1,5 +1,7 @@
 import test_tabs { css, open_tab }
-import ../court { hold, marked, put_behind, square, swanfell, tick }
+import ../court {
+  hold, marked, put_behind, red_remarks, reigns_marked, square, swanfell, tick, tick_children,
+}
 
 with test_tabs
 
@@ -71,6 +73,35 @@ test "a square is ruled out by the pen, a right-click or the X key" {
   tick(tab, [("Joan", "Ivo")])
   expect marked(tab, "crossed") == ["Joan, child of Fulk"]
   expect marked(tab, "chosen") == ["Joan, child of Ivo"]
+}
+
+test "a cross rubs out a tick in one step, and a tick over that cross makes the child youngest" {
+  tab = open_tab(swanfell)
+  tick_children(tab, "Wystan", ["Joan", "Leofric", "Fulk"])
+  tab.click("Rule out")
+  tab.click(square("Joan", "Wystan"))
+  expect marked(tab, "crossed") == ["Joan, child of Wystan"]
+  expect tab.texts(css(".sibling")) == ["Leofric", "Fulk"]
+  tab.click("Undo")
+  expect tab.texts(css(".sibling")) == ["Joan", "Leofric", "Fulk"] and marked(tab, "crossed") == []
+  tab.click("Redo")
+  tab.click("Parent")
+  tab.click(square("Joan", "Wystan"))
+  expect tab.texts(css(".sibling")) == ["Leofric", "Fulk", "Joan"] and marked(tab, "crossed") == []
+  expect reigns_marked(tab, "disagrees") == ["Joan"]
+  expect red_remarks(tab) == ["Joan was Fulk’s elder sister."]
+}
+
+test "a square that would make a loop can be crossed, and a refused tick leaves the cross" {
+  warning = "Nobody can be their own ancestor, and you have Ivo descending from Leofric."
+  tab = open_tab(swanfell)
+  tick(tab, [("Ivo", "Leofric")])
+  tab.right_click(square("Leofric", "Ivo"))
+  expect not tab.is_visible(warning)
+  tick(tab, [("Leofric", "Ivo")])
+  expect tab.is_visible(warning) and marked(tab, "crossed") == ["Leofric, child of Ivo"]
+  tab.click("Undo")
+  expect marked(tab, "crossed") == [] and marked(tab, "chosen") == ["Ivo, child of Leofric"]
 }
 
 test "holding X rules a square out once, and is one step for Undo" {
