@@ -1,7 +1,7 @@
 import test_tabs { becomes_true, css, open_tab }
 import ./court {
-  ask, handle_of, herald_offers, herald_says, line_of, make_older, marked, put_behind, solve,
-  square, swanfell, tick, tick_answer, wearer,
+  ask, first_hint, handle_of, herald_offers, herald_says, line_of, make_older, marked, put_behind,
+  saved_after, siblings, solve, square, swanfell, tick, tick_answer, wearer,
 }
 
 with test_tabs
@@ -13,7 +13,7 @@ test "ticks, crosses and the order of siblings last through a reload" {
   tab.reload()
   expect marked(tab, "chosen") == ["Joan, child of Wystan", "Fulk, child of Wystan"]
   expect marked(tab, "crossed") == ["Ivo, child of Joan"]
-  expect tab.texts(css(".sibling")) == ["Fulk", "Joan"]
+  expect siblings(tab) == ["Fulk", "Joan"]
 }
 
 test "a solved puzzle stays solved, and says how many tries it took" {
@@ -133,13 +133,6 @@ test "work goes on when storage fills up partway, and is all saved once there's 
   expect herald_says(tab) == ["2 royals still need a parent."]
 }
 
-// Returns what's saved for the House of Swanfell after these ticks, in some other browser.
-fn saved_after(links: [(Str, Str)]) -> Text? {
-  other = open_tab(swanfell, browser: "other")
-  tick(other, links)
-  other.stored(:local, "squire-1")
-}
-
 test "a tick doesn't wipe out work that this tab hadn't heard of" {
   tab = open_tab(swanfell)
   tab.store(:local, "squire-1", saved_after([("Joan", "Wystan")]), is_heard: false)
@@ -167,10 +160,7 @@ test "whatever a tab does, work that it hadn't heard of is kept, and then shown"
     "Proclaim this tree",
   )
 
-  if control == "Do it for me" {
-    tab.click("Hint")
-    expect becomes_true(30s, () => tab.is_visible(control))
-  }
+  if control == "Do it for me" { expect ask(tab) == ["You’ve given Cecily the wrong parent."] }
 
   theirs = saved_after([("Joan", "Wystan")])
   tab.store(:local, "squire-1", theirs, is_heard: false)
@@ -190,8 +180,7 @@ test "whatever a tab does, work that it hadn't heard of is kept, and then shown"
 test "a hint can be had even if the saved count of them is as large as it can be" {
   tab = open_tab(swanfell)
   tab.store(:local, "squire-1", `{"hints":72057594037927936}`)
-  tab.click("Hint")
-  expect becomes_true(30s, () => tab.is_visible("Do it for me"))
+  expect ask(tab) == [first_hint]
 }
 
 test "a puzzle can be played to the end from any saved counts, and neither ever goes down" {
@@ -203,8 +192,7 @@ test "a puzzle can be played to the end from any saved counts, and neither ever 
   tick_answer(tab)
   tick(tab, [("Cecily", "Fulk")])
   tab.click("Proclaim this tree")
-  tab.click("Hint")
-  expect becomes_true(30s, () => tab.is_visible("Do it for me"))
+  expect ask(tab) == ["You’ve given Cecily the wrong parent."]
   tick(tab, [("Cecily", "Ivo")])
   tab.click("Proclaim this tree")
   tab.click("Skip")

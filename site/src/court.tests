@@ -9,11 +9,20 @@
 //                  │
 //                Cecily
 
-import test_tabs { BrowserTab, becomes_true, css }
+import test_tabs { BrowserTab, becomes_true, css, open_blank_tab, open_tab }
 
 pub const swanfell = "/?level=squire&dynasty=1"
 pub const ashholt = "/?level=squire&dynasty=4"
 pub const searching = "The archivist is searching the rolls…"
+pub const first_hint = "You can work out Joan’s parent from just the chronicle."
+
+pub fn open_phone(address: Str) -> BrowserTab {
+  tab = open_blank_tab()
+  tab.add_touch_screen()
+  tab.resize(390, 800)
+  tab.visit(address)
+  tab
+}
 
 pub fn square(child: Str, parent: Str) -> Text { "{child}, child of {parent}" }
 
@@ -26,6 +35,15 @@ pub fn tick(tab: BrowserTab, links: [(Str, Str)]) {
 pub fn tick_children(tab: BrowserTab, parent: Str, children: [Str]) {
   for child in children { tick(tab, [(child, parent)]) }
 }
+
+// Returns what's saved for the House of Swanfell after these ticks, in some other browser.
+pub fn saved_after(links: [(Str, Str)]) -> Text? {
+  other = open_tab(swanfell, browser: "other")
+  tick(other, links)
+  other.stored(:local, "squire-1")
+}
+
+pub fn siblings(tab: BrowserTab) -> List<Text> { tab.texts(css(".sibling")) }
 
 pub fn red_remarks(tab: BrowserTab) -> List<Text> { tab.texts(css(".gossip .disagrees p")) }
 
@@ -117,11 +135,17 @@ pub fn herald_says(tab: BrowserTab) -> List<Text> { tab.texts(css(".herald .mess
 
 pub fn herald_offers(tab: BrowserTab) -> List<Text> { tab.texts(css(".herald button")) }
 
-// Asks for a hint, and returns what it says.
+// Waits for the search to end, and returns what the hint says.
+pub fn wait_for_hint(tab: BrowserTab) -> List<Text> {
+  expect becomes_true(30s, () => not tab.is_visible(searching))
+  said = herald_says(tab)
+  expect tab.is_visible("Do it for me") == (said != ["There’s nothing left to mend."])
+  said
+}
+
 pub fn ask(tab: BrowserTab) -> List<Text> {
   tab.click("Hint")
-  expect becomes_true(30s, () => not tab.is_visible(searching))
-  herald_says(tab)
+  wait_for_hint(tab)
 }
 
 pub fn wearer(tab: BrowserTab) -> Text? { tab.attribute(css("[data-wearer]"), "data-wearer") }

@@ -1,6 +1,6 @@
 // Whole puzzles, played through the page.
-import test_tabs { becomes_true, css, open_tab }
-import ./court { herald_says, make_older, tick, tick_children }
+import test_tabs { css, open_tab }
+import ./court { ask, herald_says, make_older, tick, tick_children }
 import ./rules/level { Level }
 import ./rules/model
 
@@ -59,11 +59,8 @@ test "hints solve a Herald puzzle with no red mark, and each names all of the go
   for _ in 1..Level.herald.size {
     hint = next_hint(puzzle, sheet)
     :deduction(link, cited) = hint else panic("nothing is wrong")
-    tab.click("Hint")
-    expect becomes_true(60s, () => tab.is_visible("Do it for me"))
-
+    said = ask(tab).join(" ")
     speakers = cited.map(at => "{cast.voice(at).title}")
-    said = herald_says(tab).join(" ")
     expect tab.texts(css(".gossip cite")).filter(speaker => said.contains(speaker)) == speakers
     expect tab.texts(css("li.hinted cite")) == speakers
     expect tab.texts(css("tr.hinted th")) == ["{cast.name(link.child)}"]

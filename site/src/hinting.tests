@@ -4,7 +4,7 @@ import json
 import random
 import test_tabs { BrowserTab, css, open_tab, wait }
 import ./attempt { Attempt }
-import ./court { ask, herald_says, marked, searching, swanfell, tick, tick_children }
+import ./court { ask, first_hint, herald_says, marked, searching, swanfell, tick, tick_children }
 
 with test_tabs
 
@@ -112,7 +112,7 @@ test "a search ends as the browser puts the page away for Back" {
   wait(1s)
   expect herald_says(tab) == ["6 royals still need a parent."]
   expect hints_counted(tab, "squire-1") == 0
-  expect ask(tab) == ["You can work out Joan’s parent from just the chronicle."]
+  expect ask(tab) == [first_hint]
 }
 
 type Step = ask | pause | cross | look_away | reload | switch_tabs
@@ -169,6 +169,6 @@ test "a hint that's found behind another tab is shown, and counted, once the pla
   wait(1s)
   expect hints_counted(tab, "squire-1") == 0
   tab.show()
-  expect herald_says(tab) == ["You can work out Joan’s parent from just the chronicle."]
+  expect herald_says(tab) == [first_hint]
   expect hints_counted(tab, "squire-1") == 1
 }

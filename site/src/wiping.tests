@@ -2,7 +2,8 @@
 import random
 import test_tabs { css, open_tab, role, wait }
 import ./court {
-  ask, herald_offers, herald_says, line_of, marked, put_behind, solve, swanfell, tick, tick_answer,
+  ask, first_hint, herald_offers, herald_says, line_of, marked, put_behind, saved_after, siblings,
+  solve, swanfell, tick, tick_answer,
 }
 
 with test_tabs
@@ -12,18 +13,18 @@ test "a solved sheet that was wiped comes back after a reload, a visit and anoth
   first = open_tab(swanfell)
   put_behind(first, "Hilda", "Ivo")
   solve(first)
-  (ticks, siblings) = (marked(first, "chosen"), first.texts(css(".sibling")))
+  (ticks, order) = (marked(first, "chosen"), siblings(first))
   first.click("Start over")
   first.reload()
   first.click("Following dynasty")
   first.click("Previous dynasty")
   second = open_tab(swanfell)
-  expect ask(second) == ["You can work out Joan’s parent from just the chronicle."]
+  expect ask(second) == [first_hint]
   expect marked(first, "chosen") == [] and not line_of(first).has("Hilda")
 
   expect not first.is_disabled("Undo")
   first.click("Undo")
-  expect marked(first, "chosen") == ticks and first.texts(css(".sibling")) == siblings
+  expect marked(first, "chosen") == ticks and siblings(first) == order
   expect herald_says(first) == ["Everyone has a parent. Are the siblings in order?"]
   expect line_of(first) == ["Wystan", "Joan", "Leofric", "Ivo", "Hilda", "Fulk"]
 
@@ -161,10 +162,7 @@ test "whatever two tabs do, Undo has its own tab's steps, or else the wipe that 
 }
 
 test "bringing back a wiped sheet never overwrites work that this tab hadn't heard of" {
-  other = open_tab(swanfell, browser: "other")
-  tick(other, [("Joan", "Wystan")])
-  theirs = other.stored(:local, "squire-1")
-
+  theirs = saved_after([("Joan", "Wystan")])
   tab = open_tab(swanfell)
   tick(tab, [("Ivo", "Leofric")])
   tab.click("Start over")

@@ -3,7 +3,9 @@ import ./dynasty
 import ./level { Level }
 import ./model { Family }
 import ./place { Kinship }
-import ./samples { ada, bert, cora, dan, edda, fay, hal, sheet_for, sheet_like, sheet_of }
+import ./samples {
+  ada, bert, cora, dan, edda, fay, hal, family_on, sheet_for, sheet_like, sheet_of,
+}
 
 test "the answer solves its puzzle, and agrees with every remark" (number: u16) {
   puzzle = Puzzle(:squire, number)
@@ -107,7 +109,7 @@ test "on any sheet, a remark about two people is marked as the plain model says 
   var sheet = Sheet(Level.squire.size)
   for _ in 0..rng.below(12) { _ = sheet.link(rng.below(7), rng.below(7)) }
 
-  plain = Family { children: sheet.people().map(parent => sheet.children(parent)) }
+  plain = family_on(sheet)
   heads = sheet.people().map(person => plain.ancestors(person).last() else person)
   for remark in remarks {
     other = remark.fact.other() else continue

@@ -1,9 +1,9 @@
 import json
-import test_tabs { BrowserTab, becomes_true, css, open_tab, wait }
+import test_tabs { BrowserTab, css, open_tab, wait }
 import ../attempt { Attempt }
 import ../court {
-  ask, handle_of, herald_says, hold, line_of, marked, put_behind, red_places, solve, square,
-  swanfell, tick, tick_children,
+  ask, first_hint, handle_of, herald_says, hold, line_of, marked, put_behind, red_places, solve,
+  square, swanfell, tick, tick_children, wait_for_hint,
 }
 import ../rules/level { Level }
 import ../rules/puzzle { Puzzle }
@@ -24,7 +24,7 @@ test "H asks for a hint, which is counted once, and never after the puzzle is so
   tab = open_tab(swanfell)
   for _ in 0..2 {
     tab.press_in(square("Joan", "Wystan"), "h")
-    expect becomes_true(30s, () => tab.is_visible("Do it for me"))
+    expect wait_for_hint(tab) == [first_hint]
   }
 
   solve(tab)
@@ -38,7 +38,7 @@ test "H asks for a hint straight after the help that says so has been closed" {
   tab.click("How to play")
   tab.click("To the archives")
   tab.press("h")
-  expect becomes_true(30s, () => tab.is_visible("Do it for me"))
+  expect wait_for_hint(tab) == [first_hint]
 }
 
 test "each key works wherever the focus is, unless the help is open" {
@@ -54,7 +54,7 @@ test "each key works wherever the focus is, unless the help is open" {
     tab.press("ctrl+shift+z")
     expect tab.count(css(".square.chosen")) == 1 and not tab.is_visible("Do it for me")
     tab.press("h")
-    expect becomes_true(30s, () => tab.is_visible("Do it for me"))
+    expect wait_for_hint(tab)[0].starts_with("You can work out")
     tab.press("tab")
   }
 
@@ -69,7 +69,7 @@ test "the keys act on the puzzle that's open, however it was reached" {
   solve(tab)
   tab.click(each("Next dynasty", "Following dynasty", css("[role=tab]", showing: "Page")))
   tab.press("h")
-  expect becomes_true(30s, () => tab.is_visible("Do it for me"))
+  expect wait_for_hint(tab)[0].starts_with("You can work out")
 }
 
 test "whatever a key switches on, it stays on for as long as the key is held" {

@@ -1,6 +1,7 @@
 import test_tabs { css, open_tab }
 import ../court {
-  hold, marked, put_behind, red_remarks, reigns_marked, square, swanfell, tick, tick_children,
+  hold, marked, put_behind, red_remarks, reigns_marked, siblings, square, swanfell, tick,
+  tick_children,
 }
 
 with test_tabs
@@ -81,13 +82,13 @@ test "a cross rubs out a tick in one step, and a tick over that cross makes the 
   tab.click("Rule out")
   tab.click(square("Joan", "Wystan"))
   expect marked(tab, "crossed") == ["Joan, child of Wystan"]
-  expect tab.texts(css(".sibling")) == ["Leofric", "Fulk"]
+  expect siblings(tab) == ["Leofric", "Fulk"]
   tab.click("Undo")
-  expect tab.texts(css(".sibling")) == ["Joan", "Leofric", "Fulk"] and marked(tab, "crossed") == []
+  expect siblings(tab) == ["Joan", "Leofric", "Fulk"] and marked(tab, "crossed") == []
   tab.click("Redo")
   tab.click("Parent")
   tab.click(square("Joan", "Wystan"))
-  expect tab.texts(css(".sibling")) == ["Leofric", "Fulk", "Joan"] and marked(tab, "crossed") == []
+  expect siblings(tab) == ["Leofric", "Fulk", "Joan"] and marked(tab, "crossed") == []
   expect reigns_marked(tab, "disagrees") == ["Joan"]
   expect red_remarks(tab) == ["Joan was Fulk’s elder sister."]
 }

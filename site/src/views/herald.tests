@@ -1,5 +1,5 @@
 import test_tabs { css, open_tab }
-import ../court { herald_says, marked, square, swanfell, tick, tick_answer, wearer }
+import ../court { herald_says, marked, siblings, square, swanfell, tick, tick_answer, wearer }
 
 with test_tabs
 
@@ -77,5 +77,5 @@ test "a sibling who's dropped after the tree has been proclaimed doesn't unsolve
   tab.press_in("Proclaim this tree", "enter")
   tab.pointer_up()
   expect herald_says(tab)[0] == "The tree is true"
-  expect tab.texts(css(".sibling")) == ["Joan", "Leofric", "Fulk", "Hilda", "Ivo"]
+  expect siblings(tab) == ["Joan", "Leofric", "Fulk", "Hilda", "Ivo"]
 }

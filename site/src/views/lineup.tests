@@ -1,7 +1,7 @@
-import test_tabs { css, open_blank_tab, open_tab, wait }
+import test_tabs { css, open_tab, wait }
 import ../court {
-  ashholt, handle_of, herald_says, line_of, marked, objection_to, put_behind, red_places, swanfell,
-  tick, tick_answer, tick_children, who_waits,
+  ashholt, handle_of, herald_says, line_of, marked, objection_to, open_phone, put_behind,
+  red_places, swanfell, tick, tick_answer, tick_children, who_waits,
 }
 
 with test_tabs
@@ -51,10 +51,7 @@ test "the mouse puts someone in, moves them and takes them out" {
 }
 
 test "on a phone, a tap on a handle and a tap on a place do the same" {
-  tab = open_blank_tab()
-  tab.add_touch_screen()
-  tab.resize(390, 800)
-  tab.visit(swanfell)
+  tab = open_phone(swanfell)
   for (name, place, line) in [
     ("Hilda", tag("Ivo"), "Wystan Joan Leofric Hilda Ivo Fulk"),
     ("Cecily", css(".divider"), "Wystan Joan Leofric Hilda Ivo Fulk Cecily"),
@@ -69,10 +66,7 @@ test "on a phone, a tap on a handle and a tap on a place do the same" {
 }
 
 test "a finger can drag someone into the line" {
-  tab = open_blank_tab()
-  tab.add_touch_screen()
-  tab.resize(390, 800)
-  tab.visit(swanfell)
+  tab = open_phone(swanfell)
   tab.finger_down(tag("Hilda"), 30.0, 16.0)
   wait(1s)
   for x in [20.0, 10.0] {

@@ -1,5 +1,5 @@
 import test_tabs { css, open_tab }
-import ../court { make_older, swanfell, tick }
+import ../court { make_older, siblings, swanfell, tick }
 
 with test_tabs
 
@@ -9,7 +9,7 @@ test "siblings line up in the order that they were ticked, once there are two" {
   expect tab.is_visible("Siblings will line up here.") and tab.count(css(".brood")) == 0
   tick(tab, [("Joan", "Wystan"), ("Hilda", "Leofric")])
   expect tab.texts(css(".brood h3")) == ["Wystan’s children", "Leofric’s children"]
-  expect tab.texts(css(".sibling")) == ["Fulk", "Joan", "Ivo", "Hilda"]
+  expect siblings(tab) == ["Fulk", "Joan", "Ivo", "Hilda"]
 }
 
 test "anyone's children can be ranked, even if that parent never reigned" {
@@ -27,11 +27,11 @@ test "siblings are ranked by dragging or by the keys, and that can be undone" {
   tab = open_tab(swanfell)
   tick(tab, [("Fulk", "Wystan"), ("Leofric", "Wystan"), ("Joan", "Wystan")])
   tab.drag("Move Joan", "Move Fulk")
-  expect tab.texts(css(".sibling")) == ["Joan", "Fulk", "Leofric"]
+  expect siblings(tab) == ["Joan", "Fulk", "Leofric"]
   make_older(tab, "Leofric")
-  expect tab.texts(css(".sibling")) == ["Joan", "Leofric", "Fulk"]
+  expect siblings(tab) == ["Joan", "Leofric", "Fulk"]
   tab.click("Undo")
-  expect tab.texts(css(".sibling")) == ["Joan", "Fulk", "Leofric"]
+  expect siblings(tab) == ["Joan", "Fulk", "Leofric"]
 }
 
 test "a move that's abandoned changes nothing" {
@@ -40,5 +40,5 @@ test "a move that's abandoned changes nothing" {
   tab.press_in("Move Joan", "space")
   tab.press("left")
   tab.press("escape")
-  expect tab.texts(css(".sibling")) == ["Fulk", "Joan"]
+  expect siblings(tab) == ["Fulk", "Joan"]
 }

@@ -1,6 +1,7 @@
-import test_tabs { becomes_true, css, open_tab }
+import test_tabs { css, open_tab }
 import ../court {
   herald_says, hold, make_older, objection_to, reigns_marked, swanfell, tick, tick_children,
+  wait_for_hint,
 }
 
 with test_tabs
@@ -52,7 +53,7 @@ test "the keys still work while a reign is being explained, and the words go wit
   tab.press_in(css(".objected"), "enter")
   expect tab.is_visible("Fulk had the better claim")
   tab.press("h")
-  expect becomes_true(30s, () => herald_says(tab) == ["You’ve given Ivo the wrong parent."])
+  expect wait_for_hint(tab) == ["You’ve given Ivo the wrong parent."]
   tab.press("ctrl+z")
   expect not tab.is_visible("Fulk had the better claim")
 }

@@ -1,7 +1,7 @@
-import test_tabs { BrowserTab, css, in_row, open_blank_tab, open_tab }
+import test_tabs { BrowserTab, css, in_row, open_tab }
 import ../court {
-  ashholt, ask, line_of, put_behind, red_places, red_remarks, swanfell, take_out, tick, tick_answer,
-  tick_children,
+  ashholt, ask, line_of, open_phone, put_behind, red_places, red_remarks, siblings, swanfell,
+  take_out, tick, tick_answer, tick_children,
 }
 
 with test_tabs
@@ -84,7 +84,7 @@ test "a second child agrees once the missing sibling is dragged to the front" {
   expect standing_of(tab, "Dagmar was a second child.") == untested
   tick_children(tab, "Edmund", ["Milo"])
   tab.drag("Move Milo", "Move Dagmar")
-  expect tab.texts(css(".sibling")) == ["Milo", "Dagmar", "Rowena"]
+  expect siblings(tab) == ["Milo", "Dagmar", "Rowena"]
   expect standing_of(tab, "Dagmar was a second child.") == agrees
 }
 
@@ -220,10 +220,7 @@ fn mark_of(remark: Str) -> Text { in_row(remark, css(".seal")) }
 fn opened_words(tab: BrowserTab) -> List<Text> { tab.texts(css(".objection")) }
 
 test "on a phone, a tap on a red remark's mark says whether the line or the tree is at fault" {
-  tab = open_blank_tab()
-  tab.add_touch_screen()
-  tab.resize(390, 800)
-  tab.visit(swanfell)
+  tab = open_phone(swanfell)
   put_behind(tab, "Hilda", "Ivo")
   tick_children(tab, "Wystan", ["Fulk", "Joan"])
   saved = tab.stored(:local, "squire-1")

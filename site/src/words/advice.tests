@@ -1,14 +1,15 @@
 import test_tabs { BrowserTab, css, open_tab, wait }
 import ../court {
-  ashholt, ask, herald_says, line_of, marked, objection_to, put_behind, red_places, who_waits,
-  red_remarks, reigns_marked, square, swanfell, tick, tick_answer, tick_children,
+  ashholt, ask, first_hint, herald_says, line_of, marked, objection_to, put_behind, red_places,
+  red_remarks, reigns_marked, searching, siblings, square, swanfell, tick, tick_answer,
+  tick_children, who_waits,
 }
 
 with test_tabs
 
 test "the first hint points to a row, and the grid is only changed on request" {
   tab = open_tab(swanfell)
-  expect ask(tab) == ["You can work out Joan’s parent from just the chronicle."]
+  expect ask(tab) == [first_hint]
   expect tab.texts(css("tr.hinted th")) == ["Joan"] and marked(tab, "chosen") == []
   tab.click("Do it for me")
   expect marked(tab, "chosen") == ["Joan, child of Wystan"] and tab.count(css(".hinted")) == 0
@@ -38,7 +39,7 @@ test "a child whom a hint places goes among their siblings in the right order" {
   tick(tab, [("Fulk", "Wystan")])
   expect ask(tab) == ["You can work out Joan’s parent from just the chronicle and your ticks."]
   tab.click("Do it for me")
-  expect tab.texts(css(".sibling")) == ["Joan", "Fulk"]
+  expect siblings(tab) == ["Joan", "Fulk"]
   expect tab.count(css(".gossip .disagrees")) == 0
 }
 
@@ -57,8 +58,6 @@ test "a hint mends the order of siblings, and hints are counted" {
 }
 
 fn highlighted(tab: BrowserTab) -> List<Text> { tab.texts(css("li.hinted p")) }
-
-fn siblings(tab: BrowserTab) -> List<Text> { tab.texts(css(".sibling")) }
 
 test "a hint explains a red mark, and mending it is one step for Undo" {
   tab = open_tab(swanfell)
@@ -234,7 +233,7 @@ test "a true place that's red is mended in the tree, and the line is left alone"
 
 test "a hint goes when another tab changes the grid" {
   (tab, other) = (open_tab(swanfell), open_tab(swanfell))
-  expect ask(tab) == ["You can work out Joan’s parent from just the chronicle."]
+  expect ask(tab) == [first_hint]
   tick(other, [("Joan", "Wystan")])
   expect herald_says(tab) == ["5 royals still need a parent."]
 }
@@ -242,7 +241,7 @@ test "a hint goes when another tab changes the grid" {
 test "a hint that's still being looked for is dropped when the grid changes" {
   tab = open_tab(swanfell)
   tab.click("Hint")
-  expect herald_says(tab) == ["The archivist is searching the rolls…"]
+  expect herald_says(tab) == [searching]
   tick(tab, [("Joan", "Wystan")])
   wait(5s)
   expect herald_says(tab) == ["5 royals still need a parent."]
