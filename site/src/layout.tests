@@ -1,4 +1,4 @@
-import ./rules/samples { ada, bert, cora, fay, hal, sheet_of, true_sheet }
+import ./rules/samples { ada, bert, cora, fay, hal, sheet_from_links, true_sheet }
 
 type Member = Int where 0 <= it < 11
 
@@ -44,6 +44,6 @@ test "a parent is midway between their eldest and youngest" {
 }
 
 test "only those with no relatives wait on the bench" {
-  sheet = sheet_of([(cora, bert), (fay, ada)])
+  sheet = sheet_from_links([(cora, bert), (fay, ada)])
   expect Layout(sheet, sheet.people()).bench == [3, 4, 6, 7]
 }

@@ -2,7 +2,7 @@ import random
 import ./large_model
 import ./level { Level }
 import ./model { Family }
-import ./samples { family_on, muddle, scatter, sheet_for }
+import ./samples { family_on, muddle, scatter, sheet_from_tree }
 import ./verdict { judge, standing }
 
 type Member = Int where 0 <= it < 7
@@ -174,7 +174,7 @@ test "wrong ticks are pointed out in the grid's order, which gives nothing away"
 
 test "the answer needs no hint" (number: u16) {
   puzzle = Puzzle(:page, number)
-  expect next_hint(puzzle, sheet_for(puzzle.answer)) is :ready
+  expect next_hint(puzzle, sheet_from_tree(puzzle.answer)) is :ready
 }
 
 fn is_forced(families: [Family], remarks: [Remark], link: Link) -> Bool {

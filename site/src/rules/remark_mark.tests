@@ -4,7 +4,7 @@ import ./level { Level }
 import ./line { clash }
 import ./model
 import ./place { Kinship }
-import ./samples { ada, bert, cora, dan, edda, fay, gil, hal, sheet_of, true_sheet }
+import ./samples { ada, bert, cora, dan, edda, fay, gil, hal, sheet_from_links, true_sheet }
 
 fn kin(other: Person, up: Int, down: Int) -> Fact { :kin_to(other, Kinship { up, down }) }
 
@@ -54,12 +54,13 @@ test "the line says nothing about any other kind of remark" {
 test "the line turns a green remark red until the tree is finished, and leaves a red one to it" {
   elder = Remark { subject: cora, fact: :elder_sibling_of(edda) }
   (right, wrong) = ([ada, cora, edda], [ada, edda, cora])
-  unfinished = sheet_of([(cora, bert), (edda, bert)])
+  unfinished = sheet_from_links([(cora, bert), (edda, bert)])
   expect mark_remark(elder, unfinished, right) == :by_tree(:agrees)
   expect mark_remark(elder, unfinished, wrong) == :against_line
   for line in [right, wrong] {
     expect mark_remark(elder, true_sheet(), line) == :by_tree(:agrees)
-    expect mark_remark(elder, sheet_of([(edda, bert), (cora, bert)]), line) == :by_tree(:disagrees)
+    expect mark_remark(elder, sheet_from_links([(edda, bert), (cora, bert)]), line)
+      == :by_tree(:disagrees)
   }
 }
 
@@ -71,7 +72,7 @@ test "on any sheet, the marks match the plain model, and the line only objects t
   (answer, chronicle) = samples.dynasty_for(edit rng, level)
   var sheet = samples.muddle(edit rng, answer, 0.7)
   line = samples.scatter(edit rng, edit sheet, chronicle)
-  truths = gossip.true_remarks(samples.sheet_like(answer).branch(ada))
+  truths = gossip.true_remarks(samples.sheet_from_model(answer).branch(ada))
   is_unfinished = sheet.parents[1..].any(parent => parent is none)
   for remark in truths {
     (mark, by_tree) = (mark_remark(remark, sheet, line), standing(remark, sheet))
@@ -94,7 +95,7 @@ test "on any finished sheet, the tree alone gives the marks, and a red place sho
   for child in sheet.unplaced() { expect sheet.link(child, ada) }
   line = samples.scatter(edit rng, edit sheet, chronicle)
   has_red_place = line.any(person => clash(chronicle, sheet, line, person) is not none)
-  for remark in gossip.true_remarks(samples.sheet_like(answer).branch(ada)) {
+  for remark in gossip.true_remarks(samples.sheet_from_model(answer).branch(ada)) {
     is_borne_out = remark.fits(sheet.branch(ada))
     expect mark_remark(remark, sheet, line)
       == :by_tree(if is_borne_out { :agrees } else { :disagrees })

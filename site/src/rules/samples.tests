@@ -39,14 +39,14 @@ pub fn family() -> Tree {
 pub fn history() -> Chronicle { Chronicle.of(family(), [bert, ada, cora, fay, dan, edda]) }
 
 // Each pair is a child and their parent, and elder siblings come first.
-pub fn sheet_of(links: [(Person, Person)]) -> Sheet {
+pub fn sheet_from_links(links: [(Person, Person)]) -> Sheet {
   var sheet = Sheet(8)
   for (child, parent) in links { expect sheet.link(child, parent) }
   sheet
 }
 
 pub fn true_sheet() -> Sheet {
-  sheet_of([
+  sheet_from_links([
     (bert, ada),
     (fay, ada),
     (hal, ada),
@@ -57,7 +57,7 @@ pub fn true_sheet() -> Sheet {
   ])
 }
 
-pub fn sheet_for(family: [tree.Seat]) -> Sheet {
+pub fn sheet_from_tree(family: [tree.Seat]) -> Sheet {
   var sheet = Sheet(family.size)
   for seat in family {
     if tree.parent_of(family, seat.person) is some(parent) {
@@ -68,7 +68,7 @@ pub fn sheet_for(family: [tree.Seat]) -> Sheet {
   sheet
 }
 
-pub fn sheet_like(plain: Family) -> Sheet {
+pub fn sheet_from_model(plain: Family) -> Sheet {
   var sheet = Sheet(plain.children.size)
   for parent, brood in plain.children {
     for child in brood { expect sheet.link(child, parent) }

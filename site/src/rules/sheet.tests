@@ -1,5 +1,5 @@
 import ./model
-import ./samples { ada, bert, cora, dan, edda, fay, gil, hal, family, sheet_of, true_sheet }
+import ./samples { ada, bert, cora, dan, edda, fay, gil, hal, family, sheet_from_links, true_sheet }
 
 test "a finished sheet reads as its tree" {
   expect true_sheet().unplaced() == []
@@ -7,7 +7,7 @@ test "a finished sheet reads as its tree" {
 }
 
 test "a branch can be built before it's joined to the founder" {
-  sheet = sheet_of([(dan, cora), (cora, bert)])
+  sheet = sheet_from_links([(dan, cora), (cora, bert)])
   expect sheet.head_of(dan) == bert
   expect sheet.branch(bert).map(seat => seat.person) == [bert, cora, dan]
   expect sheet.unplaced() == [bert, edda, fay, gil, hal]
@@ -27,7 +27,7 @@ test "a child who moves is the youngest of their new family, and keeps their own
 }
 
 test "a parent is never both chosen and ruled out" {
-  var sheet = sheet_of([(bert, ada)])
+  var sheet = sheet_from_links([(bert, ada)])
   sheet.toggle_ruled_out(Link { child: bert, parent: ada })
   expect sheet.parents[bert] is none and sheet.ruled_out == [Link { child: bert, parent: ada }]
   expect sheet.link(bert, ada)

@@ -3,8 +3,8 @@ import ./level { Level }
 import ./model
 import ./puzzle { Puzzle }
 import ./samples {
-  ada, bert, cora, dan, edda, fay, gil, hal, dynasty_for, family_on, history, muddle, sheet_like,
-  sheet_of, true_sheet,
+  ada, bert, cora, dan, edda, fay, gil, hal, dynasty_for, family_on, history, muddle,
+  sheet_from_model, sheet_from_links, true_sheet,
 }
 
 // The monarchs are Ada, Cora, Dan, Edda and Gil.
@@ -22,17 +22,17 @@ test "a blank sheet says nothing of any reign, and the answer agrees with them a
 }
 
 test "a reign is judged before its monarch is joined to the founder" {
-  expect marks(sheet_of([(gil, fay), (hal, fay)]))[4] == :agrees
-  expect marks(sheet_of([(hal, fay), (gil, fay)]))[4] == :disagrees
+  expect marks(sheet_from_links([(gil, fay), (hal, fay)]))[4] == :agrees
+  expect marks(sheet_from_links([(hal, fay), (gil, fay)]))[4] == :disagrees
 }
 
 test "someone who died before a monarch was crowned is no rival, but one who died later is" {
-  expect claimants(sheet_of([(edda, fay)])) == [none, none, none, none, none]
-  expect claimants(sheet_of([(dan, fay)])) == [none, none, fay, none, none]
+  expect claimants(sheet_from_links([(edda, fay)])) == [none, none, none, none, none]
+  expect claimants(sheet_from_links([(dan, fay)])) == [none, none, fay, none, none]
 }
 
 test "a red reign names the foremost rival" {
-  expect claimants(sheet_of([(hal, bert), (edda, bert), (cora, edda)]))[1] == hal
+  expect claimants(sheet_from_links([(hal, bert), (edda, bert), (cora, edda)]))[1] == hal
 }
 
 test "on any sheet, the marks and their claimants match the plain model" (level: Level, seed: u32) {
@@ -65,7 +65,7 @@ test "in every family of five, the earliest red reign is the one that the herald
   for number in 1..=10 {
     chronicle = Puzzle(:page, number).evidence.chronicle
     for plain in families {
-      sheet = sheet_like(plain)
+      sheet = sheet_from_model(plain)
       expect chronicle.reigns().filter_map(reign => reign_dispute(chronicle, reign, sheet)).first()
         == chronicle.first_dispute(sheet.branch(ada))
     }

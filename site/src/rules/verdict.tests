@@ -4,12 +4,13 @@ import ./level { Level }
 import ./model { Family }
 import ./place { Kinship }
 import ./samples {
-  ada, bert, cora, dan, edda, fay, hal, family_on, sheet_for, sheet_like, sheet_of,
+  ada, bert, cora, dan, edda, fay, hal, family_on, sheet_from_tree, sheet_from_model,
+  sheet_from_links,
 }
 
 test "the answer solves its puzzle, and agrees with every remark" (number: u16) {
   puzzle = Puzzle(:squire, number)
-  sheet = sheet_for(puzzle.answer)
+  sheet = sheet_from_tree(puzzle.answer)
   expect judge(puzzle, sheet.branch(ada)) == :solved
   expect puzzle.evidence.gossip.all(remark => standing(remark, sheet) == :agrees)
 }
@@ -22,7 +23,7 @@ test "any other tree is refused for a reason that the plain model bears out" (
   var rng = random.new(seed)
   guess = dynasty.invent_family(edit rng, :page)
   plain = model.from_tree(guess)
-  match judge(puzzle, sheet_for(guess).branch(ada)) {
+  match judge(puzzle, sheet_from_tree(guess).branch(ada)) {
     :solved => expect guess == puzzle.answer
     :wrong_succession(dispute) => {
       dead = puzzle.evidence.chronicle.deaths[..dispute.moment]
@@ -35,7 +36,7 @@ test "any other tree is refused for a reason that the plain model bears out" (
 
   for remark in puzzle.evidence.gossip {
     expected: Standing = if plain.bears_out(remark) { :agrees } else { :disagrees }
-    expect standing(remark, sheet_for(guess)) == expected
+    expect standing(remark, sheet_from_tree(guess)) == expected
   }
 }
 
@@ -43,14 +44,14 @@ test "every family of five can be put on a sheet, and only the answer is accepte
   families = model.all_families(Level.page.size)
   for number in 1..=10 {
     puzzle = Puzzle(:page, number)
-    accepted = families.filter(plain => judge_sheet(puzzle, sheet_like(plain)) == :solved)
+    accepted = families.filter(plain => judge_sheet(puzzle, sheet_from_model(plain)) == :solved)
     expect accepted == [model.from_tree(puzzle.answer)]
   }
 }
 
 test "an unfinished sheet gets no verdict" {
   puzzle = Puzzle(:page, 1)
-  var sheet = sheet_for(puzzle.answer)
+  var sheet = sheet_from_tree(puzzle.answer)
   sheet.unlink(each(1..5))
   expect judge_sheet(puzzle, sheet) is none
 }
@@ -96,9 +97,9 @@ test "once everyone has a parent, a remark agrees if it's true and disagrees if 
 
 test "a relation is tested once its two people are joined, even away from the founder" {
   aunt = Remark { subject: edda, fact: :kin_to(dan, Kinship { up: 1, down: 2 }) }
-  expect standing(aunt, sheet_of([(dan, cora), (edda, bert)])) == :untested
-  expect standing(aunt, sheet_of([(dan, cora), (edda, bert), (cora, bert)])) == :agrees
-  expect standing(aunt, sheet_of([(dan, edda)])) == :disagrees
+  expect standing(aunt, sheet_from_links([(dan, cora), (edda, bert)])) == :untested
+  expect standing(aunt, sheet_from_links([(dan, cora), (edda, bert), (cora, bert)])) == :agrees
+  expect standing(aunt, sheet_from_links([(dan, edda)])) == :disagrees
 }
 
 test "on any sheet, a remark about two people is marked as the plain model says once they're joined" (
@@ -127,11 +128,12 @@ test "on any sheet, a remark about two people is marked as the plain model says 
 
 test "a birth rank is tested once there are enough elder siblings" {
   third = Remark { subject: hal, fact: :born(2) }
-  expect standing(third, sheet_of([])) == :untested
-  expect standing(third, sheet_of([(bert, ada), (hal, ada)])) == :untested
-  expect standing(third, sheet_of([(bert, ada), (hal, ada), (fay, ada)])) == :untested
-  expect standing(third, sheet_of([(bert, ada), (fay, ada), (hal, ada)])) == :agrees
-  expect standing(third, sheet_of([(bert, ada), (fay, ada), (dan, ada), (hal, ada)])) == :disagrees
+  expect standing(third, sheet_from_links([])) == :untested
+  expect standing(third, sheet_from_links([(bert, ada), (hal, ada)])) == :untested
+  expect standing(third, sheet_from_links([(bert, ada), (hal, ada), (fay, ada)])) == :untested
+  expect standing(third, sheet_from_links([(bert, ada), (fay, ada), (hal, ada)])) == :agrees
+  expect standing(third, sheet_from_links([(bert, ada), (fay, ada), (dan, ada), (hal, ada)]))
+    == :disagrees
 }
 
 test "on any sheet, a birth rank is marked by the count of elder siblings" {
@@ -163,17 +165,17 @@ test "on any sheet, a birth rank is marked by the count of elder siblings" {
 
 test "being the youngest is tested once there are enough siblings" {
   last = Remark { subject: hal, fact: :youngest(2) }
-  expect standing(last, sheet_of([])) == :untested
-  expect standing(last, sheet_of([(hal, ada), (bert, ada)])) == :untested
-  expect standing(last, sheet_of([(bert, ada), (hal, ada), (fay, ada)])) == :disagrees
-  expect standing(last, sheet_of([(bert, ada), (fay, ada), (hal, ada)])) == :agrees
+  expect standing(last, sheet_from_links([])) == :untested
+  expect standing(last, sheet_from_links([(hal, ada), (bert, ada)])) == :untested
+  expect standing(last, sheet_from_links([(bert, ada), (hal, ada), (fay, ada)])) == :disagrees
+  expect standing(last, sheet_from_links([(bert, ada), (fay, ada), (hal, ada)])) == :agrees
 }
 
 test "having no children is tested once someone has a parent or a child" {
   childless = Remark { subject: dan, fact: :childless }
-  expect standing(childless, sheet_of([])) == :untested
-  expect standing(childless, sheet_of([(dan, cora)])) == :agrees
-  expect standing(childless, sheet_of([(cora, dan)])) == :disagrees
+  expect standing(childless, sheet_from_links([])) == :untested
+  expect standing(childless, sheet_from_links([(dan, cora)])) == :agrees
+  expect standing(childless, sheet_from_links([(cora, dan)])) == :disagrees
 }
 
 test "having no grandchildren is tested of the founder too, once everyone has a parent" {

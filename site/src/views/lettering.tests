@@ -122,7 +122,7 @@ test "Viola's ten relatives have labels that are large enough to read, and that 
 }
 
 // Each number is the parent of the next person after the founder, or themselves if they have none.
-fn sheet_from(parents: [Int]) -> Sheet {
+fn sheet_from_parents(parents: [Int]) -> Sheet {
   var sheet = Sheet(parents.size + 1)
   for at, parent in parents { _ = sheet.link(at + 1, parent) }
   sheet
@@ -131,15 +131,15 @@ fn sheet_from(parents: [Int]) -> Sheet {
 test "in a tree of any shape, whoever is chosen, nothing crosses a name or a label" {
   set_time_limit(300s)
   var sheets: List<Sheet> = [
-    sheet_from([0, 1, 2, 3, 4, 5, 6, 7, 8, 9]),   // The tallest
-    sheet_from([0, 0, 0, 0, 0, 0, 0, 0, 0, 0]),   // The widest
-    sheet_from([0, 1, 2, 3, 4, 0, 6, 7, 8, 9]),   // The most distant cousins
-    sheet_from([0, 1, 2, 3, 5, 5, 7, 7, 9, 10]),  // Loose branches and a bench
+    sheet_from_parents([0, 1, 2, 3, 4, 5, 6, 7, 8, 9]),   // The tallest
+    sheet_from_parents([0, 0, 0, 0, 0, 0, 0, 0, 0, 0]),   // The widest
+    sheet_from_parents([0, 1, 2, 3, 4, 0, 6, 7, 8, 9]),   // The most distant cousins
+    sheet_from_parents([0, 1, 2, 3, 5, 5, 7, 7, 9, 10]),  // Loose branches and a bench
   ]
 
   var rng = random.new(1)
   for _ in 0..6 {
-    sheets.push(sheet_from(List.filled_by(10, at => rng.below(at + 2))))
+    sheets.push(sheet_from_parents(List.filled_by(10, at => rng.below(at + 2))))
   }
 
   tab = open_still("/?level=chancellor&dynasty=2")
