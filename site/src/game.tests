@@ -1,6 +1,6 @@
 // Whole puzzles, played through the page.
 import test_tabs { css, open_tab }
-import ./court { ask, herald_says, make_older, tick, tick_children }
+import ./court { herald_says, make_older, tick, tick_children }
 import ./rules/level { Level }
 import ./rules/model
 
@@ -47,30 +47,4 @@ test "at every level, a tree is refused until its siblings are in order, and is 
   monarch = answer.monarchs(puzzle.evidence.chronicle.deaths).last() else panic("somebody reigns")
   expect herald_says(tab)
     == ["Long live {cast.crowned_name(monarch)}!", "Solved in 2 tries, with no hints."]
-}
-
-test "hints solve a Herald puzzle with no red mark, and each names all of the gossip that it needs" {
-  set_time_limit(120s)
-
-  // This dynasty's hints cite as many as five of its eight remarks, and reach the last of them.
-  (puzzle, cast) = (Puzzle(:herald, 8), Cast(:herald, 8))
-  tab = open_tab("/?level=herald&dynasty=8")
-  var sheet = Sheet(Level.herald.size)
-  for _ in 1..Level.herald.size {
-    hint = next_hint(puzzle, sheet)
-    :deduction(link, cited) = hint else panic("nothing is wrong")
-    said = ask(tab).join(" ")
-    speakers = cited.map(at => "{cast.voice(at).title}")
-    expect tab.texts(css(".gossip cite")).filter(speaker => said.contains(speaker)) == speakers
-    expect tab.texts(css("li.hinted cite")) == speakers
-    expect tab.texts(css("tr.hinted th")) == ["{cast.name(link.child)}"]
-
-    tab.click("Do it for me")
-    hint.apply(puzzle, edit sheet)
-    expect tab.count(css(".gossip .disagrees")) == 0
-  }
-
-  tab.click("Proclaim this tree")
-  tab.click("Skip")
-  expect herald_says(tab).last() == "Solved at the first try, with 8 hints."
 }

@@ -1,9 +1,9 @@
 // The player's line of succession, in which the monarchs are fixed and the uncrowned can be moved.
-import ./chronicle { Chronicle, Reign, are_the_reigns, has_died_by }
+import ./chronicle { Chronicle, has_died_by }
 import ./place
 import ./sheet { Link, Sheet, has_no_mistake, has_the_same_grid, is_truly_ahead, puts_ahead }
 import ./succession { is_rival, monarch_is_ahead, rivals }
-import ./tree { Person, Seat, founder, has_no_repeats, is_ahead_in, is_child_in, is_tree, rank_in }
+import ./tree { Person, Seat, founder, has_no_repeats, is_ahead_in, is_child_in, is_tree }
 
 part proofs/line
 

@@ -2,7 +2,7 @@
 import random { Rng }
 import ./chronicle { Chronicle }
 import ./dynasty
-import ./gossip { Remark }
+import ./gossip
 import ./level { Level }
 import ./search { Evidence, find_rival, is_solution }
 import ./tree { Seat, Tree, is_tree }

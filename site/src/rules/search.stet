@@ -2,7 +2,7 @@
 //
 // It builds trees in order of succession, trying each person who could come next in each generation
 // that they could be in, and gives a tree up as soon as it breaks a remark.
-import ./chronicle { Chronicle, heir }
+import ./chronicle { Chronicle }
 import ./gossip { Remark }
 import ./lookahead { is_too_late }
 import ./tree { Person, Seat, Tree, is_tree, position_of }

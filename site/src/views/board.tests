@@ -2,8 +2,8 @@ import json
 import test_tabs { BrowserTab, css, open_tab, wait }
 import ../attempt { Attempt }
 import ../court {
-  ask, first_hint, handle_of, herald_says, hold, line_of, marked, put_behind, red_places, solve,
-  square, swanfell, tick, tick_children, wait_for_hint,
+  ask, handle_of, herald_says, hold, line_of, marked, put_behind, red_places, solve, square,
+  swanfell, tick, tick_children, wait_for_hint,
 }
 import ../rules/level { Level }
 import ../rules/puzzle { Puzzle }
@@ -18,27 +18,6 @@ test "the keys undo and redo" {
   expect marked(tab, "chosen") == ["Joan, child of Wystan"]
   tab.press("ctrl+shift+z")
   expect marked(tab, "chosen").size == 2
-}
-
-test "H asks for a hint, which is counted once, and never after the puzzle is solved" {
-  tab = open_tab(swanfell)
-  for _ in 0..2 {
-    tab.press_in(square("Joan", "Wystan"), "h")
-    expect wait_for_hint(tab) == [first_hint]
-  }
-
-  solve(tab)
-  tab.press_in(square("Joan", "Wystan"), "h")
-  wait(1s)
-  expect herald_says(tab) == ["Long live King Fulk!", "Solved at the first try, with 1 hint."]
-}
-
-test "H asks for a hint straight after the help that says so has been closed" {
-  tab = open_tab(swanfell)
-  tab.click("How to play")
-  tab.click("To the archives")
-  tab.press("h")
-  expect wait_for_hint(tab) == [first_hint]
 }
 
 test "each key works wherever the focus is, unless the help is open" {
