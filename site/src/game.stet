@@ -2,10 +2,10 @@
 import storage
 import tab
 import worker
-import extra/undo
 import widgets/toasts
 import ./address { PuzzleId }
 import ./attempt { Attempt, one_more }
+import ./history { History }
 import ./procession { procession }
 import ./rules/chronicle { Dispute }
 import ./rules/hint { Hint, next_hint }
@@ -24,20 +24,15 @@ pub helper game(id: PuzzleId) {
   pub live next_puzzle = shelf.next_unsolved(id)
   pub live roll = @chronicle.roll()
 
-  // This has the sheets as they're saved, where a new or a wiped one is none.
-  var history = undo.History<Sheet?>.new()
+  var history = History()
 
   live saved =
     storage.slot("{id.level.name}-{id.dynasty}", Attempt {}, on.outside_change: follow_other_tab())
 
   pub live attempt = @saved.value
-  pub live sheet = @attempt.sheet_for(id.level.size)
-  pub live can_undo = @history.can_undo() or @attempt.wiped is not none
+  pub live sheet = @attempt.sheet_of_size(id.level.size)
+  pub live can_undo = @history.can_undo(@attempt)
   pub live can_redo = @history.can_redo()
-
-  pub live is_blank = @sheet.parents.all(parent => parent is none)
-    and @sheet.ruled_out.is_empty()
-    and @sheet.line.is_empty()
 
   pub live family = @sheet.branch(founder)
   pub live is_complete = @sheet.unplaced().is_empty()
@@ -69,20 +64,17 @@ pub helper game(id: PuzzleId) {
   pub var hint: Hint? = none
   pub live is_thinking = ask_for_hint.running
 
-  // Every edit of the sheet comes through here. A solved sheet is sealed, and takes none.
+  // A solved sheet is sealed, and a write that changes nothing is no step for Undo.
   fn write(take next: Sheet) {
-    if not @is_solved and next != @sheet { take_step(@attempt.with_sheet(next)) }
+    if not @is_solved and next != @sheet { replace_sheet(@history.make(@attempt, :write(next))) }
   }
 
-  // This is one step for Undo.
-  fn take_step(next: Attempt) {
-    @history.record(@attempt.sheet)
-    show(next)
-  }
+  // Every change that this tab makes to the sheet ends here. A hint is about one sheet, so it goes.
+  fn replace_sheet(next: Attempt) {
+    if @is_solved and next != @attempt.after(@attempt.step_for(:wipe)) {
+      panic("a solved sheet can only be wiped")
+    }
 
-  // A hint is about one sheet, so it goes when that changes.
-  fn show(next: Attempt) {
-    if @is_solved and next != @attempt.after_wipe() { panic("a solved sheet can only be wiped") }
     drop_hint()
     save(next)
   }
@@ -134,20 +126,9 @@ pub helper game(id: PuzzleId) {
     write(next)
   }
 
-  pub fn undo() {
-    // A wipe is the one step that's saved, so it's there even if this tab has no history.
-    if not @history.can_undo() and @attempt.wiped is some(wiped) { @history.record(wiped) }
-    var next = copy @attempt.sheet
-    if @history.undo(edit next) { show(@attempt.with_sheet(next)) }
-  }
+  pub fn undo() { replace_sheet(@history.undo(@attempt) else return) }
 
-  pub fn redo() {
-    var next = copy @attempt.sheet
-    if not @history.redo(edit next) { return }
-
-    // Only "Start over" leads to no sheet at all, and redoing it is as safe as pressing it.
-    show(if next is none { @attempt.after_wipe() } else { @attempt.with_sheet(next) })
-  }
+  pub fn redo() { replace_sheet(@history.redo(@attempt) else return) }
 
   // A hint for a large family can take ten seconds to find, so a worker does it.
   pub action ask_for_hint() {
@@ -187,7 +168,7 @@ pub helper game(id: PuzzleId) {
 
   // Undo mustn't take back what was done there.
   fn follow_other_tab() {
-    @history.clear()
+    @history = History()
     drop_hint()
   }
 
@@ -198,7 +179,7 @@ pub helper game(id: PuzzleId) {
     save(Attempt { ..@attempt, is_proclaimed: true, refusals })
     if not is_right { return }
 
-    @history.clear()
+    @history = History()
     @parade.play()
   }
 
@@ -214,6 +195,6 @@ pub helper game(id: PuzzleId) {
   pub fn skip_parade() { @parade.end() }
 
   pub fn start_over() {
-    if not @is_blank { take_step(@attempt.after_wipe()) }
+    if not @sheet.is_blank() { replace_sheet(@history.make(@attempt, :wipe)) }
   }
 }

@@ -35,8 +35,7 @@ pub Sheet is Json
 
 pub fn Sheet.new(size: Int) -> Sheet {
   require size >= 1
-  claim result.parents.size == size and result.ruled_out.is_empty() and result.line.is_empty()
-  claim every choice in result.parents { choice is none }
+  claim result.parents.size == size and result.is_blank()
 
   Sheet {
     parents: List<Person?>.filled(size, none),
@@ -44,6 +43,14 @@ pub fn Sheet.new(size: Int) -> Sheet {
     births: List.filled(size, 0),
     ruled_out: [],
   }
+}
+
+// A sheet on which everything has been rubbed out is blank too, though it needn't equal a new one.
+pub fn Sheet.is_blank(self) -> Bool {
+  claim result
+    == (@ruled_out.is_empty() and @line.is_empty() and every choice in @parents { choice is none })
+
+  @parents.all(parent => parent is none) and @ruled_out.is_empty() and @line.is_empty()
 }
 
 pub fn Sheet.people(self) -> List<Person> { List.filled_by(@parents.size, person => person) }

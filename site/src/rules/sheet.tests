@@ -34,6 +34,14 @@ test "a parent is never both chosen and ruled out" {
   expect sheet.ruled_out == []
 }
 
+test "a sheet is blank again once its ticks are rubbed out" {
+  var sheet = sheet_from_links([(bert, ada), (fay, ada)])
+  sheet.unlink(bert)
+  expect not sheet.is_blank()
+  sheet.unlink(fay)
+  expect sheet.is_blank() and sheet != Sheet(8)
+}
+
 test "a saved sheet that has a loop isn't read" {
   saved = `{"parents":[null,2,1],"generations":[0,1,2],"births":[0,0,0],"ruled_out":[]}`
   expect json.try_decode<Sheet>(saved) is none

@@ -34,7 +34,7 @@ pub view Desk(game: game) {
       <Tool label="Redo" disabled={not game.can_redo} on.click={game.redo()}>
         <Icon name={icons.redo_2}/>
       </Tool>
-      <Tool label="Start over" disabled={game.is_blank} on.click={game.start_over()}>
+      <Tool label="Start over" disabled={game.sheet.is_blank()} on.click={game.start_over()}>
         <Icon name={icons.eraser}/>
       </Tool>
     </div>
