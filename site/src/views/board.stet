@@ -17,8 +17,8 @@ pub view Board(id: PuzzleId) {
 
     while keys.take_order() is some(order) {
       match order {
-        :undo => @play.undo()
-        :redo => @play.redo()
+        :undo => @play.work.undo()
+        :redo => @play.work.redo()
         :hint => @play.ask_for_hint()
       }
     }

@@ -28,13 +28,13 @@ pub view Desk(game: game) {
           <Icon name={icons.x}/>"Rule out"
         </button>
       </div>
-      <Tool label="Undo" disabled={not game.can_undo} on.click={game.undo()}>
+      <Tool label="Undo" disabled={not game.work.can_undo} on.click={game.work.undo()}>
         <Icon name={icons.undo_2}/>
       </Tool>
-      <Tool label="Redo" disabled={not game.can_redo} on.click={game.redo()}>
+      <Tool label="Redo" disabled={not game.work.can_redo} on.click={game.work.redo()}>
         <Icon name={icons.redo_2}/>
       </Tool>
-      <Tool label="Start over" disabled={game.sheet.is_blank()} on.click={game.start_over()}>
+      <Tool label="Start over" disabled={game.sheet.is_blank()} on.click={game.work.start_over()}>
         <Icon name={icons.eraser}/>
       </Tool>
     </div>

@@ -70,7 +70,7 @@ view Message(game: game) {
       <p><Prose text={narrate(cast, game.chronicle, game.family, moment)} cast={cast}/></p>
     } else {
       <h3>"Long live {cast.crowned_name(game.chronicle.last_ruler())}!"</h3>
-      <p>{game.attempt.summary()}</p>
+      <p>{game.work.summary}</p>
     }
     some(:wrong_succession(dispute)) => {
       <h3>{better_claim(cast, dispute)}</h3>

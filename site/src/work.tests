@@ -1,4 +1,4 @@
-// "Start over" doesn't ask first, so Undo has to be able to bring the sheet back.
+// Undo, Redo and "Start over", which doesn't ask first, since Undo can bring the sheet back.
 import random
 import test_tabs { css, open_tab, role, wait }
 import ./court {
