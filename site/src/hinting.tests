@@ -8,9 +8,7 @@ import ./court {
   red_remarks, reigns_marked, searching, siblings, solve, square, swanfell, tick, tick_answer,
   tick_children, wait_for_hint, who_waits,
 }
-import ./rules/hint { next_hint }
 import ./rules/level { Level }
-import ./rules/puzzle { Puzzle }
 import ./rules/sheet { Sheet }
 import ./words/cast { Cast }
 

@@ -4,24 +4,27 @@ import ./rules/chronicle { Chronicle }
 const time_per_moment = 1600ms
 const time_to_celebrate = 5s
 
-pub helper procession(chronicle: Chronicle) {
+// "Start over" can come partway through, and nothing of the procession shows after that.
+pub helper crown_procession(chronicle: Chronicle, is_solved: Bool) {
+  var reached: Int? = none
+
   // This is none unless the procession is under way.
-  pub var moment: Int? = none
-  pub live has_just_ended = celebrate.running
+  pub live moment: Int? = if is_solved { @reached } else { none }
+  pub live is_celebrating = is_solved and celebrate.running
 
   pub action play() {
     restart if running
 
     celebrate.stop()
     for next in 0..chronicle.rulers.size {
-      @moment = next
+      @reached = next
       await sleep(time_per_moment)
     }
 
     celebrate()
   }
 
-  pub fn end() {
+  pub fn skip() {
     play.stop()
     celebrate()
   }
@@ -29,7 +32,7 @@ pub helper procession(chronicle: Chronicle) {
   action celebrate() {
     restart if running
 
-    @moment = none
+    @reached = none
     await sleep(time_to_celebrate)
   }
 }

@@ -19,7 +19,7 @@ pub view Board(id: PuzzleId) {
       match order {
         :undo => @play.work.undo()
         :redo => @play.work.redo()
-        :hint => @play.ask_for_hint()
+        :hint => @play.hints.ask()
       }
     }
   }

@@ -12,7 +12,7 @@ pub view Herald(game: game) {
   // The focus falls back to this box when the button that had it goes.
   <div tabindex="-1" class="herald" class.refused={@is_refused}>
     <div class="message" role="status">
-      if game.is_thinking {
+      if game.hints.is_searching {
         <p>"The archivist is searching the rolls…"</p>
       } else if game.hint is some(hint) {
         <p><Prose text={advice(game.cast, game.sheet, hint)} cast={game.cast}/></p>
@@ -28,11 +28,11 @@ pub view Herald(game: game) {
 
 view WorkingButtons(game: game) {
   if game.hint is none {
-    <Button disabled={game.is_thinking} on.press={game.ask_for_hint()}>
+    <Button disabled={game.hints.is_searching} on.press={game.hints.ask()}>
       <Icon name={icons.lightbulb}/>"Hint"
     </Button>
   } else if game.hint != :ready {
-    <Button on.press={game.follow_hint()}>"Do it for me"</Button>
+    <Button on.press={game.hints.follow()}>"Do it for me"</Button>
   }
   if game.verdict is none {
     <Button class="gilt" disabled={not game.is_complete} on.press={game.proclaim()}>
@@ -42,12 +42,12 @@ view WorkingButtons(game: game) {
 }
 
 view SolvedButtons(game: game) {
-  if game.parade_moment is not none {
-    <Button on.press={game.skip_parade()}>"Skip"</Button>
+  if game.procession.moment is not none {
+    <Button on.press={game.procession.skip()}>"Skip"</Button>
     return
   }
 
-  <Button on.press={game.replay()}><Icon name={icons.rotate_ccw}/>"Replay"</Button>
+  <Button on.press={game.procession.play()}><Icon name={icons.rotate_ccw}/>"Replay"</Button>
   if game.next_puzzle is some(next) {
     <Button class="gilt" on.press={shelf.open(next)}>"Next dynasty"</Button>
   }
@@ -65,7 +65,7 @@ view Message(game: game) {
 
   match game.verdict {
     none => <p>{progress(game.sheet.unplaced().size)}</p>
-    some(:solved) => if game.parade_moment is some(moment) {
+    some(:solved) => if game.procession.moment is some(moment) {
       <h3>"The tree is true"</h3>
       <p><Prose text={narrate(cast, game.chronicle, game.family, moment)} cast={cast}/></p>
     } else {

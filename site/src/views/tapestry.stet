@@ -60,7 +60,7 @@ pub view Tapestry(game: game) {
       // A new key starts the hop afresh for each wearer.
       <g key={game.wearer} class="hop"><Crown/></g>
     </Placed>
-    if game.is_celebrating { <Confetti/> }
+    if game.procession.is_celebrating { <Confetti/> }
   </svg>
 }
 
