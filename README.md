@@ -131,7 +131,7 @@ These hold for every puzzle that the page makes, and for every sheet, even one t
 
 **The puzzle**
 
-- **Exactly one tree fits what you're shown.** The answer fits the chronicle and every remark. Any tree in which the listed deaths crown the listed monarchs, and which bears out the gossip, is the answer (`Puzzle`, `what_is_shown_settles_it`). The puzzle maker keeps searching until that's so, and the search is proved to miss no tree (`find_rival`).
+- **Exactly one tree fits what you're shown.** The answer fits the chronicle and every remark. Any tree in which the listed deaths crown the listed monarchs, and which bears out the gossip, is the answer (`Puzzle`, `what_is_shown_settles_it`). The puzzle maker keeps searching until that's so, and the search is proved to miss no tree (`find_other_tree`).
 - **The chronicle's lists agree, and leave nobody out.** Nobody dies twice, and a monarch reigns until they die. The reigns follow one another with no gaps. The survivors are just those who haven't died, and the grid's list of royals has everyone once (`Chronicle`, `reigns`, `monarchs`, `survivors`, `roll`).
 - **In any tree, everyone but the founder has exactly one parent,** who is ahead of them in line (`has_exactly_one_parent`).
 - **The heir is alive, and has a better claim than anyone else who is** (`heir`, `heir_has_the_best_claim`).
@@ -158,7 +158,7 @@ These hold for every puzzle that the page makes, and for every sheet, even one t
 
 **The reigns**
 
-- **Each reign is marked as its table says,** with rivals and "ahead" as they're defined there, and a red one names the foremost rival (`Sheet.is_ahead`, `reign_standing`, `reign_dispute`).
+- **Each reign is marked as its table says,** with rivals and "ahead" as they're defined there, and a red one names the foremost rival (`Sheet.puts_ahead`, `reign_standing`, `reign_dispute`).
 - **A red reign means a wrong tick, or siblings in the wrong order** (`red_reign_means_a_mistake`).
 - **Once everyone has a parent, some reign is red just when the herald would refuse your succession,** and the earliest has the same monarch and claimant as he does (`herald_refuses_if_any_is_red`, `herald_names_the_earliest`).
 
@@ -185,7 +185,7 @@ These are about a hint for the sheet as it stands. That a hint is put away when 
 
 - They say that a result is right, and not that one always comes. That making a puzzle, judging, marking and finding a hint always finish, and never panic, is only tested.
 - They cover the rules in rules/, and not the page around them. Nothing is proved about the words, the drawing, what a click does, Undo, saving, or the counts of tries and hints.
-- They take a few definitions on trust: what a remark means (`Remark.fits`), how two people are related (`kinship`, `is_parent`, `is_elder_sibling`), the law (`has_better_claim`), and what it is to be ahead in your line or taken out of it (`stands_ahead`, `without`).
+- They take a few definitions on trust: what a remark means (`Remark.fits`), how two people are related (`kinship`, `is_parent`, `is_elder_sibling`), the law (`has_better_claim`), and what it is to be ahead in your line or taken out of it (`line_puts_ahead`, `without`).
 - That a sheet is the size of its puzzle, that a person's number is on the sheet, that only the uncrowned are moved, that a solved sheet is only ever wiped, and that a wiped sheet isn't kept beside a newer one, are checked at run time.
 
 ## What's only tested

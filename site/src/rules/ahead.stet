@@ -2,8 +2,8 @@
 part of sheet
 
 // Whether the first is the second's ancestor, or their branches part at two siblings and the
-// first's is the elder.
-pub spec fn puts_ahead(sheet: Sheet, one: Person, other: Person) -> Bool {
+// first's is the elder. The sheet's line has no say in this.
+pub spec fn sheet_puts_ahead(sheet: Sheet, one: Person, other: Person) -> Bool {
   opaque
 
   0 <= one < sheet.parents.size
@@ -31,18 +31,18 @@ pub spec fn parts_at(
   0 <= one < sheet.parents.size
     and 0 <= other < sheet.parents.size
     and is_elder(sheet, elder, younger)
-    and sheet.is_in_line_of(one, elder)
-    and sheet.is_in_line_of(other, younger)
+    and sheet.is_in_branch_of(one, elder)
+    and sheet.is_in_branch_of(other, younger)
 }
 
-pub fn Sheet.is_ahead(self, one: Person, other: Person) -> Bool {
+pub fn Sheet.puts_ahead(self, one: Person, other: Person) -> Bool {
   require 0 <= one < @parents.size and 0 <= other < @parents.size
-  claim result == puts_ahead(self, one, other)
+  claim result == sheet_puts_ahead(self, one, other)
 
-  (one != other and @is_in_line_of(other, one)) or @fork(one, other) is not none
+  (one != other and @is_in_branch_of(other, one)) or @fork(one, other) is not none
 }
 
-// If the first is ahead by being in an elder sibling's line, this returns those siblings' parent.
+// If the first is ahead by being in an elder sibling's branch, this returns those siblings' parent.
 pub fn Sheet.fork(self, one: Person, other: Person) -> Person? {
   require 0 <= one < @parents.size and 0 <= other < @parents.size
   claim terminates
@@ -57,6 +57,6 @@ pub fn Sheet.fork(self, one: Person, other: Person) -> Person? {
   parent = try @parents[one]
   brood = @children(parent)
   rank = try brood.find(one)
-  if brood[rank + 1..].any(younger => @is_in_line_of(other, younger)) { return parent }
+  if brood[rank + 1..].any(younger => @is_in_branch_of(other, younger)) { return parent }
   @fork(parent, other)
 }

@@ -43,7 +43,7 @@ fn grow(edit rng: Rng, people: [Person]) -> Tree {
   family
 }
 
-// A good family has rival branches, and is neither a chain nor a single brood.
+// A good family has several branches, and is neither a chain nor a single brood.
 fn is_well_shaped(family: [Seat]) -> Bool {
   childless =
     family.count(seat => not family.any(other => place.is_parent(seat.place, other.place)))

@@ -1,6 +1,6 @@
 // What the court says about the family, and what each remark rules out.
 import ./place { Kinship, is_ancestor, is_elder_sibling, is_parent, kinship }
-import ./tree { Person, Seat, is_ahead_in, is_tree, place_in, rank_in }
+import ./tree { Person, Seat, is_tree, law_puts_ahead, place_in, position_in }
 
 pub type Fact =
   | kin_to(other: Person, kinship: Kinship)
@@ -70,8 +70,8 @@ pub proof fn fits_the_start_too(remark: Remark, family: [Seat], size: Int) {
 pub proof fn precedence_is_true(remark: Remark, family: [Seat], ahead: Person, behind: Person) {
   require is_tree(family, family.size) and remark.fits(family)
   require remark.precedence() == (ahead, behind)
-  require rank_in(family, ahead) < family.size and rank_in(family, behind) < family.size
-  claim is_ahead_in(family, ahead, behind)
+  require position_in(family, ahead) < family.size and position_in(family, behind) < family.size
+  claim law_puts_ahead(family, ahead, behind)
 
   // The one who's ahead is an ancestor or an elder sibling, and the law puts both of those first.
   place.kinship_tells_descent(place_in(family, ahead), place_in(family, behind))

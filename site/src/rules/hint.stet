@@ -4,23 +4,23 @@
 import ./chronicle { Chronicle }
 import ./gossip { Remark }
 import ./line {
-  clash, is_misplaced, is_red_place, is_right_line, line_on, misplaced, red_place_means_a_mistake,
-  reversed_with, stands_ahead, take_out_of_line, without,
+  clash, is_misplaced, is_red_place, is_right_line, line_on, line_puts_ahead, misplaced,
+  red_place_means_a_mistake, reversed_with, take_out_of_line, without,
 }
 import ./place { Kinship }
 import ./puzzle { Puzzle }
 import ./remark_mark { mark_remark }
-import ./search { Evidence, find_rival }
+import ./search { Evidence, find_other_tree }
 import ./sheet {
-  Link, Sheet, are_the_children, descends, elder_line_is_truly_ahead, forks_at, has_no_mistake,
-  has_no_mistake_about, has_one_brood, is_brood, is_complete, is_elder, is_never_ahead_both_ways,
-  parts_at, place_on, puts_ahead, shows, shows_it_once_complete,
+  Link, Sheet, are_the_children, descends, elder_branch_is_truly_ahead, forks_at, has_no_mistake,
+  has_no_mistake_about, has_one_brood, has_right_ticks, is_brood, is_complete, is_elder,
+  is_never_ahead_both_ways, parts_at, place_on, sheet_puts_ahead, shows, shows_it_once_complete,
 }
 import ./succession {
   is_red_reign, is_rival, monarch_is_ahead, passed_over, red_reign_means_a_mistake,
 }
 import ./tree {
-  Person, Seat, Tree, founder, has_no_repeats, is_ahead_in, is_child_in, is_elder_in, is_tree,
+  Person, Seat, Tree, founder, has_no_repeats, is_child_in, is_elder_in, is_tree, law_puts_ahead,
   parent_of,
 }
 import ./verdict { standing }
@@ -62,12 +62,6 @@ pub spec fn is_true(hint: Hint, puzzle: Puzzle, sheet: Sheet) -> Bool {
     :wrong_order(parent) =>
       has_right_ticks(sheet, answer) and is_complete(sheet) and is_misranked(sheet, answer, parent)
     :ready => shows(sheet, answer)
-  }
-}
-
-spec fn has_right_ticks(sheet: Sheet, family: [Seat]) -> Bool {
-  every child, choice in sheet.parents {
-    if choice is some(parent) { is_child_in(family, child, parent) }
   }
 }
 
@@ -233,18 +227,18 @@ fn easiest_deduction(puzzle: Puzzle, sheet: Sheet) -> Hint {
   prove every remark in ticked { states_a_tick(remark, sheet) }
 
   // A search is slow, and isn't needed if a tree that's already known will do.
-  var rivals = near_misses(puzzle, missing)
+  var known = near_misses(puzzle, missing)
   for cited in subsets(gossip.size) {
     for link in missing {
       premises = [denial(link)] + cited.map(at => gossip[at]) + ticked
-      if rivals.any(rival => premises.all(remark => remark.fits(rival))) { continue }
+      if known.any(family => premises.all(remark => remark.fits(family))) { continue }
       doubted = Evidence { chronicle: copy chronicle, gossip: premises }
-      rival = find_rival(doubted, []) else {
+      found = find_other_tree(doubted, []) else {
         proof follows_if_no_tree_denies_it(link, puzzle.evidence, cited, sheet, doubted)
         return :deduction(link, cited)
       }
 
-      rivals.push(rival)
+      known.push(found)
     }
   }
 

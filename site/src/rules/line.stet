@@ -1,9 +1,9 @@
 // The player's line of succession, in which the monarchs are fixed and the uncrowned can be moved.
 import ./chronicle { Chronicle, has_died_by }
 import ./place
-import ./sheet { Link, Sheet, has_no_mistake, has_the_same_grid, is_truly_ahead, puts_ahead }
+import ./sheet { Link, Sheet, has_no_mistake, has_the_same_grid, is_truly_ahead, sheet_puts_ahead }
 import ./succession { is_rival, monarch_is_ahead, rivals }
-import ./tree { Person, Seat, founder, has_no_repeats, is_ahead_in, is_child_in, is_tree }
+import ./tree { Person, Seat, founder, has_no_repeats, is_child_in, is_tree, law_puts_ahead }
 
 part proofs/line
 
@@ -36,7 +36,7 @@ pub fn line_on(sheet: Sheet, chronicle: Chronicle) -> List<Person> {
 pub fn true_line(answer: [Seat]) -> List<Person> {
   claim every one: Person {
     every other: Person {
-      stands_ahead(result, one, other) == is_ahead_in(answer, one, other)
+      line_puts_ahead(result, one, other) == law_puts_ahead(answer, one, other)
     }
   }
 
@@ -82,12 +82,14 @@ pub fn take_out_of_line(edit sheet: Sheet, chronicle: Chronicle, person: Person)
 }
 
 // Whether both are in the line, and the first is ahead of the second.
-pub fn stands_ahead(line: [Person], one: Person, other: Person) -> Bool {
+pub fn line_puts_ahead(line: [Person], one: Person, other: Person) -> Bool {
   line.find(one) is some(first) and line.find(other) is some(second) and first < second
 }
 
 // A parent is always ahead of their child, so the line tells against this square.
-pub fn is_shaded(line: [Person], link: Link) -> Bool { stands_ahead(line, link.child, link.parent) }
+pub fn is_shaded(line: [Person], link: Link) -> Bool {
+  line_puts_ahead(line, link.child, link.parent)
+}
 
 // Why a place is red. Either it's ahead of a monarch whose rival they were, or the tree has two
 // people in this order and the line has them the other way round.
@@ -103,13 +105,13 @@ pub spec fn is_red_place(
 ) -> Bool {
   not chronicle.rulers.has(person)
     and ((any reign in chronicle.reigns() {
-      is_rival(chronicle, reign, person) and stands_ahead(line, person, reign.monarch)
+      is_rival(chronicle, reign, person) and line_puts_ahead(line, person, reign.monarch)
     }) or (any other in line { is_against_tree(sheet, line, person, other) }))
 }
 
 pub spec fn is_against_tree(sheet: Sheet, line: [Person], one: Person, other: Person) -> Bool {
-  (stands_ahead(line, one, other) and puts_ahead(sheet, other, one))
-    or (stands_ahead(line, other, one) and puts_ahead(sheet, one, other))
+  (line_puts_ahead(line, one, other) and sheet_puts_ahead(sheet, other, one))
+    or (line_puts_ahead(line, other, one) and sheet_puts_ahead(sheet, one, other))
 }
 
 // Returns none unless this person's place is red. The chronicle is the surer witness, so it's heard
@@ -117,25 +119,25 @@ pub spec fn is_against_tree(sheet: Sheet, line: [Person], one: Person, other: Pe
 pub fn clash(chronicle: Chronicle, sheet: Sheet, line: [Person], person: Person) -> Clash? {
   claim (result is not none) == is_red_place(chronicle, sheet, line, person)
   claim match result {
-    some(:rival_of(monarch)) => stands_ahead(line, person, monarch)
+    some(:rival_of(monarch)) => line_puts_ahead(line, person, monarch)
       and any reign in chronicle.reigns() {
         reign.monarch == monarch and is_rival(chronicle, reign, person)
       }
     some(:against_tree(ahead, behind)) => (person == ahead or person == behind)
-      and puts_ahead(sheet, ahead, behind)
-      and stands_ahead(line, behind, ahead)
+      and sheet_puts_ahead(sheet, ahead, behind)
+      and line_puts_ahead(line, behind, ahead)
     none => true
   }
 
   if chronicle.rulers.has(person) { return none }
   for reign in chronicle.reigns() {
-    if stands_ahead(line, person, reign.monarch) and rivals(chronicle, reign).has(person) {
+    if line_puts_ahead(line, person, reign.monarch) and rivals(chronicle, reign).has(person) {
       return :rival_of(reign.monarch)
     }
   }
 
   other = try reversed_with(sheet, line, person).first()
-  if stands_ahead(line, person, other) {
+  if line_puts_ahead(line, person, other) {
     :against_tree(other, person)
   } else {
     :against_tree(person, other)
@@ -149,8 +151,8 @@ pub fn reversed_with(sheet: Sheet, line: [Person], person: Person) -> List<Perso
   }
 
   line.filter(other => {
-    (stands_ahead(line, person, other) and sheet.is_ahead(other, person))
-      or (stands_ahead(line, other, person) and sheet.is_ahead(person, other))
+    (line_puts_ahead(line, person, other) and sheet.puts_ahead(other, person))
+      or (line_puts_ahead(line, other, person) and sheet.puts_ahead(person, other))
   })
 }
 
@@ -158,7 +160,7 @@ pub fn reversed_with(sheet: Sheet, line: [Person], person: Person) -> List<Perso
 pub spec fn is_right_line(line: [Person], answer: [Seat]) -> Bool {
   every one in line {
     every other in line {
-      not stands_ahead(line, one, other) or is_ahead_in(answer, one, other)
+      not line_puts_ahead(line, one, other) or law_puts_ahead(answer, one, other)
     }
   }
 }
@@ -171,8 +173,8 @@ pub spec fn is_misplaced(
   person: Person,
 ) -> Bool {
   not chronicle.rulers.has(person) and any other in line {
-    (stands_ahead(line, person, other) and is_ahead_in(answer, other, person))
-      or (stands_ahead(line, other, person) and is_ahead_in(answer, person, other))
+    (line_puts_ahead(line, person, other) and law_puts_ahead(answer, other, person))
+      or (line_puts_ahead(line, other, person) and law_puts_ahead(answer, person, other))
   }
 }
 
@@ -202,8 +204,8 @@ fn first_astray(
 ) -> Person? {
   line.first_where(person => {
     not chronicle.rulers.has(person) and others.any(other => {
-      (stands_ahead(line, person, other) and stands_ahead(truth, other, person))
-        or (stands_ahead(line, other, person) and stands_ahead(truth, person, other))
+      (line_puts_ahead(line, person, other) and line_puts_ahead(truth, other, person))
+        or (line_puts_ahead(line, other, person) and line_puts_ahead(truth, person, other))
     })
   })
 }
@@ -222,8 +224,8 @@ pub proof fn red_place_means_a_mistake(
   if not has_no_mistake(sheet, answer) or not is_right_line(line, answer) { return }
   is_behind_every_victor(line, chronicle, answer, person)
   prove every other in line { not is_against_tree(sheet, line, person, other) } by {
-    if puts_ahead(sheet, person, other) { is_truly_ahead(sheet, answer, person, other) }
-    if puts_ahead(sheet, other, person) { is_truly_ahead(sheet, answer, other, person) }
+    if sheet_puts_ahead(sheet, person, other) { is_truly_ahead(sheet, answer, person, other) }
+    if sheet_puts_ahead(sheet, other, person) { is_truly_ahead(sheet, answer, other, person) }
   }
 }
 

@@ -14,7 +14,7 @@ pub fn is_too_late(remark: Remark, start: [Seat], size: Int) -> Bool {
   }
 }
 
-// A relative who's still to come can't be an ancestor, and the line of the ancestor that the two
+// A relative who's still to come can't be an ancestor, and the branch of the ancestor that the two
 // share mustn't have ended yet.
 fn has_room(start: [Seat], at: Int, up: Int, down: Int) -> Bool {
   (own, last) = (start[at].place, start[start.size - 1].place)

@@ -121,7 +121,7 @@ pub fn rivals(chronicle: Chronicle, monarch: Person) -> List<Person> {
   living
 }
 
-// Returns the first one's nearest ancestor who has all of them in their line.
+// Returns the first one's nearest ancestor who has all of them in their branch.
 pub fn Family.shared_ancestor(self, people: [Person]) -> Person {
   @ancestors(people[0]).first_where(head => people.all(person => @line_from(head).has(person)))
     else panic("these are all of one branch")

@@ -26,8 +26,8 @@ pub fn is_elder_sibling(place: [Int], other: [Int]) -> Bool {
     and place[place.size - 1] < other[other.size - 1]
 }
 
-// This is the law of the kingdom. An ancestor comes before their descendants, and where two lines
-// part, all of the elder sibling's line comes before any of the younger's.
+// This is the law of the kingdom. An ancestor comes before their descendants, and where two
+// branches part, all of the elder sibling's comes before any of the younger's.
 pub spec fn has_better_claim(place: [Int], other: [Int]) -> Bool {
   any fork in 0..=place.size { parts_ahead_at(fork, place, other) }
 }
@@ -73,13 +73,13 @@ pub proof fn ancestors_come_first(place: [Int], other: [Int]) {
   claim has_better_claim(place, other)
 }
 
-pub proof fn elder_lines_come_first(elder: [Int], younger: [Int], place: [Int], other: [Int]) {
+pub proof fn elder_branches_come_first(elder: [Int], younger: [Int], place: [Int], other: [Int]) {
   require elder.size == younger.size and parts_ahead_at(elder.size - 1, elder, younger)
   require is_within(place, elder) and is_within(other, younger)
   claim has_better_claim(place, other)
 }
 
-// A child is one step further than their parent from anyone outside the child's own line.
+// A child is one step further than their parent from anyone outside the child's own branch.
 pub proof fn is_a_step_further(parent: [Int], child: [Int], other: [Int]) {
   require is_parent(parent, child) and not other.starts_with(child)
   claim kinship(child, other).up == kinship(parent, other).up + 1

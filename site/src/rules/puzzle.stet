@@ -4,7 +4,7 @@ import ./chronicle { Chronicle }
 import ./dynasty
 import ./gossip
 import ./level { Level }
-import ./search { Evidence, find_rival, is_solution }
+import ./search { Evidence, find_other_tree, is_solution }
 import ./tree { Seat, Tree, is_tree }
 
 pub type Puzzle { pub readonly evidence: Evidence, pub readonly answer: Tree }
@@ -61,8 +61,8 @@ fn add_gossip(edit evidence: Evidence, answer: [Seat], level: Level, edit rng: R
 
   truths = gossip.true_remarks(answer)
   loop {
-    rival = find_rival(evidence, answer) else return
-    telling = truths.filter(remark => not remark.fits(rival))
+    other = find_other_tree(evidence, answer) else return
+    telling = truths.filter(remark => not remark.fits(other))
     chosen = rng.weighted(telling.map(remark => level.taste_for(remark.fact)))
       else panic("two trees differ in some parent or birth rank")
     evidence.gossip.push(telling[chosen])
@@ -76,6 +76,6 @@ fn drop_idle_gossip(edit evidence: Evidence, answer: [Seat]) {
 
   for idle in copy evidence.gossip {
     shorter = Evidence { ..evidence, gossip: evidence.gossip.filter(remark => remark != idle) }
-    if find_rival(shorter, answer) is none { evidence = shorter }
+    if find_other_tree(shorter, answer) is none { evidence = shorter }
   }
 }

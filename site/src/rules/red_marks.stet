@@ -69,8 +69,8 @@ spec fn is_foremost_red(
   })
     and is_red_place(chronicle, sheet, line, person)
     and any other in line {
-      (stands_ahead(line, person, other) and forks_at(sheet, parent, other, person))
-        or (stands_ahead(line, other, person) and forks_at(sheet, parent, person, other))
+      (line_puts_ahead(line, person, other) and forks_at(sheet, parent, other, person))
+        or (line_puts_ahead(line, other, person) and forks_at(sheet, parent, person, other))
     }
 }
 
@@ -145,7 +145,7 @@ fn foremost_red_place(chronicle: Chronicle, sheet: Sheet, answer: [Seat]) -> (Pe
 
     if clash(chronicle, sheet, line, person) is none { continue }
     (other, parent) = highest_fork(sheet, person, reversed_with(sheet, line, person))
-    proof if stands_ahead(line, person, other) {
+    proof if line_puts_ahead(line, person, other) {
       fork_is_misranked(sheet, answer, parent, other, person)
     } else {
       fork_is_misranked(sheet, answer, parent, person, other)

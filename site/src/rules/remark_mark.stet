@@ -1,6 +1,6 @@
 // The mark beside a remark, which goes by both the player's tree and their line of succession.
 import ./gossip { Remark }
-import ./line { is_right_line, stands_ahead }
+import ./line { is_right_line, line_puts_ahead }
 import ./sheet { Sheet, has_no_mistake, is_complete }
 import ./tree { Person, Tree, founder, is_tree }
 import ./verdict { Standing, standing }
@@ -42,7 +42,7 @@ pub fn mark_remark(remark: Remark, sheet: Sheet, line: [Person]) -> RemarkMark {
       not is_against_line(remark, line)
     }
   } by {
-    if remark.precedence() is some((ahead, behind)) and stands_ahead(line, behind, ahead) {
+    if remark.precedence() is some((ahead, behind)) and line_puts_ahead(line, behind, ahead) {
       gossip.precedence_is_true(remark, answer, ahead, behind)
     }
   }
@@ -64,7 +64,7 @@ pub fn RemarkMark.seal(self) -> Standing {
 }
 
 fn is_against_line(remark: Remark, line: [Person]) -> Bool {
-  remark.precedence() is some((ahead, behind)) and stands_ahead(line, behind, ahead)
+  remark.precedence() is some((ahead, behind)) and line_puts_ahead(line, behind, ahead)
 }
 
 // This is the README's list of the remarks that say who stands ahead.
@@ -73,9 +73,9 @@ spec fn has_wrong_way_round(line: [Person], remark: Remark) -> Bool {
   is_forebear = remark.fact is :kin_to(_, kin) and kin.up == 0 and kin.down >= 1
   is_offspring = remark.fact is :kin_to(_, kin) and kin.down == 0 and kin.up >= 1
   if is_forebear or remark.fact is :elder_sibling_of(_) {
-    stands_ahead(line, other, remark.subject)
+    line_puts_ahead(line, other, remark.subject)
   } else {
     (is_offspring or remark.fact is :descended_from(_))
-      and stands_ahead(line, remark.subject, other)
+      and line_puts_ahead(line, remark.subject, other)
   }
 }

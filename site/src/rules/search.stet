@@ -19,8 +19,8 @@ pub spec fn is_solution(evidence: Evidence, family: [Seat]) -> Bool {
 }
 
 // Returns a tree other than `known` that fits the evidence, or none if there isn't one.
-pub fn find_rival(evidence: Evidence, known: [Seat]) -> Tree? {
-  claim if result is some(rival) { rival != known and evidence.fits(rival) }
+pub fn find_other_tree(evidence: Evidence, known: [Seat]) -> Tree? {
+  claim if result is some(other) { other != known and evidence.fits(other) }
   claim if result is none {
     every family: Tree {
       if is_solution(evidence, family) { family == known }
@@ -31,16 +31,16 @@ pub fn find_rival(evidence: Evidence, known: [Seat]) -> Tree? {
   finish(edit start, evidence, known)
 }
 
-spec fn is_rival(family: [Seat], start: [Seat], evidence: Evidence, known: [Seat]) -> Bool {
+spec fn is_other_tree(family: [Seat], start: [Seat], evidence: Evidence, known: [Seat]) -> Bool {
   is_solution(evidence, family) and family != known and family.starts_with(start)
 }
 
 fn finish(edit start: Tree, evidence: Evidence, known: [Seat]) -> Tree? {
   require start.size >= 1
   claim start == old start
-  claim if result is some(rival) { rival != known and evidence.fits(rival) }
+  claim if result is some(other) { other != known and evidence.fits(other) }
   claim if result is none {
-    every family: Tree { not is_rival(family, start, evidence, known) }
+    every family: Tree { not is_other_tree(family, start, evidence, known) }
   }
 
   if start.size >= evidence.chronicle.size {
@@ -50,11 +50,11 @@ fn finish(edit start: Tree, evidence: Evidence, known: [Seat]) -> Tree? {
   for person in 0..evidence.chronicle.size {
     invariant start == old start
     invariant every family: Tree {
-      if is_rival(family, start, evidence, known) { family[start.size].person >= person }
+      if is_other_tree(family, start, evidence, known) { family[start.size].person >= person }
     }
 
     if may_come_next(evidence.chronicle, start, person) {
-      if finish_with(edit start, person, evidence, known) is some(rival) { return rival }
+      if finish_with(edit start, person, evidence, known) is some(other) { return other }
     }
   }
 
@@ -65,17 +65,17 @@ fn finish(edit start: Tree, evidence: Evidence, known: [Seat]) -> Tree? {
 fn finish_with(edit start: Tree, person: Person, evidence: Evidence, known: [Seat]) -> Tree? {
   require 1 <= start.size < evidence.chronicle.size
   claim start == old start
-  claim if result is some(rival) { rival != known and evidence.fits(rival) }
+  claim if result is some(other) { other != known and evidence.fits(other) }
   claim if result is none {
     every family: Tree {
-      if is_rival(family, start, evidence, known) { family[start.size].person != person }
+      if is_other_tree(family, start, evidence, known) { family[start.size].person != person }
     }
   }
 
   deepest = start[start.size - 1].place.size + 1
   for generation in 1..deepest + 1 {
     invariant every family: Tree {
-      if is_rival(family, start, evidence, known) and family[start.size].person == person {
+      if is_other_tree(family, start, evidence, known) and family[start.size].person == person {
         family[start.size].place.size >= generation
       }
     }

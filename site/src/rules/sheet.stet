@@ -2,7 +2,8 @@
 import json { Json }
 import ./place { has_better_claim, is_elder_sibling, is_parent }
 import ./tree {
-  Person, Seat, Tree, founder, has_no_gaps, has_no_repeats, is_ahead_in, is_tree, rank_in,
+  Person, Seat, Tree, founder, has_no_gaps, has_no_repeats, is_child_in, is_tree, law_puts_ahead,
+  position_in,
 }
 
 part ahead, proofs/ahead, proofs/branch, proofs/one_tree
@@ -104,7 +105,7 @@ pub proof fn has_one_brood(sheet: Sheet, parent: Person, one: [Person], other: [
 }
 
 // Whether `person` is `head`, or one of their descendants.
-pub fn Sheet.is_in_line_of(self, person: Person, head: Person) -> Bool {
+pub fn Sheet.is_in_branch_of(self, person: Person, head: Person) -> Bool {
   require 0 <= person < @parents.size and 0 <= head < @parents.size
   claim terminates
   decreases @generations[person]
@@ -112,11 +113,11 @@ pub fn Sheet.is_in_line_of(self, person: Person, head: Person) -> Bool {
 
   if person == head { return true }
   parent = @parents[person] else return false
-  @is_in_line_of(parent, head)
+  @is_in_branch_of(parent, head)
 }
 
 pub fn Sheet.can_link(self, child: Person, parent: Person) -> Bool {
-  child != founder and not @is_in_line_of(parent, child)
+  child != founder and not @is_in_branch_of(parent, child)
 }
 
 // Makes `child` the youngest child of `parent`, and brings their descendants along. It returns
@@ -190,7 +191,7 @@ fn Sheet.set_parent(edit self, child: Person, parent: Person?) {
   generation = if parent is some(chosen) { @generations[chosen] + 1 } else { 0 }
   shift = generation - @generations[child]
   @generations = List<Size>.filled_by(@parents.size, person => {
-    @generations[person] + (if @is_in_line_of(person, child) { shift } else { 0 })
+    @generations[person] + (if @is_in_branch_of(person, child) { shift } else { 0 })
   })
 
   @parents[child] = parent
@@ -277,7 +278,9 @@ pub fn Sheet.head_of(self, person: Person) -> Person {
   require 0 <= person < @parents.size
   claim terminates
   decreases @generations[person]
-  claim 0 <= result < @parents.size and @parents[result] is none and @is_in_line_of(person, result)
+  claim 0 <= result < @parents.size
+    and @parents[result] is none
+    and @is_in_branch_of(person, result)
 
   @head_of(@parents[person] else return person)
 }
@@ -289,6 +292,13 @@ pub spec fn shows(sheet: Sheet, seats: [Seat]) -> Bool {
       is_parent(one.place, other.place) == (sheet.parents[other.person] == one.person)
         and is_elder_sibling(one.place, other.place) == is_elder(sheet, one.person, other.person)
     }
+  }
+}
+
+// Whether each tick is true of this tree, whatever the order of siblings.
+pub spec fn has_right_ticks(sheet: Sheet, family: [Seat]) -> Bool {
+  every child, choice in sheet.parents {
+    if choice is some(parent) { is_child_in(family, child, parent) }
   }
 }
 
@@ -353,7 +363,7 @@ fn Sheet.add_descendants(self, edit branch: Tree, parent: Person, generation: In
 
     invariant every elder in children[..rank] {
       every person in 0..@parents.size {
-        if @is_in_line_of(person, elder) { has_seat(branch, person) }
+        if @is_in_branch_of(person, elder) { has_seat(branch, person) }
       }
     }
 

@@ -2,9 +2,9 @@
 import ./chronicle { Chronicle, Dispute, Reign, are_the_reigns, heir }
 import ./sheet {
   Sheet, has_no_mistake, is_complete, is_never_ahead_both_ways, is_truly_ahead, one_is_ahead,
-  puts_ahead, shows,
+  sheet_puts_ahead, shows,
 }
-import ./tree { Person, Seat, founder, is_ahead_in, is_tree, rank_in }
+import ./tree { Person, Seat, founder, is_tree, law_puts_ahead, position_in }
 import ./verdict { Standing }
 
 part proofs/succession
@@ -18,7 +18,7 @@ pub spec fn is_rival(chronicle: Chronicle, reign: Reign, person: Person) -> Bool
 
 pub spec fn is_red_reign(chronicle: Chronicle, reign: Reign, sheet: Sheet) -> Bool {
   any person in 0..chronicle.size {
-    is_rival(chronicle, reign, person) and puts_ahead(sheet, person, reign.monarch)
+    is_rival(chronicle, reign, person) and sheet_puts_ahead(sheet, person, reign.monarch)
   }
 }
 
@@ -32,10 +32,10 @@ pub spec fn is_dispute_of(
   dispute.moment == reign.first
     and dispute.crowned == reign.monarch
     and is_rival(chronicle, reign, dispute.claimant)
-    and puts_ahead(sheet, dispute.claimant, reign.monarch)
+    and sheet_puts_ahead(sheet, dispute.claimant, reign.monarch)
     and every person in 0..chronicle.size {
-      if is_rival(chronicle, reign, person) and puts_ahead(sheet, person, reign.monarch) {
-        not puts_ahead(sheet, person, dispute.claimant)
+      if is_rival(chronicle, reign, person) and sheet_puts_ahead(sheet, person, reign.monarch) {
+        not sheet_puts_ahead(sheet, person, dispute.claimant)
       }
     }
 }
@@ -52,12 +52,12 @@ pub fn rivals(chronicle: Chronicle, reign: Reign) -> List<Person> {
 pub fn passed_over(chronicle: Chronicle, reign: Reign, sheet: Sheet) -> List<Person> {
   claim every person: Person {
     result.has(person)
-      == (is_rival(chronicle, reign, person) and puts_ahead(sheet, person, reign.monarch))
+      == (is_rival(chronicle, reign, person) and sheet_puts_ahead(sheet, person, reign.monarch))
   }
 
   claim result.is_empty() == not is_red_reign(chronicle, reign, sheet)
 
-  rivals(chronicle, reign).filter(rival => sheet.is_ahead(rival, reign.monarch))
+  rivals(chronicle, reign).filter(rival => sheet.puts_ahead(rival, reign.monarch))
 }
 
 // Returns none for the founder, and for a monarch who had no rivals.
@@ -69,11 +69,13 @@ pub fn reign_standing(chronicle: Chronicle, reign: Reign, sheet: Sheet) -> Stand
   claim (result is some(:disagrees)) == is_red_reign(chronicle, reign, sheet)
   claim (result is some(:agrees))
     == (is_marked and every person in 0..chronicle.size {
-      if is_rival(chronicle, reign, person) { puts_ahead(sheet, reign.monarch, person) }
+      if is_rival(chronicle, reign, person) { sheet_puts_ahead(sheet, reign.monarch, person) }
     })
 
   prove every person in 0..chronicle.size {
-    if puts_ahead(sheet, person, reign.monarch) { not puts_ahead(sheet, reign.monarch, person) }
+    if sheet_puts_ahead(sheet, person, reign.monarch) {
+      not sheet_puts_ahead(sheet, reign.monarch, person)
+    }
   } by {
     is_never_ahead_both_ways(sheet, person, reign.monarch)
   }
@@ -81,7 +83,7 @@ pub fn reign_standing(chronicle: Chronicle, reign: Reign, sheet: Sheet) -> Stand
   others = rivals(chronicle, reign)
   if reign.monarch == founder or others.is_empty() { return none }
   if not passed_over(chronicle, reign, sheet).is_empty() { return :disagrees }
-  if others.all(rival => sheet.is_ahead(reign.monarch, rival)) { :agrees } else { :untested }
+  if others.all(rival => sheet.puts_ahead(reign.monarch, rival)) { :agrees } else { :untested }
 }
 
 // Says why a reign is red, by naming the rival whom the sheet puts foremost.
@@ -91,7 +93,7 @@ pub fn reign_dispute(chronicle: Chronicle, reign: Reign, sheet: Sheet) -> Disput
 
   ahead = passed_over(chronicle, reign, sheet)
   if ahead.is_empty() { return none }
-  claimant = ahead.first_where(one => not ahead.any(other => sheet.is_ahead(other, one)))
+  claimant = ahead.first_where(one => not ahead.any(other => sheet.puts_ahead(other, one)))
     else panic("nobody is ahead of themselves")
   Dispute { moment: reign.first, crowned: reign.monarch, claimant }
 }
@@ -115,10 +117,10 @@ pub proof fn red_reign_means_a_mistake(
 
   if not has_no_mistake(sheet, answer) { return }
   prove every person in 0..chronicle.size {
-    if is_rival(chronicle, reign, person) { not puts_ahead(sheet, person, reign.monarch) }
+    if is_rival(chronicle, reign, person) { not sheet_puts_ahead(sheet, person, reign.monarch) }
   } by {
     monarch_is_ahead(chronicle, reign, answer, person)
-    if puts_ahead(sheet, person, reign.monarch) {
+    if sheet_puts_ahead(sheet, person, reign.monarch) {
       is_truly_ahead(sheet, answer, person, reign.monarch)
     }
   }

@@ -33,8 +33,8 @@ pub spec fn is_tree(tree: [Seat], size: Int) -> Bool {
     and has_no_gaps(tree)
 }
 
-pub spec fn has_no_gaps(line: [Seat]) -> Bool {
-  every at in 1..line.size { comes_straight_after(line[at - 1].place, line[at].place) }
+pub spec fn has_no_gaps(seats: [Seat]) -> Bool {
+  every at in 1..seats.size { comes_straight_after(seats[at - 1].place, seats[at].place) }
 }
 
 pub fn founder_alone() -> Tree { [Seat { person: founder, place: [] }] }
@@ -70,8 +70,8 @@ pub spec fn is_elder_in(tree: [Seat], elder: Person, younger: Person) -> Bool {
   }
 }
 
-// Counts those who are ahead of this person in a tree's line of succession.
-pub spec fn rank_in(tree: [Seat], person: Person) -> Int {
+// This is `position_of` for proofs. It gives the tree's size for someone who isn't in it.
+pub spec fn position_in(tree: [Seat], person: Person) -> Int {
   opaque
 
   claim 0 <= result <= tree.size and (result == tree.size or tree[result].person == person)
@@ -80,8 +80,9 @@ pub spec fn rank_in(tree: [Seat], person: Person) -> Int {
   tree.find_where(seat => seat.person == person) else tree.size
 }
 
-pub spec fn is_ahead_in(tree: [Seat], ahead: Person, behind: Person) -> Bool {
-  rank_in(tree, ahead) < rank_in(tree, behind) < tree.size
+// Whether the first comes before the second in a whole tree's order of succession.
+pub spec fn law_puts_ahead(tree: [Seat], ahead: Person, behind: Person) -> Bool {
+  position_in(tree, ahead) < position_in(tree, behind) < tree.size
 }
 
 pub fn parent_of(tree: [Seat], person: Person) -> Person? {
@@ -116,17 +117,19 @@ pub proof fn is_in_order_of_claim(tree: [Seat], earlier: Int, later: Int) {
 }
 
 pub spec fn place_in(tree: [Seat], person: Person) -> [Int] {
-  seat = tree.get(rank_in(tree, person)) else return []
+  seat = tree.get(position_in(tree, person)) else return []
   seat.place
 }
 
 pub proof fn better_claim_is_ahead(tree: [Seat], one: Person, other: Person) {
-  require has_no_gaps(tree) and rank_in(tree, one) < tree.size and rank_in(tree, other) < tree.size
+  require has_no_gaps(tree)
+    and position_in(tree, one) < tree.size
+    and position_in(tree, other) < tree.size
   require has_better_claim(place_in(tree, one), place_in(tree, other))
-  claim is_ahead_in(tree, one, other)
+  claim law_puts_ahead(tree, one, other)
 
-  if rank_in(tree, other) < rank_in(tree, one) {
-    is_in_order_of_claim(tree, rank_in(tree, other), rank_in(tree, one))
+  if position_in(tree, other) < position_in(tree, one) {
+    is_in_order_of_claim(tree, position_in(tree, other), position_in(tree, one))
   }
 }
 

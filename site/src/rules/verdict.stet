@@ -4,8 +4,8 @@ import ./gossip { Remark }
 import ./place { kinship }
 import ./puzzle { Puzzle }
 import ./sheet {
-  Sheet, brood_is_ranked, has_no_mistake, has_no_mistake_about, is_branch, is_brood, is_complete,
-  rank_on, shows, shows_a_tree_once_complete, shows_it_once_complete, shows_only_one_tree,
+  Sheet, birth_rank_on, brood_is_ranked, has_no_mistake, has_no_mistake_about, is_branch, is_brood,
+  is_complete, shows, shows_a_tree_once_complete, shows_it_once_complete, shows_only_one_tree,
 }
 import ./tree { Person, Seat, Tree, founder, is_tree }
 
@@ -109,8 +109,8 @@ spec fn mark_for_rank(sheet: Sheet, child: Person, elders: Int) -> Standing {
   require 0 <= child < sheet.parents.size
 
   if sheet.parents[child] is none { return :untested }
-  if rank_on(sheet, child) == elders { return :agrees }
-  if rank_on(sheet, child) > elders or is_complete(sheet) { :disagrees } else { :untested }
+  if birth_rank_on(sheet, child) == elders { return :agrees }
+  if birth_rank_on(sheet, child) > elders or is_complete(sheet) { :disagrees } else { :untested }
 }
 
 // Anyone who still needs a parent might be an elder sibling. So a third child can't be ranked until
@@ -118,7 +118,7 @@ spec fn mark_for_rank(sheet: Sheet, child: Person, elders: Int) -> Standing {
 fn has_enough_elders(sheet: Sheet, child: Person, elders: Int) -> Bool {
   claim result
     == (sheet.parents[child] is not none
-      and (rank_on(sheet, child) >= elders or is_complete(sheet)))
+      and (birth_rank_on(sheet, child) >= elders or is_complete(sheet)))
 
   parent = sheet.parents[child] else return false
   brood = sheet.children(parent)

@@ -79,7 +79,7 @@ fn why_ahead(cast: Cast, family: [Seat], claimant: Person, other: Person) -> Tex
   kin = kinship(ahead, behind)
   if kin.up == 0 { return "is {name}’s {kin_word(cast, claimant, kin)}" }
 
-  // These are the two siblings at whom the lines part.
+  // These are the two siblings at whom the branches part.
   fork = ahead.size - kin.up + 1
   (elder, younger) = (person_at(family, ahead[..fork]), person_at(family, behind[..fork]))
   elder_words = "elder {sibling_word(cast, elder)}"

@@ -53,7 +53,7 @@ fn why(claimant: Person, crowned: Person) -> Text {
   why_ahead(sample_cast(), family(), claimant, crowned)
 }
 
-test "a better claim is traced to where the two lines part" {
+test "a better claim is traced to where the two branches part" {
   expect why(bert, dan) == "is Dan’s grandfather"
   expect why(bert, fay) == "is Fay’s elder brother"
   expect why(dan, edda) == "descends from Edda’s elder sister Cora"

@@ -2,16 +2,16 @@
 part of sheet
 
 pub proof fn is_never_ahead_both_ways(sheet: Sheet, one: Person, other: Person) {
-  require puts_ahead(sheet, one, other)
-  claim not puts_ahead(sheet, other, one)
+  require sheet_puts_ahead(sheet, one, other)
+  claim not sheet_puts_ahead(sheet, other, one)
 
   has_the_better_place(sheet, one, other)
-  if puts_ahead(sheet, other, one) { has_the_better_place(sheet, other, one) }
+  if sheet_puts_ahead(sheet, other, one) { has_the_better_place(sheet, other, one) }
 }
 
 proof fn has_the_better_place(sheet: Sheet, one: Person, other: Person) {
   require 0 <= one < sheet.parents.size and 0 <= other < sheet.parents.size
-  require puts_ahead(sheet, one, other)
+  require sheet_puts_ahead(sheet, one, other)
   claim has_better_claim(place_on(sheet, one), place_on(sheet, other))
 
   if descends(sheet, other, one) {
@@ -32,7 +32,7 @@ proof fn has_the_better_place(sheet: Sheet, one: Person, other: Person) {
     starts_at_the_head(sheet, one, elder)
     starts_at_the_head(sheet, other, younger)
     elders_rank_first(sheet, elder, younger)
-    place.elder_lines_come_first(
+    place.elder_branches_come_first(
       place_on(sheet, elder),
       place_on(sheet, younger),
       place_on(sheet, one),
@@ -43,7 +43,7 @@ proof fn has_the_better_place(sheet: Sheet, one: Person, other: Person) {
 
 proof fn starts_at_the_head(sheet: Sheet, person: Person, head: Person) {
   require 0 <= person < sheet.parents.size and 0 <= head < sheet.parents.size
-  require sheet.is_in_line_of(person, head)
+  require sheet.is_in_branch_of(person, head)
   decreases sheet.generations[person]
   claim place.is_within(place_on(sheet, person), place_on(sheet, head))
 
@@ -57,7 +57,7 @@ pub proof fn one_is_ahead(sheet: Sheet, one: Person, other: Person) {
   require is_complete(sheet) and one != other
   require 0 <= one < sheet.parents.size and 0 <= other < sheet.parents.size
   decreases (sheet.generations[one] + sheet.generations[other], sheet.generations[other])
-  claim puts_ahead(sheet, one, other) or puts_ahead(sheet, other, one)
+  claim sheet_puts_ahead(sheet, one, other) or sheet_puts_ahead(sheet, other, one)
 
   if sheet.generations[one] < sheet.generations[other] {
     one_is_ahead(sheet, other, one)
@@ -82,36 +82,36 @@ pub proof fn one_is_ahead(sheet: Sheet, one: Person, other: Person) {
 }
 
 pub proof fn is_truly_ahead(sheet: Sheet, answer: [Seat], one: Person, other: Person) {
-  require has_no_mistake(sheet, answer) and puts_ahead(sheet, one, other)
-  claim is_ahead_in(answer, one, other)
+  require has_no_mistake(sheet, answer) and sheet_puts_ahead(sheet, one, other)
+  claim law_puts_ahead(answer, one, other)
 
   if descends(sheet, other, one) {
+    ticks_are_right(sheet, answer, other)
     ancestor_is_truly_ahead(sheet, answer, one, other)
     return
   }
 
   prove every elder in 0..sheet.parents.size {
     every younger in 0..sheet.parents.size {
-      if parts_at(sheet, elder, younger, one, other) { is_ahead_in(answer, one, other) }
+      if parts_at(sheet, elder, younger, one, other) { law_puts_ahead(answer, one, other) }
     }
   } by {
-    elder_line_is_truly_ahead(sheet, answer, elder, younger, one, other)
+    elder_branch_is_truly_ahead(sheet, answer, elder, younger, one, other)
   }
 }
 
-// The founder has no siblings, so to have no mistake about them is just to have right ticks.
 pub proof fn ancestor_is_truly_ahead(sheet: Sheet, answer: [Seat], one: Person, other: Person) {
-  require has_no_mistake_about(sheet, answer, founder)
+  require is_tree(answer, sheet.parents.size) and has_right_ticks(sheet, answer)
   require 0 <= one < sheet.parents.size and 0 <= other < sheet.parents.size
   require descends(sheet, other, one)
-  claim is_ahead_in(answer, one, other)
+  claim law_puts_ahead(answer, one, other)
 
-  is_truly_in_line(sheet, answer, other, one)
+  is_truly_in_branch(sheet, answer, other, one)
   place.ancestors_come_first(tree.place_in(answer, one), tree.place_in(answer, other))
   tree.better_claim_is_ahead(answer, one, other)
 }
 
-pub proof fn elder_line_is_truly_ahead(
+pub proof fn elder_branch_is_truly_ahead(
   sheet: Sheet,
   answer: [Seat],
   elder: Person,
@@ -120,27 +120,40 @@ pub proof fn elder_line_is_truly_ahead(
   other: Person,
 ) {
   require parts_at(sheet, elder, younger, one, other) and has_no_mistake_about(sheet, answer, elder)
-  claim is_ahead_in(answer, one, other)
+  claim law_puts_ahead(answer, one, other)
 
-  is_truly_in_line(sheet, answer, one, elder)
-  is_truly_in_line(sheet, answer, other, younger)
+  ticks_are_right(sheet, answer, elder)
+  is_truly_in_branch(sheet, answer, one, elder)
+  is_truly_in_branch(sheet, answer, other, younger)
   prove is_elder_sibling(
-    answer[rank_in(answer, elder)].place,
-    answer[rank_in(answer, younger)].place,
+    answer[position_in(answer, elder)].place,
+    answer[position_in(answer, younger)].place,
   )
   tree.better_claim_is_ahead(answer, one, other)
 }
 
-proof fn is_truly_in_line(sheet: Sheet, answer: [Seat], person: Person, head: Person) {
-  require has_no_mistake_about(sheet, answer, founder)
+proof fn is_truly_in_branch(sheet: Sheet, answer: [Seat], person: Person, head: Person) {
+  require is_tree(answer, sheet.parents.size) and has_right_ticks(sheet, answer)
   require 0 <= person < sheet.parents.size and 0 <= head < sheet.parents.size
-  require sheet.is_in_line_of(person, head)
+  require sheet.is_in_branch_of(person, head)
   decreases sheet.generations[person]
-  claim rank_in(answer, person) < answer.size and rank_in(answer, head) < answer.size
+  claim position_in(answer, person) < answer.size and position_in(answer, head) < answer.size
   claim place.is_within(tree.place_in(answer, person), tree.place_in(answer, head))
   claim person == head or tree.place_in(answer, person).size > tree.place_in(answer, head).size
 
   if person == head { return }
   parent = sheet.parents[person] else return
-  is_truly_in_line(sheet, answer, parent, head)
+  is_truly_in_branch(sheet, answer, parent, head)
+}
+
+proof fn ticks_are_right(sheet: Sheet, answer: [Seat], person: Person) {
+  require has_no_mistake_about(sheet, answer, person)
+  claim has_right_ticks(sheet, answer)
+
+  prove every child, choice in sheet.parents {
+    if choice is some(parent) { is_child_in(answer, child, parent) }
+  } by {
+    above = position_in(answer, choice else founder)
+    prove is_parent(answer[above].place, answer[position_in(answer, child)].place)
+  }
 }

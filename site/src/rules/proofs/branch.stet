@@ -3,7 +3,7 @@
 part of sheet
 
 // Counts someone's elder siblings.
-pub spec fn rank_on(sheet: Sheet, child: Person) -> Int {
+pub spec fn birth_rank_on(sheet: Sheet, child: Person) -> Int {
   opaque
 
   claim result >= 0
@@ -13,7 +13,7 @@ pub spec fn rank_on(sheet: Sheet, child: Person) -> Int {
 
 pub proof fn brood_is_ranked(sheet: Sheet, parent: Person, brood: [Person], at: Int) {
   require is_brood(sheet, parent, brood) and 0 <= at < brood.size
-  claim rank_on(sheet, brood[at]) == at
+  claim birth_rank_on(sheet, brood[at]) == at
 
   elders = range_list(0, sheet.parents.size).filter(other => is_elder(sheet, other, brood[at]))
   prove every elder in elders { is_elder(sheet, elder, brood[at]) and brood.has(elder) }
@@ -35,7 +35,7 @@ proof fn same_count(one: [Int], other: [Int]) {
 
 proof fn elders_rank_first(sheet: Sheet, elder: Person, younger: Person) {
   require is_elder(sheet, elder, younger)
-  claim rank_on(sheet, elder) < rank_on(sheet, younger)
+  claim birth_rank_on(sheet, elder) < birth_rank_on(sheet, younger)
 
   everyone = range_list(0, sheet.parents.size)
   ahead = everyone.filter(other => is_elder(sheet, other, elder))
@@ -49,27 +49,28 @@ pub spec fn place_on(sheet: Sheet, person: Person) -> List<Int> {
   claim result.size == sheet.generations[person]
 
   parent = sheet.parents[person] else return []
-  place_on(sheet, parent) + [rank_on(sheet, person)]
+  place_on(sheet, parent) + [birth_rank_on(sheet, person)]
 }
 
 pub spec fn has_seat(seats: [Seat], person: Person) -> Bool {
   any seat in seats { seat.person == person }
 }
 
-// Whether these are the first few in line of someone who has no parent, each in their own place.
+// Whether these are the first few in the branch of someone who has no parent, each in their own
+// place.
 pub spec fn is_begun(sheet: Sheet, seats: [Seat]) -> Bool {
   seats.size >= 1
     and (every seat in seats { 0 <= seat.person < sheet.parents.size })
     and sheet.parents[seats[0].person] is none
     and (every seat in seats { seat.place == place_on(sheet, seat.person) })
-    and (every seat in seats { sheet.is_in_line_of(seat.person, seats[0].person) })
+    and (every seat in seats { sheet.is_in_branch_of(seat.person, seats[0].person) })
     and has_no_gaps(seats)
 }
 
-// Whether they're the whole of that line.
+// Whether they're the whole of that branch.
 pub spec fn is_branch(sheet: Sheet, head: Person, seats: [Seat]) -> Bool {
   is_begun(sheet, seats) and seats[0].person == head and every person in 0..sheet.parents.size {
-    if sheet.is_in_line_of(person, head) { has_seat(seats, person) }
+    if sheet.is_in_branch_of(person, head) { has_seat(seats, person) }
   }
 }
 
@@ -78,7 +79,7 @@ proof fn descends_through_a_child(sheet: Sheet, person: Person, ancestor: Person
   require 0 <= person < sheet.parents.size and 0 <= ancestor < sheet.parents.size
   require descends(sheet, person, ancestor)
   decreases sheet.generations[person]
-  claim any child in brood { sheet.is_in_line_of(person, child) }
+  claim any child in brood { sheet.is_in_branch_of(person, child) }
 
   parent = sheet.parents[person] else return
   if parent != ancestor { descends_through_a_child(sheet, parent, ancestor, brood) }
@@ -86,8 +87,8 @@ proof fn descends_through_a_child(sheet: Sheet, person: Person, ancestor: Person
 
 proof fn no_two_share_a_place(sheet: Sheet, head: Person, one: Person, other: Person) {
   require 0 <= head < sheet.parents.size and sheet.parents[head] is none
-  require 0 <= one < sheet.parents.size and sheet.is_in_line_of(one, head)
-  require 0 <= other < sheet.parents.size and sheet.is_in_line_of(other, head)
+  require 0 <= one < sheet.parents.size and sheet.is_in_branch_of(one, head)
+  require 0 <= other < sheet.parents.size and sheet.is_in_branch_of(other, head)
   decreases sheet.generations[one]
   claim if place_on(sheet, one) == place_on(sheet, other) { one == other }
 
@@ -120,7 +121,7 @@ spec fn is_seated(sheet: Sheet, head: Person, seat: Seat) -> Bool {
   0 <= head < sheet.parents.size
     and sheet.parents[head] is none
     and 0 <= seat.person < sheet.parents.size
-    and sheet.is_in_line_of(seat.person, head)
+    and sheet.is_in_branch_of(seat.person, head)
     and seat.place == place_on(sheet, seat.person)
 }
 
@@ -153,7 +154,7 @@ proof fn places_show_elders(sheet: Sheet, head: Person, one: Seat, other: Seat) 
 proof fn all_descend_from_the_founder(sheet: Sheet, person: Person) {
   require is_complete(sheet) and 0 <= person < sheet.parents.size
   decreases sheet.generations[person]
-  claim sheet.is_in_line_of(person, founder)
+  claim sheet.is_in_branch_of(person, founder)
 
   if sheet.parents[person] is some(parent) { all_descend_from_the_founder(sheet, parent) }
 }

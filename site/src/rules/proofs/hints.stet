@@ -138,7 +138,7 @@ proof fn fork_is_misranked(
   other: Person,
 ) {
   require is_tree(answer, sheet.parents.size) and has_right_ticks(sheet, answer)
-  require puts_ahead(sheet, one, other) and not is_ahead_in(answer, one, other)
+  require sheet_puts_ahead(sheet, one, other) and not law_puts_ahead(answer, one, other)
   require forks_at(sheet, parent, one, other) or forks_at(sheet, parent, other, one)
   claim forks_at(sheet, parent, one, other) and is_misranked(sheet, answer, parent)
 
@@ -148,11 +148,11 @@ proof fn fork_is_misranked(
   prove every elder in 0..sheet.parents.size {
     every younger in 0..sheet.parents.size {
       if sheet.parents[elder] == parent and parts_at(sheet, elder, younger, one, other) {
-        is_ahead_in(answer, one, other)
+        law_puts_ahead(answer, one, other)
       }
     }
   } by {
-    elder_line_is_truly_ahead(sheet, answer, elder, younger, one, other)
+    elder_branch_is_truly_ahead(sheet, answer, elder, younger, one, other)
   }
 }
 

@@ -24,8 +24,8 @@ proof fn monarchs_are_in_order(line: [Person], chronicle: Chronicle, answer: [Se
     every other in line {
       if chronicle.rulers.has(one)
           and chronicle.rulers.has(other)
-          and stands_ahead(line, one, other) {
-        is_ahead_in(answer, one, other)
+          and line_puts_ahead(line, one, other) {
+        law_puts_ahead(answer, one, other)
       }
     }
   }
@@ -33,7 +33,7 @@ proof fn monarchs_are_in_order(line: [Person], chronicle: Chronicle, answer: [Se
   reigns = chronicle.reigns()
   prove every later in 0..reigns.size {
     every earlier in 0..later {
-      is_ahead_in(answer, reigns[earlier].monarch, reigns[later].monarch)
+      law_puts_ahead(answer, reigns[earlier].monarch, reigns[later].monarch)
     }
   } by {
     has_died_by(chronicle, reigns, earlier, later)
@@ -43,7 +43,7 @@ proof fn monarchs_are_in_order(line: [Person], chronicle: Chronicle, answer: [Se
   prove every later in 0..line.size {
     every earlier in 0..later {
       if chronicle.rulers.has(line[earlier]) and chronicle.rulers.has(line[later]) {
-        is_ahead_in(answer, line[earlier], line[later])
+        law_puts_ahead(answer, line[earlier], line[later])
       }
     }
   }
@@ -58,11 +58,11 @@ pub proof fn is_behind_every_victor(
 ) {
   require is_tree(answer, chronicle.size) and chronicle.fits(answer) and is_right_line(line, answer)
   claim every reign in chronicle.reigns() {
-    if is_rival(chronicle, reign, person) { not stands_ahead(line, person, reign.monarch) }
+    if is_rival(chronicle, reign, person) { not line_puts_ahead(line, person, reign.monarch) }
   }
 
   prove every reign in chronicle.reigns() {
-    if is_rival(chronicle, reign, person) { not stands_ahead(line, person, reign.monarch) }
+    if is_rival(chronicle, reign, person) { not line_puts_ahead(line, person, reign.monarch) }
   } by {
     monarch_is_ahead(chronicle, reign, answer, person)
   }

@@ -6,7 +6,7 @@ pub proof fn monarch_is_ahead(chronicle: Chronicle, reign: Reign, family: [Seat]
     and chronicle.fits(family)
     and is_reign_of(chronicle, reign)
   require is_rival(chronicle, reign, rival)
-  claim is_ahead_in(family, reign.monarch, rival)
+  claim law_puts_ahead(family, reign.monarch, rival)
 
   heir_is_ahead(family, chronicle.deaths[..reign.first], reign.monarch, rival)
 }
@@ -14,9 +14,9 @@ pub proof fn monarch_is_ahead(chronicle: Chronicle, reign: Reign, family: [Seat]
 proof fn heir_is_ahead(family: [Seat], dead: [Person], crowned: Person, other: Person) {
   require is_tree(family, family.size) and heir(family, dead) == crowned
   require 0 <= other < family.size and other != crowned and not dead.has(other)
-  claim is_ahead_in(family, crowned, other) and 0 <= crowned < family.size
+  claim law_puts_ahead(family, crowned, other) and 0 <= crowned < family.size
 
-  prove rank_in(family, other) < family.size
+  prove position_in(family, other) < family.size
 }
 
 spec fn is_finished(sheet: Sheet, family: [Seat]) -> Bool {
@@ -33,12 +33,12 @@ proof fn puts_the_heir_ahead(
 ) {
   require is_finished(sheet, family) and heir(family, dead) == crowned
   require 0 <= other < family.size and other != crowned and not dead.has(other)
-  claim puts_ahead(sheet, crowned, other) and not puts_ahead(sheet, other, crowned)
+  claim sheet_puts_ahead(sheet, crowned, other) and not sheet_puts_ahead(sheet, other, crowned)
   claim 0 <= crowned < family.size
 
   heir_is_ahead(family, dead, crowned, other)
   one_is_ahead(sheet, crowned, other)
-  if puts_ahead(sheet, other, crowned) { is_truly_ahead(sheet, family, other, crowned) }
+  if sheet_puts_ahead(sheet, other, crowned) { is_truly_ahead(sheet, family, other, crowned) }
 }
 
 proof fn claimant_is_the_heir(
@@ -55,7 +55,7 @@ proof fn claimant_is_the_heir(
   claim heir(family, chronicle.deaths[..reign.first]) == dispute.claimant
 
   dead = chronicle.deaths[..reign.first]
-  prove rank_in(family, reign.monarch) < family.size
+  prove position_in(family, reign.monarch) < family.size
   crowned = heir(family, dead) else return
   if crowned == dispute.claimant { return }
   puts_the_heir_ahead(sheet, family, dead, crowned, dispute.claimant)
@@ -77,7 +77,7 @@ proof fn keeps_the_crown(
   claim heir(family, chronicle.deaths[..moment]) == reign.monarch
 
   dead = chronicle.deaths[..moment]
-  prove rank_in(family, reign.monarch) < family.size
+  prove position_in(family, reign.monarch) < family.size
   crowned = heir(family, dead) else return
   if crowned == reign.monarch { return }
   puts_the_heir_ahead(sheet, family, dead, crowned, reign.monarch)
