@@ -148,7 +148,7 @@ These hold for every puzzle that the page makes, and for every sheet, even one t
 - **A sheet is accepted if it has the answer's parents and order of siblings, and only then.** It gets a verdict just when everyone has a parent (`judge_sheet`).
 - **A wrong succession is reported at the first place that it goes wrong,** and names the heir that your own tree gives then (`Chronicle.first_dispute`). Any other refusal quotes a remark that your tree breaks (`judge`).
 
-**The marks** (`mark_remark`, and `standing` for your tree's part)
+**The marks** (`mark_remark`, and `remark_standing` for your tree's part)
 
 - **A red remark means a mistake** in your ticks, your line or your order of siblings. While some royal still needs a parent, a wrong order turns a remark red only if it's among the remark's first person and their siblings.
 - **Your line objects to a remark just when it has the two people the wrong way round, and some royal still needs a parent,** for the three kinds of remark listed above. If your tree disagrees too, or your line has no objection, the mark is your tree's. So the line turns no remark green.

@@ -2,7 +2,7 @@
 import ./place { has_better_claim }
 import ./tree { Person, Seat, founder, has_no_repeats, is_tree }
 
-part proofs/reigns
+part proofs/monarchs
 
 // Time is counted in deaths. At moment 0 everyone is alive, and at moment 2 two people have died.
 // `rulers` says who wore the crown at each moment, so a long reign repeats a name.

@@ -4,26 +4,24 @@
 import ./chronicle { Chronicle }
 import ./gossip { Remark }
 import ./line {
-  clash, is_misplaced, is_red_place, is_right_line, line_on, line_puts_ahead, misplaced,
-  red_place_means_a_mistake, reversed_with, take_out_of_line, without,
+  is_misplaced, is_right_line, line_on, line_puts_ahead, misplaced, take_out_of_line, without,
 }
+import ./marks/place_mark { clash, is_red_place, red_place_means_a_mistake, reversed_with }
+import ./marks/reign_mark { is_red_reign, passed_over, red_reign_means_a_mistake }
+import ./marks/remark_mark { mark_remark, remark_standing }
 import ./place { Kinship }
 import ./puzzle { Puzzle }
-import ./remark_mark { mark_remark }
+import ./rivals { is_rival, monarch_is_ahead }
 import ./search { Evidence, find_other_tree }
 import ./sheet {
   Link, Sheet, are_the_children, descends, elder_branch_is_truly_ahead, forks_at, has_no_mistake,
   has_no_mistake_about, has_one_brood, has_right_ticks, is_brood, is_complete, is_elder,
   is_never_ahead_both_ways, parts_at, place_on, sheet_puts_ahead, shows, shows_it_once_complete,
 }
-import ./succession {
-  is_red_reign, is_rival, monarch_is_ahead, passed_over, red_reign_means_a_mistake,
-}
 import ./tree {
   Person, Seat, Tree, founder, has_no_repeats, is_child_in, is_elder_in, is_tree, law_puts_ahead,
   parent_of,
 }
-import ./verdict { standing }
 
 part mend, red_marks, proofs/hints
 

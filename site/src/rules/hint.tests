@@ -3,7 +3,7 @@ import ./large_model
 import ./level { Level }
 import ./model { Family }
 import ./samples { family_on, muddle, scatter, sheet_from_tree }
-import ./verdict { judge, standing }
+import ./verdict { judge }
 
 type Member = Int where 0 <= it < 7
 
@@ -50,7 +50,7 @@ test "hints alone never put siblings out of order, or turn a remark red" {
       var sheet = Sheet(level.size)
       for _ in 1..level.size {
         next_hint(puzzle, sheet).apply(puzzle, edit sheet)
-        expect puzzle.evidence.gossip.all(remark => standing(remark, sheet) != :disagrees)
+        expect puzzle.evidence.gossip.all(remark => remark_standing(remark, sheet) != :disagrees)
         for parent, brood in plain.children {
           expect sheet.children(parent) == brood.filter(child => sheet.parents[child] is not none)
         }
@@ -71,8 +71,9 @@ test "with right ticks in any order, hints mend each red mark before they place 
   for child in rng.sample(sheet.unplaced(), Level.squire.size - 2) {
     expect sheet.link(child, plain.parent(child) else panic("only the founder has no parent"))
     var mended = copy sheet
-    while puzzle.evidence.gossip.first_where(remark => standing(remark, mended) is :disagrees)
-        is some(red) {
+    while puzzle.evidence.gossip.first_where(
+      remark => remark_standing(remark, mended) is :disagrees
+    ) is some(red) {
       var expected = sheet.people().map(parent => mended.children(parent))
       parent = plain.parent(red.subject) else panic("the founder has no siblings to misrank")
       expected[parent] = plain.children[parent].filter(it => sheet.parents[it] is not none)
@@ -81,7 +82,7 @@ test "with right ticks in any order, hints mend each red mark before they place 
       for at, remark in puzzle.evidence.gossip { expect hint.cites(at) == (remark == red) }
       hint.apply(puzzle, edit mended)
       expect sheet.people().map(person => mended.children(person)) == expected
-      expect standing(red, mended) != :disagrees
+      expect remark_standing(red, mended) != :disagrees
     }
 
     mend_red_reigns(puzzle, edit mended)

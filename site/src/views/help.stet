@@ -3,8 +3,8 @@ import widgets/dialog
 import widgets/shortcuts
 import ../keys
 import ../layout { Layout }
+import ../rules/marks/standing { Standing }
 import ../rules/sheet { Sheet }
-import ../rules/verdict { Standing }
 import ../words/cast { Cast }
 import ../words/kin { relation_on }
 import ./figure { Descent, Figure, Placed }

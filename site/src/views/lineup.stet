@@ -1,7 +1,8 @@
 // The player's line of succession, with the uncrowned who aren't in it waiting at its end.
 import extra/sortable { Sortable }
 import ../game { game }
-import ../rules/line { clash, waiting, without }
+import ../rules/line { waiting, without }
+import ../rules/marks/place_mark { clash }
 import ../rules/tree { Person, founder }
 import ../words/sentences { clash_title, explain_clash }
 import ./objection { Objection }

@@ -1,7 +1,7 @@
 // The mark beside a remark, which says whether the player's sheet agrees with it so far.
 import icons { Icon }
-import ../rules/remark_mark { RemarkMark }
-import ../rules/verdict { Standing }
+import ../rules/marks/remark_mark { RemarkMark }
+import ../rules/marks/standing { Standing }
 
 pub table caption(standing: Standing) -> Str {
   :untested  => "Your tree doesn’t say yet"

@@ -1,8 +1,8 @@
 // The list of monarchs and the list of deaths, lined up so that each death is beside its reign.
 import ../game { game }
 import ../rules/chronicle { Reign }
-import ../rules/succession { reign_dispute, reign_standing }
-import ../rules/verdict { Standing }
+import ../rules/marks/reign_mark { reign_dispute, reign_standing }
+import ../rules/marks/standing { Standing }
 import ../words/cast { Cast }
 import ../words/sentences { better_claim, explain_dispute }
 import ./objection { Objection }

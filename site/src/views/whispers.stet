@@ -2,7 +2,7 @@
 import widgets/floating { Placement }
 import ../game { game }
 import ../rules/census { count_trees }
-import ../rules/remark_mark { RemarkMark, mark_remark }
+import ../rules/marks/remark_mark { RemarkMark, mark_remark }
 import ../words/sentences { remark_clause }
 import ./objection { Objection }
 import ./prose { Prose }

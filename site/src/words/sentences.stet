@@ -1,7 +1,7 @@
 // Puts gossip and verdicts into words.
 import ../rules/chronicle { Chronicle, Dispute }
 import ../rules/gossip { Remark }
-import ../rules/line { Clash }
+import ../rules/marks/place_mark { Clash }
 import ../rules/place { kinship }
 import ../rules/sheet { Sheet }
 import ../rules/tree { Person, Seat }

@@ -91,7 +91,9 @@ proof fn has_the_answer(sheet: Sheet, answer: [Seat]) {
 
 proof fn red_means_misranked(remark: Remark, sheet: Sheet, answer: [Seat]) {
   require is_tree(answer, sheet.parents.size) and has_right_ticks(sheet, answer)
-  require not is_complete(sheet) and remark.fits(answer) and standing(remark, sheet) is :disagrees
+  require not is_complete(sheet)
+    and remark.fits(answer)
+    and remark_standing(remark, sheet) is :disagrees
   claim 0 <= remark.subject < sheet.parents.size
   claim sheet.parents[remark.subject] is some(parent) and is_misranked(sheet, answer, parent)
 

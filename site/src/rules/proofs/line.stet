@@ -48,22 +48,3 @@ proof fn monarchs_are_in_order(line: [Person], chronicle: Chronicle, answer: [Se
     }
   }
 }
-
-// In a right line, nobody is ahead of a monarch whose rival they were.
-pub proof fn is_behind_every_victor(
-  line: [Person],
-  chronicle: Chronicle,
-  answer: [Seat],
-  person: Person,
-) {
-  require is_tree(answer, chronicle.size) and chronicle.fits(answer) and is_right_line(line, answer)
-  claim every reign in chronicle.reigns() {
-    if is_rival(chronicle, reign, person) { not line_puts_ahead(line, person, reign.monarch) }
-  }
-
-  prove every reign in chronicle.reigns() {
-    if is_rival(chronicle, reign, person) { not line_puts_ahead(line, person, reign.monarch) }
-  } by {
-    monarch_is_ahead(chronicle, reign, answer, person)
-  }
-}

@@ -1,20 +1,14 @@
-// Judges each reign as the player's tree grows.
-import ./chronicle { Chronicle, Dispute, Reign, are_the_reigns, heir }
-import ./sheet {
+// The mark on a reign, which goes by whom the player's tree puts ahead of its monarch.
+import ../chronicle { Chronicle, Dispute, Reign, are_the_reigns, heir }
+import ../rivals { heir_is_ahead, is_reign_of, is_rival, monarch_is_ahead, rivals }
+import ../sheet {
   Sheet, has_no_mistake, is_complete, is_never_ahead_both_ways, is_truly_ahead, one_is_ahead,
   sheet_puts_ahead, shows,
 }
-import ./tree { Person, Seat, founder, is_tree, law_puts_ahead, position_in }
-import ./verdict { Standing }
+import ../tree { Person, Seat, founder, is_tree, position_in }
+import ./standing { Standing }
 
-part proofs/succession
-
-// A monarch's rivals are everyone else who was alive when they were crowned.
-pub spec fn is_rival(chronicle: Chronicle, reign: Reign, person: Person) -> Bool {
-  0 <= person < chronicle.size
-    and person != reign.monarch
-    and every moment, dying in chronicle.deaths { moment >= reign.first or dying != person }
-}
+part proofs/reign_mark
 
 pub spec fn is_red_reign(chronicle: Chronicle, reign: Reign, sheet: Sheet) -> Bool {
   any person in 0..chronicle.size {
@@ -38,14 +32,6 @@ pub spec fn is_dispute_of(
         not sheet_puts_ahead(sheet, person, dispute.claimant)
       }
     }
-}
-
-pub fn rivals(chronicle: Chronicle, reign: Reign) -> List<Person> {
-  claim every person: Person { result.has(person) == is_rival(chronicle, reign, person) }
-
-  List
-    .filled_by(chronicle.size, person => person)
-    .filter(person => person != reign.monarch and not chronicle.is_dead(person, reign.first))
 }
 
 // Lists the rivals whom the sheet puts ahead of the monarch.
@@ -96,11 +82,6 @@ pub fn reign_dispute(chronicle: Chronicle, reign: Reign, sheet: Sheet) -> Disput
   claimant = ahead.first_where(one => not ahead.any(other => sheet.puts_ahead(other, one)))
     else panic("nobody is ahead of themselves")
   Dispute { moment: reign.first, crowned: reign.monarch, claimant }
-}
-
-// Whether this reign began just as the chronicle says that one did.
-pub spec fn is_reign_of(chronicle: Chronicle, reign: Reign) -> Bool {
-  0 <= reign.first < chronicle.rulers.size and chronicle.rulers[reign.first] == reign.monarch
 }
 
 pub proof fn red_reign_means_a_mistake(

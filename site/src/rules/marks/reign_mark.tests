@@ -1,8 +1,8 @@
 import random
-import ./level { Level }
-import ./model
-import ./puzzle { Puzzle }
-import ./samples {
+import ../level { Level }
+import ../model
+import ../puzzle { Puzzle }
+import ../samples {
   ada, bert, cora, dan, edda, fay, gil, hal, dynasty_for, family_on, history, muddle,
   sheet_from_model, sheet_from_links, true_sheet,
 }

@@ -1,23 +1,5 @@
 // Why the marks on the reigns agree with the law of who is crowned.
-part of succession
-
-pub proof fn monarch_is_ahead(chronicle: Chronicle, reign: Reign, family: [Seat], rival: Person) {
-  require is_tree(family, chronicle.size)
-    and chronicle.fits(family)
-    and is_reign_of(chronicle, reign)
-  require is_rival(chronicle, reign, rival)
-  claim law_puts_ahead(family, reign.monarch, rival)
-
-  heir_is_ahead(family, chronicle.deaths[..reign.first], reign.monarch, rival)
-}
-
-proof fn heir_is_ahead(family: [Seat], dead: [Person], crowned: Person, other: Person) {
-  require is_tree(family, family.size) and heir(family, dead) == crowned
-  require 0 <= other < family.size and other != crowned and not dead.has(other)
-  claim law_puts_ahead(family, crowned, other) and 0 <= crowned < family.size
-
-  prove position_in(family, other) < family.size
-}
+part of reign_mark
 
 spec fn is_finished(sheet: Sheet, family: [Seat]) -> Bool {
   is_complete(sheet) and has_no_mistake(sheet, family)

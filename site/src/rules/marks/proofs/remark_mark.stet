@@ -1,7 +1,7 @@
 // Why a true remark is never marked against a sheet that has no mistake about its subject. A branch
 // of such a sheet is a piece of the answer: its people are related just as they are there, though
 // some of their siblings may be missing.
-part of verdict
+part of remark_mark
 
 spec fn is_piece(
   sheet: Sheet,
