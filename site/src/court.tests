@@ -60,13 +60,13 @@ pub fn objection_to(tab: BrowserTab, name: Str, within: Str) -> List<Text> {
   said
 }
 
-// Returns the squares that have this mark, such as "chosen" or "crossed", row by row.
-pub fn marked(tab: BrowserTab, mark: Str) -> List<Text> {
+// Returns the squares that have this class, such as "chosen" or "crossed", row by row.
+pub fn marked(tab: BrowserTab, state: Str) -> List<Text> {
   var found = List<Text>()
   for child in tab.texts(css(".grid tbody th")) {
     for parent in tab.texts(css(".grid thead th")) {
       label = square(child, parent)
-      if tab.count(css(".square.{mark}[aria-label='{label}']")) == 1 { found.push(label) }
+      if tab.count(css(".square.{state}[aria-label='{label}']")) == 1 { found.push(label) }
     }
   }
 

@@ -32,13 +32,13 @@ pub type Hint =
   | wrong_tick(child: Person)
   | wrong_cross(link: Link)
   | wrong_place(Person)
-  | red_mark(parent: Person, mark: Mark)
+  | red_mark(parent: Person, target: Target)
   | deduction(link: Link, cited: List<Int>)
   | wrong_order(parent: Person)
   | ready
 
-// A remark or a reign goes by its position in its list.
-pub type Mark = remark(Int) | reign(Int) | place(Person)
+// The red mark that a hint points to. A remark or a reign goes by its position in its list.
+pub type Target = remark(Int) | reign(Int) | place(Person)
 
 // Whether what the hint tells the player is true.
 pub spec fn is_true(hint: Hint, puzzle: Puzzle, sheet: Sheet) -> Bool {
@@ -49,9 +49,9 @@ pub spec fn is_true(hint: Hint, puzzle: Puzzle, sheet: Sheet) -> Bool {
       and not is_child_in(answer, child, parent)
     :wrong_cross(link) => sheet.ruled_out.has(link) and is_child_in(answer, link.child, link.parent)
     :wrong_place(person) => is_misplaced(line_on(sheet, chronicle), chronicle, answer, person)
-    :red_mark(parent, mark) => has_right_ticks(sheet, answer)
+    :red_mark(parent, target) => has_right_ticks(sheet, answer)
       and is_misranked(sheet, answer, parent)
-      and is_first_red(mark, parent, puzzle, sheet)
+      and is_first_red(target, parent, puzzle, sheet)
     :deduction(link, cited) => has_right_ticks(sheet, answer)
       and is_child_in(answer, link.child, link.parent)
       and 0 <= link.child < sheet.parents.size
@@ -150,16 +150,16 @@ pub fn Hint.child(self) -> Person? {
 }
 
 pub fn Hint.is_about_reign(self, at: Int) -> Bool {
-  self is :red_mark(_, mark) and mark == :reign(at)
+  self is :red_mark(_, target) and target == :reign(at)
 }
 
 pub fn Hint.is_about_place(self, person: Person) -> Bool {
-  self == :wrong_place(person) or (self is :red_mark(_, mark) and mark == :place(person))
+  self == :wrong_place(person) or (self is :red_mark(_, target) and target == :place(person))
 }
 
 pub fn Hint.cites(self, remark_number: Int) -> Bool {
   match self {
-    :red_mark(_, mark) => mark == :remark(remark_number)
+    :red_mark(_, target) => target == :remark(remark_number)
     :deduction(_, cited) => cited.has(remark_number)
     :wrong_tick(_) | :wrong_cross(_) | :wrong_place(_) | :wrong_order(_) | :ready => false
   }

@@ -34,9 +34,9 @@ spec fn has_red_mark(puzzle: Puzzle, sheet: Sheet) -> Bool {
 }
 
 // Whether this is the first red mark in the hints' order, and this parent's family makes it red.
-spec fn is_first_red(mark: Mark, parent: Person, puzzle: Puzzle, sheet: Sheet) -> Bool {
+spec fn is_first_red(target: Target, parent: Person, puzzle: Puzzle, sheet: Sheet) -> Bool {
   chronicle = puzzle.evidence.chronicle
-  match mark {
+  match target {
     :remark(at) => is_topmost_red(puzzle.evidence.gossip, chronicle, sheet, at)
       and is_child_in(puzzle.answer, puzzle.evidence.gossip[at].subject, parent)
     :reign(at) =>

@@ -10,15 +10,15 @@ import ./portrait { Portrait }
 // This is what a click on a square writes.
 pub type Pen = parent | cross
 
-type Mark = blank | chosen | crossed | looping
+type SquareState = blank | chosen | crossed | looping
 
-fn mark_for(sheet: Sheet, link: Link) -> Mark {
+fn state_of(sheet: Sheet, link: Link) -> SquareState {
   if sheet.parents[link.child] == link.parent { return :chosen }
   if sheet.ruled_out.has(link) { return :crossed }
   if sheet.can_link(link.child, link.parent) { :blank } else { :looping }
 }
 
-table description(mark: Mark, is_in_shade: Bool) -> Str? {
+table description(state: SquareState, is_in_shade: Bool) -> Str? {
   :crossed | true  => "Ruled out, and shaded by your line"
   :crossed | false => "Ruled out"
   _        | true  => "Shaded by your line"
@@ -107,7 +107,7 @@ fn step(move: list_keys.Move, people: [Person], from: Person, skipping: Person) 
 }
 
 view Square(game: game, link: Link, pen: Pen, is_cursor: Bool, on.enter) {
-  live mark = mark_for(game.sheet, link)
+  live state = state_of(game.sheet, link)
   live is_in_shade = is_shaded(game.line, link)
   live label = "{game.cast.name(link.child)}, child of {game.cast.name(link.parent)}"
 
@@ -123,19 +123,19 @@ view Square(game: game, link: Link, pen: Pen, is_cursor: Bool, on.enter) {
 
   <button
     id="square-{link.child}-{link.parent}"
-    class="plain square {@mark.name} robe-{game.cast.royals[link.parent].look.robe}"
+    class="plain square {@state.name} robe-{game.cast.royals[link.parent].look.robe}"
     class.shaded={@is_in_shade}
     tabindex={if is_cursor { 0 } else { -1 }}
     aria-label={@label}
     aria-disabled={game.is_solved}
-    aria-pressed={@mark is :chosen}
-    aria-description={description(@mark, @is_in_shade)}
+    aria-pressed={@state is :chosen}
+    aria-description={description(@state, @is_in_shade)}
     on.focus={on.enter()}
     on.click={if pen is :parent { game.choose(link) } else { game.rule_out(link) }}
     on.contextmenu.prevent={game.rule_out(link)}
     on.keydown={hear(event)}
   >
-    if @mark is :chosen { <Icon name={icons.check}/> }
-    if @mark is :crossed { <Icon name={icons.x}/> }
+    if @state is :chosen { <Icon name={icons.check}/> }
+    if @state is :crossed { <Icon name={icons.x}/> }
   </button>
 }

@@ -81,7 +81,7 @@ view Tag(game: game, person: Person, is_red: Bool = false) {
   >
     <Portrait royal={game.cast.royals[person]}/><span>{game.cast.name(person)}</span>
     if is_red {
-      <Seal standing={:disagrees} role="img" aria-label="This place clashes"/>
+      <Seal standing={:disagrees} label="This place clashes" has_tooltip={false}/>
     }
   </span>
 }

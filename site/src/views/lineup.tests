@@ -138,6 +138,7 @@ test "a place ahead of a monarch is red only if they were alive at the crowning"
   tab = open_tab(swanfell)
   put_behind(tab, "Hilda", "Joan")
   expect red_places(tab) == ["Hilda"]
+  expect tab.count(css(".lineup .seal[role=img][aria-label='This place clashes']")) == 1
   expect objection_to(tab, "Hilda", ".lineup") == [
     "Hilda clashes with Leofric",
     "Your line has Hilda ahead of Leofric. But Hilda was still alive when Leofric was crowned, so she stood behind him.",

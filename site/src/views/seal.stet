@@ -1,4 +1,4 @@
-// The mark beside a remark, which says whether the player's sheet agrees with it so far.
+// Draws the mark on a remark, a reign or a place, and has the words for it.
 import icons { Icon }
 import ../rules/marks/remark_mark { RemarkMark }
 import ../rules/marks/standing { Standing }
@@ -16,8 +16,15 @@ pub fn remark_caption(mark: RemarkMark) -> Str {
   }
 }
 
-pub view Seal(standing: Standing, ...span) {
-  <span class="seal" data-standing={standing.name} ...>
+// A screen reader and the tooltip both give the label. It's left out where the words are beside it.
+pub view Seal(standing: Standing, label: Str? = none, has_tooltip: Bool = true) {
+  <span
+    class="seal"
+    data-standing={standing.name}
+    role={if label is none { none } else { "img" }}
+    aria-label={label}
+    data-tip={if has_tooltip { label } else { none }}
+  >
     if standing is :agrees { <Icon name={icons.check}/> }
     if standing is :disagrees { <Icon name={icons.x}/> }
   </span>

@@ -86,7 +86,7 @@ view Monarch(cast: Cast, reign: Reign, number: Int, so_far: Standing?) {
       <b>{cast.name(reign.monarch)}</b>
     </span>
     if so_far is some(mark) {
-      <Seal standing={mark} role="img" aria-label={caption(mark)} data-tip={caption(mark)}/>
+      <Seal standing={mark} label={caption(mark)}/>
     }
   </span>
 }

@@ -2,7 +2,7 @@
 import widgets/floating { Placement }
 import ../game { game }
 import ../rules/census { count_trees }
-import ../rules/marks/remark_mark { RemarkMark, mark_remark }
+import ../rules/marks/remark_mark { mark_remark }
 import ../words/sentences { remark_clause }
 import ./objection { Objection }
 import ./prose { Prose }
@@ -21,17 +21,18 @@ pub view Whispers(game: game) {
       for at, remark in game.puzzle.evidence.gossip key at {
         voice = game.cast.voice(at)
         mark = mark_remark(remark, game.sheet, game.line)
-        <li class={mark.seal().name} class.hinted={game.hint is some(hint) and hint.cites(at)}>
+        (standing, caption) = (mark.seal(), remark_caption(mark))
+        <li class={standing.name} class.hinted={game.hint is some(hint) and hint.cites(at)}>
           <div>
             <small><cite>{voice.title}</cite>" {voice.opening}"</small>
             <p><Prose text="{remark_clause(game.cast, remark)}." cast={game.cast}/></p>
           </div>
-          if mark.seal() is :disagrees {
-            <Objection title={remark_caption(mark)} cast={game.cast} placement={to_the_side}>
-              <RemarkSeal mark={mark}/>
+          if standing is :disagrees {
+            <Objection title={caption} cast={game.cast} placement={to_the_side}>
+              <Seal standing={standing} label={caption}/>
             </Objection>
           } else {
-            <RemarkSeal mark={mark}/>
+            <Seal standing={standing} label={caption}/>
           }
         </li>
       }
@@ -40,10 +41,4 @@ pub view Whispers(game: game) {
       "The chronicle alone allows {count_trees(game.chronicle).with_commas()} trees. With this gossip, just one remains."
     </p>
   </section>
-}
-
-view RemarkSeal(mark: RemarkMark) {
-  caption = remark_caption(mark)
-
-  <Seal standing={mark.seal()} role="img" aria-label={caption} data-tip={caption}/>
 }
