@@ -16,7 +16,8 @@ import ./search { Evidence, find_other_tree }
 import ./sheet {
   Link, Sheet, are_the_children, descends, elder_branch_is_truly_ahead, forks_at, has_no_mistake,
   has_no_mistake_about, has_one_brood, has_right_ticks, is_brood, is_complete, is_elder,
-  is_never_ahead_both_ways, parts_at, place_on, sheet_puts_ahead, shows, shows_it_once_complete,
+  is_misranked, is_never_ahead_both_ways, parts_at, place_on, sheet_puts_ahead, shows,
+  shows_it_once_complete,
 }
 import ./tree {
   Person, Seat, Tree, founder, has_no_repeats, is_child_in, is_elder_in, is_tree, law_puts_ahead,
@@ -71,17 +72,6 @@ spec fn can_be_worked_out(link: Link, evidence: Evidence, cited: [Int], sheet: S
         and (every at in cited { evidence.gossip[at].fits(family) })
         and has_right_ticks(sheet, family) {
       is_child_in(family, link.child, link.parent)
-    }
-  }
-}
-
-// Whether the sheet has two of this parent's children the wrong way round.
-spec fn is_misranked(sheet: Sheet, answer: [Seat], parent: Person) -> Bool {
-  any one in 0..sheet.parents.size {
-    any other in 0..sheet.parents.size {
-      sheet.parents[one] == parent
-        and is_elder(sheet, one, other)
-        and is_elder_in(answer, other, one)
     }
   }
 }
