@@ -102,6 +102,36 @@ pub fn parent_of(tree: [Seat], person: Person) -> Person? {
   tree.first_where(seat => is_parent(seat.place, child.place))?.person
 }
 
+// Whether this list has all of a parent's children, eldest first, and nobody else.
+pub spec fn is_brood_in(family: [Seat], parent: Person, brood: [Person]) -> Bool {
+  (every child in brood { is_child_in(family, child, parent) })
+    and (every child in 0..family.size {
+      not is_child_in(family, child, parent) or brood.has(child)
+    })
+    and (every at in 0..brood.size {
+      every before in 0..at { is_elder_in(family, brood[before], brood[at]) }
+    })
+}
+
+// Lists them eldest first.
+pub fn children_of(family: [Seat], parent: Person) -> List<Person> {
+  proved require is_tree(family, family.size)
+  claim is_brood_in(family, parent, result)
+
+  prove every at in 0..family.size {
+    every before in 0..at {
+      if is_child_in(family, family[before].person, parent)
+          and is_child_in(family, family[at].person, parent) {
+        is_elder_in(family, family[before].person, family[at].person)
+      }
+    }
+  } by {
+    siblings_are_in_order(family, parent, before, at)
+  }
+
+  family.map(seat => seat.person).filter(child => parent_of(family, child) == parent)
+}
+
 // Whoever is earlier in a tree's list has the better claim by law.
 pub proof fn is_in_order_of_claim(tree: [Seat], earlier: Int, later: Int) {
   require has_no_gaps(tree) and 0 <= earlier < later < tree.size
@@ -165,6 +195,25 @@ pub proof fn has_exactly_one_parent(tree: [Seat], size: Int, child: Int) {
   } by {
     is_in_order_of_claim(tree, other, one)
   }
+}
+
+pub proof fn has_one_parent(family: [Seat], child: Person, one: Person, other: Person) {
+  require is_tree(family, family.size)
+    and is_child_in(family, child, one)
+    and is_child_in(family, child, other)
+  claim one == other
+
+  at = position_of(family, child) else return
+  has_exactly_one_parent(family, family.size, at)
+}
+
+pub proof fn siblings_are_in_order(family: [Seat], parent: Person, earlier: Int, later: Int) {
+  require is_tree(family, family.size) and 0 <= earlier < later < family.size
+  require is_child_in(family, family[earlier].person, parent)
+    and is_child_in(family, family[later].person, parent)
+  claim is_elder_in(family, family[earlier].person, family[later].person)
+
+  is_in_order_of_claim(family, earlier, later)
 }
 
 proof fn seats_every_ancestor(tree: [Seat], size: Int, at: Int, generation: Int) {

@@ -8,35 +8,6 @@ spec fn are_the_links(links: [Link], family: [Seat]) -> Bool {
     })
 }
 
-spec fn is_true_brood(family: [Seat], parent: Person, brood: [Person]) -> Bool {
-  (every child in brood { is_child_in(family, child, parent) })
-    and (every child in 0..family.size {
-      not is_child_in(family, child, parent) or brood.has(child)
-    })
-    and (every at in 0..brood.size {
-      every before in 0..at { is_elder_in(family, brood[before], brood[at]) }
-    })
-}
-
-proof fn siblings_are_in_order(family: [Seat], parent: Person, earlier: Int, later: Int) {
-  require is_tree(family, family.size) and 0 <= earlier < later < family.size
-  require is_child_in(family, family[earlier].person, parent)
-    and is_child_in(family, family[later].person, parent)
-  claim is_elder_in(family, family[earlier].person, family[later].person)
-
-  tree.is_in_order_of_claim(family, earlier, later)
-}
-
-proof fn has_one_parent(family: [Seat], child: Person, one: Person, other: Person) {
-  require is_tree(family, family.size)
-    and is_child_in(family, child, one)
-    and is_child_in(family, child, other)
-  claim one == other
-
-  at = tree.position_of(family, child) else return
-  tree.has_exactly_one_parent(family, family.size, at)
-}
-
 // With every tick right, two lists of a parent's children can only differ in their order.
 proof fn differ_only_in_order(
   sheet: Sheet,
@@ -48,7 +19,7 @@ proof fn differ_only_in_order(
   require is_tree(answer, sheet.parents.size)
     and has_right_ticks(sheet, answer)
     and is_complete(sheet)
-  require is_brood(sheet, parent, brood) and is_true_brood(answer, parent, true_brood)
+  require is_brood(sheet, parent, brood) and is_brood_in(answer, parent, true_brood)
   claim is_misranked(sheet, answer, parent) == (brood != true_brood)
 
   are_ticked(sheet, answer, parent, true_brood)
@@ -59,7 +30,7 @@ proof fn are_ticked(sheet: Sheet, answer: [Seat], parent: Person, true_brood: [P
   require is_tree(answer, sheet.parents.size)
     and has_right_ticks(sheet, answer)
     and is_complete(sheet)
-  require is_true_brood(answer, parent, true_brood)
+  require is_brood_in(answer, parent, true_brood)
   claim are_the_children(sheet, parent, true_brood) and has_no_repeats(true_brood)
 
   prove every child in true_brood { sheet.parents[child] == parent } by {
