@@ -64,12 +64,6 @@ html, body {
   font-style: italic;
 }
 
-/* A red remark, reign or place is a button, and this is the box that it opens. */
-.objected { display: grid; align-items: stretch; justify-content: stretch; width: auto; height: auto; min-height: 0; padding: 0; border-radius: 6px; font: inherit; cursor: pointer }
-.objection { --popover-width: 21rem }
-.objection:not(:has(p)) { --popover-width: max-content }
-.objection > * { padding: 0; border: 1px solid var(--bad); background: var(--vellum) }
-
 /* Each royal has a color, which follows them round the page. */
 .robe-0 { --robe: #b8323f }
 .robe-1 { --robe: #2f6fb8 }

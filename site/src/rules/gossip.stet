@@ -61,11 +61,6 @@ pub fn Remark.fits(self, family: [Seat]) -> Bool {
   family.all(seat => @fact.allows(family[at].place, seat))
 }
 
-pub proof fn fits_the_start_too(remark: Remark, family: [Seat], size: Int) {
-  require remark.fits(family) and 0 <= size <= family.size
-  claim remark.fits(family[..size])
-}
-
 // Whoever a true remark puts ahead really is ahead.
 pub proof fn precedence_is_true(remark: Remark, family: [Seat], ahead: Person, behind: Person) {
   require is_tree(family, family.size) and remark.fits(family)

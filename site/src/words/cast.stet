@@ -9,9 +9,9 @@ pub type Sex = woman | man
 pub data Look { robe: Int, skin: Int, hair: Int, style: Int }
 
 pub const robe_count = 11
-pub const skin_count = 5
-pub const hair_count = 6
-pub const style_count = 4
+const skin_count = 5
+const hair_count = 6
+const style_count = 4
 
 pub data Royal { name: Text, sex: Sex, look: Look }
 

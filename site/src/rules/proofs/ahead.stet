@@ -100,7 +100,7 @@ pub proof fn is_truly_ahead(sheet: Sheet, answer: [Seat], one: Person, other: Pe
   }
 }
 
-pub proof fn ancestor_is_truly_ahead(sheet: Sheet, answer: [Seat], one: Person, other: Person) {
+proof fn ancestor_is_truly_ahead(sheet: Sheet, answer: [Seat], one: Person, other: Person) {
   require is_tree(answer, sheet.parents.size) and has_right_ticks(sheet, answer)
   require 0 <= one < sheet.parents.size and 0 <= other < sheet.parents.size
   require descends(sheet, other, one)
